@@ -1,0 +1,29 @@
+# Notes
+
+## Open questions
+SPEC.md is a brief, so each of these is a decision that the owner may want to change.
+
+- **Does a disk on a site's shelf count as that site?** Here it does, once the site has checked the
+  file on it, and only for as long as the disk stays there. A site that copies the file to its own
+  storage sends an ordinary receipt, which outlasts the disk.
+- **May a late receipt vouch for the earlier trip's own load?** Here it's refused whole, since the
+  disk has moved on. If the site kept the files, it says so by an ordinary receipt.
+- **May a disk leave a site while cleared files rely on it?** Here it may, since it can't reach
+  another site otherwise. Those files are reported as at risk, and the disk can't be wiped.
+- **How many sites are required?** Two, until the admin sets another number. The number applies to
+  every file, including those that are already here.
+- **What should leave first?** Here it's the files with the fewest copies, which protects data
+  first. Finishing the files that are nearly clearable would free space sooner.
+- **Are sites trusted?** Yes. A site can read a file's checksum, so the service can't tell a site
+  that checked its copy from one that sent the number back. The admin vouches that two sites with
+  different names are independent.
+
+## Rules that must always hold
+1. A file is never cleared from the mountain until the required number of separate sites have
+   confirmed its size and checksum.
+2. A disk that's in transit, lost, wiped or still on the mountain counts as no site.
+3. A late receipt from a disk's earlier trip never vouches for its current load.
+4. A disk is never released for wiping while a cleared file still needs the copy on it.
+5. An exposure that was accepted is never forgotten, or replaced by other contents.
+6. Only a site can confirm its own copy, and once it has reported that copy bad or gone, a receipt
+   from before then can't bring it back.
