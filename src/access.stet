@@ -1,8 +1,10 @@
 // Who is calling, and what they may do.
+import codec
 import keys { Key, Keys }
 import settings
 import server/auth
 import server/http
+import ./state { database }
 
 pub const admin_role = 1
 
@@ -22,5 +24,12 @@ pub fn sign_in(admin_token: Key, request: http.SignInRequest) -> auth.SignIn<Tex
     return auth.key_unavailable(e)
   }
 
-  auth.by_proof(proof, admin_role)
+  if proof is not none { return auth.by_proof(proof, admin_role) }
+
+  // The admin's id is "ADMIN_TOKEN", which no account's lower-case name can equal.
+  auth.by_hash(request.bearer(), hash => {
+    (name, _) =
+      database.state().accounts.find(it => it.token_hash, codec.hex(hash)) else return :unknown
+    :found(name, 0)
+  })
 }

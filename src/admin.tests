@@ -1,5 +1,5 @@
 import server/scenarios { anonymous, kill, start }
-import ./scene { refusal, the_admin, with_server, with_token }
+import ./scene { new_account, new_site, refusal, the_admin, with_server, with_token }
 
 with scenarios
 
@@ -25,6 +25,37 @@ test "only the admin's token registers a site" {
   with_server(() => {
     for stranger in [anonymous(), with_token("guesser", "not-the-token-of-the-admin")] {
       expect stranger.post("/sites", `{"name":"tucson"}`).status() == 401
+    }
+  })
+}
+
+test "an account's token works until it's revoked, and its name is never reused" {
+  with_server(() => {
+    new_site("tucson")
+    archive = new_account("noirlab", "archive", "tucson")
+    expect archive.get("/sites").body == `{"sites":["tucson"]}`
+    expect archive.post("/sites", `{"name":"my-basement"}`).status() == 403
+    expect archive.post("/accounts", `{"name":"me","role":"operator"}`).status() == 403
+
+    expect the_admin().delete("/accounts/noirlab").status() == 204
+    expect archive.get("/sites").status() == 401
+    expect the_admin().get("/accounts").json_at("accounts")
+      == `[{"name":"noirlab","role":"archive","site":"tucson","revoked":true}]`
+    expect refusal(the_admin().post("/accounts", `{"name":"noirlab","role":"operator"}`))
+      == "409 name_taken"
+    expect the_admin().delete("/accounts/nobody").status() == 404
+  })
+}
+
+test "an archive has a registered site, and nobody else has one" {
+  with_server(() => {
+    new_site("tucson")
+    for body, status in Map.of_pairs([
+      (`{"name":"a","role":"archive"}`, 400),
+      (`{"name":"a","role":"operator","site":"tucson"}`, 400),
+      (`{"name":"a","role":"archive","site":"tuscon"}`, 422),
+    ]) {
+      expect the_admin().post("/accounts", body).status() == status
     }
   })
 }

@@ -1,4 +1,5 @@
 // What the scenes share. They run the real server on a simulated network, disk and clock.
+import json
 import server/scenarios { Reply, TestClient, as_user }
 import ./main
 
@@ -13,6 +14,15 @@ pub fn with_token(name: Str, token: Str) -> TestClient {
 }
 
 pub fn the_admin() -> TestClient { with_token("admin", admin_token) }
+
+pub fn new_site(name: Str) {
+  expect the_admin().post("/sites", json.object().put("name", name).finish()).status() == 201
+}
+
+pub fn new_account(name: Str, role: Str, site: Str? = none) -> TestClient {
+  body = json.object().put("name", name).put("role", role).put("site", site).finish()
+  with_token(name, the_admin().post("/accounts", body).text_at("token"))
+}
 
 // The status and the code of a refusal, as in "409 name_taken".
 pub fn refusal(reply: Reply) -> Text { "{reply.status()} {reply.text_at("error")}" }

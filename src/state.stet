@@ -1,4 +1,5 @@
 // The stored data, and the rules that every change to it has to pass.
+import error
 import server/saved_state { Tx }
 import server/store
 import ./names
@@ -6,20 +7,58 @@ import ./names
 // A place off the mountain that keeps copies independently of the other sites.
 pub data Site { registered_at: Moment }
 
+// An archive speaks for one site. A site may have several, and they count as one.
+pub type Role = instrument | archive(site: Text) | technician | operator
+
+pub fn Role.site(self) -> Text? {
+  if self is :archive(site) { site } else { none }
+}
+
+// A revoked account stays, without its token, so that its name never comes to mean someone else.
+pub data Account { role: Role, token_hash: Text? }
+
+pub data AccountIndexes { token_hash: store.Index<Text> }
+
+AccountIndexes is store.Indexes<Text, Account> {
+  fn add_keys(edit self, _name: Text, account: Account) {
+    if account.token_hash is some(hash) { @token_hash.add_unique(hash) }
+  }
+}
+
+// Each table's key is its rows' name.
 pub type State {
-  pub sites: store.Table<Text, Site> = store.Table(),  // by name
+  pub accounts: store.Table<Text, Account, store.InMemory, AccountIndexes> = store.Table(),
+  pub sites: store.Table<Text, Site> = store.Table(),
 }
 
 pub State is store.Tables
 
 pub const database = saved_state.Database<State>.new()
 
+pub fn State.check_site(self, name: Str) {
+  if not @sites.has(name) {
+    fail error.new(422, "No site has that name.", code: "unknown_site")
+  }
+}
+
 pub State is saved_state.Stored {
+  // A token may be revoked while a request that used it is running.
+  fn check_caller(self, user: saved_state.AppUser, _now: Moment) {
+    hash = user.key_hash else return
+    if @accounts.get(user.id)?.token_hash != hash { fail error.new(401, code: "token_revoked") }
+  }
+
   fn rules(before: State, after: State, edit tx: Tx) {
     // A new table won't compile until it's listed here.
-    State { sites } = after
+    State { accounts, sites } = after
 
     are_elsewhere = sites.all_changes(before.sites, (name, _, _) => name != names.summit)
     tx.guard_rule("the summit is never a site", are_elsewhere)
+
+    roles_are_fixed = accounts.all_changes(before.accounts, (_, was, now) => {
+      was is none or was?.role == now?.role
+    })
+
+    tx.guard_rule("an account keeps its role and its site", roles_are_fixed)
   }
 }
