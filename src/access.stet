@@ -1,10 +1,12 @@
 // Who is calling, and what they may do.
 import codec
+import error
 import keys { Key, Keys }
 import settings
 import server/auth
-import server/http
-import ./state { database }
+import server/http { SignedIn }
+import server/verbs { NoDatabase }
+import ./state { database, Role }
 
 pub const admin_role = 1
 
@@ -32,4 +34,29 @@ pub fn sign_in(admin_token: Key, request: http.SignInRequest) -> auth.SignIn<Tex
       database.state().accounts.find(it => it.token_hash, codec.hex(hash)) else return :unknown
     :found(name, 0)
   })
+}
+
+// The admin has no role, and only sets the service up. An account's role never changes, so it's
+// safe to read before a change begins.
+fn role_of(caller: SignedIn<Text>) -> Role? { database.state().accounts.get(caller.id)?.role }
+
+pub check Instrument { pub readonly caller: SignedIn<Text> }
+
+pub Instrument is verbs.Caller<Text> {
+  checks = ["instrument"]
+  fn admit(take by: SignedIn<Text>, _given: (), edit _tx: NoDatabase) -> Instrument {
+    if role_of(by) != :instrument { fail error.forbidden() }
+    Instrument { caller: by }
+  }
+}
+
+// Someone who takes files off the mountain: a technician or an archive.
+pub check Courier { pub readonly caller: SignedIn<Text> }
+
+pub Courier is verbs.Caller<Text> {
+  checks = ["technician or archive"]
+  fn admit(take by: SignedIn<Text>, _given: (), edit _tx: NoDatabase) -> Courier {
+    if role_of(by) is not some(:technician | :archive(_)) { fail error.forbidden() }
+    Courier { caller: by }
+  }
 }

@@ -4,16 +4,25 @@
 import cores
 import settings
 import system
+import server/attachments
 import server/config
 import server/http
 import server/saved_state
 import ./access
 import ./admin
+import ./files
 import ./state { database }
 
 fn add_routes(edit router: http.Router<Text>) {
   admin.add_routes(edit router)
+  files.add_routes(edit router)
   router.health("/healthz", () => true)
+}
+
+// One instrument may rightly fill the whole mountain.
+const upload_limits = attachments.Options {
+  max_bytes_per_owner: system.no_limit,
+  max_files_per_owner: 1_000_000,
 }
 
 fn main() {
@@ -25,7 +34,7 @@ fn main() {
 
   // Check the settings first, since opening the data may upgrade it, and that can't be undone.
   http_config.validate(host)
-  with saved_state.Store = database.open() {
+  with saved_state.Store = database.open(saved_state.Options { files: upload_limits }) {
     cores.each(config.core_count(port), _ => {
       http.serve(
         host,

@@ -10,3 +10,20 @@ pub type Name = Text
 
 // What the API calls the mountain. It isn't a site, since a copy there is no independent copy.
 pub const summit = "summit"
+
+const file_name_bytes = ascii_set_where(byte => {
+  byte is 'a'..='z' | 'A'..='Z' | '0'..='9' | '.' | '_' | '-' | '+' | ':'
+})
+
+// Archives and technicians will use this as a name on their own disks, so it can't be a path, a
+// hidden file or a command's option.
+pub type FileName = Text
+  where is_file_name(it),
+    "must be 1 to 200 letters, digits and . _ - + :, and begin with a letter or a digit"
+
+fn is_file_name(name: Str) -> Bool {
+  first = name.get(0) else return false
+  (first.is_letter() or first.is_digit())
+    and name.size <= 200
+    and name.bytes.all(byte => file_name_bytes.has(byte))
+}

@@ -1,5 +1,7 @@
 // What the scenes share. They run the real server on a simulated network, disk and clock.
+import codec
 import json
+import sha256
 import server/scenarios { Reply, TestClient, as_user }
 import ./main
 
@@ -26,3 +28,38 @@ pub fn new_account(name: Str, role: Str, site: Str? = none) -> TestClient {
 
 // The status and the code of a refusal, as in "409 name_taken".
 pub fn refusal(reply: Reply) -> Text { "{reply.status()} {reply.text_at("error")}" }
+
+pub fn sha256_of(contents: Str) -> Text { codec.hex(sha256.sha256(contents)) }
+
+// A client for each role, and an archive at each of three sites.
+pub data Mountain {
+  camera: TestClient,
+  technician: TestClient,
+  operator: TestClient,
+  tucson: TestClient,
+  lyon: TestClient,
+  serena: TestClient,
+}
+
+pub fn with_mountain(scene: fn(Mountain)) {
+  with_server(() => {
+    for site in ["tucson", "lyon", "serena"] { new_site(site) }
+
+    scene(Mountain {
+      camera: new_account("camera", "instrument"),
+      technician: new_account("technician", "technician"),
+      operator: new_account("operator", "operator"),
+      tucson: new_account("tucson", "archive", "tucson"),
+      lyon: new_account("lyon", "archive", "lyon"),
+      serena: new_account("serena", "archive", "serena"),
+    })
+  })
+}
+
+pub fn Mountain.upload(self, name: Str, contents: Str, query: Str = "night=2027-02-28") -> Reply {
+  @camera.call_with_bytes("PUT", "/files/{name}?{query}&sha256={sha256_of(contents)}", contents)
+}
+
+pub fn Mountain.expose(self, name: Str, contents: Str, query: Str = "night=2027-02-28") {
+  expect @upload(name, contents, query).status() == 201
+}

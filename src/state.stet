@@ -2,6 +2,7 @@
 import error
 import server/saved_state { Tx }
 import server/store
+import ./exposure { Exposure }
 import ./names
 
 // A place off the mountain that keeps copies independently of the other sites.
@@ -28,6 +29,7 @@ AccountIndexes is store.Indexes<Text, Account> {
 // Each table's key is its rows' name.
 pub type State {
   pub accounts: store.Table<Text, Account, store.InMemory, AccountIndexes> = store.Table(),
+  pub files: store.Table<Text, Exposure> = store.Table(),
   pub sites: store.Table<Text, Site> = store.Table(),
 }
 
@@ -42,6 +44,8 @@ pub fn State.check_site(self, name: Str) {
 }
 
 pub State is saved_state.Stored {
+  keeps_files = true
+
   // A token may be revoked while a request that used it is running.
   fn check_caller(self, user: saved_state.AppUser, _now: Moment) {
     hash = user.key_hash else return
@@ -50,7 +54,7 @@ pub State is saved_state.Stored {
 
   fn rules(before: State, after: State, edit tx: Tx) {
     // A new table won't compile until it's listed here.
-    State { accounts, sites } = after
+    State { accounts, files, sites } = after
 
     are_elsewhere = sites.all_changes(before.sites, (name, _, _) => name != names.summit)
     tx.guard_rule("the summit is never a site", are_elsewhere)
@@ -60,5 +64,15 @@ pub State is saved_state.Stored {
     })
 
     tx.guard_rule("an account keeps its role and its site", roles_are_fixed)
+
+    files_are_fixed = files.all_changes(before.files, (_, was, now) => {
+      file = now else return false
+      earlier = was else return file.holds_original()
+      file.fingerprint == earlier.fingerprint
+        and (file.local == earlier.local or not file.is_held() or file.holds_original())
+    })
+
+    kept_files = tx.keeps_rule("an exposure is never forgotten or replaced", files_are_fixed)
+    proved require kept_files
   }
 }

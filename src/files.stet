@@ -1,0 +1,106 @@
+// The routes that take files in, send them out, and say where their copies are.
+import error
+import json { Json }
+import time { Date }
+import server/attachments
+import server/http { Created, Reply, Request, SignedIn }
+import server/rules
+import server/verbs { Verbs }
+import ./access { Courier, Instrument }
+import ./exposure { Checksum, Exposure, Fingerprint, Priority }
+import ./names { FileName }
+import ./state { database }
+
+const max_file_bytes = 64 << 30
+
+pub fn add_routes(edit router: http.Router<Text>) {
+  router.with(http.Options { max_body: max_file_bytes, stream_body: true }, group => {
+    group.write_stream("PUT /files/:name", upload)
+  })
+
+  router.stream("GET /files/:name/content", download)
+  router.read("GET /files/:name", show)
+}
+
+data FileView is Json {
+  name: Text,
+  size: Int,
+  sha256: Text,
+  night: Date,
+  priority: Int,
+  instrument: Text,
+  received_at: Moment,
+  held: Bool,
+}
+
+fn file_view(name: Str, file: Exposure) -> FileView {
+  FileView {
+    name,
+    size: file.fingerprint.size,
+    sha256: file.fingerprint.sha256,
+    night: file.night,
+    priority: file.priority,
+    instrument: file.instrument,
+    received_at: file.received_at,
+    held: file.is_held(),
+  }
+}
+
+fn show(_: SignedIn<Text>, request: Request, name: Str) -> FileView {
+  database.read(request, state => file_view(name, error.found(state.files.get(name))))
+}
+
+// The instrument gives the checksum, or a file that was damaged on its way here would become the
+// original that every site confirms.
+data Upload is http.Query { night: Date, sha256: Checksum, priority: Priority = 0 }
+
+fn upload(
+  instrument: Instrument,
+  edit out: http.Stream,
+  request: Request,
+  name: FileName,
+  upload: Upload,
+) {
+  attachments.receive(
+    request,
+    rules.caller(instrument.caller),
+    database.upload_folder(),
+    max_file_bytes,
+    edit out,
+    database,
+    (state, tx) => {
+      if state.files.get(name) is some(known) and known.fingerprint.sha256 != upload.sha256 {
+        fail error.conflict("Another file has that name.", code: "name_taken")
+      }
+
+      tx.caller_id
+    },
+    (state, tx, bytes) => {
+      if bytes.sha256 != upload.sha256 {
+        fail error.new(422, "What arrived has another checksum.", code: "checksum_mismatch")
+      }
+
+      // An instrument that missed the first reply sends its file again.
+      if state.files.get(name) is some(known) { return http.json_of(200, file_view(name, known)) }
+
+      file = Exposure {
+        fingerprint: Fingerprint.of(bytes),
+        night: upload.night,
+        priority: upload.priority,
+        instrument: tx.user_id,
+        received_at: tx.now,
+        local: bytes,
+      }
+
+      state.files.insert(name, file)
+      Created(file_view(name, file)).respond()
+    },
+  )
+}
+
+fn download(_: Courier, edit out: http.Stream, request: Request, name: Str) {
+  file = error.found(database.state().files.get(name))
+  bytes = file.local else fail error.new(410, "That file has been cleared.", code: "cleared")
+  folder = database.upload_folder()
+  attachments.send(request, folder, bytes, "application/octet-stream", name, edit out)
+}
