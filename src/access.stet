@@ -50,6 +50,16 @@ pub Instrument is verbs.Caller<Text> {
   }
 }
 
+pub check Archive { pub readonly caller: SignedIn<Text> }
+
+pub Archive is verbs.Caller<Text> {
+  checks = ["archive"]
+  fn admit(take by: SignedIn<Text>, _given: (), edit _tx: NoDatabase) -> Archive {
+    if role_of(by) is not some(:archive(_)) { fail error.forbidden() }
+    Archive { caller: by }
+  }
+}
+
 // Someone who takes files off the mountain: a technician or an archive.
 pub check Courier { pub readonly caller: SignedIn<Text> }
 
@@ -59,4 +69,10 @@ pub Courier is verbs.Caller<Text> {
     if role_of(by) is not some(:technician | :archive(_)) { fail error.forbidden() }
     Courier { caller: by }
   }
+}
+
+// The operator may too, since a site that has burned down can't report it.
+pub fn may_report_losses(caller: SignedIn<Text>, site: Str) -> Bool {
+  role = role_of(caller)
+  role == :operator or role == :archive(site)
 }

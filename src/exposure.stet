@@ -18,6 +18,15 @@ pub fn Fingerprint.of(file: attachments.File) -> Fingerprint {
   Fingerprint { size: file.blob.size, sha256: file.sha256 }
 }
 
+pub type Standing = confirmed | mismatched | lost
+
+// The copy in a site's own storage. Receipts can arrive late, twice or out of order, so each one
+// quotes an attempt, and bad news about the copy starts the next attempt.
+pub data SiteCopy { standing: Standing, attempt: Int, since: Moment }
+
+// What came of one line of a site's report.
+pub type Verdict = confirmed | mismatch | stale | withdrawn | unknown_file
+
 pub data Exposure {
   fingerprint: Fingerprint,
   night: Date,
@@ -26,10 +35,53 @@ pub data Exposure {
   received_at: Moment,
   // The bytes on the mountain. The store deletes them once this is none.
   local: attachments.File?,
+  site_copies: Map<Text, SiteCopy> = Map(),  // by site
 }
 
 pub fn Exposure.is_held(self) -> Bool { @local is not none }
 
 pub fn Exposure.holds_original(self) -> Bool {
   @local is some(bytes) and Fingerprint.of(bytes) == @fingerprint
+}
+
+pub fn Exposure.is_archived_at(self, site: Str) -> Bool {
+  @site_copies.get(site)?.standing == :confirmed
+}
+
+pub fn Exposure.attempt_at(self, site: Str) -> Int { @site_copies.get(site)?.attempt else 1 }
+
+// A mismatch is believed whichever attempt it quotes, since the worst that a late one can do is to
+// keep a file on the mountain for longer.
+pub fn Exposure.take_receipt(
+  edit self,
+  site: Str,
+  found: Fingerprint,
+  attempt: Int,
+  now: Moment,
+) -> Verdict {
+  spec original = old @fingerprint
+  spec matches = found.size == original.size and found.sha256 == original.sha256
+  claim (result == :confirmed) == (matches and attempt == (old self).attempt_at(site))
+  claim @is_archived_at(site)
+    == (result == :confirmed or (matches and (old self).is_archived_at(site)))
+  claim @attempt_at(site) == (old self).attempt_at(site) + if matches { 0 } else { 1 }
+
+  if found != @fingerprint {
+    @withdraw(site, :mismatched, now)
+    return :mismatch
+  }
+
+  if attempt != @attempt_at(site) { return :stale }
+  @site_copies[site] = SiteCopy { standing: :confirmed, attempt, since: now }
+  :confirmed
+}
+
+pub fn Exposure.take_loss(edit self, site: Str, now: Moment) {
+  claim not @is_archived_at(site) and @attempt_at(site) == (old self).attempt_at(site) + 1
+
+  @withdraw(site, :lost, now)
+}
+
+fn Exposure.withdraw(edit self, site: Str, standing: Standing, now: Moment) {
+  @site_copies[site] = SiteCopy { standing, attempt: @attempt_at(site) + 1, since: now }
 }

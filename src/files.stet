@@ -7,7 +7,8 @@ import server/http { Created, Reply, Request, SignedIn }
 import server/rules
 import server/verbs { Verbs }
 import ./access { Courier, Instrument }
-import ./exposure { Checksum, Exposure, Fingerprint, Priority }
+import ./custody
+import ./exposure { Checksum, Exposure, Fingerprint, Priority, SiteCopy }
 import ./names { FileName }
 import ./state { database }
 
@@ -22,6 +23,18 @@ pub fn add_routes(edit router: http.Router<Text>) {
   router.read("GET /files/:name", show)
 }
 
+data SiteCopyView is Json { site: Text, status: Literal, attempt: Int, since: Moment }
+
+fn site_copy_view(site: Str, kept: SiteCopy) -> SiteCopyView {
+  status: Literal = match kept.standing {
+    :confirmed => "confirmed"
+    :mismatched => "mismatched"
+    :lost => "lost"
+  }
+
+  SiteCopyView { site, status, attempt: kept.attempt, since: kept.since }
+}
+
 data FileView is Json {
   name: Text,
   size: Int,
@@ -31,6 +44,8 @@ data FileView is Json {
   instrument: Text,
   received_at: Moment,
   held: Bool,
+  confirmed_sites: List<Text>,
+  site_copies: List<SiteCopyView>,
 }
 
 fn file_view(name: Str, file: Exposure) -> FileView {
@@ -43,6 +58,8 @@ fn file_view(name: Str, file: Exposure) -> FileView {
     instrument: file.instrument,
     received_at: file.received_at,
     held: file.is_held(),
+    confirmed_sites: custody.confirmed_sites(file).keys().sorted(),
+    site_copies: file.site_copies.map((site, kept) => site_copy_view(site, kept)),
   }
 }
 

@@ -27,3 +27,8 @@ fn is_file_name(name: Str) -> Bool {
     and name.size <= 200
     and name.bytes.all(byte => file_name_bytes.has(byte))
 }
+
+// The most files that one request may name, or one reply list.
+pub const max_batch = 1000
+
+pub type FileNames = List<FileName> where it.size <= max_batch

@@ -63,3 +63,20 @@ pub fn Mountain.upload(self, name: Str, contents: Str, query: Str = "night=2027-
 pub fn Mountain.expose(self, name: Str, contents: Str, query: Str = "night=2027-02-28") {
   expect @upload(name, contents, query).status() == 201
 }
+
+// The sites that count for a file, as JSON.
+pub fn Mountain.sites_of(self, name: Str) -> Text {
+  @operator.get("/files/{name}").json_at("confirmed_sites")
+}
+
+// The body of a receipt from a site whose copy has these contents.
+pub fn receipt(name: Str, contents: Str, attempt: Int = 1) -> Text {
+  line =
+    json.object().put("name", name).put("size", contents.size).put("sha256", sha256_of(contents))
+  "\{\"files\":[{line.put("attempt", attempt).finish()}]}"
+}
+
+// Sends that receipt, and returns the verdict.
+pub fn confirm(archive: TestClient, name: Str, contents: Str, attempt: Int = 1) -> Text {
+  archive.post("/receipts", receipt(name, contents, attempt)).text_at("files.0.verdict")
+}

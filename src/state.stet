@@ -37,6 +37,9 @@ pub State is store.Tables
 
 pub const database = saved_state.Database<State>.new()
 
+// The site that an account speaks for, if it's an archive's.
+pub fn State.site_of(self, account: Str) -> Text? { @accounts.get(account)?.role.site() }
+
 pub fn State.check_site(self, name: Str) {
   if not @sites.has(name) {
     fail error.new(422, "No site has that name.", code: "unknown_site")
@@ -74,5 +77,24 @@ pub State is saved_state.Stored {
 
     kept_files = tx.keeps_rule("an exposure is never forgotten or replaced", files_are_fixed)
     proved require kept_files
+
+    speaker = before.site_of(tx.user_id)
+    sites_speak_for_themselves = files.all_changes(before.files, (_, was, now) => {
+      file = now else return true
+      file.site_copies.all((site, kept) => {
+        kept.standing != :confirmed or speaker == site or was?.is_archived_at(site) == true
+      })
+    })
+
+    kept_sites = tx.keeps_rule("only a site confirms its own copy", sites_speak_for_themselves)
+    proved require kept_sites
+
+    attempts_only_rise = files.all_changes(before.files, (_, was, now) => {
+      (some(earlier), some(file)) = (was, now) else return true
+      earlier.site_copies.all((site, kept) => file.attempt_at(site) >= kept.attempt)
+    })
+
+    kept_attempts = tx.keeps_rule("an attempt that has ended never resumes", attempts_only_rise)
+    proved require kept_attempts
   }
 }
