@@ -6,9 +6,7 @@ import settings
 import server/auth
 import server/http { SignedIn }
 import server/verbs { NoDatabase }
-import ./state { database, Role }
-
-pub const admin_role = 1
+import ./state { admin_role, database, Role }
 
 pub type Admin = http.Staff<Text>
 
@@ -57,6 +55,16 @@ pub Archive is verbs.Caller<Text> {
   fn admit(take by: SignedIn<Text>, _given: (), edit _tx: NoDatabase) -> Archive {
     if role_of(by) is not some(:archive(_)) { fail error.forbidden() }
     Archive { caller: by }
+  }
+}
+
+pub check Operator { pub readonly caller: SignedIn<Text> }
+
+pub Operator is verbs.Caller<Text> {
+  checks = ["operator"]
+  fn admit(take by: SignedIn<Text>, _given: (), edit _tx: NoDatabase) -> Operator {
+    if role_of(by) != :operator { fail error.forbidden() }
+    Operator { caller: by }
   }
 }
 

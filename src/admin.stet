@@ -7,7 +7,7 @@ import server/http { Created, Reply, Request, Response, SignedIn }
 import server/verbs { Verbs }
 import ./access { Admin }
 import ./names { Name }
-import ./state { database, Account, Role, Site }
+import ./state { database, Account, Policy, Role, Site }
 
 pub fn add_routes(edit router: http.Router<Text>) {
   router.read("GET /sites", list_sites)
@@ -15,6 +15,8 @@ pub fn add_routes(edit router: http.Router<Text>) {
   router.read("GET /accounts", list_accounts)
   router.write("POST /accounts", add_account)
   router.write("DELETE /accounts/:name", revoke_account)
+  router.read("GET /policy", show_policy)
+  router.write("PATCH /policy", change_policy)
 }
 
 data Sites is Json { sites: List<Text> }
@@ -90,5 +92,17 @@ fn revoke_account(admin: Admin, request: Request, name: Str) -> Response {
     was_found = state.accounts.update(name, account => { account.token_hash = none })
     if not was_found { fail error.not_found() }
     http.empty(204)
+  })
+}
+
+fn show_policy(_: SignedIn<Text>) -> Policy { database.state().policy }
+
+fn change_policy(admin: Admin, request: Request, patch: http.Patch<Policy>) -> Response {
+  database.write(request, admin, (state, tx) => {
+    tx.allow_when_full()
+
+    // allow(mass-assignment): the admin may set all of the policy.
+    state.policy = patch.applied_to(state.policy)
+    http.json_of(200, state.policy)
   })
 }

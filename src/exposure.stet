@@ -35,6 +35,7 @@ pub data Exposure {
   received_at: Moment,
   // The bytes on the mountain. The store deletes them once this is none.
   local: attachments.File?,
+  cleared_at: Moment? = none,
   site_copies: Map<Text, SiteCopy> = Map(),  // by site
 }
 

@@ -10,7 +10,7 @@ import ./access { Courier, Instrument }
 import ./custody
 import ./exposure { Checksum, Exposure, Fingerprint, Priority, SiteCopy }
 import ./names { FileName }
-import ./state { database }
+import ./state { database, State }
 
 const max_file_bytes = 64 << 30
 
@@ -35,6 +35,15 @@ fn site_copy_view(site: Str, kept: SiteCopy) -> SiteCopyView {
   SiteCopyView { site, status, attempt: kept.attempt, since: kept.since }
 }
 
+type Status = waiting | clearable | cleared | at_risk
+
+table status_of(is_held: Bool, is_safe: Bool) -> Status {
+  true  | false => :waiting
+  true  | true  => :clearable
+  false | true  => :cleared
+  false | false => :at_risk
+}
+
 data FileView is Json {
   name: Text,
   size: Int,
@@ -43,12 +52,13 @@ data FileView is Json {
   priority: Int,
   instrument: Text,
   received_at: Moment,
-  held: Bool,
+  cleared_at: Moment?,
+  status: Status,
   confirmed_sites: List<Text>,
   site_copies: List<SiteCopyView>,
 }
 
-fn file_view(name: Str, file: Exposure) -> FileView {
+fn file_view(state: State, name: Str, file: Exposure) -> FileView {
   FileView {
     name,
     size: file.fingerprint.size,
@@ -57,14 +67,15 @@ fn file_view(name: Str, file: Exposure) -> FileView {
     priority: file.priority,
     instrument: file.instrument,
     received_at: file.received_at,
-    held: file.is_held(),
+    cleared_at: file.cleared_at,
+    status: status_of(file.is_held(), state.is_safe(file)),
     confirmed_sites: custody.confirmed_sites(file).keys().sorted(),
     site_copies: file.site_copies.map((site, kept) => site_copy_view(site, kept)),
   }
 }
 
 fn show(_: SignedIn<Text>, request: Request, name: Str) -> FileView {
-  database.read(request, state => file_view(name, error.found(state.files.get(name))))
+  database.read(request, state => file_view(state, name, error.found(state.files.get(name))))
 }
 
 // The instrument gives the checksum, or a file that was damaged on its way here would become the
@@ -87,7 +98,7 @@ fn upload(
     database,
     (state, tx) => {
       if state.files.get(name) is some(known) and known.fingerprint.sha256 != upload.sha256 {
-        fail error.conflict("Another file has that name.", code: "name_taken")
+        fail name_taken()
       }
 
       tx.caller_id
@@ -98,7 +109,17 @@ fn upload(
       }
 
       // An instrument that missed the first reply sends its file again.
-      if state.files.get(name) is some(known) { return http.json_of(200, file_view(name, known)) }
+      if state.files.get(name) is some(known) {
+        if Fingerprint.of(bytes) != known.fingerprint { fail name_taken() }
+        var file = copy known
+        if needs_bytes(state, file) {
+          file.local = bytes
+          file.cleared_at = none
+          state.files.put(name, file)
+        }
+
+        return http.json_of(200, file_view(state, name, file))
+      }
 
       file = Exposure {
         fingerprint: Fingerprint.of(bytes),
@@ -110,9 +131,18 @@ fn upload(
       }
 
       state.files.insert(name, file)
-      Created(file_view(name, file)).respond()
+      Created(file_view(state, name, file)).respond()
     },
   )
+}
+
+fn name_taken() -> error.Error {
+  error.conflict("Another file has that name.", code: "name_taken")
+}
+
+// A cleared file that has since lost copies is worth holding again.
+fn needs_bytes(state: State, file: Exposure) -> Bool {
+  not file.is_held() and not state.is_safe(file)
 }
 
 fn download(_: Courier, edit out: http.Stream, request: Request, name: Str) {

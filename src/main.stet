@@ -10,14 +10,17 @@ import server/http
 import server/saved_state
 import ./access
 import ./admin
+import ./clearing
+import ./errors
 import ./files
 import ./receipts
-import ./state { database }
+import ./state { admin_role, database }
 
 fn add_routes(edit router: http.Router<Text>) {
   admin.add_routes(edit router)
   files.add_routes(edit router)
   receipts.add_routes(edit router)
+  clearing.add_routes(edit router)
   router.health("/healthz", () => true)
 }
 
@@ -32,7 +35,7 @@ fn main() {
   host = settings.host("HOST") else "127.0.0.1"
   port = settings.port("PORT") else 8080
   admin_token = access.read_admin_token()
-  http_config = http.Config { max_body: 1 << 20, staff_role: access.admin_role }
+  http_config = http.Config { max_body: 1 << 20, staff_role: admin_role }
 
   // Check the settings first, since opening the data may upgrade it, and that can't be undone.
   http_config.validate(host)
@@ -43,7 +46,7 @@ fn main() {
         port,
         http_config,
         request => access.sign_in(admin_token, request),
-        http.coded_errors,
+        errors.respond,
         add_routes,
         store: database.upkeep(),
       )

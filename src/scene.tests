@@ -80,3 +80,22 @@ pub fn receipt(name: Str, contents: Str, attempt: Int = 1) -> Text {
 pub fn confirm(archive: TestClient, name: Str, contents: Str, attempt: Int = 1) -> Text {
   archive.post("/receipts", receipt(name, contents, attempt)).text_at("files.0.verdict")
 }
+
+// Uploads a file, and has Tucson and Lyon confirm it.
+pub fn Mountain.expose_and_confirm(
+  self,
+  name: Str,
+  contents: Str,
+  query: Str = "night=2027-02-28",
+) {
+  @expose(name, contents, query)
+  for archive in [@tucson, @lyon] { expect confirm(archive, name, contents) == "confirmed" }
+}
+
+pub fn Mountain.status_of(self, name: Str) -> Text {
+  @operator.get("/files/{name}").text_at("status")
+}
+
+pub fn Mountain.clear(self, name: Str) -> Reply {
+  @operator.post("/clearings", json.object().put("files", [name]).finish())
+}

@@ -1,12 +1,18 @@
 // The stored data, and the rules that every change to it has to pass.
 import error
+import json { Json }
 import server/saved_state { Tx }
 import server/store
+import ./custody
+import ./errors
 import ./exposure { Exposure }
 import ./names
 
 // A place off the mountain that keeps copies independently of the other sites.
 pub data Site { registered_at: Moment }
+
+// The rank that the admin signs in with. Every account has 0.
+pub const admin_role = 1
 
 // An archive speaks for one site. A site may have several, and they count as one.
 pub type Role = instrument | archive(site: Text) | technician | operator
@@ -26,10 +32,15 @@ AccountIndexes is store.Indexes<Text, Account> {
   }
 }
 
+pub type SiteCount = Int where it >= 1
+
+pub data Policy is Json { required_sites: SiteCount = 2 }
+
 // Each table's key is its rows' name.
 pub type State {
   pub accounts: store.Table<Text, Account, store.InMemory, AccountIndexes> = store.Table(),
   pub files: store.Table<Text, Exposure> = store.Table(),
+  pub policy: Policy = Policy {},
   pub sites: store.Table<Text, Site> = store.Table(),
 }
 
@@ -46,6 +57,19 @@ pub fn State.check_site(self, name: Str) {
   }
 }
 
+// A file that's named in a request's body.
+pub fn State.named_file(self, name: Str) -> Exposure {
+  @files.get(name) else fail errors.about_file(
+    error.new(422, "No file has that name.", code: "unknown_file"),
+    name,
+  )
+}
+
+// Whether enough separate sites have confirmed the file for the mountain to do without it.
+pub fn State.is_safe(self, file: Exposure) -> Bool {
+  custody.confirmed_sites(file).size >= @policy.required_sites
+}
+
 pub State is saved_state.Stored {
   keeps_files = true
 
@@ -57,7 +81,7 @@ pub State is saved_state.Stored {
 
   fn rules(before: State, after: State, edit tx: Tx) {
     // A new table won't compile until it's listed here.
-    State { accounts, files, sites } = after
+    State { accounts, files, policy, sites } = after
 
     are_elsewhere = sites.all_changes(before.sites, (name, _, _) => name != names.summit)
     tx.guard_rule("the summit is never a site", are_elsewhere)
@@ -77,6 +101,20 @@ pub State is saved_state.Stored {
 
     kept_files = tx.keeps_rule("an exposure is never forgotten or replaced", files_are_fixed)
     proved require kept_files
+
+    only_safe_files_go = files.all_changes(before.files, (_, was, now) => {
+      (some(earlier), some(file)) = (was, now) else return true
+      not earlier.is_held() or file.is_held() or after.is_safe(file)
+    })
+
+    kept_safe =
+      tx.keeps_rule("a file is cleared only when enough sites have it", only_safe_files_go)
+    proved require kept_safe
+
+    tx.guard_rule(
+      "only the admin sets the policy",
+      policy == before.policy or tx.role == admin_role,
+    )
 
     speaker = before.site_of(tx.user_id)
     sites_speak_for_themselves = files.all_changes(before.files, (_, was, now) => {
