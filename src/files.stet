@@ -3,13 +3,14 @@ import error
 import json { Json }
 import time { Date }
 import server/attachments
-import server/http { Created, Reply, Request, SignedIn }
+import server/http { Created, Reply, Request, Response, SignedIn }
 import server/rules
+import server/saved_state { Tx }
 import server/verbs { Verbs }
 import ./access { Courier, Instrument }
 import ./custody
 import ./exposure { Checksum, Exposure, Fingerprint, Priority, SiteCopy }
-import ./names { FileName }
+import ./names { FileName, PageSize }
 import ./state { database, State }
 
 const max_file_bytes = 64 << 30
@@ -20,6 +21,7 @@ pub fn add_routes(edit router: http.Router<Text>) {
   })
 
   router.stream("GET /files/:name/content", download)
+  router.read("GET /files", list)
   router.read("GET /files/:name", show)
 }
 
@@ -78,6 +80,40 @@ fn show(_: SignedIn<Text>, request: Request, name: Str) -> FileView {
   database.read(request, state => file_view(state, name, error.found(state.files.get(name))))
 }
 
+data Search is http.Query {
+  night: Date? = none,
+  status: Status? = none,
+  from: Text = "",
+  limit: PageSize = 100,
+}
+
+data Files is Json { files: List<FileView>, next: Text? }
+
+fn list(_: SignedIn<Text>, request: Request, search: Search) -> Files {
+  database.read(request, state => {
+    page = match (search.night, search.status) {
+      (some(night), _) => state.files
+        .all_with_key(it => it.night, night)
+        .page(search.from, search.limit, (name, file) => search.view(state, name, file))
+      (none, some(status)) => state.files
+        .all_with_key(it => it.held, status is :waiting | :clearable)
+        .page(search.from, search.limit, (name, file) => search.view(state, name, file))
+      (none, none) => state.files.all()
+        .page(search.from, search.limit, (name, file) => search.view(state, name, file))
+    }
+
+    Files { files: page.items, next: page.next }
+  })
+}
+
+fn Search.view(self, state: State, name: Str, file: Exposure) -> FileView? {
+  if @status is some(wanted) and status_of(file.is_held(), state.is_safe(file)) != wanted {
+    return none
+  }
+
+  file_view(state, name, file)
+}
+
 // The instrument gives the checksum, or a file that was damaged on its way here would become the
 // original that every site confirms.
 data Upload is http.Query { night: Date, sha256: Checksum, priority: Priority = 0 }
@@ -89,6 +125,7 @@ fn upload(
   name: FileName,
   upload: Upload,
 ) {
+  announced_size = request.header("content-length")?.to_int()
   attachments.receive(
     request,
     rules.caller(instrument.caller),
@@ -96,44 +133,65 @@ fn upload(
     max_file_bytes,
     edit out,
     database,
+    // This refuses what it can before the body is read.
     (state, tx) => {
-      if state.files.get(name) is some(known) and known.fingerprint.sha256 != upload.sha256 {
-        fail name_taken()
+      if state.files.get(name) is some(known) {
+        if known.fingerprint.sha256 != upload.sha256 { fail name_taken() }
+      } else if announced_size is some(size) {
+        check_room(state, size)
       }
 
       tx.caller_id
     },
-    (state, tx, bytes) => {
-      if bytes.sha256 != upload.sha256 {
-        fail error.new(422, "What arrived has another checksum.", code: "checksum_mismatch")
-      }
-
-      // An instrument that missed the first reply sends its file again.
-      if state.files.get(name) is some(known) {
-        if Fingerprint.of(bytes) != known.fingerprint { fail name_taken() }
-        var file = copy known
-        if needs_bytes(state, file) {
-          file.local = bytes
-          file.cleared_at = none
-          state.files.put(name, file)
-        }
-
-        return http.json_of(200, file_view(state, name, file))
-      }
-
-      file = Exposure {
-        fingerprint: Fingerprint.of(bytes),
-        night: upload.night,
-        priority: upload.priority,
-        instrument: tx.user_id,
-        received_at: tx.now,
-        local: bytes,
-      }
-
-      state.files.insert(name, file)
-      Created(file_view(state, name, file)).respond()
-    },
+    (state, tx, bytes) => accept(edit state, tx, name, upload, bytes),
   )
+}
+
+fn accept(
+  edit state: State,
+  tx: Tx,
+  name: Str,
+  upload: Upload,
+  bytes: attachments.File,
+) -> Response {
+  if bytes.sha256 != upload.sha256 {
+    fail error.new(422, "What arrived has another checksum.", code: "checksum_mismatch")
+  }
+
+  fingerprint = Fingerprint.of(bytes)
+
+  // An instrument that missed the first reply sends its file again.
+  if state.files.get(name) is some(known) {
+    if fingerprint != known.fingerprint { fail name_taken() }
+    var file = copy known
+    if needs_bytes(state, file) {
+      check_room(state, fingerprint.size)
+      file.local = bytes
+      file.cleared_at = none
+      state.files.put(name, file)
+    }
+
+    return http.json_of(200, file_view(state, name, file))
+  }
+
+  check_room(state, fingerprint.size)
+  file = Exposure {
+    fingerprint,
+    night: upload.night,
+    priority: upload.priority,
+    instrument: tx.user_id,
+    received_at: tx.now,
+    local: bytes,
+  }
+
+  state.files.insert(name, file)
+  Created(file_view(state, name, file)).respond()
+}
+
+fn check_room(state: State, size: Int) {
+  if size > state.room() {
+    fail error.new(507, "The mountain has no room.", code: "no_room")
+  }
 }
 
 fn name_taken() -> error.Error {

@@ -1,6 +1,6 @@
 import tasks
 import server/scenarios { power_loss, start }
-import ./scene { refusal, sha256_of, with_mountain }
+import ./scene { confirm, names_in, refusal, sha256_of, with_mountain }
 
 with scenarios
 
@@ -74,5 +74,55 @@ test "a file's name is safe to use on an archive's disk" {
     for name in [".bashrc", "-rf", "a%20b", "a".repeat(201)] {
       expect mountain.upload(name, "x").status() == 404
     }
+  })
+}
+
+test "a full mountain refuses new files until something is cleared" {
+  with_mountain(mountain => {
+    scene.set_capacity(10)
+    mountain.expose_and_confirm("a", "starlight")
+    expect refusal(mountain.upload("b", "xy")) == "507 no_room"
+    mountain.expose("c", "x")
+    expect mountain.upload("a", "starlight").status() == 200
+
+    _ = mountain.clear("a")
+    mountain.expose("b", "xy")
+
+    // Holding a cleared file again takes room too.
+    _ = confirm(mountain.lyon, "a", "starblight")
+    expect refusal(mountain.upload("a", "starlight")) == "507 no_room"
+  })
+}
+
+test "when two uploads want the last room, only one gets it" {
+  with_mountain(mountain => {
+    scene.set_capacity(10)
+    replies =
+      simulate(only: [], () => tasks.map_index(2, i => mountain.upload("f{i}", "starlight")))
+    expect replies.map(reply => Int(reply.status())).sorted() == [201, 507]
+  })
+}
+
+test "files are listed by night and by status, a page at a time" {
+  with_mountain(mountain => {
+    mountain.expose("a", "x", "night=2027-02-27")
+    for name in ["b", "c", "d"] { mountain.expose_and_confirm(name, "x") }
+    for name in ["c", "d"] { _ = mountain.clear(name) }
+    _ = confirm(mountain.lyon, "d", "y")
+
+    for (query, name) in [
+      ("status=waiting", "a"),
+      ("status=clearable", "b"),
+      ("status=cleared", "c"),
+      ("status=at_risk", "d"),
+      ("night=2027-02-27", "a"),
+      ("night=2027-02-28&status=cleared", "c"),
+    ] {
+      expect names_in(mountain.operator.get("/files?{query}")) == [name]
+    }
+
+    first = mountain.operator.get("/files?limit=3")
+    expect names_in(first) == ["a", "b", "c"]
+    expect names_in(mountain.operator.get("/files?from={first.text_at("next")}")) == ["d"]
   })
 }

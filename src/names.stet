@@ -32,3 +32,4 @@ fn is_file_name(name: Str) -> Bool {
 pub const max_batch = 1000
 
 pub type FileNames = List<FileName> where it.size <= max_batch
+pub type PageSize = Int where 1 <= it <= max_batch

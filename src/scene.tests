@@ -99,3 +99,13 @@ pub fn Mountain.status_of(self, name: Str) -> Text {
 pub fn Mountain.clear(self, name: Str) -> Reply {
   @operator.post("/clearings", json.object().put("files", [name]).finish())
 }
+
+pub fn set_capacity(bytes: Int) {
+  body = json.object().put("capacity_bytes", bytes).finish()
+  expect the_admin().patch("/policy", body).status() == 200
+}
+
+// The names in a reply's list of files.
+pub fn names_in(reply: Reply, list: Str = "files") -> List<Text> {
+  List.filled_by(reply.int_at("{list}.size"), i => reply.text_at("{list}.{i}.name"))
+}

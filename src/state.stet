@@ -1,6 +1,7 @@
 // The stored data, and the rules that every change to it has to pass.
 import error
 import json { Json }
+import time { Date }
 import server/saved_state { Tx }
 import server/store
 import ./custody
@@ -34,12 +35,24 @@ AccountIndexes is store.Indexes<Text, Account> {
 
 pub type SiteCount = Int where it >= 1
 
-pub data Policy is Json { required_sites: SiteCount = 2 }
+pub data Policy is Json { required_sites: SiteCount = 2, capacity_bytes: Size = 1_000_000_000_000 }
+
+pub data FileIndexes {
+  held: store.Index<Bool>,  // It also totals the files' sizes.
+  night: store.Index<Date>,
+}
+
+FileIndexes is store.Indexes<Text, Exposure> {
+  fn add_keys(edit self, _name: Text, file: Exposure) {
+    @held.add_amount(file.is_held(), file.fingerprint.size)
+    @night.add(file.night)
+  }
+}
 
 // Each table's key is its rows' name.
 pub type State {
   pub accounts: store.Table<Text, Account, store.InMemory, AccountIndexes> = store.Table(),
-  pub files: store.Table<Text, Exposure> = store.Table(),
+  pub files: store.Table<Text, Exposure, store.InMemory, FileIndexes> = store.Table(),
   pub policy: Policy = Policy {},
   pub sites: store.Table<Text, Site> = store.Table(),
 }
@@ -64,6 +77,11 @@ pub fn State.named_file(self, name: Str) -> Exposure {
     name,
   )
 }
+
+pub fn State.used_bytes(self) -> Size { @files.sum_by(it => it.held, true) }
+
+// This is negative if the admin has lowered the capacity below what's in use.
+pub fn State.room(self) -> Int { @policy.capacity_bytes - @used_bytes() }
 
 // Whether enough separate sites have confirmed the file for the mountain to do without it.
 pub fn State.is_safe(self, file: Exposure) -> Bool {
@@ -115,6 +133,9 @@ pub State is saved_state.Stored {
       "only the admin sets the policy",
       policy == before.policy or tx.role == admin_role,
     )
+
+    fits = after.room() >= 0 or after.used_bytes() <= before.used_bytes()
+    tx.guard_rule("files stay within the mountain's capacity", fits)
 
     speaker = before.site_of(tx.user_id)
     sites_speak_for_themselves = files.all_changes(before.files, (_, was, now) => {
