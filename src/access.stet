@@ -6,6 +6,7 @@ import settings
 import server/auth
 import server/http { SignedIn }
 import server/verbs { NoDatabase }
+import ./disk { Event, Place }
 import ./state { admin_role, database, Role }
 
 pub type Admin = http.Staff<Text>
@@ -68,15 +69,33 @@ pub Operator is verbs.Caller<Text> {
   }
 }
 
+pub check Technician { pub readonly caller: SignedIn<Text> }
+
+pub Technician is verbs.Caller<Text> {
+  checks = ["technician"]
+  fn admit(take by: SignedIn<Text>, _given: (), edit _tx: NoDatabase) -> Technician {
+    if role_of(by) != :technician { fail error.forbidden() }
+    Technician { caller: by }
+  }
+}
+
 // Someone who takes files off the mountain: a technician or an archive.
-pub check Courier { pub readonly caller: SignedIn<Text> }
+pub check Courier { pub readonly caller: SignedIn<Text>, role: Role }
 
 pub Courier is verbs.Caller<Text> {
   checks = ["technician or archive"]
   fn admit(take by: SignedIn<Text>, _given: (), edit _tx: NoDatabase) -> Courier {
-    if role_of(by) is not some(:technician | :archive(_)) { fail error.forbidden() }
-    Courier { caller: by }
+    role = role_of(by) else fail error.forbidden()
+    if role is not :technician | :archive(_) { fail error.forbidden() }
+    Courier { caller: by, role }
   }
+}
+
+// A technician may report on any disk, and an archive on one that's at its site or due there.
+pub fn Courier.may_report(self, event: Event, place: Place) -> Bool {
+  :archive(site) = @role else return true
+  if event is :arrival(stop) { return stop == :site(site) }
+  place is :at(stop) | :bound_for(stop) and stop == :site(site)
 }
 
 // The operator may too, since a site that has burned down can't report it.

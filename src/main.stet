@@ -11,6 +11,7 @@ import server/saved_state
 import ./access
 import ./admin
 import ./clearing
+import ./disks
 import ./errors
 import ./files
 import ./receipts
@@ -21,6 +22,7 @@ fn add_routes(edit router: http.Router<Text>) {
   files.add_routes(edit router)
   receipts.add_routes(edit router)
   clearing.add_routes(edit router)
+  disks.add_routes(edit router)
   router.health("/healthz", () => true)
 }
 

@@ -109,3 +109,32 @@ pub fn set_capacity(bytes: Int) {
 pub fn names_in(reply: Reply, list: Str = "files") -> List<Text> {
   List.filled_by(reply.int_at("{list}.size"), i => reply.text_at("{list}.{i}.name"))
 }
+
+pub fn Mountain.new_disk(self, label: Str, capacity_bytes: Int = 100) {
+  body = json.object().put("label", label).put("capacity_bytes", capacity_bytes).finish()
+  expect @technician.post("/disks", body).status() == 201
+}
+
+pub fn Mountain.trip_of(self, label: Str) -> Int {
+  @technician.get("/disks/{label}").int_at("trip")
+}
+
+// Has the technician report on the disk's current trip.
+pub fn Mountain.report(self, label: Str, event: Str, fields: [(Str, Str)] = []) -> Reply {
+  var body = json.object().put("trip", @trip_of(label))
+  for (key, value) in fields { body = body.put(key, value) }
+  @technician.post("/disks/{label}/{event}", body.finish())
+}
+
+pub fn Mountain.depart(self, label: Str, to: Str) {
+  expect @report(label, "departure", [("to", to)]).status() == 200
+}
+
+pub fn Mountain.arrive(self, label: Str, at: Str) {
+  expect @report(label, "arrival", [("at", at)]).status() == 200
+}
+
+pub fn Mountain.drive(self, label: Str, to: Str) {
+  @depart(label, to)
+  @arrive(label, to)
+}

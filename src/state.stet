@@ -5,6 +5,7 @@ import time { Date }
 import server/saved_state { Tx }
 import server/store
 import ./custody
+import ./disk { Disk, LogEntry }
 import ./errors
 import ./exposure { Exposure }
 import ./names
@@ -49,9 +50,11 @@ FileIndexes is store.Indexes<Text, Exposure> {
   }
 }
 
-// Each table's key is its rows' name.
+// A table's key is its rows' name, unless it says otherwise.
 pub type State {
   pub accounts: store.Table<Text, Account, store.InMemory, AccountIndexes> = store.Table(),
+  pub disk_log: store.Table<(Text, Text), LogEntry> = store.Table(),  // by disk, oldest first
+  pub disks: store.Table<Text, Disk> = store.Table(),
   pub files: store.Table<Text, Exposure, store.InMemory, FileIndexes> = store.Table(),
   pub policy: Policy = Policy {},
   pub sites: store.Table<Text, Site> = store.Table(),
@@ -78,6 +81,16 @@ pub fn State.named_file(self, name: Str) -> Exposure {
   )
 }
 
+// The disk that a report is about, unless the report is from another trip.
+pub fn State.disk_on_trip(self, label: Str, trip: Int) -> Disk {
+  disk = error.found(@disks.get(label))
+  if disk.trip != trip {
+    fail error.conflict("The disk is on trip {disk.trip}.", code: "wrong_trip")
+  }
+
+  disk
+}
+
 pub fn State.used_bytes(self) -> Size { @files.sum_by(it => it.held, true) }
 
 // This is negative if the admin has lowered the capacity below what's in use.
@@ -99,7 +112,7 @@ pub State is saved_state.Stored {
 
   fn rules(before: State, after: State, edit tx: Tx) {
     // A new table won't compile until it's listed here.
-    State { accounts, files, policy, sites } = after
+    State { accounts, disk_log, disks, files, policy, sites } = after
 
     are_elsewhere = sites.all_changes(before.sites, (name, _, _) => name != names.summit)
     tx.guard_rule("the summit is never a site", are_elsewhere)
@@ -155,5 +168,19 @@ pub State is saved_state.Stored {
 
     kept_attempts = tx.keeps_rule("an attempt that has ended never resumes", attempts_only_rise)
     proved require kept_attempts
+
+    trips_are_final = disks.all_changes(before.disks, (_, was, now) => {
+      disk = now else return false
+      earlier = was else return true
+      disk.trip > earlier.trip
+        or (disk.trip == earlier.trip
+          and (earlier.place is not :at(_) or disk.place == earlier.place))
+    })
+
+    kept_trips =
+      tx.keeps_rule("a disk that leaves a place never resumes that trip", trips_are_final)
+    proved require kept_trips
+
+    tx.guard_rule("a disk's history is fixed", disk_log.all_old_rows(before.disk_log, _ => false))
   }
 }

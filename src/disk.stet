@@ -1,0 +1,43 @@
+// A portable disk, and how it may move.
+import ./names
+
+// Somewhere that a disk can stay.
+pub type Stop = summit | site(Text)
+
+pub fn Stop.named(name: Str) -> Stop {
+  if name == names.summit { :summit } else { :site(name) }
+}
+
+pub fn Stop.name(self) -> Text {
+  match self {
+    :summit => names.summit
+    :site(name) => name
+  }
+}
+
+pub type Place = at(Stop) | bound_for(Stop) | lost
+
+// Every report about a disk quotes its `trip`, which is how a late one is recognized. A disk comes
+// to rest in at most one place on each trip, and no number is used twice.
+pub data Disk { capacity_bytes: Size, place: Place = :at(:summit), trip: Int = 0 }
+
+pub type Event = departure(to: Stop) | arrival(at: Stop) | loss
+
+// Returns none if the event can't happen where the disk is. A lost disk that turns up "arrives".
+pub fn Disk.after(self, event: Event) -> Disk? {
+  claim if result is some(next) {
+    next.trip == @trip + if event is :arrival(_) { 0 } else { 1 }
+  }
+
+  claim if result is some(next) and event is :departure(_) | :loss { next.place is not :at(_) }
+
+  match (event, @place) {
+    (:departure(to), :at(_)) => Disk { ..self, place: :bound_for(to), trip: @trip + 1 }
+    (:arrival(stop), :bound_for(_) | :lost) => Disk { ..self, place: :at(stop) }
+    (:loss, :at(_) | :bound_for(_)) => Disk { ..self, place: :lost, trip: @trip + 1 }
+    else => none
+  }
+}
+
+// One line of a disk's history. `trip` is the disk's number after the event.
+pub data LogEntry { event: Event, trip: Int, account: Text, at: Moment }

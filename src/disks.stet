@@ -1,0 +1,130 @@
+// The routes that register disks and follow them around.
+import error
+import json { Json }
+import server/http { Created, Reply, Request, Response, SignedIn }
+import server/verbs { Verbs }
+import ./access { Courier, Technician }
+import ./disk { Disk, Event, LogEntry, Stop }
+import ./errors
+import ./names { Name, PageSize }
+import ./state { database, State }
+
+pub fn add_routes(edit router: http.Router<Text>) {
+  router.read("GET /disks", list)
+  router.write("POST /disks", register)
+  router.read("GET /disks/:label", show)
+  router.read("GET /disks/:label/history", show_history)
+  router.write("POST /disks/:label/departure", depart)
+  router.write("POST /disks/:label/arrival", arrive)
+  router.write("POST /disks/:label/loss", lose)
+}
+
+type Status = at_summit | in_transit | at_site | lost
+
+data DiskView is Json {
+  label: Text,
+  status: Status,
+  at: Text?,
+  to: Text?,
+  trip: Int,
+  capacity_bytes: Int,
+}
+
+fn disk_view(label: Str, disk: Disk) -> DiskView {
+  status: Status = match disk.place {
+    :at(:summit) => :at_summit
+    :at(:site(_)) => :at_site
+    :bound_for(_) => :in_transit
+    :lost => :lost
+  }
+
+  DiskView {
+    label,
+    status,
+    at: if disk.place is :at(stop) { stop.name() } else { none },
+    to: if disk.place is :bound_for(stop) { stop.name() } else { none },
+    trip: disk.trip,
+    capacity_bytes: disk.capacity_bytes,
+  }
+}
+
+data Paging is http.Query { from: Text = "", limit: PageSize = 100 }
+data Disks is Json { disks: List<DiskView>, next: Text? }
+
+fn list(_: SignedIn<Text>, request: Request, paging: Paging) -> Disks {
+  database.read(request, state => {
+    page =
+      state.disks.all().page(paging.from, paging.limit, (label, disk) => disk_view(label, disk))
+    Disks { disks: page.items, next: page.next }
+  })
+}
+
+fn show(_: SignedIn<Text>, request: Request, label: Str) -> DiskView {
+  database.read(request, state => disk_view(label, error.found(state.disks.get(label))))
+}
+
+data NewDisk is Json { label: Name, capacity_bytes: Size }
+
+fn register(technician: Technician, request: Request, new: NewDisk) -> Response {
+  database.write(request, technician.caller, (state, _) => {
+    if state.disks.has(new.label) { fail error.conflict(code: "name_taken") }
+    disk = Disk { capacity_bytes: new.capacity_bytes }
+    state.disks.insert(new.label, disk)
+    Created(disk_view(new.label, disk)).respond()
+  })
+}
+
+data Departure is Json { trip: Int, to: Name }
+data Arrival is Json { trip: Int, at: Name }
+data OnTrip is Json { trip: Int }
+
+fn depart(courier: Courier, request: Request, label: Str, body: Departure) -> Response {
+  report(courier, request, label, body.trip, :departure(Stop.named(body.to)))
+}
+
+fn arrive(courier: Courier, request: Request, label: Str, body: Arrival) -> Response {
+  report(courier, request, label, body.trip, :arrival(Stop.named(body.at)))
+}
+
+fn lose(courier: Courier, request: Request, label: Str, body: OnTrip) -> Response {
+  report(courier, request, label, body.trip, :loss)
+}
+
+fn report(courier: Courier, request: Request, label: Str, trip: Int, event: Event) -> Response {
+  database.write(request, courier.caller, (state, tx) => {
+    tx.allow_when_full()  // Moving disks is how a full mountain gets its space back.
+    disk = state.disk_on_trip(label, trip)
+    if not courier.may_report(event, disk.place) { fail error.forbidden() }
+    if event is :departure(:site(site)) | :arrival(:site(site)) { state.check_site(site) }
+
+    next = disk.after(event) else fail errors.wrong_place(disk.place)
+    state.disks.put(label, next)
+    entry = LogEntry { event, trip: next.trip, account: tx.user_id, at: tx.now }
+    state.disk_log.insert((label, tx.new_id()), entry)
+    http.json_of(200, disk_view(label, next))
+  })
+}
+
+data EntryView is Json { event: Literal, place: Text?, trip: Int, by: Text, time: Moment }
+data History is Json { events: List<EntryView>, next: Text? }
+
+fn entry_view(entry: LogEntry) -> EntryView {
+  event: Literal = match entry.event {
+    :departure(_) => "departure"
+    :arrival(_) => "arrival"
+    :loss => "loss"
+  }
+
+  place = if entry.event is :departure(stop) | :arrival(stop) { some(stop.name()) } else { none }
+  EntryView { event, place, trip: entry.trip, by: entry.account, time: entry.at }
+}
+
+// The latest event is first.
+fn show_history(_: SignedIn<Text>, request: Request, label: Str, paging: Paging) -> History {
+  database.read(request, state => {
+    if not state.disks.has(label) { fail error.not_found() }
+    entries = state.disk_log.all().under(label).reversed()
+    page = entries.page(paging.from, paging.limit, (_, entry) => entry_view(entry))
+    History { events: page.items, next: page.next }
+  })
+}

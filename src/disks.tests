@@ -1,0 +1,83 @@
+import tasks
+import server/scenarios
+import ./scene { refusal, with_mountain }
+
+with scenarios
+
+test "a disk is followed down the mountain, lost, and found somewhere else" {
+  with_mountain(mountain => {
+    mountain.new_disk("d1")
+    technician = mountain.technician
+    expect technician.post("/disks/d1/departure", `{"trip":0,"to":"tucson"}`).body
+      == `{"label":"d1","status":"in_transit","to":"tucson","trip":1,"capacity_bytes":100}`
+    expect technician.post("/disks/d1/loss", `{"trip":1}`).text_at("status") == "lost"
+    expect mountain.lyon.post("/disks/d1/arrival", `{"trip":2,"at":"lyon"}`).status() == 200
+    expect mountain.operator.get("/disks").json_at("disks")
+      == `[{"label":"d1","status":"at_site","at":"lyon","trip":2,"capacity_bytes":100}]`
+
+    history = mountain.operator.get("/disks/d1/history")
+    expect List.filled_by(history.int_at("events.size"), i => history.text_at("events.{i}.event"))
+      == ["arrival", "loss", "departure"]
+    expect history.text_at("events.0.by") == "lyon"
+      and history.text_at("events.2.place") == "tucson"
+  })
+}
+
+test "a late report from an earlier trip doesn't move a disk" {
+  with_mountain(mountain => {
+    mountain.new_disk("d1")
+    mountain.drive("d1", "tucson")
+    mountain.depart("d1", "lyon")
+    late = mountain.tucson.post("/disks/d1/arrival", `{"trip":1,"at":"tucson"}`)
+    expect refusal(late) == "409 wrong_trip"
+    expect mountain.operator.get("/disks/d1").text_at("to") == "lyon"
+  })
+}
+
+test "a report that can't be true is refused" {
+  with_mountain(mountain => {
+    mountain.new_disk("d1")
+    technician = mountain.technician
+    expect refusal(technician.post("/disks", `{"label":"d1","capacity_bytes":1}`))
+      == "409 name_taken"
+    expect refusal(technician.post("/disks/d1/arrival", `{"trip":0,"at":"lyon"}`))
+      == "409 at_summit"
+    expect refusal(technician.post("/disks/d1/departure", `{"trip":0,"to":"lion"}`))
+      == "422 unknown_site"
+    expect technician.post("/disks/d2/loss", `{"trip":0}`).status() == 404
+
+    mountain.depart("d1", "lyon")
+    expect refusal(technician.post("/disks/d1/departure", `{"trip":1,"to":"tucson"}`))
+      == "409 in_transit"
+  })
+}
+
+test "an archive reports only on disks at its own site, or on their way there" {
+  with_mountain(mountain => {
+    mountain.new_disk("d1")
+    expect mountain.lyon.post("/disks/d1/departure", `{"trip":0,"to":"lyon"}`).status() == 403
+    mountain.depart("d1", "tucson")
+    expect mountain.lyon.post("/disks/d1/arrival", `{"trip":1,"at":"tucson"}`).status() == 403
+    expect mountain.lyon.post("/disks/d1/loss", `{"trip":1}`).status() == 403
+    expect mountain.tucson.post("/disks/d1/arrival", `{"trip":1,"at":"tucson"}`).status() == 200
+    expect mountain.tucson.post("/disks/d1/departure", `{"trip":1,"to":"summit"}`).status() == 200
+  })
+}
+
+test "when two sites report the same disk's arrival, it's at just one" {
+  with_mountain(mountain => {
+    mountain.new_disk("d1")
+    mountain.depart("d1", "tucson")
+    (tucson, lyon) = simulate(
+      only: [],
+      () => tasks.all(
+        () => mountain.tucson.post("/disks/d1/arrival", `{"trip":1,"at":"tucson"}`).status(),
+        () => mountain.lyon.post("/disks/d1/arrival", `{"trip":1,"at":"lyon"}`).status(),
+      ),
+    )
+
+    expect (tucson, lyon) is (200, 409) | (409, 200)
+    expect mountain.operator.get("/disks/d1").text_at("at")
+      == if lyon == 200 { "lyon" } else { "tucson" }
+  })
+}
