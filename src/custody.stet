@@ -1,5 +1,6 @@
 // Which copies count.
-import ./exposure { Exposure }
+import ./disk { Disk }
+import ./exposure { DiskCopy, Exposure }
 
 // Whether the site stands behind a copy of the file now.
 pub spec fn vouches(site: Text, file: Exposure) -> Bool {
@@ -15,4 +16,15 @@ pub fn confirmed_sites(file: Exposure) -> Set<Text> {
   }
 
   sites
+}
+
+pub type DiskCopyStatus = at_summit | in_transit | unchecked | lost
+
+pub fn status_of(_on_disk: DiskCopy, disk: Disk) -> DiskCopyStatus {
+  match disk.place {
+    :at(:summit) => :at_summit
+    :at(:site(_)) => :unchecked
+    :bound_for(_) => :in_transit
+    :lost => :lost
+  }
 }

@@ -18,8 +18,17 @@ pub fn Stop.name(self) -> Text {
 pub type Place = at(Stop) | bound_for(Stop) | lost
 
 // Every report about a disk quotes its `trip`, which is how a late one is recognized. A disk comes
-// to rest in at most one place on each trip, and no number is used twice.
-pub data Disk { capacity_bytes: Size, place: Place = :at(:summit), trip: Int = 0 }
+// to rest in at most one place on each trip, and no number is used twice. `load` numbers what has
+// been put on it since it was last empty.
+pub data Disk { capacity_bytes: Size, place: Place = :at(:summit), trip: Int = 0, load: Int = 1 }
+
+pub fn Disk.location(self) -> Text? {
+  if @place is :at(stop) { stop.name() } else { none }
+}
+
+pub fn Disk.destination(self) -> Text? {
+  if @place is :bound_for(stop) { stop.name() } else { none }
+}
 
 pub type Event = departure(to: Stop) | arrival(at: Stop) | loss
 

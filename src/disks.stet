@@ -19,18 +19,20 @@ pub fn add_routes(edit router: http.Router<Text>) {
   router.write("POST /disks/:label/loss", lose)
 }
 
-type Status = at_summit | in_transit | at_site | lost
+pub type Status = at_summit | in_transit | at_site | lost
 
-data DiskView is Json {
+pub data DiskView is Json {
   label: Text,
   status: Status,
   at: Text?,
   to: Text?,
   trip: Int,
   capacity_bytes: Int,
+  used_bytes: Int,
+  files: Int,
 }
 
-fn disk_view(label: Str, disk: Disk) -> DiskView {
+pub fn disk_view(state: State, label: Str, disk: Disk) -> DiskView {
   status: Status = match disk.place {
     :at(:summit) => :at_summit
     :at(:site(_)) => :at_site
@@ -41,26 +43,28 @@ fn disk_view(label: Str, disk: Disk) -> DiskView {
   DiskView {
     label,
     status,
-    at: if disk.place is :at(stop) { stop.name() } else { none },
-    to: if disk.place is :bound_for(stop) { stop.name() } else { none },
+    at: disk.location(),
+    to: disk.destination(),
     trip: disk.trip,
     capacity_bytes: disk.capacity_bytes,
+    used_bytes: state.bytes_on(label, disk),
+    files: state.count_on(label, disk),
   }
 }
 
-data Paging is http.Query { from: Text = "", limit: PageSize = 100 }
+pub data Paging is http.Query { from: Text = "", limit: PageSize = 100 }
 data Disks is Json { disks: List<DiskView>, next: Text? }
 
 fn list(_: SignedIn<Text>, request: Request, paging: Paging) -> Disks {
   database.read(request, state => {
-    page =
-      state.disks.all().page(paging.from, paging.limit, (label, disk) => disk_view(label, disk))
+    page = state.disks.all()
+      .page(paging.from, paging.limit, (label, disk) => disk_view(state, label, disk))
     Disks { disks: page.items, next: page.next }
   })
 }
 
 fn show(_: SignedIn<Text>, request: Request, label: Str) -> DiskView {
-  database.read(request, state => disk_view(label, error.found(state.disks.get(label))))
+  database.read(request, state => disk_view(state, label, error.found(state.disks.get(label))))
 }
 
 data NewDisk is Json { label: Name, capacity_bytes: Size }
@@ -70,7 +74,7 @@ fn register(technician: Technician, request: Request, new: NewDisk) -> Response 
     if state.disks.has(new.label) { fail error.conflict(code: "name_taken") }
     disk = Disk { capacity_bytes: new.capacity_bytes }
     state.disks.insert(new.label, disk)
-    Created(disk_view(new.label, disk)).respond()
+    Created(disk_view(state, new.label, disk)).respond()
   })
 }
 
@@ -101,7 +105,7 @@ fn report(courier: Courier, request: Request, label: Str, trip: Int, event: Even
     state.disks.put(label, next)
     entry = LogEntry { event, trip: next.trip, account: tx.user_id, at: tx.now }
     state.disk_log.insert((label, tx.new_id()), entry)
-    http.json_of(200, disk_view(label, next))
+    http.json_of(200, disk_view(state, label, next))
   })
 }
 

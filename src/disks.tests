@@ -9,11 +9,11 @@ test "a disk is followed down the mountain, lost, and found somewhere else" {
     mountain.new_disk("d1")
     technician = mountain.technician
     expect technician.post("/disks/d1/departure", `{"trip":0,"to":"tucson"}`).body
-      == `{"label":"d1","status":"in_transit","to":"tucson","trip":1,"capacity_bytes":100}`
+      == `{"label":"d1","status":"in_transit","to":"tucson","trip":1,"capacity_bytes":100,"used_bytes":0,"files":0}`
     expect technician.post("/disks/d1/loss", `{"trip":1}`).text_at("status") == "lost"
     expect mountain.lyon.post("/disks/d1/arrival", `{"trip":2,"at":"lyon"}`).status() == 200
     expect mountain.operator.get("/disks").json_at("disks")
-      == `[{"label":"d1","status":"at_site","at":"lyon","trip":2,"capacity_bytes":100}]`
+      == `[{"label":"d1","status":"at_site","at":"lyon","trip":2,"capacity_bytes":100,"used_bytes":0,"files":0}]`
 
     history = mountain.operator.get("/disks/d1/history")
     expect List.filled_by(history.int_at("events.size"), i => history.text_at("events.{i}.event"))

@@ -24,6 +24,11 @@ pub type Standing = confirmed | mismatched | lost
 // quotes an attempt, and bad news about the copy starts the next attempt.
 pub data SiteCopy { standing: Standing, attempt: Int, since: Moment }
 
+pub type Check = unchecked
+
+// The copy on a portable disk. Where it is, and whether it's still there, is up to the disk's row.
+pub data DiskCopy { load: Int, check: Check }
+
 // What came of one line of a site's report.
 pub type Verdict = confirmed | mismatch | stale | withdrawn | unknown_file
 
@@ -37,6 +42,7 @@ pub data Exposure {
   local: attachments.File?,
   cleared_at: Moment? = none,
   site_copies: Map<Text, SiteCopy> = Map(),  // by site
+  disk_copies: Map<Text, DiskCopy> = Map(),  // by disk
 }
 
 pub fn Exposure.is_held(self) -> Bool { @local is not none }

@@ -8,8 +8,9 @@ import server/rules
 import server/saved_state { Tx }
 import server/verbs { Verbs }
 import ./access { Courier, Instrument }
-import ./custody
-import ./exposure { Checksum, Exposure, Fingerprint, Priority, SiteCopy }
+import ./custody { DiskCopyStatus }
+import ./disk { Disk }
+import ./exposure { Checksum, DiskCopy, Exposure, Fingerprint, Priority, SiteCopy }
 import ./names { FileName, PageSize }
 import ./state { database, State }
 
@@ -37,6 +38,13 @@ fn site_copy_view(site: Str, kept: SiteCopy) -> SiteCopyView {
   SiteCopyView { site, status, attempt: kept.attempt, since: kept.since }
 }
 
+data DiskCopyView is Json { disk: Text, status: DiskCopyStatus, at: Text?, to: Text? }
+
+fn disk_copy_view(label: Str, on_disk: DiskCopy, disk: Disk) -> DiskCopyView {
+  status = custody.status_of(on_disk, disk)
+  DiskCopyView { disk: label, status, at: disk.location(), to: disk.destination() }
+}
+
 type Status = waiting | clearable | cleared | at_risk
 
 table status_of(is_held: Bool, is_safe: Bool) -> Status {
@@ -58,6 +66,7 @@ data FileView is Json {
   status: Status,
   confirmed_sites: List<Text>,
   site_copies: List<SiteCopyView>,
+  disk_copies: List<DiskCopyView>,
 }
 
 fn file_view(state: State, name: Str, file: Exposure) -> FileView {
@@ -73,6 +82,9 @@ fn file_view(state: State, name: Str, file: Exposure) -> FileView {
     status: status_of(file.is_held(), state.is_safe(file)),
     confirmed_sites: custody.confirmed_sites(file).keys().sorted(),
     site_copies: file.site_copies.map((site, kept) => site_copy_view(site, kept)),
+    disk_copies: file.disk_copies.map((label, on_disk) => {
+      disk_copy_view(label, on_disk, state.disk_of_copy(label))
+    }),
   }
 }
 

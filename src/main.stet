@@ -14,6 +14,7 @@ import ./clearing
 import ./disks
 import ./errors
 import ./files
+import ./loads
 import ./receipts
 import ./state { admin_role, database }
 
@@ -23,6 +24,7 @@ fn add_routes(edit router: http.Router<Text>) {
   receipts.add_routes(edit router)
   clearing.add_routes(edit router)
   disks.add_routes(edit router)
+  loads.add_routes(edit router)
   router.health("/healthz", () => true)
 }
 

@@ -138,3 +138,13 @@ pub fn Mountain.drive(self, label: Str, to: Str) {
   @depart(label, to)
   @arrive(label, to)
 }
+
+pub fn Mountain.load(self, label: Str, names: [Str]) -> Reply {
+  body = json.object().put("trip", @trip_of(label)).put("files", names).finish()
+  @technician.post("/disks/{label}/files", body)
+}
+
+// The status of the file's copy on its first disk.
+pub fn Mountain.disk_status_of(self, name: Str) -> Text {
+  @operator.get("/files/{name}").text_at("disk_copies.0.status")
+}

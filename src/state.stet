@@ -39,7 +39,8 @@ pub type SiteCount = Int where it >= 1
 pub data Policy is Json { required_sites: SiteCount = 2, capacity_bytes: Size = 1_000_000_000_000 }
 
 pub data FileIndexes {
-  held: store.Index<Bool>,  // It also totals the files' sizes.
+  held: store.Index<Bool>,         // It also totals the files' sizes.
+  load: store.Index<(Text, Int)>,  // by disk and its load, with sizes too
   night: store.Index<Date>,
 }
 
@@ -47,6 +48,9 @@ FileIndexes is store.Indexes<Text, Exposure> {
   fn add_keys(edit self, _name: Text, file: Exposure) {
     @held.add_amount(file.is_held(), file.fingerprint.size)
     @night.add(file.night)
+    for label, on_disk in file.disk_copies {
+      @load.add_amount((label, on_disk.load), file.fingerprint.size)
+    }
   }
 }
 
@@ -89,6 +93,18 @@ pub fn State.disk_on_trip(self, label: Str, trip: Int) -> Disk {
   }
 
   disk
+}
+
+pub fn State.disk_of_copy(self, label: Str) -> Disk {
+  @disks.get(label) else panic("a disk is never removed")
+}
+
+pub fn State.bytes_on(self, label: Str, disk: Disk) -> Size {
+  @files.sum_by(it => it.load, (label, disk.load))
+}
+
+pub fn State.count_on(self, label: Str, disk: Disk) -> Int {
+  @files.count_by(it => it.load, (label, disk.load))
 }
 
 pub fn State.used_bytes(self) -> Size { @files.sum_by(it => it.held, true) }

@@ -1,0 +1,67 @@
+// The routes for what's on a disk.
+import error
+import json { Json }
+import server/http { Request, Response, SignedIn }
+import server/verbs { Verbs }
+import ./access { Technician }
+import ./custody { DiskCopyStatus }
+import ./disks { Paging }
+import ./errors
+import ./exposure { DiskCopy }
+import ./names { FileNames }
+import ./state { database }
+
+// A wipe looks at each file on the disk, and other changes wait for it.
+const max_files_per_disk = 100_000
+
+pub fn add_routes(edit router: http.Router<Text>) {
+  router.write("POST /disks/:label/files", load)
+  router.read("GET /disks/:label/files", show_manifest)
+}
+
+data Loading is Json { trip: Int, files: FileNames }
+
+fn load(technician: Technician, request: Request, label: Str, loading: Loading) -> Response {
+  database.write(request, technician.caller, (state, tx) => {
+    tx.allow_when_full()
+    disk = state.disk_on_trip(label, loading.trip)
+    if disk.place != :at(:summit) { fail errors.wrong_place(disk.place) }
+
+    for name in loading.files {
+      var file = state.named_file(name)
+      if not file.is_held() {
+        fail errors.about_file(error.conflict("That file has been cleared.", code: "cleared"), name)
+      }
+
+      file.disk_copies[label] = DiskCopy { load: disk.load, check: :unchecked }
+      state.files.put(name, file)
+    }
+
+    if state.bytes_on(label, disk) > disk.capacity_bytes {
+      fail error.conflict("Those files don't fit on the disk.", code: "disk_full")
+    }
+
+    if state.count_on(label, disk) > max_files_per_disk {
+      fail error.conflict("A disk takes {max_files_per_disk} files at most.", code: "disk_full")
+    }
+
+    http.json_of(200, disks.disk_view(state, label, disk))
+  })
+}
+
+data ManifestLine is Json { name: Text, size: Int, sha256: Text, status: DiskCopyStatus }
+data Manifest is Json { trip: Int, files: List<ManifestLine>, next: Text? }
+
+fn show_manifest(_: SignedIn<Text>, request: Request, label: Str, paging: Paging) -> Manifest {
+  database.read(request, state => {
+    disk = error.found(state.disks.get(label))
+    loaded = state.files.all_with_key(it => it.load, (label, disk.load))
+    page = loaded.page(paging.from, paging.limit, (name, file) => {
+      on_disk = file.disk_copies.get(label) else panic("the index has only the disk's files")
+      status = custody.status_of(on_disk, disk)
+      ManifestLine { name, size: file.fingerprint.size, sha256: file.fingerprint.sha256, status }
+    })
+
+    Manifest { trip: disk.trip, files: page.items, next: page.next }
+  })
+}
