@@ -24,13 +24,14 @@ pub type Standing = confirmed | mismatched | lost
 // quotes an attempt, and bad news about the copy starts the next attempt.
 pub data SiteCopy { standing: Standing, attempt: Int, since: Moment }
 
-pub type Check = unchecked
+// A check that passed speaks only for the trip that its receipt quoted.
+pub type Check = unchecked | passed(site: Text, trip: Int) | failed
 
 // The copy on a portable disk. Where it is, and whether it's still there, is up to the disk's row.
 pub data DiskCopy { load: Int, check: Check }
 
 // What came of one line of a site's report.
-pub type Verdict = confirmed | mismatch | stale | withdrawn | unknown_file
+pub type Verdict = confirmed | mismatch | stale | damaged | withdrawn | not_on_disk | unknown_file
 
 pub data Exposure {
   fingerprint: Fingerprint,
@@ -91,4 +92,40 @@ pub fn Exposure.take_loss(edit self, site: Str, now: Moment) {
 
 fn Exposure.withdraw(edit self, site: Str, standing: Standing, now: Moment) {
   @site_copies[site] = SiteCopy { standing, attempt: @attempt_at(site) + 1, since: now }
+}
+
+// Takes a site's word on the copy in a disk's `load`. A copy that has failed stays failed until
+// it's loaded again, so a good receipt that was overtaken by a bad one can't undo it.
+pub fn Exposure.take_disk_receipt(
+  edit self,
+  label: Str,
+  load: Int,
+  trip: Int,
+  site: Str,
+  found: Fingerprint,
+) -> Verdict {
+  spec original = old @fingerprint
+  spec matches = found.size == original.size and found.sha256 == original.sha256
+  spec earlier = (old @disk_copies).get(label)
+  claim (result == :confirmed) == (matches and earlier?.load == load and earlier?.check != :failed)
+  claim if result == :confirmed {
+    @disk_copies.get(label)?.check is some(:passed(checker, quoted))
+      and checker == site
+      and quoted == trip
+  } else if earlier?.load == load {
+    @disk_copies.get(label)?.check == :failed
+  } else {
+    @disk_copies.get(label) == earlier
+  }
+
+  on_disk = @disk_copies.get(label) else return :not_on_disk
+  if on_disk.load != load { return :not_on_disk }
+  if found != @fingerprint {
+    @disk_copies[label] = DiskCopy { load, check: :failed }
+    return :mismatch
+  }
+
+  if on_disk.check == :failed { return :damaged }
+  @disk_copies[label] = DiskCopy { load, check: :passed(site, trip) }
+  :confirmed
 }

@@ -80,10 +80,10 @@ fn file_view(state: State, name: Str, file: Exposure) -> FileView {
     received_at: file.received_at,
     cleared_at: file.cleared_at,
     status: status_of(file.is_held(), state.is_safe(file)),
-    confirmed_sites: custody.confirmed_sites(file).keys().sorted(),
+    confirmed_sites: custody.confirmed_sites(file, state.disks).keys().sorted(),
     site_copies: file.site_copies.map((site, kept) => site_copy_view(site, kept)),
     disk_copies: file.disk_copies.map((label, on_disk) => {
-      disk_copy_view(label, on_disk, state.disk_of_copy(label))
+      disk_copy_view(label, on_disk, custody.disk_named(label, state.disks))
     }),
   }
 }

@@ -1,5 +1,7 @@
 import server/scenarios
-import ./scene { confirm, new_account, receipt, sha256_of, with_mountain }
+import ./scene {
+  Mountain, check_disk, confirm, new_account, receipt, refusal, sha256_of, verdict, with_mountain,
+}
 
 with scenarios
 
@@ -64,5 +66,86 @@ test "a site can't speak for another" {
     expect mountain.lyon.post("/sites/tucson/losses", `{"files":["a"]}`).status() == 403
     expect mountain.operator.post("/sites/tuscon/losses", `{"files":["a"]}`).status() == 404
     expect mountain.operator.post("/receipts", receipt("a", "starlight")).status() == 403
+  })
+}
+
+// The file "a" is on disk d1, which is still at the summit.
+fn with_loaded_disk(scene: fn(Mountain)) {
+  with_mountain(mountain => {
+    mountain.expose("a", "starlight")
+    mountain.new_disk("d1")
+    expect mountain.load("d1", ["a"]).status() == 200
+    scene(mountain)
+  })
+}
+
+test "a disk counts only once it has arrived, and its site has checked it" {
+  with_loaded_disk(mountain => {
+    expect refusal(check_disk(mountain.tucson, "d1", 0, "a", "starlight")) == "409 at_summit"
+    mountain.depart("d1", "tucson")
+    expect refusal(check_disk(mountain.tucson, "d1", 1, "a", "starlight")) == "409 in_transit"
+    mountain.arrive("d1", "tucson")
+    expect refusal(check_disk(mountain.lyon, "d1", 1, "a", "starlight")) == "403 other_site"
+    expect mountain.sites_of("a") == "[]"
+
+    expect verdict(check_disk(mountain.tucson, "d1", 1, "a", "starlight")) == "confirmed"
+    expect mountain.sites_of("a") == `["tucson"]` and mountain.disk_status_of("a") == "confirmed"
+
+    // A disk and an archive under one roof are one site.
+    _ = confirm(mountain.tucson, "a", "starlight")
+    expect mountain.status_of("a") == "waiting"
+    _ = confirm(mountain.lyon, "a", "starlight")
+    expect mountain.status_of("a") == "clearable"
+  })
+}
+
+test "one disk can't count for two sites by visiting both" {
+  with_loaded_disk(mountain => {
+    mountain.drive("d1", "tucson")
+    _ = check_disk(mountain.tucson, "d1", 1, "a", "starlight")
+    mountain.drive("d1", "lyon")
+    _ = check_disk(mountain.lyon, "d1", 2, "a", "starlight")
+    expect mountain.sites_of("a") == `["lyon"]` and mountain.clear("a").int_at("kept.size") == 1
+  })
+}
+
+test "a disk that leaves or is lost stops counting, and its old receipt is no good on its return" {
+  with_loaded_disk(mountain => {
+    mountain.drive("d1", "tucson")
+    _ = check_disk(mountain.tucson, "d1", 1, "a", "starlight")
+    _ = confirm(mountain.lyon, "a", "starlight")
+    expect mountain.status_of("a") == "clearable"
+
+    if each(true, false) {
+      mountain.depart("d1", "serena")
+    } else {
+      _ = mountain.report("d1", "loss")
+    }
+
+    expect mountain.clear("a").int_at("kept.size") == 1
+
+    mountain.arrive("d1", "tucson")
+    expect refusal(check_disk(mountain.tucson, "d1", 1, "a", "starlight")) == "409 wrong_trip"
+    expect mountain.sites_of("a") == `["lyon"]`
+    expect verdict(check_disk(mountain.tucson, "d1", 2, "a", "starlight")) == "confirmed"
+    expect mountain.clear("a").int_at("cleared.size") == 1
+  })
+}
+
+test "a disk's receipt can't vouch for a file that wasn't loaded, or one that failed its check" {
+  with_loaded_disk(mountain => {
+    mountain.expose("b", "moonlight")
+    mountain.drive("d1", "tucson")
+    expect verdict(check_disk(mountain.tucson, "d1", 1, "b", "moonlight")) == "not_on_disk"
+    expect verdict(check_disk(mountain.tucson, "d1", 1, "z", "moonlight")) == "unknown_file"
+    expect verdict(check_disk(mountain.tucson, "d1", 1, "a", "starblight")) == "mismatch"
+    expect verdict(check_disk(mountain.tucson, "d1", 1, "a", "starlight")) == "damaged"
+    expect mountain.sites_of("a") == "[]" and mountain.sites_of("b") == "[]"
+
+    // Loading it again writes a new copy.
+    mountain.drive("d1", "summit")
+    _ = mountain.load("d1", ["a"])
+    mountain.drive("d1", "tucson")
+    expect verdict(check_disk(mountain.tucson, "d1", 3, "a", "starlight")) == "confirmed"
   })
 }

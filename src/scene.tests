@@ -148,3 +148,12 @@ pub fn Mountain.load(self, label: Str, names: [Str]) -> Reply {
 pub fn Mountain.disk_status_of(self, name: Str) -> Text {
   @operator.get("/files/{name}").text_at("disk_copies.0.status")
 }
+
+// Sends a receipt for one file on a disk.
+pub fn check_disk(archive: TestClient, label: Str, trip: Int, name: Str, contents: Str) -> Reply {
+  line =
+    json.object().put("name", name).put("size", contents.size).put("sha256", sha256_of(contents))
+  archive.post("/disks/{label}/receipts", "\{\"trip\":{trip},\"files\":[{line.finish()}]}")
+}
+
+pub fn verdict(reply: Reply) -> Text { reply.text_at("files.0.verdict") }

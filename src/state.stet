@@ -58,7 +58,7 @@ FileIndexes is store.Indexes<Text, Exposure> {
 pub type State {
   pub accounts: store.Table<Text, Account, store.InMemory, AccountIndexes> = store.Table(),
   pub disk_log: store.Table<(Text, Text), LogEntry> = store.Table(),  // by disk, oldest first
-  pub disks: store.Table<Text, Disk> = store.Table(),
+  pub disks: custody.Disks = store.Table(),
   pub files: store.Table<Text, Exposure, store.InMemory, FileIndexes> = store.Table(),
   pub policy: Policy = Policy {},
   pub sites: store.Table<Text, Site> = store.Table(),
@@ -87,16 +87,14 @@ pub fn State.named_file(self, name: Str) -> Exposure {
 
 // The disk that a report is about, unless the report is from another trip.
 pub fn State.disk_on_trip(self, label: Str, trip: Int) -> Disk {
+  claim if succeeds { result.trip == trip and @disks.row(label) == result }
+
   disk = error.found(@disks.get(label))
   if disk.trip != trip {
     fail error.conflict("The disk is on trip {disk.trip}.", code: "wrong_trip")
   }
 
   disk
-}
-
-pub fn State.disk_of_copy(self, label: Str) -> Disk {
-  @disks.get(label) else panic("a disk is never removed")
 }
 
 pub fn State.bytes_on(self, label: Str, disk: Disk) -> Size {
@@ -114,7 +112,7 @@ pub fn State.room(self) -> Int { @policy.capacity_bytes - @used_bytes() }
 
 // Whether enough separate sites have confirmed the file for the mountain to do without it.
 pub fn State.is_safe(self, file: Exposure) -> Bool {
-  custody.confirmed_sites(file).size >= @policy.required_sites
+  custody.confirmed_sites(file, @disks).size >= @policy.required_sites
 }
 
 pub State is saved_state.Stored {
@@ -184,6 +182,25 @@ pub State is saved_state.Stored {
 
     kept_attempts = tx.keeps_rule("an attempt that has ended never resumes", attempts_only_rise)
     proved require kept_attempts
+
+    checks_are_current = files.all_changes(before.files, (_, was, now) => {
+      file = now else return true
+      file.disk_copies.all((label, on_disk) => {
+        :passed(site, trip) = on_disk.check else return true
+        if was is some(earlier) and earlier.disk_copies.get(label) == on_disk { return true }
+        disk = disks.get(label) else return false
+        speaker == site
+          and disk.place == :at(:site(site))
+          and disk.trip == trip
+          and disk.load == on_disk.load
+      })
+    })
+
+    kept_checks = tx.keeps_rule(
+      "only the site that has a disk checks it, on its current trip",
+      checks_are_current,
+    )
+    proved require kept_checks
 
     trips_are_final = disks.all_changes(before.disks, (_, was, now) => {
       disk = now else return false
