@@ -41,15 +41,17 @@ pub fn disk_named(label: Str, disks: Disks) -> Disk {
   disks.get(label) else panic("a disk is never removed")
 }
 
-pub type DiskCopyStatus = at_summit | in_transit | unchecked | confirmed | damaged | lost
+pub type DiskCopyStatus = at_summit | in_transit | unchecked | confirmed | damaged | lost | wiped
 
 pub fn status_of(on_disk: DiskCopy, disk: Disk) -> DiskCopyStatus {
+  if on_disk.load != disk.load { return :wiped }
   if on_disk.check == :failed { return :damaged }
   match disk.place {
     :at(:summit) => :at_summit
-    :at(:site(site)) => {
-      is_checked = on_disk.load == disk.load and on_disk.check == :passed(site, disk.trip)
-      if is_checked { :confirmed } else { :unchecked }
+    :at(:site(site)) => if on_disk.check == :passed(site, disk.trip) {
+      :confirmed
+    } else {
+      :unchecked
     }
     :bound_for(_) => :in_transit
     :lost => :lost

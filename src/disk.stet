@@ -30,7 +30,7 @@ pub fn Disk.destination(self) -> Text? {
   if @place is :bound_for(stop) { stop.name() } else { none }
 }
 
-pub type Event = departure(to: Stop) | arrival(at: Stop) | loss
+pub type Event = departure(to: Stop) | arrival(at: Stop) | loss | wipe
 
 // Returns none if the event can't happen where the disk is. A lost disk that turns up "arrives".
 pub fn Disk.after(self, event: Event) -> Disk? {
@@ -39,11 +39,15 @@ pub fn Disk.after(self, event: Event) -> Disk? {
   }
 
   claim if result is some(next) and event is :departure(_) | :loss { next.place is not :at(_) }
+  claim if result is some(next) {
+    next.load == @load + if event is :wipe { 1 } else { 0 }
+  }
 
   match (event, @place) {
     (:departure(to), :at(_)) => Disk { ..self, place: :bound_for(to), trip: @trip + 1 }
     (:arrival(stop), :bound_for(_) | :lost) => Disk { ..self, place: :at(stop) }
     (:loss, :at(_) | :bound_for(_)) => Disk { ..self, place: :lost, trip: @trip + 1 }
+    (:wipe, :at(_)) => Disk { ..self, trip: @trip + 1, load: @load + 1 }
     else => none
   }
 }

@@ -17,6 +17,7 @@ pub fn add_routes(edit router: http.Router<Text>) {
   router.write("POST /disks/:label/departure", depart)
   router.write("POST /disks/:label/arrival", arrive)
   router.write("POST /disks/:label/loss", lose)
+  router.write("POST /disks/:label/wipe", wipe)
 }
 
 pub type Status = at_summit | in_transit | at_site | lost
@@ -94,6 +95,11 @@ fn lose(courier: Courier, request: Request, label: Str, body: OnTrip) -> Respons
   report(courier, request, label, body.trip, :loss)
 }
 
+// This is asked before the disk is erased, and its success is the permission to erase it.
+fn wipe(courier: Courier, request: Request, label: Str, body: OnTrip) -> Response {
+  report(courier, request, label, body.trip, :wipe)
+}
+
 fn report(courier: Courier, request: Request, label: Str, trip: Int, event: Event) -> Response {
   database.write(request, courier.caller, (state, tx) => {
     tx.allow_when_full()  // Moving disks is how a full mountain gets its space back.
@@ -105,6 +111,13 @@ fn report(courier: Courier, request: Request, label: Str, trip: Int, event: Even
     state.disks.put(label, next)
     entry = LogEntry { event, trip: next.trip, account: tx.user_id, at: tx.now }
     state.disk_log.insert((label, tx.new_id()), entry)
+    if event == :wipe and state.misses_load(label, disk.load) {
+      fail error.conflict(
+        "Cleared files still need their copies on this disk.",
+        code: "still_needed",
+      )
+    }
+
     http.json_of(200, disk_view(state, label, next))
   })
 }
@@ -117,6 +130,7 @@ fn entry_view(entry: LogEntry) -> EntryView {
     :departure(_) => "departure"
     :arrival(_) => "arrival"
     :loss => "loss"
+    :wipe => "wipe"
   }
 
   place = if entry.event is :departure(stop) | :arrival(stop) { some(stop.name()) } else { none }

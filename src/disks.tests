@@ -1,6 +1,6 @@
 import tasks
 import server/scenarios
-import ./scene { refusal, with_mountain }
+import ./scene { Mountain, check_disk, confirm, refusal, verdict, with_mountain }
 
 with scenarios
 
@@ -79,5 +79,85 @@ test "when two sites report the same disk's arrival, it's at just one" {
     expect (tucson, lyon) is (200, 409) | (409, 200)
     expect mountain.operator.get("/disks/d1").text_at("at")
       == if lyon == 200 { "lyon" } else { "tucson" }
+  })
+}
+
+// The file "a" has been confirmed by Lyon's archive, and on disk d1 at Tucson, on trip 1.
+fn with_disk_at_tucson(scene: fn(Mountain)) {
+  with_mountain(mountain => {
+    mountain.expose("a", "starlight")
+    mountain.new_disk("d1")
+    _ = mountain.load("d1", ["a"])
+    mountain.drive("d1", "tucson")
+    _ = check_disk(mountain.tucson, "d1", 1, "a", "starlight")
+    _ = confirm(mountain.lyon, "a", "starlight")
+    expect mountain.status_of("a") == "clearable"
+    scene(mountain)
+  })
+}
+
+test "a late receipt doesn't vouch for a reused disk, even with the same file at the same site" {
+  with_disk_at_tucson(mountain => {
+    expect mountain.report("d1", "wipe").int_at("used_bytes") == 0
+    expect mountain.disk_status_of("a") == "wiped" and mountain.status_of("a") == "waiting"
+    expect verdict(check_disk(mountain.tucson, "d1", 2, "a", "starlight")) == "not_on_disk"
+
+    mountain.drive("d1", "summit")
+    _ = mountain.load("d1", ["a"])
+    mountain.drive("d1", "tucson")
+    expect refusal(check_disk(mountain.tucson, "d1", 1, "a", "starlight")) == "409 wrong_trip"
+    expect mountain.disk_status_of("a") == "unchecked" and mountain.status_of("a") == "waiting"
+  })
+}
+
+test "a disk isn't wiped, wherever it goes, until its cleared files are safe without it" {
+  with_disk_at_tucson(mountain => {
+    _ = mountain.clear("a")
+    expect refusal(mountain.report("d1", "wipe")) == "409 still_needed"
+    expect mountain.tucson.get("/disks/d1/files").json_at("files.0.needed") == "true"
+
+    mountain.depart("d1", "summit")
+    expect mountain.status_of("a") == "at_risk"
+    expect refusal(mountain.report("d1", "wipe")) == "409 in_transit"
+    mountain.arrive("d1", "summit")
+    expect refusal(mountain.report("d1", "wipe")) == "409 still_needed"
+
+    _ = confirm(mountain.tucson, "a", "starlight")
+    expect mountain.tucson.get("/disks/d1/files").json_at("files.0.needed") == "false"
+    expect mountain.report("d1", "wipe").status() == 200
+    expect mountain.status_of("a") == "cleared"
+  })
+}
+
+test "a damaged copy doesn't keep a disk from being wiped" {
+  with_disk_at_tucson(mountain => {
+    _ = mountain.clear("a")
+    _ = check_disk(mountain.tucson, "d1", 1, "a", "starblight")
+    expect mountain.report("d1", "wipe").status() == 200 and mountain.status_of("a") == "at_risk"
+  })
+}
+
+test "a wipe that's delivered twice doesn't erase the next load" {
+  with_mountain(mountain => {
+    mountain.expose("a", "starlight")
+    mountain.new_disk("d1")
+    expect mountain.technician.post("/disks/d1/wipe", `{"trip":0}`).status() == 200
+    _ = mountain.load("d1", ["a"])
+    expect refusal(mountain.technician.post("/disks/d1/wipe", `{"trip":0}`)) == "409 wrong_trip"
+    expect mountain.disk_status_of("a") == "at_summit"
+  })
+}
+
+test "when a wipe and a clearing each rely on the other's copy, just one goes ahead" {
+  with_disk_at_tucson(mountain => {
+    (wiping, clearing) = simulate(
+      only: [],
+      () => tasks.all(
+        () => mountain.tucson.post("/disks/d1/wipe", `{"trip":1}`),
+        () => mountain.clear("a"),
+      ),
+    )
+
+    expect (wiping.status(), clearing.int_at("cleared.size")) is (200, 0) | (409, 1)
   })
 }

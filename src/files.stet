@@ -42,6 +42,10 @@ data DiskCopyView is Json { disk: Text, status: DiskCopyStatus, at: Text?, to: T
 
 fn disk_copy_view(label: Str, on_disk: DiskCopy, disk: Disk) -> DiskCopyView {
   status = custody.status_of(on_disk, disk)
+  if status == :wiped {
+    return DiskCopyView { disk: label, status, at: none, to: none }
+  }
+
   DiskCopyView { disk: label, status, at: disk.location(), to: disk.destination() }
 }
 

@@ -49,17 +49,31 @@ fn load(technician: Technician, request: Request, label: Str, loading: Loading) 
   })
 }
 
-data ManifestLine is Json { name: Text, size: Int, sha256: Text, status: DiskCopyStatus }
+// A file is `needed` if it stops the disk from being wiped.
+data ManifestLine is Json {
+  name: Text,
+  size: Int,
+  sha256: Text,
+  status: DiskCopyStatus,
+  needed: Bool,
+}
+
 data Manifest is Json { trip: Int, files: List<ManifestLine>, next: Text? }
 
 fn show_manifest(_: SignedIn<Text>, request: Request, label: Str, paging: Paging) -> Manifest {
   database.read(request, state => {
     disk = error.found(state.disks.get(label))
+    wiped = state.if_wiped(label, disk)
     loaded = state.files.all_with_key(it => it.load, (label, disk.load))
     page = loaded.page(paging.from, paging.limit, (name, file) => {
       on_disk = file.disk_copies.get(label) else panic("the index has only the disk's files")
-      status = custody.status_of(on_disk, disk)
-      ManifestLine { name, size: file.fingerprint.size, sha256: file.fingerprint.sha256, status }
+      ManifestLine {
+        name,
+        size: file.fingerprint.size,
+        sha256: file.fingerprint.sha256,
+        status: custody.status_of(on_disk, disk),
+        needed: wiped.misses_copy(file, label),
+      }
     })
 
     Manifest { trip: disk.trip, files: page.items, next: page.next }

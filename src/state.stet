@@ -115,6 +115,28 @@ pub fn State.is_safe(self, file: Exposure) -> Bool {
   custody.confirmed_sites(file, @disks).size >= @policy.required_sites
 }
 
+// Whether the file was cleared, and is short of sites now that the copy on this disk is wiped. A
+// copy counts here even if it was never checked, since it may be the last one.
+pub fn State.misses_copy(self, file: Exposure, label: Str) -> Bool {
+  not file.is_held() and file.disk_copies.get(label)?.check != :failed and not @is_safe(file)
+}
+
+// Whether any file misses the copy that it had in a load which has been wiped.
+pub fn State.misses_load(self, label: Str, load: Int) -> Bool {
+  for row in @files.all_with_key(it => it.load, (label, load)) {
+    if @misses_copy(row.value(), label) { return true }
+  }
+
+  false
+}
+
+// What would be saved if the disk were wiped. The tables are shared, so this costs little.
+pub fn State.if_wiped(self, label: Str, disk: Disk) -> State {
+  var wiped = copy self
+  wiped.disks.put(label, Disk { ..disk, load: disk.load + 1 })
+  wiped
+}
+
 pub State is saved_state.Stored {
   keeps_files = true
 
@@ -213,6 +235,17 @@ pub State is saved_state.Stored {
     kept_trips =
       tx.keeps_rule("a disk that leaves a place never resumes that trip", trips_are_final)
     proved require kept_trips
+
+    wipes_are_safe = disks.all_changes(before.disks, (label, was, now) => {
+      (some(earlier), some(disk)) = (was, now) else return true
+      disk.load == earlier.load
+        or (disk.load > earlier.load
+          and disk.trip > earlier.trip
+          and not after.misses_load(label, earlier.load))
+    })
+
+    kept_wipes = tx.keeps_rule("no wipe takes a copy that a cleared file needs", wipes_are_safe)
+    proved require kept_wipes
 
     tx.guard_rule("a disk's history is fixed", disk_log.all_old_rows(before.disk_log, _ => false))
   }
