@@ -36,6 +36,30 @@ pub fn confirmed_sites(file: Exposure, disks: Disks) -> Set<Text> {
   sites
 }
 
+// A disk that's in transit, lost, at the summit or wiped, or that was last checked on another trip,
+// makes no difference: the file has the same sites as if it had never been on that disk.
+pub proof fn idle_disk_adds_no_site(file: Exposure, without: Exposure, label: Text, disks: Disks) {
+  require identical(without.site_copies, file.site_copies), not without.disk_copies.has(label)
+  require every other: Text {
+    if other != label {
+      without.disk_copies.get(other) == file.disk_copies.get(other)
+    }
+  }
+
+  require disks.row(label) is some(disk)
+    and file.disk_copies.get(label) is some(on_disk)
+    and (disk.place is :bound_for(_) | :lost | :at(:summit)
+      or on_disk.load != disk.load
+      or (on_disk.check is :passed(_, trip) and trip != disk.trip))
+  claim every site: Text { vouches(site, file, disks) == vouches(site, without, disks) }
+}
+
+// However many sites have checked it, one disk is never two of a file's sites.
+pub proof fn one_disk_is_one_site(file: Exposure, label: Text, a: Text, b: Text, disks: Disks) {
+  require file.site_copies.is_empty(), every other, _ in file.disk_copies { other == label }
+  claim if vouches(a, file, disks) and vouches(b, file, disks) { a == b }
+}
+
 // The disk that a copy is on.
 pub fn disk_named(label: Str, disks: Disks) -> Disk {
   disks.get(label) else panic("a disk is never removed")

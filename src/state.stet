@@ -46,6 +46,8 @@ pub data FileIndexes {
 
 FileIndexes is store.Indexes<Text, Exposure> {
   fn add_keys(edit self, _name: Text, file: Exposure) {
+    claim every label, on_disk in file.disk_copies { @load.has((label, on_disk.load)) }
+
     @held.add_amount(file.is_held(), file.fingerprint.size)
     @night.add(file.night)
     for label, on_disk in file.disk_copies {
@@ -112,7 +114,26 @@ pub fn State.room(self) -> Int { @policy.capacity_bytes - @used_bytes() }
 
 // Whether enough separate sites have confirmed the file for the mountain to do without it.
 pub fn State.is_safe(self, file: Exposure) -> Bool {
-  custody.confirmed_sites(file, @disks).size >= @policy.required_sites
+  claim result == (custody.confirmed_sites(file, @disks).size >= @policy.required_sites)
+
+  // No policy lets the only copy go, and two required sites are never one site counted twice.
+  claim if result {
+    any site: Text { custody.vouches(site, file, @disks) }
+  }
+
+  claim if result and @policy.required_sites >= 2 {
+    any a: Text {
+      any b: Text {
+        a != b and custody.vouches(a, file, @disks) and custody.vouches(b, file, @disks)
+      }
+    }
+  }
+
+  sites = custody.confirmed_sites(file, @disks)
+  spec listed = sites.keys()
+  prove if sites.size >= 1 { sites.has(listed[0]) }
+  prove if sites.size >= 2 { sites.has(listed[1]) and listed[0] != listed[1] }
+  sites.size >= @policy.required_sites
 }
 
 // Whether the file was cleared, and is short of sites now that the copy on this disk is wiped. A
@@ -123,6 +144,18 @@ pub fn State.misses_copy(self, file: Exposure, label: Str) -> Bool {
 
 // Whether any file misses the copy that it had in a load which has been wiped.
 pub fn State.misses_load(self, label: Str, load: Int) -> Bool {
+  claim if not result {
+    every name: Text {
+      if @files.row(name) is some(file)
+          and file.local is none
+          and file.disk_copies.get(label) is some(on_disk)
+          and on_disk.load == load
+          and on_disk.check != :failed {
+        @is_safe(file)
+      }
+    }
+  }
+
   for row in @files.all_with_key(it => it.load, (label, load)) {
     if @misses_copy(row.value(), label) { return true }
   }
