@@ -18,7 +18,7 @@ pub fn Fingerprint.of(file: attachments.File) -> Fingerprint {
   Fingerprint { size: file.blob.size, sha256: file.sha256 }
 }
 
-pub type Standing = confirmed | mismatched | lost
+pub type Standing = pulling(until: Moment) | confirmed | mismatched | lost
 
 // The copy in a site's own storage. Receipts can arrive late, twice or out of order, so each one
 // quotes an attempt, and bad news about the copy starts the next attempt.
@@ -57,6 +57,17 @@ pub fn Exposure.is_archived_at(self, site: Str) -> Bool {
 }
 
 pub fn Exposure.attempt_at(self, site: Str) -> Int { @site_copies.get(site)?.attempt else 1 }
+
+pub fn Exposure.start_pickup(edit self, site: Str, now: Moment, until: Moment) {
+  claim @is_archived_at(site) == (old self).is_archived_at(site)
+
+  if @is_archived_at(site) { return }
+  @site_copies[site] = SiteCopy {
+    standing: :pulling(until),
+    attempt: @attempt_at(site),
+    since: now,
+  }
+}
 
 // A mismatch is believed whichever attempt it quotes, since the worst that a late one can do is to
 // keep a file on the mountain for longer.

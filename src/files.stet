@@ -28,8 +28,9 @@ pub fn add_routes(edit router: http.Router<Text>) {
 
 data SiteCopyView is Json { site: Text, status: Literal, attempt: Int, since: Moment }
 
-fn site_copy_view(site: Str, kept: SiteCopy) -> SiteCopyView {
+fn site_copy_view(site: Str, kept: SiteCopy, now: Moment) -> SiteCopyView {
   status: Literal = match kept.standing {
+    :pulling(until) => if now < until { "pulling" } else { "lapsed" }
     :confirmed => "confirmed"
     :mismatched => "mismatched"
     :lost => "lost"
@@ -73,7 +74,7 @@ data FileView is Json {
   disk_copies: List<DiskCopyView>,
 }
 
-fn file_view(state: State, name: Str, file: Exposure) -> FileView {
+fn file_view(state: State, name: Str, file: Exposure, now: Moment) -> FileView {
   FileView {
     name,
     size: file.fingerprint.size,
@@ -85,7 +86,7 @@ fn file_view(state: State, name: Str, file: Exposure) -> FileView {
     cleared_at: file.cleared_at,
     status: status_of(file.is_held(), state.is_safe(file)),
     confirmed_sites: custody.confirmed_sites(file, state.disks).keys().sorted(),
-    site_copies: file.site_copies.map((site, kept) => site_copy_view(site, kept)),
+    site_copies: file.site_copies.map((site, kept) => site_copy_view(site, kept, now)),
     disk_copies: file.disk_copies.map((label, on_disk) => {
       disk_copy_view(label, on_disk, custody.disk_named(label, state.disks))
     }),
@@ -93,7 +94,8 @@ fn file_view(state: State, name: Str, file: Exposure) -> FileView {
 }
 
 fn show(_: SignedIn<Text>, request: Request, name: Str) -> FileView {
-  database.read(request, state => file_view(state, name, error.found(state.files.get(name))))
+  now = Clock.now()
+  database.read(request, state => file_view(state, name, error.found(state.files.get(name)), now))
 }
 
 data Search is http.Query {
@@ -106,28 +108,29 @@ data Search is http.Query {
 data Files is Json { files: List<FileView>, next: Text? }
 
 fn list(_: SignedIn<Text>, request: Request, search: Search) -> Files {
+  now = Clock.now()
   database.read(request, state => {
     page = match (search.night, search.status) {
       (some(night), _) => state.files
         .all_with_key(it => it.night, night)
-        .page(search.from, search.limit, (name, file) => search.view(state, name, file))
+        .page(search.from, search.limit, (name, file) => search.view(state, name, file, now))
       (none, some(status)) => state.files
         .all_with_key(it => it.held, status is :waiting | :clearable)
-        .page(search.from, search.limit, (name, file) => search.view(state, name, file))
+        .page(search.from, search.limit, (name, file) => search.view(state, name, file, now))
       (none, none) => state.files.all()
-        .page(search.from, search.limit, (name, file) => search.view(state, name, file))
+        .page(search.from, search.limit, (name, file) => search.view(state, name, file, now))
     }
 
     Files { files: page.items, next: page.next }
   })
 }
 
-fn Search.view(self, state: State, name: Str, file: Exposure) -> FileView? {
+fn Search.view(self, state: State, name: Str, file: Exposure, now: Moment) -> FileView? {
   if @status is some(wanted) and status_of(file.is_held(), state.is_safe(file)) != wanted {
     return none
   }
 
-  file_view(state, name, file)
+  file_view(state, name, file, now)
 }
 
 // The instrument gives the checksum, or a file that was damaged on its way here would become the
@@ -187,7 +190,7 @@ fn accept(
       state.files.put(name, file)
     }
 
-    return http.json_of(200, file_view(state, name, file))
+    return http.json_of(200, file_view(state, name, file, tx.now))
   }
 
   check_room(state, fingerprint.size)
@@ -201,7 +204,7 @@ fn accept(
   }
 
   state.files.insert(name, file)
-  Created(file_view(state, name, file)).respond()
+  Created(file_view(state, name, file, tx.now)).respond()
 }
 
 fn check_room(state: State, size: Int) {

@@ -28,11 +28,7 @@ fn load(technician: Technician, request: Request, label: Str, loading: Loading) 
     if disk.place != :at(:summit) { fail errors.wrong_place(disk.place) }
 
     for name in loading.files {
-      var file = state.named_file(name)
-      if not file.is_held() {
-        fail errors.about_file(error.conflict("That file has been cleared.", code: "cleared"), name)
-      }
-
+      var file = state.held_file(name)
       file.disk_copies[label] = DiskCopy { load: disk.load, check: :unchecked }
       state.files.put(name, file)
     }

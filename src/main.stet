@@ -15,6 +15,7 @@ import ./disks
 import ./errors
 import ./files
 import ./loads
+import ./pickups
 import ./receipts
 import ./state { admin_role, database }
 
@@ -25,6 +26,7 @@ fn add_routes(edit router: http.Router<Text>) {
   clearing.add_routes(edit router)
   disks.add_routes(edit router)
   loads.add_routes(edit router)
+  pickups.add_routes(edit router)
   router.health("/healthz", () => true)
 }
 

@@ -87,6 +87,15 @@ pub fn State.named_file(self, name: Str) -> Exposure {
   )
 }
 
+pub fn State.held_file(self, name: Str) -> Exposure {
+  file = @named_file(name)
+  if not file.is_held() {
+    fail errors.about_file(error.conflict("That file has been cleared.", code: "cleared"), name)
+  }
+
+  file
+}
+
 // The disk that a report is about, unless the report is from another trip.
 pub fn State.disk_on_trip(self, label: Str, trip: Int) -> Disk {
   claim if succeeds { result.trip == trip and @disks.row(label) == result }
