@@ -60,6 +60,29 @@ pub proof fn one_disk_is_one_site(file: Exposure, label: Text, a: Text, b: Text,
   claim if vouches(a, file, disks) and vouches(b, file, disks) { a == b }
 }
 
+// The sites that a copy is on its way to, or has reached on a disk that's still to be checked. This
+// only orders the queue, and never makes a file safe.
+pub fn expected_sites(file: Exposure, disks: Disks, now: Moment) -> Set<Text> {
+  var sites = Set<Text>()
+  for site, kept in file.site_copies {
+    if kept.standing is :pulling(until) and now < until { sites.add(site) }
+  }
+
+  for label, on_disk in file.disk_copies {
+    disk = disk_named(label, disks)
+    if status_of(on_disk, disk) is not :in_transit | :unchecked { continue }
+    if disk.place is :bound_for(:site(site)) | :at(:site(site)) { sites.add(site) }
+  }
+
+  sites
+}
+
+// Whether the disk has a copy that isn't known to be damaged.
+pub fn is_on_disk(file: Exposure, label: Str, disks: Disks) -> Bool {
+  on_disk = file.disk_copies.get(label) else return false
+  status_of(on_disk, disk_named(label, disks)) is not :wiped | :damaged
+}
+
 // The disk that a copy is on.
 pub fn disk_named(label: Str, disks: Disks) -> Disk {
   disks.get(label) else panic("a disk is never removed")

@@ -16,6 +16,7 @@ import ./errors
 import ./files
 import ./loads
 import ./pickups
+import ./queue
 import ./receipts
 import ./state { admin_role, database }
 
@@ -27,6 +28,7 @@ fn add_routes(edit router: http.Router<Text>) {
   disks.add_routes(edit router)
   loads.add_routes(edit router)
   pickups.add_routes(edit router)
+  queue.add_routes(edit router)
   router.health("/healthz", () => true)
 }
 

@@ -1,0 +1,84 @@
+import server/scenarios { move_clock }
+import ./scene { Mountain, check_disk, confirm, names_in, refusal, with_mountain }
+
+with scenarios
+
+fn queue(mountain: Mountain, query: Str = "") -> List<Text> {
+  names_in(mountain.operator.get("/queue?{query}"))
+}
+
+test "the fewest copies go first, then the most urgent, then the oldest" {
+  with_mountain(mountain => {
+    mountain.expose_and_confirm("a-safe", "x", "night=2027-01-01&priority=9")
+    mountain.expose("b-one-copy", "x", "night=2027-01-01&priority=9")
+    _ = confirm(mountain.lyon, "b-one-copy", "x")
+    mountain.expose("d-early", "x")
+    move_clock(1s)
+    mountain.expose("c-late", "x")
+    mountain.expose("e-old-night", "x", "night=2027-02-01")
+    mountain.expose("f-urgent", "x", "night=9999-12-31&priority=1")
+
+    expect queue(mountain) == ["f-urgent", "e-old-night", "d-early", "c-late", "b-one-copy"]
+    expect queue(mountain, "to=lyon") == ["f-urgent", "e-old-night", "d-early", "c-late"]
+    expect queue(mountain, "limit=1") == ["f-urgent"]
+    expect mountain.operator.get("/queue?limit=1").int_at("total") == 5
+  })
+}
+
+test "a file that's being pulled goes to the back, and comes forward when the pickup lapses" {
+  with_mountain(mountain => {
+    for name in ["a", "b"] { mountain.expose(name, "x") }
+    _ = confirm(mountain.lyon, "b", "x")
+    _ = mountain.tucson.post("/pickups", `{"files":["a"]}`)
+    expect queue(mountain, "to=tucson") == ["b", "a"]
+    expect queue(mountain, "to=serena") == ["a", "b"]
+    move_clock(6h)
+    expect queue(mountain, "to=tucson") == ["a", "b"]
+  })
+}
+
+test "a file on the road goes to the back, and comes forward when its copy is lost or fails" {
+  with_mountain(mountain => {
+    for name in ["a", "b"] { mountain.expose(name, "x") }
+    mountain.new_disk("d1")
+    _ = mountain.load("d1", ["a"])
+    expect queue(mountain) == ["a", "b"]
+    mountain.depart("d1", "tucson")
+    expect queue(mountain) == ["b", "a"]
+    expect mountain.operator.get("/queue").json_at("files.1.expected_sites") == `["tucson"]`
+
+    if each(true, false) {
+      _ = mountain.report("d1", "loss")
+    } else {
+      mountain.arrive("d1", "tucson")
+      expect queue(mountain) == ["b", "a"]
+      _ = check_disk(mountain.tucson, "d1", 1, "a", "y")
+    }
+
+    expect queue(mountain) == ["a", "b"]
+  })
+}
+
+test "the queue for a disk fits the room that's left, and leaves out what's already on it" {
+  with_mountain(mountain => {
+    for (name, contents) in [("a", "1234"), ("b", "1234567"), ("c", "123456"), ("d", "1")] {
+      mountain.expose(name, contents)
+    }
+
+    mountain.new_disk("d1", capacity_bytes: 10)
+    expect queue(mountain, "disk=d1") == ["a", "c"]
+    _ = mountain.load("d1", ["a"])
+    expect queue(mountain, "disk=d1") == ["c"]
+    expect queue(mountain, "disk=d1&max_bytes=5") == ["d"]
+    _ = mountain.report("d1", "wipe")
+    expect queue(mountain, "disk=d1") == ["a", "c"]
+  })
+}
+
+test "an empty mountain has an empty queue, and a misspelled site or disk is refused" {
+  with_mountain(mountain => {
+    expect mountain.operator.get("/queue").body == `{"files":[],"total":0}`
+    expect refusal(mountain.operator.get("/queue?to=lion")) == "422 unknown_site"
+    expect refusal(mountain.operator.get("/queue?disk=d9")) == "422 unknown_disk"
+  })
+}
