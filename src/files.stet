@@ -114,6 +114,8 @@ fn list(_: SignedIn<Text>, request: Request, search: Search) -> Files {
       (some(night), _) => state.files
         .all_with_key(it => it.night, night)
         .page(search.from, search.limit, (name, file) => search.view(state, name, file, now))
+      (none, some(:at_risk)) => state.cleared_with_few_archives()
+        .page(search.from, search.limit, (name, file) => search.view(state, name, file, now))
       (none, some(status)) => state.files
         .all_with_key(it => it.held, status is :waiting | :clearable)
         .page(search.from, search.limit, (name, file) => search.view(state, name, file, now))

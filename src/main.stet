@@ -19,6 +19,7 @@ import ./pickups
 import ./queue
 import ./receipts
 import ./state { admin_role, database }
+import ./tonight
 
 fn add_routes(edit router: http.Router<Text>) {
   admin.add_routes(edit router)
@@ -29,6 +30,7 @@ fn add_routes(edit router: http.Router<Text>) {
   loads.add_routes(edit router)
   pickups.add_routes(edit router)
   queue.add_routes(edit router)
+  tonight.add_routes(edit router)
   router.health("/healthz", () => true)
 }
 

@@ -39,8 +39,9 @@ pub type SiteCount = Int where it >= 1
 pub data Policy is Json { required_sites: SiteCount = 2, capacity_bytes: Size = 1_000_000_000_000 }
 
 pub data FileIndexes {
-  held: store.Index<Bool>,         // It also totals the files' sizes.
+  held: store.Index<Bool>,  // It also totals the files' sizes.
   load: store.Index<(Text, Int)>,  // by disk and its load, with sizes too
+  archives: store.Index<Int>,  // cleared files, by how many sites have them in their own storage
   night: store.Index<Date>,
 }
 
@@ -50,6 +51,10 @@ FileIndexes is store.Indexes<Text, Exposure> {
 
     @held.add_amount(file.is_held(), file.fingerprint.size)
     @night.add(file.night)
+    if not file.is_held() {
+      @archives.add(file.site_copies.count((_, kept) => kept.standing == :confirmed))
+    }
+
     for label, on_disk in file.disk_copies {
       @load.add_amount((label, on_disk.load), file.fingerprint.size)
     }
@@ -143,6 +148,16 @@ pub fn State.is_safe(self, file: Exposure) -> Bool {
   prove if sites.size >= 1 { sites.has(listed[0]) }
   prove if sites.size >= 2 { sites.has(listed[1]) and listed[0] != listed[1] }
   sites.size >= @policy.required_sites
+}
+
+// Every file that's at risk is among these, so finding them doesn't read the whole history.
+pub fn State.cleared_with_few_archives(
+  self,
+) -> store.Iter<Text, Exposure, store.InMemory, store.ByIndex<Int>> {
+  from self
+  claim not result.has_started
+
+  @files.all_by(it => it.archives).before(@policy.required_sites)
 }
 
 // Whether the file was cleared, and is short of sites now that the copy on this disk is wiped. A

@@ -1,0 +1,97 @@
+// What the night operator can clear for tonight's observing.
+import json { Json }
+import time { Date }
+import server/http { Request, SignedIn }
+import server/verbs { Verbs }
+import ./names { max_batch }
+import ./state { database, State }
+
+pub fn add_routes(edit router: http.Router<Text>) { router.read("GET /tonight", show_plan) }
+
+data Clearable { name: Text, size: Size, night: Date, received_at: Moment }
+
+// How many of the files, from the first on, it takes to free `bytes`, or all of them if they can't.
+fn count_to_free(files: [Clearable], bytes: Int) -> Size {
+  claim result <= files.size
+  claim result == files.size or files[..result].sum(file => file.size) >= bytes
+  claim result == 0 or files[..result - 1].sum(file => file.size) < bytes
+
+  var freed = 0
+  for count, file in files {
+    invariant freed == files[..count].sum(earlier => earlier.size)
+    invariant count == 0 or files[..count - 1].sum(earlier => earlier.size) < bytes
+
+    if freed >= bytes { return count }
+    freed += file.size
+  }
+
+  files.size
+}
+
+data Tally is Json { files: Int, bytes: Int }
+
+fn Tally.of(files: [Clearable]) -> Tally {
+  Tally { files: files.size, bytes: files.sum(file => file.size) }
+}
+
+data Plan is Json {
+  capacity_bytes: Int,
+  free_bytes: Int,  // negative while the capacity is below what's in use
+  waiting: Tally,
+  clearable: Tally,
+  to_clear: Tally,
+  files: List<Text>,  // the first batch of `to_clear`
+  short_bytes: Int,   // what tonight would still lack once all of `to_clear` is gone
+  at_risk_files: Int,
+}
+
+// A file on the mountain is one more copy, so given `need_bytes` this clears no more than that
+// takes, from the oldest night on.
+fn plan(state: State, need_bytes: Size?) -> Plan {
+  var clearable = List<Clearable>(), waiting = Tally { files: 0, bytes: 0 }
+  for row in state.files.all_with_key(it => it.held, true) {
+    file = row.value()
+    size = file.fingerprint.size
+    if state.is_safe(file) {
+      clearable.push(Clearable {
+        name: row.key(),
+        size,
+        night: file.night,
+        received_at: file.received_at,
+      })
+    } else {
+      waiting.files += 1
+      waiting.bytes += size
+    }
+  }
+
+  clearable.sort_by(file => (file.night, file.received_at))
+  lacking = (need_bytes else 0) - state.room()
+  count = if need_bytes is none { clearable.size } else { count_to_free(clearable, lacking) }
+  to_clear = Tally.of(clearable[..count])
+  Plan {
+    capacity_bytes: state.policy.capacity_bytes,
+    free_bytes: state.room(),
+    waiting,
+    clearable: Tally.of(clearable),
+    to_clear,
+    files: clearable[..min(count, max_batch)].map(file => file.name),
+    short_bytes: max(lacking - to_clear.bytes, 0),
+    at_risk_files: count_at_risk(state),
+  }
+}
+
+fn count_at_risk(state: State) -> Int {
+  var count = 0
+  for row in state.cleared_with_few_archives() {
+    if not state.is_safe(row.value()) { count += 1 }
+  }
+
+  count
+}
+
+data Tonight is http.Query { need_bytes: Size? = none }
+
+fn show_plan(_: SignedIn<Text>, request: Request, tonight: Tonight) -> Plan {
+  database.read(request, state => plan(state, tonight.need_bytes))
+}
