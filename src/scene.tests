@@ -41,20 +41,24 @@ pub data Mountain {
   serena: TestClient,
 }
 
-pub fn with_mountain(scene: fn(Mountain)) {
-  with_server(() => {
-    for site in ["tucson", "lyon", "serena"] { new_site(site) }
-
-    scene(Mountain {
-      camera: new_account("camera", "instrument"),
-      technician: new_account("technician", "technician"),
-      operator: new_account("operator", "operator"),
-      tucson: new_account("tucson", "archive", "tucson"),
-      lyon: new_account("lyon", "archive", "lyon"),
-      serena: new_account("serena", "archive", "serena"),
-    })
-  })
+// `suffix` ends the name of each site and account.
+pub fn new_mountain(suffix: Str = "") -> Mountain {
+  Mountain {
+    camera: new_account("camera{suffix}", "instrument"),
+    technician: new_account("technician{suffix}", "technician"),
+    operator: new_account("operator{suffix}", "operator"),
+    tucson: new_archive("tucson{suffix}"),
+    lyon: new_archive("lyon{suffix}"),
+    serena: new_archive("serena{suffix}"),
+  }
 }
+
+fn new_archive(site: Str) -> TestClient {
+  new_site(site)
+  new_account(site, "archive", site)
+}
+
+pub fn with_mountain(scene: fn(Mountain)) { with_server(() => scene(new_mountain())) }
 
 pub fn Mountain.upload(self, name: Str, contents: Str, query: Str = "night=2027-02-28") -> Reply {
   @camera.call_with_bytes("PUT", "/files/{name}?{query}&sha256={sha256_of(contents)}", contents)

@@ -1,0 +1,143 @@
+// These tests break each rule in `State.rules` on purpose. The routes never do, so nothing else
+// would notice if a rule were weakened or removed.
+import server/attachments
+import ./exposure { DiskCopy, Fingerprint, SiteCopy }
+
+const archived = SiteCopy { standing: :confirmed, attempt: 2, since: Moment.epoch() }
+
+fn new_exposure(contents: Str) -> Exposure {
+  bytes = attachments.fake_file(contents)
+  Exposure {
+    fingerprint: Fingerprint.of(bytes),
+    night: Date { year: 2027, month: 2, day: 28 },
+    priority: 0,
+    instrument: "camera",
+    received_at: Moment.epoch(),
+    local: bytes,
+  }
+}
+
+// Lyon's archive has each file, and each is on disk d1, which is at Tucson on trip 5. Tucson has
+// checked "safe" and "gone" there, but not "unsafe". "gone" has been cleared.
+fn sample() -> State {
+  var state = State {}
+  for site in ["tucson", "lyon"] {
+    state.accounts.insert(site, Account { role: :archive(site), token_hash: none })
+  }
+
+  state.disks.insert("d1", Disk { capacity_bytes: 100, place: :at(:site("tucson")), trip: 5 })
+  state.disk_log.insert(("d1", "1"), LogEntry {
+    event: :loss,
+    trip: 1,
+    account: "",
+    at: Moment.epoch(),
+  })
+
+  for name in ["safe", "gone", "unsafe"] {
+    var file = new_exposure(name)
+    file.site_copies["lyon"] = archived
+    file.disk_copies["d1"] = DiskCopy {
+      load: 1,
+      check: if name == "unsafe" { :unchecked } else { :passed("tucson", 5) },
+    }
+
+    if name == "gone" { file.local = none }
+    state.files.insert(name, file)
+  }
+
+  state
+}
+
+fn is_allowed(user_id: Str, make_edit: fn(edit State)) -> Bool {
+  before = sample()
+  var after = copy before, tx = saved_state.fake_tx(user_id, Moment.epoch())
+  make_edit(edit after)
+  saved_state.run_rules(before, after, edit tx)
+  tx.broken_rule is none
+}
+
+fn may_edit_file(user_id: Str, name: Str, make_edit: fn(edit Exposure)) -> Bool {
+  is_allowed(user_id, state => {
+    expect state.files.update(name, file => make_edit(edit file))
+  })
+}
+
+fn may_edit_disk(make_edit: fn(edit Disk)) -> Bool {
+  is_allowed("", state => {
+    expect state.disks.update("d1", disk => make_edit(edit disk))
+  })
+}
+
+test "a file is cleared only when enough sites have it" {
+  expect may_edit_file("", "safe", file => file.local = none)
+  expect not may_edit_file("", "unsafe", file => file.local = none)
+}
+
+test "an exposure is never forgotten or replaced" {
+  expect not is_allowed("", state => state.files.remove("gone"))
+  expect not may_edit_file("", "safe", file => file.fingerprint.size += 1)
+  expect not may_edit_file("", "safe", file => file.local = attachments.fake_file("other"))
+  expect may_edit_file("", "gone", file => file.local = attachments.fake_file("gone"))
+  expect is_allowed("", state => state.files.insert("new", new_exposure("x")))
+  expect not is_allowed("", state => state.files.insert("new", Exposure {
+    ..new_exposure("x"),
+    local: none,
+  }))
+}
+
+test "only a site confirms its own copy, and an attempt that has ended never resumes" {
+  expect may_edit_file("tucson", "unsafe", file => file.site_copies["tucson"] = archived)
+  expect not may_edit_file("lyon", "unsafe", file => file.site_copies["tucson"] = archived)
+  expect not may_edit_file("lyon", "safe", file => file.site_copies["lyon"] = SiteCopy {
+    ..archived,
+    attempt: 1,
+  })
+}
+
+fn may_check(user_id: Str, site: Str, trip: Int, load: Int = 1) -> Bool {
+  may_edit_file(user_id, "unsafe", file => file.disk_copies["d1"] = DiskCopy {
+    load,
+    check: :passed(site, trip),
+  })
+}
+
+test "only the site that has a disk checks it, on its current trip" {
+  expect may_check("tucson", "tucson", 5)
+  expect not may_check("tucson", "tucson", each(4, 6))
+  expect not may_check("tucson", "tucson", 5, load: 2)
+  expect not may_check("lyon", "tucson", 5) and not may_check("lyon", "lyon", 5)
+}
+
+test "a disk that leaves a place never resumes that trip" {
+  expect may_edit_disk(disk => disk = Disk { ..disk, place: :lost, trip: 6 })
+  expect not may_edit_disk(disk => disk.place = :lost)
+  expect not may_edit_disk(disk => disk.trip = 4)
+  expect not is_allowed("", state => state.disks.remove("d1"))
+}
+
+test "no wipe takes a copy that a cleared file needs" {
+  is_archived_twice = each(true, false)
+  may_wipe = is_allowed("tucson", state => {
+    _ = state.disks.update("d1", disk => disk = Disk { ..disk, trip: 6, load: 2 })
+    if is_archived_twice {
+      _ = state.files.update("gone", file => file.site_copies["tucson"] = archived)
+    }
+  })
+
+  expect may_wipe == is_archived_twice
+  expect not may_edit_disk(disk => disk = Disk { ..disk, trip: 6, load: 0 })
+}
+
+test "the set-up and the history are guarded too" {
+  expect not is_allowed("lyon", state => state.policy.required_sites = 1)
+  expect not is_allowed("", state => state.sites.insert("summit", Site {
+    registered_at: Moment.epoch(),
+  }))
+
+  expect not is_allowed("", state => state.accounts.put("lyon", Account {
+    role: :archive("tucson"),
+    token_hash: none,
+  }))
+
+  expect not is_allowed("", state => state.disk_log.remove(("d1", "1")))
+}
