@@ -17,7 +17,9 @@ pub fn add_routes(edit router: http.Router<Text>) {
   router.write("POST /disks/:label/departure", depart)
   router.write("POST /disks/:label/arrival", arrive)
   router.write("POST /disks/:label/loss", lose)
-  router.write("POST /disks/:label/wipe", wipe)
+
+  // A wipe looks at every file on the disk, which takes a quarter of a second for a full one.
+  router.with(http.Options { cpu: 10s }, group => group.write("POST /disks/:label/wipe", wipe))
 }
 
 pub type Status = at_summit | in_transit | at_site | lost

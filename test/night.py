@@ -1,0 +1,179 @@
+#!/usr/bin/env python3
+"""Takes a night's files through the built server, for what a simulation can't show.
+
+It sends the largest batches with the longest names, and one large file, and kills the server
+halfway. FILES and LARGE_MIB make the night bigger.
+"""
+import hashlib
+import http.client
+import json
+import os
+import subprocess
+import threading
+import time
+from concurrent.futures import ThreadPoolExecutor
+
+FILES = int(os.environ.get("FILES", 1000))
+LARGE_MIB = int(os.environ.get("LARGE_MIB", 64))
+BATCH = 1000
+ADMIN = "the-admin-token-of-this-script"
+
+connections = threading.local()
+
+
+def start():
+    server = subprocess.Popen(
+        [os.environ["PROGRAM"]],
+        env={**os.environ, "ADMIN_TOKEN": ADMIN, "DATA": "data"},
+        stdout=subprocess.PIPE,
+        stderr=open("server.log", "a"),
+    )
+    assert server.stdout.readline(), "the server didn't start"
+    return server
+
+
+def send(token, method, path, body=None, headers={}):
+    if not hasattr(connections, "open"):
+        connections.open = http.client.HTTPConnection("127.0.0.1", int(os.environ["PORT"]), 600)
+    connections.open.request(method, path, body, {"Authorization": f"Bearer {token}", **headers})
+    return connections.open.getresponse()
+
+
+def call(token, method, path, body=None, status=200):
+    if isinstance(body, dict):
+        reply = send(token, method, path, json.dumps(body), {"Content-Type": "application/json"})
+    else:
+        reply = send(token, method, path, body)
+    text = reply.read()
+    assert reply.status == status, (method, path[:80], reply.status, text[:200])
+    return json.loads(text)
+
+
+class timed:
+    """Times a step, which gets a new connection in case the last one has been idle too long."""
+
+    def __init__(self, step):
+        self.step = step
+
+    def __enter__(self):
+        connections.__dict__.pop("open", None)
+        self.began = time.monotonic()
+
+    def __exit__(self, *_):
+        print(f"{time.monotonic() - self.began:7.2f} s  {self.step}", flush=True)
+
+
+def account(name, role, **site):
+    return call(ADMIN, "POST", "/accounts", {"name": name, "role": role, **site}, 201)["token"]
+
+
+def batches(items):
+    return [items[at : at + BATCH] for at in range(0, len(items), BATCH)]
+
+
+def line_for(name):
+    """A small file's contents are its name."""
+    return {"name": name, "size": len(name), "sha256": hashlib.sha256(name.encode()).hexdigest()}
+
+
+def large_file():
+    return (bytes([n % 256]) * (1 << 20) for n in range(LARGE_MIB))
+
+
+def count_stored():
+    """The store's own entries in that folder begin with a hyphen."""
+    return sum(not name.startswith("-") for name in os.listdir("data/blobs"))
+
+
+server = start()
+try:
+    for site in ["tucson", "lyon"]:
+        call(ADMIN, "POST", "/sites", {"name": site}, 201)
+    tucson, lyon = (account(site, "archive", site=site) for site in ["tucson", "lyon"])
+    camera, technician, operator = (account(role, role) for role in ["instrument", "technician", "operator"])
+    lines = [line_for(f"{n:0200}") for n in range(FILES)]
+    names = [line["name"] for line in lines]
+
+    def upload(line):
+        path = f"/files/{line['name']}?night=2027-01-06&sha256={line['sha256']}"
+        call(camera, "PUT", path, line["name"].encode(), 201)
+
+    with timed(f"upload {FILES} files, 8 at a time"), ThreadPoolExecutor(8) as pool:
+        list(pool.map(upload, lines))
+
+    with timed("rank them"):
+        queue = call(lyon, "GET", f"/queue?to=lyon&limit={BATCH}")
+        assert queue["total"] == FILES and len(queue["files"]) == BATCH
+
+    with timed("pick them up, and load them on a disk"):
+        call(technician, "POST", "/disks", {"label": "d1", "capacity_bytes": 200 * FILES}, 201)
+        for batch in batches(names):
+            call(lyon, "POST", "/pickups", {"files": batch})
+            call(technician, "POST", "/disks/d1/files", {"trip": 0, "files": batch})
+        call(lyon, "POST", "/pickups", {"files": names[:1] * (BATCH + 1)}, 400)
+        call(technician, "POST", "/disks/d1/departure", {"trip": 0, "to": "tucson"})
+        call(tucson, "POST", "/disks/d1/arrival", {"trip": 1, "at": "tucson"})
+
+    with timed("rank them again"):
+        assert all(file["is_covered"] for file in call(lyon, "GET", "/queue")["files"])
+
+    with timed("confirm them at both sites"):
+        for batch in batches(lines):
+            call(lyon, "POST", "/receipts", {"files": batch})
+            call(tucson, "POST", "/disks/d1/receipts", {"trip": 1, "files": batch})
+
+    digest = hashlib.sha256()
+    for chunk in large_file():
+        digest.update(chunk)
+    large = {"name": "large", "size": LARGE_MIB << 20, "sha256": digest.hexdigest()}
+    with timed(f"upload {LARGE_MIB} MiB, with no length given"):
+        call(camera, "PUT", f"/files/large?night=2027-01-07&sha256={large['sha256']}", large_file(), 201)
+
+    with timed("kill the server, and start it again"):
+        server.kill()
+        server.wait()
+        server = start()
+
+    with timed("download the large file"):
+        reply, digest = send(lyon, "GET", "/files/large/content"), hashlib.sha256()
+        while chunk := reply.read(1 << 20):
+            digest.update(chunk)
+        assert digest.hexdigest() == large["sha256"]
+
+    with timed("plan the night"):
+        plan = call(operator, "GET", "/tonight")
+        assert plan["clearable"]["files"] == FILES and len(plan["files"]) == BATCH
+        assert plan["waiting"] == {"files": 1, "bytes": large["size"]}
+
+    with timed("clear the small files"):
+        for batch in batches(names):
+            assert call(operator, "POST", "/clearings", {"files": batch})["cleared"] == batch
+
+    with timed("wait for their bytes to be deleted"):
+        deadline = time.monotonic() + 60 + FILES / 100
+        while count_stored() != 1:
+            assert time.monotonic() < deadline, "cleared files are still on the disk"
+            time.sleep(0.2)
+
+    with timed("read the manifest and the files at risk"):
+        assert all(file["needed"] for file in call(tucson, "GET", f"/disks/d1/files?limit={BATCH}")["files"])
+        assert call(operator, "GET", "/files?status=at_risk")["files"] == []
+        assert call(operator, "GET", "/tonight")["at_risk_files"] == 0
+
+    with timed("archive the disk's files at its site"):
+        assert call(tucson, "POST", "/disks/d1/wipe", {"trip": 1}, 409)["error"] == "still_needed"
+        for batch in batches(lines):
+            call(tucson, "POST", "/receipts", {"files": batch})
+
+    with timed("wipe the disk"):
+        assert call(tucson, "POST", "/disks/d1/wipe", {"trip": 1})["files"] == 0
+
+    with timed("report the loss of one site's copies"):
+        for batch in batches(names):
+            call(operator, "POST", "/sites/lyon/losses", {"files": batch})
+        assert call(operator, "GET", "/tonight")["at_risk_files"] == FILES
+
+    server.terminate()
+    assert server.wait(30) == 0, "the server didn't stop cleanly"
+finally:
+    server.kill()
