@@ -1,5 +1,5 @@
 import tasks
-import server/scenarios { becomes_true, count_files_containing }
+import server/scenarios { becomes_true, count_files_containing, set_disk_fault, wait }
 import ./scene { confirm, refusal, the_admin, with_mountain }
 
 with scenarios
@@ -92,5 +92,19 @@ test "whatever fails, a file has either its bytes or its receipts" {
     } else {
       expect mountain.tucson.get("/files/a/content").body == "starlight"
     }
+  })
+}
+
+test "a clearing that can't be saved deletes nothing" {
+  with_mountain(mountain => {
+    mountain.expose_and_confirm("a", "starlight")
+    set_disk_fault(:full)
+    expect mountain.clear("a").status() == 507
+    wait(1m)
+    expect mountain.serena.get("/files/a/content").body == "starlight"
+
+    set_disk_fault(:ok)
+    wait(1m)
+    expect mountain.clear("a").int_at("freed_bytes") == 9
   })
 }
