@@ -49,7 +49,9 @@ pub data Exposure {
 pub fn Exposure.is_held(self) -> Bool { @local is not none }
 
 pub fn Exposure.holds_original(self) -> Bool {
-  @local is some(bytes) and Fingerprint.of(bytes) == @fingerprint
+  @local is some(bytes)
+    and bytes.blob.size == @fingerprint.size
+    and bytes.sha256 == @fingerprint.sha256
 }
 
 pub fn Exposure.is_archived_at(self, site: Str) -> Bool {

@@ -76,7 +76,13 @@ pub State is store.Tables
 pub const database = saved_state.Database<State>.new()
 
 // The site that an account speaks for, if it's an archive's.
-pub fn State.site_of(self, account: Str) -> Text? { @accounts.get(account)?.role.site() }
+pub fn State.site_of(self, account: Str) -> Text? {
+  claim if result is some(site) {
+    @accounts.row(account)?.role is some(:archive(own)) and own == site
+  }
+
+  @accounts.get(account)?.role.site()
+}
 
 pub fn State.check_site(self, name: Str) {
   if not @sites.has(name) {
@@ -220,7 +226,7 @@ pub State is saved_state.Stored {
       file = now else return false
       earlier = was else return file.holds_original()
       file.fingerprint == earlier.fingerprint
-        and (file.local == earlier.local or not file.is_held() or file.holds_original())
+        and (file.local == earlier.local or file.local is none or file.holds_original())
     })
 
     kept_files = tx.keeps_rule("an exposure is never forgotten or replaced", files_are_fixed)
@@ -228,7 +234,7 @@ pub State is saved_state.Stored {
 
     only_safe_files_go = files.all_changes(before.files, (_, was, now) => {
       (some(earlier), some(file)) = (was, now) else return true
-      not earlier.is_held() or file.is_held() or after.is_safe(file)
+      earlier.local is none or file.local is not none or after.is_safe(file)
     })
 
     kept_safe =
@@ -247,7 +253,9 @@ pub State is saved_state.Stored {
     sites_speak_for_themselves = files.all_changes(before.files, (_, was, now) => {
       file = now else return true
       file.site_copies.all((site, kept) => {
-        kept.standing != :confirmed or speaker == site or was?.is_archived_at(site) == true
+        kept.standing != :confirmed
+          or speaker == site
+          or (was is some(earlier) and earlier.site_copies.get(site) == kept)
       })
     })
 
@@ -256,7 +264,9 @@ pub State is saved_state.Stored {
 
     attempts_only_rise = files.all_changes(before.files, (_, was, now) => {
       (some(earlier), some(file)) = (was, now) else return true
-      earlier.site_copies.all((site, kept) => file.attempt_at(site) >= kept.attempt)
+      earlier.site_copies.all((site, kept) => {
+        file.site_copies.get(site) is some(later) and later.attempt >= kept.attempt
+      })
     })
 
     kept_attempts = tx.keeps_rule("an attempt that has ended never resumes", attempts_only_rise)
