@@ -27,3 +27,22 @@ SPEC.md is a brief, so each of these is a decision that the owner may want to ch
 5. An exposure that was accepted is never forgotten, or replaced by other contents.
 6. Only a site can confirm its own copy, and once it has reported that copy bad or gone, a receipt
    from before then can't bring it back.
+
+## Other rules
+- A file's name is its own for good, across all instruments, even once it's cleared. Sending the
+  same contents again gets 200 and keeps the first night and priority. If that file was cleared and
+  is now at risk, the mountain holds it again.
+- A site may confirm a file without a pickup, as when it has copied it from a disk or another site.
+- A mismatch or a loss from a site is always believed, even if it's late, and ends the attempt.
+- A report of a site's losses covers its own storage. A disk on its shelf has to be reported lost.
+- Revoking an archive's token leaves its site's confirmations standing.
+- A disk may arrive somewhere other than where it was bound. A lost disk that turns up is reported
+  as an arrival, and has to be checked again. Report a disk that has died as lost.
+- A copy that failed its check on a disk stays damaged until the file is loaded again, and doesn't
+  stop a wipe. A copy that was never checked does, if its file is cleared and short of sites.
+- A file shows only its latest copy on each disk. A disk's history has all its moves and wipes.
+- A load or a pickup is refused whole if it names an unknown or a cleared file. A clearing is
+  refused whole for an unknown one, and otherwise keeps just the files that aren't safe.
+- Nothing is cleared automatically. The operator asks for it.
+- Capacity counts the files that are held, and not uploads that are still arriving.
+- Sites, accounts, disks and the records of files are never removed.

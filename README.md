@@ -1,4 +1,119 @@
 # Mountaintop Data Custody
 
 An HTTP service that holds a telescope's nightly files until enough separate sites have confirmed
-copies of them.
+their size and checksum. Instruments upload, archives pull and send receipts, technicians load
+disks and drive them down, and the night operator clears what's safe. NOTES.md has the rules, and
+the decisions that the brief left open.
+
+## Running it
+
+    stet build
+    export ADMIN_TOKEN=$(head -c 24 /dev/urandom | base64)
+    tmp/main &
+
+It listens on `HOST`:`PORT` (127.0.0.1:8080), and keeps everything in `DATA` (data/). It speaks
+plain HTTP, so put a TLS proxy in front of it, and set `HOSTS` to the name that it's called by.
+
+## A first night
+One file goes to Lyon over the network and to Tucson on a disk, and is then cleared.
+
+```sh
+api() { token=$1 path=$2; shift 2; curl -sS -H "Authorization: Bearer $token" "127.0.0.1:8080$path" "$@"; echo; }
+account() { api "$ADMIN_TOKEN" /accounts --json "$1" | jq -r .token; }
+
+api "$ADMIN_TOKEN" /policy -X PATCH --json '{"required_sites": 2, "capacity_bytes": 500000000000}'
+api "$ADMIN_TOKEN" /sites --json '{"name": "lyon"}'
+api "$ADMIN_TOKEN" /sites --json '{"name": "tucson"}'
+camera=$(account '{"name": "camera", "role": "instrument"}')
+lyon=$(account '{"name": "in2p3", "role": "archive", "site": "lyon"}')
+tucson=$(account '{"name": "noirlab", "role": "archive", "site": "tucson"}')
+technician=$(account '{"name": "paz", "role": "technician"}')
+operator=$(account '{"name": "ines", "role": "operator"}')
+
+printf starlight > m31.fits
+api "$camera" "/files/m31.fits?night=2027-01-06&sha256=$(sha256sum m31.fits | cut -c-64)" -T m31.fits
+
+# A receipt's line has the size and the checksum of the site's own copy.
+line() { echo "{\"name\": \"m31.fits\", \"size\": $(wc -c < "$1"), \"sha256\": \"$(sha256sum "$1" | cut -c-64)\"}"; }
+
+api "$lyon" '/queue?to=lyon'
+api "$lyon" /pickups --json '{"files": ["m31.fits"]}'
+api "$lyon" /files/m31.fits/content -o lyon.fits
+api "$lyon" /receipts --json "{\"files\": [$(line lyon.fits)]}"
+
+api "$technician" /disks --json '{"label": "d1", "capacity_bytes": 8000000000000}'
+api "$technician" '/queue?to=tucson&disk=d1'
+api "$technician" /files/m31.fits/content -o disk.fits
+api "$technician" /disks/d1/files --json '{"trip": 0, "files": ["m31.fits"]}'
+api "$technician" /disks/d1/departure --json '{"trip": 0, "to": "tucson"}'
+api "$tucson" /disks/d1/arrival --json '{"trip": 1, "at": "tucson"}'
+api "$tucson" /disks/d1/receipts --json "{\"trip\": 1, \"files\": [$(line disk.fits)]}"
+
+api "$operator" /tonight
+api "$operator" /clearings --json '{"files": ["m31.fits"]}'
+api "$tucson" /disks/d1/wipe --json '{"trip": 1}'  # refused: the file still needs this disk
+```
+
+## The API
+Every route but `/healthz` takes a bearer token, and "anyone" means anyone who has one. A refusal
+is `{"error": CODE, "message": …}`. A write may be retried under an `Idempotency-Key` header. A list
+with a `next` goes on at `?from=NEXT`, and `limit` sets its length.
+
+| Route | Who | What |
+|-|-|-|
+| `POST /sites`, `GET /sites` | admin; anyone reads | `{name}` |
+| `POST /accounts`, `GET /accounts`, `DELETE /accounts/:name` | admin | `{name, role, site?}`. The token is shown once |
+| `PATCH /policy`, `GET /policy` | admin; anyone reads | `required_sites` (2) and `capacity_bytes` (1 TB). Set the capacity below the real disk's |
+| `PUT /files/:name?night&sha256&priority` | instrument | The body is the file. `priority` is 0 to 9, and 9 is most urgent. 507 if there's no room |
+| `GET /files/:name`, `GET /files?night&status` | anyone | Where each copy is. The status is `waiting`, `clearable`, `cleared` or `at_risk`, which is cleared but now short of sites |
+| `GET /files/:name/content` | archive, technician | To resume, send `Range`, with the ETag in `If-Range` |
+| `GET /queue?to&disk&max_bytes&limit` | anyone | What should leave next, for a site, or to fit a disk |
+| `POST /pickups` | archive | `{files: [name]}`. They're expected there for six hours |
+| `POST /receipts` | archive | `{files: [{name, size, sha256, attempt?}]}`, for copies in the site's own storage. Each gets a verdict |
+| `POST /sites/:site/losses` | that site, operator | `{files: [name]}`, which it no longer has |
+| `POST /disks` | technician | `{label, capacity_bytes}` |
+| `GET /disks`, `/disks/:label`, `…/files`, `…/history` | anyone | A file in the manifest is `needed` if it stops a wipe |
+| `POST /disks/:label/files` | technician | `{trip, files: [name]}`, once they're copied to a disk at the summit |
+| `POST /disks/:label/departure`, `…/arrival`, `…/loss` | technician, the disk's site | `{trip, to}`, `{trip, at}` and `{trip}`. A place is a site or `summit` |
+| `POST /disks/:label/receipts` | the disk's site | `{trip, files: [{name, size, sha256}]}`, for copies on a disk that has arrived |
+| `POST /disks/:label/wipe` | technician, the disk's site | `{trip}`. **Ask first, and erase the disk only after a 200** |
+| `GET /tonight?need_bytes` | anyone | The oldest safe files that make that much room, or all of them, and what would still be short |
+| `POST /clearings` | operator | `{files: [name]}`. Deletes the safe ones, and lists the rest as `kept` |
+
+**Trips.** A disk's `trip` goes up when it departs, is lost or is wiped, and a report that quotes
+another number gets 409 `wrong_trip`. A receipt has to quote the trip on which the disk was read, so
+don't give an old one a new number.
+
+**Attempts.** A site's first try at a file is attempt 1. A mismatch or a loss starts the next, and a
+good receipt that quotes another is `stale`. A pickup's reply has the number to quote.
+
+**The queue** has the held files that are short of sites. Those with the fewest copies, confirmed or
+on their way, come first, then the most urgent, then the oldest. Files that the journeys under way
+would already cover come last.
+
+**Limits.** A file has 64 GiB at most, a request names 1,000 files, and a disk carries 100,000.
+Records are kept in memory, and a run with 100,000 files peaked at about 240 MB.
+
+## What's proved, and what's tested
+These are proved of every route, taking the store's library at its word. They're also checked
+again on every write.
+
+- A file is cleared only when the required number of different sites vouch for it. A site vouches
+  by its own confirmed copy, or by a disk that's there now and that it checked on the current trip.
+  So a disk that's in transit, lost, wiped or at the summit is no site, and one disk is never two.
+- Only a site's own account confirms its copy or checks its disk, and a check from an earlier trip
+  is never recorded. A disk that leaves a place never resumes that trip, and a site's attempt never
+  goes back.
+- No wipe is accepted that leaves a cleared file short of sites while the disk has a copy of it
+  that isn't known to be damaged.
+- A file's record is never removed, its size and checksum never change, and the bytes that are held
+  had that size and checksum when they arrived.
+
+It's also proved that the functions which judge a receipt confirm it only if its size and checksum
+match, and, for a site's own copy, its attempt is current. That the routes hand them the numbers
+that the caller sent is only tested.
+
+The rest is tested, much of it against a plain model and under simulated crashes, power cuts and
+races: who may call what, the queue's order, tonight's plan, the files at risk, and that cleared
+bytes are deleted. The capacity is tested, and checked on every write. test/night.py runs a night
+through the built server, and slow/full_disk.sh does so with 100,000 files and one of 16 GiB.
