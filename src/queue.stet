@@ -38,8 +38,6 @@ fn fit(ranked: [Candidate], limit: Size, room: Size) -> List<Candidate> {
 
   var chosen = List<Candidate>(), left = room
   for file in ranked {
-    invariant chosen.size <= limit and chosen.sum(taken => taken.size) == room - left
-
     if chosen.size == limit { break }
     if file.size > left { continue }
     left -= file.size

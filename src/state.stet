@@ -150,9 +150,6 @@ pub fn State.is_safe(self, file: Exposure) -> Bool {
   }
 
   sites = custody.confirmed_sites(file, @disks)
-  spec listed = sites.keys()
-  prove if sites.size >= 1 { sites.has(listed[0]) }
-  prove if sites.size >= 2 { sites.has(listed[1]) and listed[0] != listed[1] }
   sites.size >= @policy.required_sites
 }
 

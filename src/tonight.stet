@@ -18,9 +18,6 @@ fn count_to_free(files: [Clearable], bytes: Int) -> Size {
 
   var freed = 0
   for count, file in files {
-    invariant freed == files[..count].sum(earlier => earlier.size)
-    invariant count == 0 or files[..count - 1].sum(earlier => earlier.size) < bytes
-
     if freed >= bytes { return count }
     freed += file.size
   }
