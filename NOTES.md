@@ -45,4 +45,9 @@ SPEC.md is a brief, so each of these is a decision that the owner may want to ch
   refused whole for an unknown one, and otherwise keeps just the files that aren't safe.
 - Nothing is cleared automatically. The operator asks for it.
 - Capacity counts the files that are held, and not uploads that are still arriving.
+- Whatever the capacity, an upload gets 507 `disk_nearly_full` if it would leave the real disk with
+  less than 64 MiB, plus 12 KiB for each file on record. That room is for receipts and clearings.
+  Tonight's plan goes by the capacity alone.
+- If something else fills the real disk, the store's reserve takes only a few hundred files' worth
+  of receipts, pickups, loads and clearings in all. The rest get 507 and save nothing.
 - Sites, accounts, disks and the records of files are never removed.

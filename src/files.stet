@@ -12,6 +12,7 @@ import ./custody { DiskCopyStatus }
 import ./disk { Disk }
 import ./exposure { Checksum, DiskCopy, Exposure, Fingerprint, Priority, SiteCopy }
 import ./names { FileName, PageSize }
+import ./space { RealDisk }
 import ./state { database, State }
 
 const max_file_bytes = 64 << 30
@@ -147,6 +148,7 @@ fn upload(
   upload: Upload,
 ) {
   announced_size = request.header("content-length")?.to_int()
+  real_disk = RealDisk.measure()
   attachments.receive(
     request,
     rules.caller(instrument.caller),
@@ -159,12 +161,12 @@ fn upload(
       if state.files.get(name) is some(known) {
         if known.fingerprint.sha256 != upload.sha256 { fail name_taken() }
       } else if announced_size is some(size) {
-        check_room(state, size)
+        space.check_room(state, real_disk, size)
       }
 
       tx.caller_id
     },
-    (state, tx, bytes) => accept(edit state, tx, name, upload, bytes),
+    (state, tx, bytes) => accept(edit state, tx, name, upload, bytes, real_disk),
   )
 }
 
@@ -174,6 +176,7 @@ fn accept(
   name: Str,
   upload: Upload,
   bytes: attachments.File,
+  real_disk: RealDisk,
 ) -> Response {
   if bytes.sha256 != upload.sha256 {
     fail error.new(422, "What arrived has another checksum.", code: "checksum_mismatch")
@@ -186,7 +189,7 @@ fn accept(
     if fingerprint != known.fingerprint { fail name_taken() }
     var file = copy known
     if needs_bytes(state, file) {
-      check_room(state, fingerprint.size)
+      space.check_room(state, real_disk, fingerprint.size)
       file.local = bytes
       file.cleared_at = none
       state.files.put(name, file)
@@ -195,7 +198,7 @@ fn accept(
     return http.json_of(200, file_view(state, name, file, tx.now))
   }
 
-  check_room(state, fingerprint.size)
+  space.check_room(state, real_disk, fingerprint.size)
   file = Exposure {
     fingerprint,
     night: upload.night,
@@ -207,12 +210,6 @@ fn accept(
 
   state.files.insert(name, file)
   Created(file_view(state, name, file, tx.now)).respond()
-}
-
-fn check_room(state: State, size: Int) {
-  if size > state.room() {
-    fail error.new(507, "The mountain has no room.", code: "no_room")
-  }
 }
 
 fn name_taken() -> error.Error {
