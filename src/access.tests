@@ -70,19 +70,26 @@ test "a token that's revoked during an upload saves nothing" {
   })
 }
 
-// The search replays these requests as other people, in other orders and with other values.
+// The search replays these requests as other people, in other orders and with other values. A trip
+// can be reported only once, so this leaves a disk at each stage, and a file at each, to act on.
 fn set_up(name: Str) -> Customer {
   mountain = scene.new_mountain("-{name}")
-  mountain.expose(name, "x")
-  _ = mountain.lyon.post("/pickups", "\{\"files\":[\"{name}\"]}")
-  _ = confirm(mountain.lyon, name, "x")
-  mountain.new_disk(name, capacity_bytes: 2)
-  _ = mountain.load(name, [name])
-  mountain.drive(name, "tucson-{name}")
-  _ = check_disk(mountain.tucson, name, 1, name, "x")
-  _ = mountain.clear(name)
-  _ = confirm(mountain.serena, name, "x")
-  _ = mountain.report(name, "wipe")
+  (gone, safe, waiting) = ("gone-{name}", "safe-{name}", "waiting-{name}")
+  (home, road, shelf) = ("home-{name}", "road-{name}", "shelf-{name}")
+  for file in [gone, safe, waiting] { mountain.expose(file, "x") }
+  for label in [home, road, shelf] { mountain.new_disk(label, capacity_bytes: 3) }
+  for path in ["/sites/lyon-{name}/losses", "/pickups"] {
+    _ = mountain.lyon.post(path, "\{\"files\":[\"{waiting}\"]}")
+  }
+
+  for file in [gone, safe] { _ = confirm(mountain.lyon, file, "x") }
+  _ = mountain.load(shelf, [gone, safe, waiting])
+  _ = mountain.report(home, "wipe")
+  _ = mountain.load(home, [waiting])
+  mountain.depart(road, "tucson-{name}")
+  mountain.drive(shelf, "tucson-{name}")
+  for file in [gone, safe] { _ = check_disk(mountain.tucson, shelf, 1, file, "x") }
+  _ = mountain.clear(gone)
   Customer {
     people: [
       the_admin(),
@@ -97,5 +104,5 @@ fn set_up(name: Str) -> Customer {
 
 test "no sequence of requests breaks a rule or panics" (seed: request_search.Seed) {
   set_time_limit(5m)
-  request_search.run(scene.with_server, seed, set_up)
+  request_search.run(scene.with_server, seed, set_up, requests: 250)
 }
