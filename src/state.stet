@@ -259,14 +259,20 @@ pub State is saved_state.Stored {
     kept_sites = tx.keeps_rule("only a site confirms its own copy", sites_speak_for_themselves)
     proved require kept_sites
 
-    attempts_only_rise = files.all_changes(before.files, (_, was, now) => {
+    attempts_are_final = files.all_changes(before.files, (_, was, now) => {
       (some(earlier), some(file)) = (was, now) else return true
-      earlier.site_copies.all((site, kept) => {
-        file.site_copies.get(site) is some(later) and later.attempt >= kept.attempt
-      })
+      earlier.site_copies.all((site, _) => file.site_copies.has(site))
+        and file.site_copies.all((site, kept) => {
+          prior = earlier.site_copies.get(site)
+          attempt = prior?.attempt else 1
+          is_withdrawn = kept.standing is :mismatched | :lost
+            or (prior?.standing == :confirmed and kept.standing != :confirmed)
+          prior == kept or kept.attempt > attempt or (kept.attempt == attempt and not is_withdrawn)
+        })
     })
 
-    kept_attempts = tx.keeps_rule("an attempt that has ended never resumes", attempts_only_rise)
+    kept_attempts =
+      tx.keeps_rule("withdrawing a copy ends its attempt, which never resumes", attempts_are_final)
     proved require kept_attempts
 
     checks_are_current = files.all_changes(before.files, (_, was, now) => {
@@ -287,6 +293,39 @@ pub State is saved_state.Stored {
       checks_are_current,
     )
     proved require kept_checks
+
+    // The rule about wipes goes by these records, so it's only as good as they are.
+    records_stay = files.all_changes(before.files, (_, was, now) => {
+      (some(earlier), some(file)) = (was, now) else return true
+      earlier.disk_copies.all((label, _) => file.disk_copies.has(label))
+    })
+
+    kept_records = tx.keeps_rule("a file never forgets a disk that it was on", records_stay)
+    proved require kept_records
+
+    records_are_true = files.all_changes(before.files, (_, was, now) => {
+      file = now else return true
+      file.disk_copies.all((label, on_disk) => {
+        prior = if was is some(earlier) { earlier.disk_copies.get(label) } else { none }
+        if prior == on_disk { return true }
+        disk = disks.get(label) else return false
+        if on_disk.load != disk.load { return false }
+        if on_disk.check == :unchecked {
+          return file.local is not none and disk.place == :at(:summit)
+        }
+
+        disk.place is :at(:site(site))
+          and speaker == site
+          and prior?.load == disk.load
+          and prior?.check != :failed
+      })
+    })
+
+    kept_true = tx.keeps_rule(
+      "a copy on a disk changes only by a load at the summit, or a check at its site",
+      records_are_true,
+    )
+    proved require kept_true
 
     trips_are_final = disks.all_changes(before.disks, (_, was, now) => {
       disk = now else return false

@@ -1,7 +1,7 @@
 // These tests break each rule in `State.rules` on purpose. The routes never do, so nothing else
 // would notice if a rule were weakened or removed.
 import server/attachments
-import ./exposure { DiskCopy, Fingerprint, SiteCopy }
+import ./exposure { Check, DiskCopy, Fingerprint, SiteCopy, Standing }
 
 const archived = SiteCopy { standing: :confirmed, attempt: 2, since: Moment.epoch() }
 
@@ -18,7 +18,8 @@ fn new_exposure(contents: Str) -> Exposure {
 }
 
 // Lyon's archive has each file, and each is on disk d1, which is at Tucson on trip 5. Tucson has
-// checked "safe" and "gone" there, but not "unsafe". "gone" has been cleared.
+// checked "safe" and "gone" there, but not "unsafe". "gone" has been cleared. Two more files
+// are "damaged" on that disk and "unloaded", and the disk "home" is empty at the summit.
 fn sample() -> State {
   var state = State {}
   for site in ["tucson", "lyon"] {
@@ -26,6 +27,7 @@ fn sample() -> State {
   }
 
   state.disks.insert("d1", Disk { capacity_bytes: 100, place: :at(:site("tucson")), trip: 5 })
+  state.disks.insert("home", Disk { capacity_bytes: 100 })
   state.disk_log.insert(("d1", "1"), LogEntry {
     event: :loss,
     trip: 1,
@@ -45,6 +47,10 @@ fn sample() -> State {
     state.files.insert(name, file)
   }
 
+  var damaged = new_exposure("damaged")
+  damaged.disk_copies["d1"] = DiskCopy { load: 1, check: :failed }
+  state.files.insert("damaged", damaged)
+  state.files.insert("unloaded", new_exposure("unloaded"))
   state
 }
 
@@ -92,6 +98,21 @@ test "only a site confirms its own copy, and an attempt that has ended never res
     ..archived,
     attempt: 1,
   })
+
+  expect not may_edit_file("lyon", "safe", file => file.site_copies = Map())
+}
+
+test "a copy that's withdrawn ends its attempt" {
+  standing = each<Standing>(:lost, :mismatched, :pulling(Moment.epoch()))
+  attempt = each(2, 3)
+  withdrawn = SiteCopy { ..archived, standing, attempt }
+  expect may_edit_file("lyon", "safe", file => file.site_copies["lyon"] = withdrawn)
+    == (attempt == 3)
+
+  // Tucson has said nothing of its own copy yet, so it's on attempt 1.
+  first = SiteCopy { ..withdrawn, attempt: attempt - 1 }
+  expect may_edit_file("tucson", "safe", file => file.site_copies["tucson"] = first)
+    == (attempt == 3 or standing is :pulling(_))
 }
 
 fn may_check(user_id: Str, site: Str, trip: Int, load: Int = 1) -> Bool {
@@ -106,6 +127,31 @@ test "only the site that has a disk checks it, on its current trip" {
   expect not may_check("tucson", "tucson", each(4, 6))
   expect not may_check("tucson", "tucson", 5, load: 2)
   expect not may_check("lyon", "tucson", 5) and not may_check("lyon", "lyon", 5)
+}
+
+test "a file never forgets a disk that it was on" {
+  expect not may_edit_file("tucson", each("gone", "safe"), file => file.disk_copies = Map())
+}
+
+fn may_record(user_id: Str, name: Str, label: Str, check: Check, load: Int = 1) -> Bool {
+  may_edit_file(user_id, name, file => file.disk_copies[label] = DiskCopy { load, check })
+}
+
+test "nothing but its site's word lets a needed copy out of a wipe's sight" {
+  expect may_record("tucson", "gone", "d1", :failed)
+  expect not may_record(each("lyon", ""), "gone", "d1", :failed)
+  expect not may_record("tucson", "gone", "d1", each<Check>(:unchecked, :failed), load: each(0, 2))
+}
+
+test "a file is loaded only while it's held, and onto a disk at the summit" {
+  expect may_record("", "safe", "home", :unchecked)
+  expect not may_record("", "safe", "home", :unchecked, load: 2)
+  expect not may_record("", "gone", "home", :unchecked)
+  expect not may_record("tucson", "safe", each("d1", "no-such-disk"), :unchecked)
+}
+
+test "a check can't pass a copy that's damaged, or one that was never loaded" {
+  expect not may_record("tucson", each("damaged", "unloaded"), "d1", :passed("tucson", 5))
 }
 
 test "a disk that leaves a place never resumes that trip" {
