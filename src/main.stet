@@ -21,6 +21,16 @@ import ./receipts
 import ./state { admin_role, database }
 import ./tonight
 
+// Whatever route records a site's report passes on just what that request sent.
+claim before receipts.record_receipts(_, _, given, _) inside http.run_route {
+  any http.has_read<receipts.Receipts>(_, _, sent) returned _ { sent == given }
+}
+
+claim before receipts.record_losses(_, site, given, _) inside http.run_route {
+  any http.has_read<receipts.Losses>(_, _, sent) returned _ { sent == given }
+    and any http.has_read<Text>(_, _, named) returned _ { named == site }
+}
+
 fn add_routes(edit router: http.Router<Text>) {
   admin.add_routes(edit router)
   files.add_routes(edit router)

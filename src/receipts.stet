@@ -5,9 +5,9 @@ import server/http { Request, Response, SignedIn }
 import server/verbs { Verbs }
 import ./access
 import ./errors
-import ./exposure { Checksum, Fingerprint, Verdict }
+import ./exposure { Checksum, Exposure, Fingerprint, Verdict }
 import ./names { FileName, FileNames, max_batch }
-import ./state { database }
+import ./state { database, State }
 
 pub fn add_routes(edit router: http.Router<Text>) {
   router.write("POST /receipts", take_receipts)
@@ -15,40 +15,89 @@ pub fn add_routes(edit router: http.Router<Text>) {
   router.write("POST /disks/:label/receipts", take_disk_receipts)
 }
 
-type Attempt = Int where it >= 1
+pub type Attempt = Int where it >= 1
 
-data Receipt is Json { name: FileName, size: Size, sha256: Checksum, attempt: Attempt = 1 }
+pub data Receipt is Json { name: FileName, size: Size, sha256: Checksum, attempt: Attempt = 1 }
 
-type ReceiptList = List<Receipt> where it.size <= max_batch
-data Receipts is Json { files: ReceiptList }
+pub type ReceiptList = List<Receipt> where it.size <= max_batch
+pub data Receipts is Json { files: ReceiptList }
 
 // `attempt` is what the site's next receipt for this file has to quote.
 data Outcome is Json { name: Text, verdict: Verdict, attempt: Int? = none }
 
 data Outcomes is Json { files: List<Outcome> }
 
-// Each file gets its own verdict, so one bad line doesn't cost a site the rest of its batch.
 fn take_receipts(archive: access.Archive, request: Request, receipts: Receipts) -> Response {
   database.write(request, archive.caller, (state, tx) => {
     tx.allow_when_full()  // Receipts are how a full mountain gets its space back.
     site = state.site_of(tx.user_id) else panic("an archive has a site")
-    var outcomes = List<Outcome>()
-    for Receipt { name, size, sha256, attempt } in receipts.files {
-      var file = state.files.get(name) else {
-        outcomes.push(Outcome { name, verdict: :unknown_file })
-        continue
-      }
-
-      verdict = file.take_receipt(site, Fingerprint { size, sha256 }, attempt, tx.now)
-      outcomes.push(Outcome { name, verdict, attempt: file.attempt_at(site) })
-      state.files.put(name, file)
-    }
-
-    http.json_of(200, Outcomes { files: outcomes })
+    http.json_of(200, record_receipts(edit state, site, receipts, tx.now))
   })
 }
 
-data Losses is Json { files: FileNames }
+spec fn is_match(size: Int, sha256: Text, file: Exposure) -> Bool {
+  size == file.fingerprint.size and sha256 == file.fingerprint.sha256
+}
+
+// What a site's `lines` may and must do to the file called `name`, which `was` as it stood before.
+spec fn follows_receipts(
+  file: Exposure,
+  was: Exposure,
+  name: Text,
+  site: Str,
+  lines: [Receipt],
+) -> Bool {
+  attempt = file.attempt_at(site)
+  has_mismatch = any line in lines {
+    line.name == name and not is_match(line.size, line.sha256, was)
+  }
+
+  has_receipt = any line in lines {
+    line.name == name and is_match(line.size, line.sha256, was) and line.attempt == attempt
+  }
+
+  file.fingerprint == was.fingerprint
+    and if has_mismatch {
+      // That ended the attempt, so only a good line for the one that's now open can confirm it.
+      attempt > was.attempt_at(site) and (has_receipt or not file.is_archived_at(site))
+    } else {
+      attempt == was.attempt_at(site)
+        and file.is_archived_at(site) == (has_receipt or was.is_archived_at(site))
+    }
+}
+
+// Each file gets its own verdict, so one bad line doesn't cost a site the rest of its batch.
+fn record_receipts(edit state: State, site: Str, receipts: Receipts, now: Moment) -> Outcomes {
+  claim every name: Text {
+    if (old state).files.row(name) is some(was) {
+      state.files.row(name) is some(file)
+        and follows_receipts(file, was, name, site, receipts.files)
+    }
+  }
+
+  var outcomes = List<Outcome>()
+  for done, Receipt { name, size, sha256, attempt } in receipts.files {
+    invariant every other: Text {
+      if (old state).files.row(other) is some(was) {
+        state.files.row(other) is some(later)
+          and follows_receipts(later, was, other, site, receipts.files[..done])
+      }
+    }
+
+    var file = state.files.get(name) else {
+      outcomes.push(Outcome { name, verdict: :unknown_file })
+      continue
+    }
+
+    verdict = file.take_receipt(site, Fingerprint { size, sha256 }, attempt, now)
+    outcomes.push(Outcome { name, verdict, attempt: file.attempt_at(site) })
+    state.files.put(name, file)
+  }
+
+  Outcomes { files: outcomes }
+}
+
+pub data Losses is Json { files: FileNames }
 
 fn take_losses(caller: SignedIn<Text>, request: Request, site: Str, losses: Losses) -> Response {
   if not access.may_report_losses(caller, site) { fail error.forbidden() }
@@ -56,20 +105,52 @@ fn take_losses(caller: SignedIn<Text>, request: Request, site: Str, losses: Loss
   database.write(request, caller, (state, tx) => {
     tx.allow_when_full()
     if not state.sites.has(site) { fail error.not_found() }
-    var outcomes = List<Outcome>()
-    for name in losses.files {
-      var file = state.files.get(name) else {
-        outcomes.push(Outcome { name, verdict: :unknown_file })
-        continue
-      }
+    http.json_of(200, record_losses(edit state, site, losses, tx.now))
+  })
+}
 
-      file.take_loss(site, tx.now)
-      outcomes.push(Outcome { name, verdict: :withdrawn, attempt: file.attempt_at(site) })
-      state.files.put(name, file)
+fn record_losses(edit state: State, site: Str, losses: Losses, now: Moment) -> Outcomes {
+  // Each copy that's named stops counting, and no receipt for its attempt is good any more.
+  claim every name: Text {
+    if (old state).files.row(name) is some(was) {
+      state.files.row(name) is some(file) and follows_losses(file, was, name, site, losses.files)
+    }
+  }
+
+  var outcomes = List<Outcome>()
+  for done, name in losses.files {
+    invariant every other: Text {
+      if (old state).files.row(other) is some(was) {
+        state.files.row(other) is some(later)
+          and follows_losses(later, was, other, site, losses.files[..done])
+      }
     }
 
-    http.json_of(200, Outcomes { files: outcomes })
-  })
+    var file = state.files.get(name) else {
+      outcomes.push(Outcome { name, verdict: :unknown_file })
+      continue
+    }
+
+    file.take_loss(site, now)
+    outcomes.push(Outcome { name, verdict: :withdrawn, attempt: file.attempt_at(site) })
+    state.files.put(name, file)
+  }
+
+  Outcomes { files: outcomes }
+}
+
+spec fn follows_losses(
+  file: Exposure,
+  was: Exposure,
+  name: Text,
+  site: Str,
+  lost: [FileName],
+) -> Bool {
+  if any other in lost { other == name } {
+    not file.is_archived_at(site) and file.attempt_at(site) > was.attempt_at(site)
+  } else {
+    identical(file, was)
+  }
 }
 
 data DiskReceipt is Json { name: FileName, size: Size, sha256: Checksum }
