@@ -31,6 +31,11 @@ claim before receipts.record_losses(_, site, given, _) inside http.run_route {
     and any http.has_read<Text>(_, _, named) returned _ { named == site }
 }
 
+claim before receipts.record_disk_receipts(_, _, label, given) inside http.run_route {
+  any http.has_read<receipts.DiskReceipts>(_, _, sent) returned _ { sent == given }
+    and any http.has_read<Text>(_, _, named) returned _ { named == label }
+}
+
 fn add_routes(edit router: http.Router<Text>) {
   admin.add_routes(edit router)
   files.add_routes(edit router)

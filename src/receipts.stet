@@ -153,10 +153,10 @@ spec fn follows_losses(
   }
 }
 
-data DiskReceipt is Json { name: FileName, size: Size, sha256: Checksum }
+pub data DiskReceipt is Json { name: FileName, size: Size, sha256: Checksum }
 
-type DiskReceiptList = List<DiskReceipt> where it.size <= max_batch
-data DiskReceipts is Json { trip: Int, files: DiskReceiptList }
+pub type DiskReceiptList = List<DiskReceipt> where it.size <= max_batch
+pub data DiskReceipts is Json { trip: Int, files: DiskReceiptList }
 
 fn take_disk_receipts(
   archive: access.Archive,
@@ -167,25 +167,94 @@ fn take_disk_receipts(
   database.write(request, archive.caller, (state, tx) => {
     tx.allow_when_full()
     site = state.site_of(tx.user_id) else panic("an archive has a site")
-    disk = state.disk_on_trip(label, receipts.trip)
-    :at(:site(holder)) = disk.place else fail errors.wrong_place(disk.place)
-    if holder != site {
-      fail error.forbidden("The disk is at another site.", code: "other_site")
-    }
-
-    var outcomes = List<Outcome>()
-    for DiskReceipt { name, size, sha256 } in receipts.files {
-      var file = state.files.get(name) else {
-        outcomes.push(Outcome { name, verdict: :unknown_file })
-        continue
-      }
-
-      found = Fingerprint { size, sha256 }
-      verdict = file.take_disk_receipt(label, disk.load, receipts.trip, site, found)
-      outcomes.push(Outcome { name, verdict })
-      state.files.put(name, file)
-    }
-
-    http.json_of(200, Outcomes { files: outcomes })
+    http.json_of(200, record_disk_receipts(edit state, site, label, receipts))
   })
+}
+
+// What a site's `lines` about a disk may and must do to the file called `name`. They only speak for
+// the copy in the disk's present `load`, and one mismatch outweighs any number of good lines.
+spec fn follows_disk_receipts(
+  file: Exposure,
+  was: Exposure,
+  name: Text,
+  site: Str,
+  label: Str,
+  load: Int,
+  trip: Int,
+  lines: [DiskReceipt],
+) -> Bool {
+  (on_disk, prior) = (file.disk_copies.get(label), was.disk_copies.get(label))
+  has_mismatch = any line in lines {
+    line.name == name and not is_match(line.size, line.sha256, was)
+  }
+
+  has_receipt = any line in lines { line.name == name and is_match(line.size, line.sha256, was) }
+
+  file.fingerprint == was.fingerprint
+    and on_disk?.load == prior?.load
+    and if prior?.load != load or not (has_mismatch or has_receipt) {
+      on_disk == prior
+    } else if has_mismatch or prior?.check == :failed {
+      on_disk?.check == :failed
+    } else {
+      on_disk?.check is some(:passed(checker, quoted)) and checker == site and quoted == trip
+    }
+}
+
+fn record_disk_receipts(
+  edit state: State,
+  site: Str,
+  label: Str,
+  receipts: DiskReceipts,
+) -> Outcomes {
+  // A receipt is taken just when it quotes the trip on which the disk is now at that site.
+  spec stored = (old state).disks.row(label)
+  claim succeeds
+    == (stored?.trip == receipts.trip and stored?.place is some(:at(:site(at))) and at == site)
+  claim if fails { identical(state, old state) }
+  claim every name: Text {
+    if succeeds and stored is some(disk) and (old state).files.row(name) is some(was) {
+      state.files.row(name) is some(file)
+        and follows_disk_receipts(
+          file, was, name, site, label, disk.load, receipts.trip, receipts.files,
+        )
+    }
+  }
+
+  disk = state.disk_on_trip(label, receipts.trip)
+  :at(:site(holder)) = disk.place else fail errors.wrong_place(disk.place)
+  if holder != site {
+    fail error.forbidden("The disk is at another site.", code: "other_site")
+  }
+
+  var outcomes = List<Outcome>()
+  for done, DiskReceipt { name, size, sha256 } in receipts.files {
+    invariant every other: Text {
+      if (old state).files.row(other) is some(was) {
+        state.files.row(other) is some(later)
+          and follows_disk_receipts(
+            later,
+            was,
+            other,
+            site,
+            label,
+            disk.load,
+            receipts.trip,
+            receipts.files[..done],
+          )
+      }
+    }
+
+    var file = state.files.get(name) else {
+      outcomes.push(Outcome { name, verdict: :unknown_file })
+      continue
+    }
+
+    found = Fingerprint { size, sha256 }
+    verdict = file.take_disk_receipt(label, disk.load, receipts.trip, site, found)
+    outcomes.push(Outcome { name, verdict })
+    state.files.put(name, file)
+  }
+
+  Outcomes { files: outcomes }
 }
