@@ -1,6 +1,7 @@
 // One file from an instrument, and what's known of its copies.
 import time { Date }
 import server/attachments
+import server/store
 
 const hex_digits = ascii_set("0123456789abcdef")
 
@@ -33,17 +34,52 @@ pub data DiskCopy { load: Int, check: Check }
 // What came of one line of a site's report.
 pub type Verdict = confirmed | mismatch | stale | damaged | withdrawn | not_on_disk | unknown_file
 
-pub data Exposure {
-  fingerprint: Fingerprint,
+// Only the methods below change what's known of the copies, so no route can vouch for one by
+// itself.
+pub type Exposure {
+  pub fingerprint: Fingerprint,
+  pub night: Date,
+  pub priority: Priority,
+  pub instrument: Text,
+  pub received_at: Moment,
+  // The bytes on the mountain. The store deletes them once this is none.
+  pub local: attachments.File?,
+  pub cleared_at: Moment? = none,
+  pub readonly site_copies: Map<Text, SiteCopy> = Map(),  // by site
+  pub readonly disk_copies: Map<Text, DiskCopy> = Map(),  // by disk
+}
+  // Nothing but a receipt confirms a site's copy.
+  claim every method except [take_receipt] {
+    every site, kept in @site_copies {
+      kept.standing != :confirmed or (old @site_copies).get(site) == kept
+    }
+  }
+  // Nothing but a disk's receipt passes or fails the copy on it.
+  claim every method except [take_disk_receipt] {
+    every label, on_disk in @disk_copies {
+      on_disk.check == :unchecked or (old @disk_copies).get(label) == on_disk
+    }
+  }
+
+pub Exposure is store.Row
+
+pub fn Exposure.new(
+  take bytes: attachments.File,
   night: Date,
   priority: Priority,
-  instrument: Text,
+  instrument: Str,
   received_at: Moment,
-  // The bytes on the mountain. The store deletes them once this is none.
-  local: attachments.File?,
-  cleared_at: Moment? = none,
-  site_copies: Map<Text, SiteCopy> = Map(),  // by site
-  disk_copies: Map<Text, DiskCopy> = Map(),  // by disk
+) -> Exposure {
+  claim result.site_copies.is_empty() and result.disk_copies.is_empty()
+
+  Exposure {
+    fingerprint: Fingerprint.of(bytes),
+    night,
+    priority,
+    instrument,
+    received_at,
+    local: bytes,
+  }
 }
 
 pub fn Exposure.is_held(self) -> Bool { @local is not none }
@@ -104,7 +140,13 @@ pub fn Exposure.take_loss(edit self, site: Str, now: Moment) {
 }
 
 fn Exposure.withdraw(edit self, site: Str, standing: Standing, now: Moment) {
+  proved require standing != :confirmed
+
   @site_copies[site] = SiteCopy { standing, attempt: @attempt_at(site) + 1, since: now }
+}
+
+pub fn Exposure.load_onto(edit self, label: Str, load: Int) {
+  @disk_copies[label] = DiskCopy { load, check: :unchecked }
 }
 
 // Takes a site's word on the copy in a disk's `load`. A copy that has failed stays failed until

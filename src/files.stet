@@ -199,15 +199,7 @@ fn accept(
   }
 
   space.check_room(state, real_disk, fingerprint.size)
-  file = Exposure {
-    fingerprint,
-    night: upload.night,
-    priority: upload.priority,
-    instrument: tx.user_id,
-    received_at: tx.now,
-    local: bytes,
-  }
-
+  file = Exposure(bytes, upload.night, upload.priority, tx.user_id, tx.now)
   state.files.insert(name, file)
   Created(file_view(state, name, file, tx.now)).respond()
 }

@@ -7,7 +7,6 @@ import ./access { Technician }
 import ./custody { DiskCopyStatus }
 import ./disks { Paging }
 import ./errors
-import ./exposure { DiskCopy }
 import ./names { FileNames }
 import ./state { database }
 
@@ -29,7 +28,7 @@ fn load(technician: Technician, request: Request, label: Str, loading: Loading) 
 
     for name in loading.files {
       var file = state.held_file(name)
-      file.disk_copies[label] = DiskCopy { load: disk.load, check: :unchecked }
+      file.load_onto(label, disk.load)
       state.files.put(name, file)
     }
 

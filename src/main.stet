@@ -13,6 +13,7 @@ import ./admin
 import ./clearing
 import ./disks
 import ./errors
+import ./exposure { Exposure }
 import ./files
 import ./loads
 import ./pickups
@@ -20,6 +21,10 @@ import ./queue
 import ./receipts
 import ./state { admin_role, database }
 import ./tonight
+
+// Only a receipt can vouch for a copy (see `Exposure`), and it's always judged in these two places.
+claim never uses Exposure.take_receipt except [receipts.record_receipts]
+claim never uses Exposure.take_disk_receipt except [receipts.record_disk_receipts]
 
 // Whatever route records a site's report passes on just what that request sent.
 claim before receipts.record_receipts(_, _, given, _) inside http.run_route {

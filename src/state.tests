@@ -1,20 +1,13 @@
 // These tests break each rule in `State.rules` on purpose. The routes never do, so nothing else
 // would notice if a rule were weakened or removed.
 import server/attachments
-import ./exposure { Check, DiskCopy, Fingerprint, SiteCopy, Standing }
+import ./exposure { Check, DiskCopy, SiteCopy, Standing, forge_disk_copy, forge_site_copy }
 
 const archived = SiteCopy { standing: :confirmed, attempt: 2, since: Moment.epoch() }
 
 fn new_exposure(contents: Str) -> Exposure {
-  bytes = attachments.fake_file(contents)
-  Exposure {
-    fingerprint: Fingerprint.of(bytes),
-    night: Date { year: 2027, month: 2, day: 28 },
-    priority: 0,
-    instrument: "camera",
-    received_at: Moment.epoch(),
-    local: bytes,
-  }
+  night = Date { year: 2027, month: 2, day: 28 }
+  Exposure(attachments.fake_file(contents), night, 0, "camera", Moment.epoch())
 }
 
 // Lyon's archive has each file, and each is on disk d1, which is at Tucson on trip 5. Tucson has
@@ -37,18 +30,15 @@ fn sample() -> State {
 
   for name in ["safe", "gone", "unsafe"] {
     var file = new_exposure(name)
-    file.site_copies["lyon"] = archived
-    file.disk_copies["d1"] = DiskCopy {
-      load: 1,
-      check: if name == "unsafe" { :unchecked } else { :passed("tucson", 5) },
-    }
-
+    forge_site_copy(edit file, "lyon", archived)
+    check: Check = if name == "unsafe" { :unchecked } else { :passed("tucson", 5) }
+    forge_disk_copy(edit file, "d1", DiskCopy { load: 1, check })
     if name == "gone" { file.local = none }
     state.files.insert(name, file)
   }
 
   var damaged = new_exposure("damaged")
-  damaged.disk_copies["d1"] = DiskCopy { load: 1, check: :failed }
+  forge_disk_copy(edit damaged, "d1", DiskCopy { load: 1, check: :failed })
   state.files.insert("damaged", damaged)
   state.files.insert("unloaded", new_exposure("unloaded"))
   state
@@ -85,41 +75,41 @@ test "an exposure is never forgotten or replaced" {
   expect not may_edit_file("", "safe", file => file.local = attachments.fake_file("other"))
   expect may_edit_file("", "gone", file => file.local = attachments.fake_file("gone"))
   expect is_allowed("", state => state.files.insert("new", new_exposure("x")))
-  expect not is_allowed("", state => state.files.insert("new", Exposure {
-    ..new_exposure("x"),
-    local: none,
-  }))
+
+  var hollow = new_exposure("x")
+  hollow.local = none
+  expect not is_allowed("", state => state.files.insert("new", hollow))
 }
 
 test "only a site confirms its own copy, and an attempt that has ended never resumes" {
-  expect may_edit_file("tucson", "unsafe", file => file.site_copies["tucson"] = archived)
-  expect not may_edit_file("lyon", "unsafe", file => file.site_copies["tucson"] = archived)
-  expect not may_edit_file("lyon", "safe", file => file.site_copies["lyon"] = SiteCopy {
+  expect may_edit_file("tucson", "unsafe", file => forge_site_copy(edit file, "tucson", archived))
+  expect not may_edit_file("lyon", "unsafe", file => forge_site_copy(edit file, "tucson", archived))
+  expect not may_edit_file("lyon", "safe", file => forge_site_copy(edit file, "lyon", SiteCopy {
     ..archived,
     attempt: 1,
-  })
+  }))
 
-  expect not may_edit_file("lyon", "safe", file => file.site_copies = Map())
+  expect not may_edit_file("lyon", "safe", file => forge_site_copy(edit file, "lyon", none))
 }
 
 test "a copy that's withdrawn ends its attempt" {
   standing = each<Standing>(:lost, :mismatched, :pulling(Moment.epoch()))
   attempt = each(2, 3)
   withdrawn = SiteCopy { ..archived, standing, attempt }
-  expect may_edit_file("lyon", "safe", file => file.site_copies["lyon"] = withdrawn)
+  expect may_edit_file("lyon", "safe", file => forge_site_copy(edit file, "lyon", withdrawn))
     == (attempt == 3)
 
   // Tucson has said nothing of its own copy yet, so it's on attempt 1.
   first = SiteCopy { ..withdrawn, attempt: attempt - 1 }
-  expect may_edit_file("tucson", "safe", file => file.site_copies["tucson"] = first)
+  expect may_edit_file("tucson", "safe", file => forge_site_copy(edit file, "tucson", first))
     == (attempt == 3 or standing is :pulling(_))
 }
 
 fn may_check(user_id: Str, site: Str, trip: Int, load: Int = 1) -> Bool {
-  may_edit_file(user_id, "unsafe", file => file.disk_copies["d1"] = DiskCopy {
+  may_edit_file(user_id, "unsafe", file => forge_disk_copy(edit file, "d1", DiskCopy {
     load,
     check: :passed(site, trip),
-  })
+  }))
 }
 
 test "only the site that has a disk checks it, on its current trip" {
@@ -130,11 +120,15 @@ test "only the site that has a disk checks it, on its current trip" {
 }
 
 test "a file never forgets a disk that it was on" {
-  expect not may_edit_file("tucson", each("gone", "safe"), file => file.disk_copies = Map())
+  expect not may_edit_file(
+    "tucson",
+    each("gone", "safe"),
+    file => forge_disk_copy(edit file, "d1", none),
+  )
 }
 
 fn may_record(user_id: Str, name: Str, label: Str, check: Check, load: Int = 1) -> Bool {
-  may_edit_file(user_id, name, file => file.disk_copies[label] = DiskCopy { load, check })
+  may_edit_file(user_id, name, file => forge_disk_copy(edit file, label, DiskCopy { load, check }))
 }
 
 test "nothing but its site's word lets a needed copy out of a wipe's sight" {
@@ -166,7 +160,7 @@ test "no wipe takes a copy that a cleared file needs" {
   may_wipe = is_allowed("tucson", state => {
     _ = state.disks.update("d1", disk => disk = Disk { ..disk, trip: 6, load: 2 })
     if is_archived_twice {
-      _ = state.files.update("gone", file => file.site_copies["tucson"] = archived)
+      _ = state.files.update("gone", file => forge_site_copy(edit file, "tucson", archived))
     }
   })
 
