@@ -20,6 +20,44 @@ pub spec fn vouches(site: Text, file: Exposure, disks: Disks) -> Bool {
   }
 }
 
+pub spec data Sites { names: List<Text> }
+
+spec fn all_vouch(sites: Sites, file: Exposure, disks: Disks) -> Bool {
+  sites.names.all_distinct(name => name)
+    and every name in sites.names { vouches(name, file, disks) }
+}
+
+// Whether at least `count` different sites vouch for the file.
+pub spec fn has_sites(file: Exposure, disks: Disks, count: Int) -> Bool {
+  opaque
+  any sites: Sites { sites.names.size >= count and all_vouch(sites, file, disks) }
+}
+
+// A set of just the sites that vouch has as many as the file does.
+pub proof fn counts_the_sites(found: Set<Text>, file: Exposure, disks: Disks, count: Int) {
+  require every site: Text { found.has(site) == vouches(site, file, disks) }
+  claim (found.size >= count) == has_sites(file, disks, count)
+
+  prove all_vouch(Sites { names: found.keys() }, file, disks)
+  prove every sites: Sites {
+    if all_vouch(sites, file, disks) { sites.names.size <= found.size }
+  } by {
+    pigeonhole(sites.names, name => name, found.keys())
+  }
+}
+
+// Copies in the sites' own storage count whatever becomes of the disks.
+pub proof fn archives_are_sites(file: Exposure, disks: Disks, count: Int) {
+  about has_sites(file, disks, count)
+  claim if file.count_archives() >= count { has_sites(file, disks, count) }
+
+  confirmed = file.site_copies.entry_list().filter(entry => entry.value.standing == :confirmed)
+  sites = Sites { names: confirmed.map(entry => entry.key) }
+  prove confirmed.all_distinct(entry => entry.key)
+  prove all_vouch(sites, file, disks)
+  prove sites.names.size == file.count_archives()
+}
+
 pub fn confirmed_sites(file: Exposure, disks: Disks) -> Set<Text> {
   claim every site: Text { result.has(site) == vouches(site, file, disks) }
 

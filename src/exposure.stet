@@ -94,6 +94,11 @@ pub fn Exposure.is_archived_at(self, site: Str) -> Bool {
   @site_copies.get(site)?.standing == :confirmed
 }
 
+// How many sites have confirmed a copy in their own storage.
+pub fn Exposure.count_archives(self) -> Int {
+  @site_copies.count((_, kept) => kept.standing == :confirmed)
+}
+
 pub fn Exposure.attempt_at(self, site: Str) -> Int { @site_copies.get(site)?.attempt else 1 }
 
 pub fn Exposure.start_pickup(edit self, site: Str, now: Moment, until: Moment) {

@@ -129,6 +129,9 @@ fn list(_: SignedIn<Text>, request: Request, search: Search) -> Files {
 }
 
 fn Search.view(self, state: State, name: Str, file: Exposure, now: Moment) -> FileView? {
+  claim if @status == :at_risk { (result is not none) == state.is_at_risk(file) }
+  claim if result is some(shown) { (shown.status == :at_risk) == state.is_at_risk(file) }
+
   if @status is some(wanted) and status_of(file.is_held(), state.is_safe(file)) != wanted {
     return none
   }

@@ -126,3 +126,39 @@ test "files are listed by night and by status, a page at a time" {
     expect names_in(mountain.operator.get("/files?from={first.text_at("next")}")) == ["d"]
   })
 }
+
+test "a file at risk that loses its last copy between two pages is still listed" {
+  with_mountain(mountain => {
+    for name in ["a", "b", "c"] {
+      mountain.expose_and_confirm(name, "x")
+      _ = mountain.clear(name)
+      _ = confirm(mountain.lyon, name, "y")
+    }
+
+    first = mountain.operator.get("/files?status=at_risk&limit=1")
+    _ = confirm(mountain.tucson, "c", "y")
+    rest = mountain.operator.get("/files?status=at_risk&from={first.text_at("next")}")
+    expect names_in(first) + names_in(rest) == ["a", "b", "c"]
+  })
+}
+
+test "the files at risk are counted and listed, however many sites are required" {
+  with_mountain(mountain => {
+    // The file "f3" is cleared with copies at three sites, and so on.
+    archives = List.filled_by(6, i => scene.new_archive("site-{i}"))
+    scene.require_sites(1)
+    for copies in 1..=6 {
+      mountain.expose("f{copies}", "x")
+      for archive in archives[..copies] { _ = confirm(archive, "f{copies}", "x") }
+      _ = mountain.clear("f{copies}")
+    }
+
+    mountain.expose("held", "x")
+    for required in [1, 2, 3, 4, 5, 6, 7, Int.max_value()] {
+      scene.require_sites(required)
+      short = List.filled_by(min(required - 1, 6), i => "f{i + 1}")
+      expect names_in(mountain.operator.get("/files?status=at_risk")) == short
+      expect mountain.operator.get("/tonight").int_at("at_risk_files") == short.size
+    }
+  })
+}

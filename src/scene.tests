@@ -53,7 +53,7 @@ pub fn new_mountain(suffix: Str = "") -> Mountain {
   }
 }
 
-fn new_archive(site: Str) -> TestClient {
+pub fn new_archive(site: Str) -> TestClient {
   new_site(site)
   new_account(site, "archive", site)
 }
@@ -106,6 +106,11 @@ pub fn Mountain.clear(self, name: Str) -> Reply {
 
 pub fn set_capacity(bytes: Int) {
   body = json.object().put("capacity_bytes", bytes).finish()
+  expect the_admin().patch("/policy", body).status() == 200
+}
+
+pub fn require_sites(count: Int) {
+  body = json.object().put("required_sites", count).finish()
   expect the_admin().patch("/policy", body).status() == 200
 }
 

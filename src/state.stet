@@ -38,21 +38,41 @@ pub type SiteCount = Int where it >= 1
 
 pub data Policy is Json { required_sites: SiteCount = 2, capacity_bytes: Size = 1_000_000_000_000 }
 
+// If more sites than this are required, finding the files at risk reads every cleared file.
+const max_indexed_sites = 4
+
 pub data FileIndexes {
   held: store.Index<Bool>,  // It also totals the files' sizes.
   load: store.Index<(Text, Int)>,  // by disk and its load, with sizes too
-  archives: store.Index<Int>,  // cleared files, by how many sites have them in their own storage
+  short_of: store.Index<Int>,  // cleared files, under each number that their archives fall short of
   night: store.Index<Date>,
 }
 
 FileIndexes is store.Indexes<Text, Exposure> {
   fn add_keys(edit self, _name: Text, file: Exposure) {
     claim every label, on_disk in file.disk_copies { @load.has((label, on_disk.load)) }
+    claim every is_held: Bool {
+      @held.has(is_held) == ((old @held).has(is_held) or is_held == (file.local is not none))
+    }
+
+    claim every sites: Int {
+      @short_of.has(sites)
+        == ((old @short_of).has(sites)
+          or (file.local is none and file.count_archives() < sites <= max_indexed_sites))
+    }
 
     @held.add_amount(file.is_held(), file.fingerprint.size)
     @night.add(file.night)
     if not file.is_held() {
-      @archives.add(file.site_copies.count((_, kept) => kept.standing == :confirmed))
+      archives = file.count_archives()
+      for fewer in archives..max_indexed_sites {
+        invariant every sites: Int {
+          @short_of.has(sites)
+            == ((old @short_of).has(sites) or archives < sites <= min(fewer, max_indexed_sites))
+        }
+
+        @short_of.add(fewer + 1)
+      }
     }
 
     for label, on_disk in file.disk_copies {
@@ -135,6 +155,7 @@ pub fn State.room(self) -> Int { @policy.capacity_bytes - @used_bytes() }
 // Whether enough separate sites have confirmed the file for the mountain to do without it.
 pub fn State.is_safe(self, file: Exposure) -> Bool {
   claim result == (custody.confirmed_sites(file, @disks).size >= @policy.required_sites)
+  claim result == custody.has_sites(file, @disks, @policy.required_sites)
 
   // No policy lets the only copy go, and two required sites are never one site counted twice.
   claim if result {
@@ -150,17 +171,60 @@ pub fn State.is_safe(self, file: Exposure) -> Bool {
   }
 
   sites = custody.confirmed_sites(file, @disks)
+  proof custody.counts_the_sites(sites, file, @disks, @policy.required_sites)
   sites.size >= @policy.required_sites
 }
 
-// Every file that's at risk is among these, so finding them doesn't read the whole history.
+pub spec fn State.is_at_risk(self, file: Exposure) -> Bool {
+  file.local is none and not custody.has_sites(file, @disks, @policy.required_sites)
+}
+
+// Every file that's at risk is among these, so finding them doesn't read the whole history. They're
+// in the order of their names, so that no file can move past a client who is paging through them.
 pub fn State.cleared_with_few_archives(
   self,
-) -> store.Iter<Text, Exposure, store.InMemory, store.ByIndex<Int>> {
+) -> store.Iter<Text, Exposure, store.InMemory, store.ByIndex<Text>> {
   from self
-  claim not result.has_started
+  claim not result.has_started and result.plan.is_exact and not result.plan.is_limited
+  claim every name: Text {
+    if @files.row(name) is some(file) and @is_at_risk(file) { result.rows_left().has(name) }
+  }
 
-  @files.all_by(it => it.archives).before(@policy.required_sites)
+  claim every name: Text {
+    if result.rows_left().get(name) is some(file) {
+      identical(@files.row(name), some(file)) and file.local is none
+    }
+  }
+
+  if @policy.required_sites > max_indexed_sites { return @files.all_with_key(it => it.held, false) }
+  @files.all_with_key(it => it.short_of, @policy.required_sites)
+}
+
+pub fn State.count_at_risk(self) -> Int {
+  claim any names: SpecSet<Text> {
+    names.size() == result and every name: Text {
+      names.has(name) == (@files.row(name) is some(file) and @is_at_risk(file))
+    }
+  }
+
+  spec var counted = SpecSet<Text>()
+  var count = 0
+  for row in @cleared_with_few_archives() {
+    invariant counted.size() == count
+    invariant every name: Text {
+      counted.has(name)
+        == (@files.row(name) is some(file)
+          and @is_at_risk(file)
+          and not _rest.rows_left().has(name))
+    }
+
+    if not @is_safe(row.value()) {
+      count += 1
+      spec counted = counted.with_key(row.key())
+    }
+  }
+
+  count
 }
 
 // Whether the file was cleared, and is short of sites now that the copy on this disk is wiped. A

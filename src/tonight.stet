@@ -74,17 +74,8 @@ fn plan(state: State, need_bytes: Size?) -> Plan {
     to_clear,
     files: clearable[..min(count, max_batch)].map(file => file.name),
     short_bytes: max(lacking - to_clear.bytes, 0),
-    at_risk_files: count_at_risk(state),
+    at_risk_files: state.count_at_risk(),
   }
-}
-
-fn count_at_risk(state: State) -> Int {
-  var count = 0
-  for row in state.cleared_with_few_archives() {
-    if not state.is_safe(row.value()) { count += 1 }
-  }
-
-  count
 }
 
 data Tonight is http.Query { need_bytes: Size? = none }
