@@ -200,12 +200,16 @@ pub fn State.cleared_with_few_archives(
   @files.all_with_key(it => it.short_of, @policy.required_sites)
 }
 
-pub fn State.count_at_risk(self) -> Int {
-  claim any names: SpecSet<Text> {
-    names.size() == result and every name: Text {
+pub spec fn State.has_at_risk(self, count: Int) -> Bool {
+  any names: SpecSet<Text> {
+    names.size() == count and every name: Text {
       names.has(name) == (@files.row(name) is some(file) and @is_at_risk(file))
     }
   }
+}
+
+pub fn State.count_at_risk(self) -> Int {
+  claim @has_at_risk(result)
 
   spec var counted = SpecSet<Text>()
   var count = 0

@@ -3,6 +3,7 @@ import json { Json }
 import time { Date }
 import server/http { Request, SignedIn }
 import server/verbs { Verbs }
+import ./custody
 import ./names { max_batch }
 import ./state { database, State }
 
@@ -42,11 +43,48 @@ data Plan is Json {
   at_risk_files: Int,
 }
 
-// A file on the mountain is one more copy, so given `need_bytes` this clears no more than that
-// takes, from the oldest night on.
-fn plan(state: State, need_bytes: Size?) -> Plan {
+spec fn may_go(state: State, name: Text) -> Bool {
+  state.files.row(name) is some(file)
+    and file.local is not none
+    and custody.has_sites(file, state.disks, state.policy.required_sites)
+}
+
+spec fn describes(state: State, listed: Clearable) -> Bool {
+  state.files.row(listed.name) is some(file)
+    and listed.size == file.fingerprint.size
+    and listed.night == file.night
+}
+
+// The held files that are safe, oldest first, and a tally of the rest.
+fn sort_held(state: State) -> (List<Clearable>, Tally) {
+  claim every listed in result.0 { may_go(state, listed.name) and describes(state, listed) }
+  claim every name: Text {
+    if may_go(state, name) {
+      any listed in result.0 { listed.name == name }
+    }
+  }
+
+  claim result.0.all_distinct(listed => listed.name)
+  claim every j in 0..result.0.size {
+    every i in 0..j { result.0[i].night <= result.0[j].night }
+  }
+
   var clearable = List<Clearable>(), waiting = Tally { files: 0, bytes: 0 }
   for row in state.files.all_with_key(it => it.held, true) {
+    invariant every listed in clearable {
+      may_go(state, listed.name)
+        and describes(state, listed)
+        and not _rest.rows_left().has(listed.name)
+    }
+
+    invariant every name: Text {
+      if may_go(state, name) {
+        _rest.rows_left().has(name) or any listed in clearable { listed.name == name }
+      }
+    }
+
+    invariant clearable.all_distinct(listed => listed.name)
+
     file = row.value()
     size = file.fingerprint.size
     if state.is_safe(file) {
@@ -63,6 +101,26 @@ fn plan(state: State, need_bytes: Size?) -> Plan {
   }
 
   clearable.sort_by(file => (file.night, file.received_at))
+  (clearable, waiting)
+}
+
+// A file on the mountain is one more copy, so given `need_bytes` this clears no more than that
+// takes, from the oldest night on.
+fn plan(state: State, need_bytes: Size?) -> Plan {
+  claim every name in result.files { may_go(state, name) }
+  claim result.files.all_distinct(name => name)
+  claim result.files.size == min(result.to_clear.files, max_batch)
+
+  // The operator is never told that tonight is short while a safe file is kept back.
+  claim if (need_bytes is none or result.short_bytes > 0) and result.to_clear.files <= max_batch {
+    every name: Text {
+      if may_go(state, name) { result.files.has(name) }
+    }
+  }
+
+  claim state.has_at_risk(result.at_risk_files)
+
+  (clearable, waiting) = sort_held(state)
   lacking = (need_bytes else 0) - state.room()
   count = if need_bytes is none { clearable.size } else { count_to_free(clearable, lacking) }
   to_clear = Tally.of(clearable[..count])
