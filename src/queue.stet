@@ -27,19 +27,68 @@ data Candidate is Json {
 
 fn Candidate.copies(self) -> Int { @confirmed_sites.size + @expected_sites.size }
 
+// The order that README.md gives.
+spec fn may_precede(a: Candidate, b: Candidate) -> Bool {
+  copies_of_a = a.confirmed_sites.size + a.expected_sites.size
+  copies_of_b = b.confirmed_sites.size + b.expected_sites.size
+  if a.is_covered != b.is_covered { return b.is_covered }
+  if copies_of_a != copies_of_b { return copies_of_a < copies_of_b }
+  if a.priority != b.priority { return a.priority > b.priority }
+  if a.night != b.night { return a.night < b.night }
+  a.received_at <= b.received_at
+}
+
+spec fn is_in_order(files: [Candidate]) -> Bool {
+  every j in 0..files.size {
+    every i in 0..j { may_precede(files[i], files[j]) }
+  }
+}
+
 // Ties are left in the order of their names.
 fn rank(edit candidates: List<Candidate>) {
+  claim is_permutation(candidates, old candidates) and is_in_order(candidates)
+
   candidates.sort_by(it => (it.is_covered, it.copies(), -it.priority, it.night, it.received_at))
+}
+
+// A file is taken if there's a place and room for it, after those taken ahead of it.
+spec fn taken(ranked: [Candidate], limit: Int, room: Int) -> [Candidate] {
+  last = ranked.last() else return []
+  ahead = taken(ranked[..ranked.size - 1], limit, room)
+  if ahead.size < limit and ahead.sum(file => file.size) + last.size <= room {
+    ahead + [last]
+  } else {
+    ahead
+  }
 }
 
 // Takes files in order, and passes over any that's too large for the room that's left.
 fn fit(ranked: [Candidate], limit: Size, room: Size) -> List<Candidate> {
+  claim result == taken(ranked, limit, room)
   claim result.size <= limit and result.sum(file => file.size) <= room
+  claim every file in result { ranked.has(file) }
+  claim if is_in_order(ranked) { is_in_order(result) }
+
+  // No disk leaves with room for a file that was left behind.
+  claim result.size == limit or every file in ranked {
+    result.has(file) or file.size > room - result.sum(other => other.size)
+  }
 
   var chosen = List<Candidate>(), left = room
-  for file in ranked {
-    if chosen.size == limit { break }
-    if file.size > left { continue }
+  for done, file in ranked {
+    invariant chosen == taken(ranked[..done], limit, room)
+    invariant chosen.size <= limit and left == room - chosen.sum(other => other.size)
+    invariant every other in chosen { ranked[..done].has(other) }
+    invariant if is_in_order(ranked) {
+      is_in_order(chosen) and every other in chosen {
+        every later in done..ranked.size { may_precede(other, ranked[later]) }
+      }
+    }
+
+    invariant chosen.size == limit
+      or every other in ranked[..done] { chosen.has(other) or other.size > left }
+
+    if chosen.size == limit or file.size > left { continue }
     left -= file.size
     chosen.push(file)
   }
@@ -55,9 +104,52 @@ data Journey is http.Query {
   limit: PageSize = 100,
 }
 
+// Whether the file is held and short of sites, and this journey would give it a copy that it lacks.
+spec fn is_wanted(state: State, journey: Journey, name: Text) -> Bool {
+  file = state.files.row(name) else return false
+  is_there = journey.to is some(site) and custody.vouches(site, file, state.disks)
+  is_loaded = journey.disk is some(label)
+    and file.disk_copies.get(label) is some(on_disk)
+    and state.disks.row(label)?.load == on_disk.load
+    and on_disk.check != :failed
+  file.local is not none
+    and not custody.has_sites(file, state.disks, state.policy.required_sites)
+    and not is_there
+    and not is_loaded
+}
+
+spec fn describes(state: State, listed: Candidate) -> Bool {
+  state.files.row(listed.name) is some(file)
+    and listed.size == file.fingerprint.size
+    and listed.sha256 == file.fingerprint.sha256
+    and listed.priority == file.priority
+    and listed.night == file.night
+    and listed.received_at == file.received_at
+}
+
 fn candidates(state: State, journey: Journey, now: Moment) -> List<Candidate> {
+  claim every listed in result {
+    is_wanted(state, journey, listed.name) and describes(state, listed)
+  }
+
+  claim every name: Text {
+    if is_wanted(state, journey, name) {
+      any listed in result { listed.name == name }
+    }
+  }
+
   var found = List<Candidate>()
   for row in state.files.all_with_key(it => it.held, true) {
+    invariant every listed in found {
+      is_wanted(state, journey, listed.name) and describes(state, listed)
+    }
+
+    invariant every name: Text {
+      if is_wanted(state, journey, name) {
+        _rest.rows_left().has(name) or any listed in found { listed.name == name }
+      }
+    }
+
     file = row.value()
     if state.is_safe(file) { continue }
 
@@ -93,13 +185,29 @@ fn room_for(state: State, journey: Journey) -> Size {
 // `total` counts all the files that could make this journey, including those that aren't listed.
 data Queue is Json { files: List<Candidate>, total: Int }
 
+fn queue_for(state: State, journey: Journey, room: Size, now: Moment) -> Queue {
+  spec used = result.files.sum(file => file.size)
+  claim is_in_order(result.files) and result.files.size <= journey.limit and used <= room
+  claim every listed in result.files {
+    is_wanted(state, journey, listed.name) and describes(state, listed)
+  }
+
+  // A file that should leave is only left out of a queue that's full, or that has no room for it.
+  claim result.files.size == journey.limit or every name: Text {
+    if is_wanted(state, journey, name) and state.files.row(name) is some(file) {
+      file.fingerprint.size > room - used or any listed in result.files { listed.name == name }
+    }
+  }
+
+  var files = candidates(state, journey, now)
+  rank(edit files)
+  Queue { files: fit(files, journey.limit, room), total: files.size }
+}
+
 fn show_queue(_: SignedIn<Text>, request: Request, journey: Journey) -> Queue {
   now = Clock.now()
   database.read(request, state => {
     if journey.to is some(site) { state.check_site(site) }
-    room = room_for(state, journey)
-    var files = candidates(state, journey, now)
-    rank(edit files)
-    Queue { files: fit(files, journey.limit, room), total: files.size }
+    queue_for(state, journey, room_for(state, journey), now)
   })
 }
