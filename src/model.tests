@@ -2,18 +2,38 @@
 // model has no trip, load or attempt numbers. It forgets a check when the disk moves, and spoils
 // the receipts that are still in the mail.
 import json
-import server/scenarios { TestClient, kill, start }
+import server/scenarios { Reply, TestClient, kill, move_clock, start }
 import ./scene { Mountain, check_disk, confirm, names_in, with_mountain }
 
 with scenarios
 
-type File = a | b
-type Site = tucson | lyon
-type Disk = d1 | d2
+// "a" and "b" differ only in when they arrive. The night begins with all but "d" on the mountain.
+table File | size: Int | day: Int | priority: Int {
+  a        | 1         | 27       | 0
+  b        | 2         | 27       | 0
+  c        | 3         | 26       | 0
+  d        | 2         | 28       | 5
+}
+
+fn File.contents(self) -> Text { @name.repeat(@size) }
+
+type Site = tucson | lyon | serena
+
+table Disk | capacity: Int {
+  d1       | 8
+  d2       | 4
+}
+
+type Required = Int where 1 <= it <= 3
+type Capacity = Int where 0 <= it <= 8
 
 type Action =
+  | upload(File)
+  | pick_up(Site, File)
   | receipt(Site, File)
+  | receipts_for_all(Site)
   | bad_receipt(Site, File)
+  | report_loss(Site, File)
   | load(Disk, File)
   | depart(Disk, Site)
   | arrive(Disk, Site)
@@ -25,27 +45,47 @@ type Action =
   | bad_check(Disk, Site, File)
   | repeat_every_receipt
   | clear(File)
+  | clear_all
+  | require_sites(Required)
+  | set_capacity(Capacity)
+  | four_hours_pass
   | crash
 
 type Actions = List<Action> where it.size <= 24
 
-type Where = summit | away | shelved(Site)
+// A disk on the road to no site is going to the summit.
+type Where = summit | road(to: Site?) | missing | shelved(Site)
 
 data ModelDisk {
   place: Where = :summit,
-  is_lost: Bool = false,
-  intact: Set<File> = Set.of(File.all),
+  loaded: Set<File> = Set(),
+  intact: Set<File> = Set(),
   checked: Set<File> = Set(),
 }
+
+fn ModelDisk.is_away(self) -> Bool { @place is :road(_) | :missing }
 
 // A good receipt that has been sent, and may be delivered again.
 data Letter { site: Site, file: File, disk: Disk?, number: Int, is_spoiled: Bool = false }
 
 data Model {
-  held: Set<File> = Set.of(File.all),
+  required: Int = 2,
+  capacity: Int = 7,
+  arrived: List<File> = [],  // in order
+  held: Set<File> = Set(),
   archived: Set<(Site, File)> = Set(),
+  pulling: Map<(Site, File), Int> = Map(),  // the hours that each pickup has left
   disks: List<ModelDisk> = [ModelDisk {}, ModelDisk {}],
   mail: List<Letter> = [],
+}
+
+fn bytes_in(files: [File]) -> Int { files.sum(file => file.size) }
+fn names_of(files: [File]) -> List<Text> { files.map(file => "{file}") }
+
+fn Model.free(self) -> Int { @capacity - bytes_in(@held.keys()) }
+
+fn Model.room_on(self, label: Disk) -> Int {
+  label.capacity - bytes_in(@disks[Int(label)].loaded.keys())
 }
 
 fn Model.sites(self, file: File, ignoring: Disk? = none) -> List<Site> {
@@ -57,10 +97,70 @@ fn Model.sites(self, file: File, ignoring: Disk? = none) -> List<Site> {
   )
 }
 
-fn Model.names(self, is_held: Bool, is_safe: Bool) -> List<Text> {
-  files =
-    File.all.filter(file => @held.has(file) == is_held and (@sites(file).size >= 2) == is_safe)
-  files.map(file => "{file}")
+fn Model.is_safe(self, file: File) -> Bool { @sites(file).size >= @required }
+
+// The sites that have the file, or soon should.
+fn Model.likely_sites(self, file: File) -> List<Site> {
+  Site.all.filter(
+    site => @sites(file).has(site) or @pulling.has((site, file)) or @disks.any(disk => {
+      disk.intact.has(file) and (disk.place == :road(site) or disk.place == :shelved(site))
+    })
+  )
+}
+
+fn Model.is_covered(self, file: File, to: Site?) -> Bool {
+  likely = @likely_sites(file)
+  likely.size >= @required or likely.any(site => site == to)
+}
+
+fn Model.status(self, file: File) -> Text {
+  if @held.has(file) {
+    return if @is_safe(file) { "clearable" } else { "waiting" }
+  }
+
+  if @is_safe(file) { "cleared" } else { "at_risk" }
+}
+
+// In the order that they arrived.
+fn Model.files(self, status: Str) -> List<File> { @arrived.filter(file => @status(file) == status) }
+
+fn Model.queue(self, to: Site?, disk: Disk?) -> List<File> {
+  var files = @files("waiting")
+  if to is some(site) { files.retain(file => not @sites(file).has(site)) }
+  if disk is some(label) {
+    files.retain(file => not @disks[Int(label)].intact.has(file))
+  }
+
+  // The sorts are stable, so the last one matters most.
+  files.sort_by(file => file.day)
+  files.sort_by(file => -file.priority)
+  files.sort_by(file => @likely_sites(file).size)
+  files.sort_by(file => @is_covered(file, to))
+
+  label = disk else return files
+  var chosen = List<File>()
+  for file in files {
+    if bytes_in(chosen) + file.size <= @room_on(label) { chosen.push(file) }
+  }
+
+  chosen
+}
+
+fn Model.plan(self, need: Int?) -> List<File> {
+  var chosen = List<File>()
+  for file in @files("clearable").sorted_by(file => file.day) {
+    if need is some(bytes) and @free() + bytes_in(chosen) >= bytes { break }
+    chosen.push(file)
+  }
+
+  chosen
+}
+
+// Whether wiping the disk would take a copy that the file can't spare.
+fn Model.needs(self, label: Disk, file: File) -> Bool {
+  @disks[Int(label)].intact.has(file)
+    and not @held.has(file)
+    and @sites(file, ignoring: label).size < @required
 }
 
 fn Model.forget_checks(edit self, label: Disk) {
@@ -70,33 +170,55 @@ fn Model.forget_checks(edit self, label: Disk) {
   }
 }
 
-fn Model.deliver(edit self, letter: Letter) {
-  if letter.is_spoiled { return }
-  label = letter.disk else return @archived.add((letter.site, letter.file))
-  edit disk = @disks[Int(label)]
-  if disk.place == :shelved(letter.site) and disk.intact.has(letter.file) {
-    disk.checked.add(letter.file)
+fn Model.withdraw(edit self, site: Site, file: File) {
+  if not @arrived.has(file) { return }
+  _ = @archived.swap_remove((site, file))
+  _ = @pulling.swap_remove((site, file))
+  for edit letter in @mail {
+    if (letter.site, letter.file, letter.disk) == (site, file, none) { letter.is_spoiled = true }
   }
+}
+
+// Returns whether the receipt counts.
+fn Model.deliver(edit self, letter: Letter) -> Bool {
+  if letter.is_spoiled or not @arrived.has(letter.file) { return false }
+  label = letter.disk else {
+    @archived.add((letter.site, letter.file))
+    return true
+  }
+
+  edit disk = @disks[Int(label)]
+  counts = disk.place == :shelved(letter.site) and disk.intact.has(letter.file)
+  if counts { disk.checked.add(letter.file) }
+  counts
 }
 
 fn Mountain.archive(self, site: Site) -> TestClient {
-  if site == :tucson { @tucson } else { @lyon }
+  match site {
+    :tucson => @tucson
+    :lyon => @lyon
+    :serena => @serena
+  }
 }
 
-// A file's contents are its name.
+fn naming(file: File) -> Text { json.object().put("files", [file.name]).finish() }
+
 fn send(edit model: Model, mountain: Mountain, letter: Letter) {
-  (archive, name) = (mountain.archive(letter.site), letter.file.name)
-  if letter.disk is some(label) {
-    _ = check_disk(archive, label.name, letter.number, name, name)
+  (archive, file) = (mountain.archive(letter.site), letter.file)
+  was_confirmed = if letter.disk is some(label) {
+    reply = check_disk(archive, label.name, letter.number, file.name, file.contents())
+    reply.status() == 200 and scene.verdict(reply) == "confirmed"
   } else {
-    _ = confirm(archive, name, name, letter.number)
+    confirm(archive, file.name, file.contents(), letter.number) == "confirmed"
   }
 
-  model.deliver(letter)
+  counts = model.deliver(letter)
+  expect was_confirmed == counts
 }
 
 fn current_attempt(mountain: Mountain, site: Site, file: File) -> Int {
   shown = mountain.operator.get("/files/{file}")
+  if shown.status() == 404 { return 1 }
   for i in 0..shown.int_at("site_copies.size") {
     if shown.text_at("site_copies.{i}.site") == site.name {
       return shown.int_at("site_copies.{i}.attempt")
@@ -106,77 +228,103 @@ fn current_attempt(mountain: Mountain, site: Site, file: File) -> Int {
   1
 }
 
-fn depart(edit model: Model, mountain: Mountain, label: Disk, to: Str) {
-  may = model.disks[Int(label)].place != :away
-  expect (mountain.report(label.name, "departure", [("to", to)]).status() == 200) == may
+fn upload(edit model: Model, mountain: Mountain, file: File) {
+  move_clock(1s)
+  query = "night=2027-02-{file.day}&priority={file.priority}"
+  status = mountain.upload(file.name, file.contents(), query).status()
+  is_new = not model.arrived.has(file)
+  if not is_new and model.status(file) != "at_risk" {
+    expect status == 200
+  } else if file.size > model.free() {
+    expect status == 507
+  } else {
+    expect status == if is_new { 201 } else { 200 }
+    model.arrived.push_unique(file)
+    model.held.add(file)
+  }
+}
+
+fn depart(edit model: Model, mountain: Mountain, label: Disk, to: Site?) {
+  may = not model.disks[Int(label)].is_away()
+  reply = mountain.report(label.name, "departure", [("to", to?.name else "summit")])
+  expect (reply.status() == 200) == may
   if may {
-    model.disks[Int(label)].place = :away
+    model.disks[Int(label)].place = :road(to)
     model.forget_checks(label)
   }
 }
 
-fn arrive(edit model: Model, mountain: Mountain, label: Disk, site: Site?) {
+fn arrive(edit model: Model, mountain: Mountain, label: Disk, at: Site?) {
   edit disk = model.disks[Int(label)]
-  may = disk.place == :away
-  expect (mountain.report(label.name, "arrival", [("at", site?.name else "summit")]).status()
-      == 200)
-    == may
-  if may {
-    disk.place = if site is some(there) { :shelved(there) } else { :summit }
-    disk.is_lost = false
+  reply = mountain.report(label.name, "arrival", [("at", at?.name else "summit")])
+  expect (reply.status() == 200) == disk.is_away()
+  if disk.is_away() {
+    disk.place = if at is some(site) { :shelved(site) } else { :summit }
   }
 }
 
 fn act(edit model: Model, mountain: Mountain, action: Action) {
   match action {
+    :upload(file) => upload(edit model, mountain, file)
+    :pick_up(site, file) => {
+      may = model.held.has(file)
+      expect (mountain.archive(site).post("/pickups", naming(file)).status() == 200) == may
+      if may { model.pulling[(site, file)] = 6 }
+    }
     :receipt(site, file) => {
       letter = Letter { site, file, disk: none, number: current_attempt(mountain, site, file) }
       send(edit model, mountain, letter)
       model.mail.push(letter)
     }
+    :receipts_for_all(site) => for file in File.all {
+      act(edit model, mountain, :receipt(site, file))
+    }
     :bad_receipt(site, file) => {
       _ = confirm(mountain.archive(site), file.name, "?")
-      _ = model.archived.swap_remove((site, file))
-      for edit letter in model.mail {
-        if (letter.site, letter.file, letter.disk) == (site, file, none) {
-          letter.is_spoiled = true
-        }
-      }
+      model.withdraw(site, file)
+    }
+    :report_loss(site, file) => {
+      expect mountain.archive(site).post("/sites/{site}/losses", naming(file)).status() == 200
+      model.withdraw(site, file)
     }
     :load(label, file) => {
-      may = model.disks[Int(label)].place == :summit and model.held.has(file)
+      room = model.room_on(label)
+      edit disk = model.disks[Int(label)]
+      may = disk.place == :summit
+        and model.held.has(file)
+        and (disk.loaded.has(file) or file.size <= room)
       expect (mountain.load(label.name, [file.name]).status() == 200) == may
-      if may { model.disks[Int(label)].intact.add(file) }
+      if may {
+        disk.loaded.add(file)
+        disk.intact.add(file)
+      }
     }
-    :depart(label, site) => depart(edit model, mountain, label, site.name)
+    :depart(label, site) => depart(edit model, mountain, label, site)
     :arrive(label, site) => arrive(edit model, mountain, label, site)
     :deliver_and_check(label, site) => {
-      depart(edit model, mountain, label, site.name)
+      depart(edit model, mountain, label, site)
       arrive(edit model, mountain, label, site)
       for file in File.all { act(edit model, mountain, :check(label, site, file)) }
     }
     :bring_home_and_wipe(label) => {
-      depart(edit model, mountain, label, "summit")
+      depart(edit model, mountain, label, none)
       arrive(edit model, mountain, label, none)
       act(edit model, mountain, :wipe(label))
     }
     :lose(label) => {
-      expect (mountain.report(label.name, "loss").status() == 200)
-        != model.disks[Int(label)].is_lost
-      if model.disks[Int(label)].is_lost { return }
-      model.disks[Int(label)].place = :away
-      model.disks[Int(label)].is_lost = true
-      model.forget_checks(label)
+      may = model.disks[Int(label)].place != :missing
+      expect (mountain.report(label.name, "loss").status() == 200) == may
+      if may {
+        model.disks[Int(label)].place = :missing
+        model.forget_checks(label)
+      }
     }
     :wipe(label) => {
       disk = model.disks[Int(label)]
-      may = disk.place != :away
-        and disk.intact.all(
-          file => model.held.has(file) or model.sites(file, ignoring: label).size >= 2
-        )
+      may = not disk.is_away() and not File.all.any(file => model.needs(label, file))
       expect (mountain.report(label.name, "wipe").status() == 200) == may
       if may {
-        model.disks[Int(label)].intact = Set()
+        model.disks[Int(label)] = ModelDisk { place: disk.place }
         model.forget_checks(label)
       }
     }
@@ -186,13 +334,8 @@ fn act(edit model: Model, mountain: Mountain, action: Action) {
       model.mail.push(letter)
     }
     :bad_check(label, site, file) => {
-      _ = check_disk(
-        mountain.archive(site),
-        label.name,
-        mountain.trip_of(label.name),
-        file.name,
-        "?",
-      )
+      trip = mountain.trip_of(label.name)
+      _ = check_disk(mountain.archive(site), label.name, trip, file.name, "?")
       edit disk = model.disks[Int(label)]
       if disk.place == :shelved(site) {
         _ = disk.intact.swap_remove(file)
@@ -201,8 +344,22 @@ fn act(edit model: Model, mountain: Mountain, action: Action) {
     }
     :repeat_every_receipt => for letter in copy model.mail { send(edit model, mountain, letter) }
     :clear(file) => {
-      _ = mountain.clear(file.name)
-      if model.sites(file).size >= 2 { _ = model.held.swap_remove(file) }
+      expect mountain.clear(file.name).status() == if model.arrived.has(file) { 200 } else { 422 }
+      if model.is_safe(file) { _ = model.held.swap_remove(file) }
+    }
+    :clear_all => for file in File.all { act(edit model, mountain, :clear(file)) }
+    :require_sites(count) => {
+      scene.require_sites(count)
+      model.required = count
+    }
+    :set_capacity(bytes) => {
+      scene.set_capacity(bytes)
+      model.capacity = bytes
+    }
+    :four_hours_pass => {
+      move_clock(4h)
+      for _, edit hours in model.pulling { hours -= 4 }
+      model.pulling.retain((_, hours) => hours > 0)
     }
     :crash => {
       kill()
@@ -211,39 +368,106 @@ fn act(edit model: Model, mountain: Mountain, action: Action) {
   }
 }
 
-fn compare(model: Model, mountain: Mountain) {
-  listed = mountain.operator.get("/files")
-  for i, file in File.all {
+fn compare_files(model: Model, operator: TestClient) {
+  listed = operator.get("/files")
+  known = model.arrived.sorted_by(file => file.name)
+  expect names_in(listed) == names_of(known)
+  for i, file in known {
     sites = model.sites(file).map(site => site.name).sorted()
     expect listed.json_at("files.{i}.confirmed_sites") == json.encode(sites)
-    expect (listed.text_at("files.{i}.status") is "waiting" | "clearable") == model.held.has(file)
+    expect listed.text_at("files.{i}.status") == model.status(file)
   }
 
-  plan = mountain.operator.get("/tonight")
-  expect plan.json_at("files") == json.encode(model.names(is_held: true, is_safe: true))
-  expect plan.int_at("at_risk_files") == model.names(is_held: false, is_safe: false).size
-  expect names_in(mountain.operator.get("/queue")).sorted()
-    == model.names(is_held: true, is_safe: false)
+  expect names_in(operator.get("/files?status=at_risk"))
+    == names_of(model.files("at_risk")).sorted()
+}
+
+fn compare_plan(model: Model, operator: TestClient, need: Int?) {
+  plan = operator.get(if need is some(bytes) { "/tonight?need_bytes={bytes}" } else { "/tonight" })
+  files = model.plan(need)
+  expect plan.json_at("files") == json.encode(names_of(files))
+  expect plan.int_at("free_bytes") == model.free()
+  expect plan.int_at("short_bytes") == max((need else 0) - model.free() - bytes_in(files), 0)
+  expect plan.int_at("waiting.bytes") == bytes_in(model.files("waiting"))
+  expect plan.int_at("at_risk_files") == model.files("at_risk").size
+}
+
+fn compare_queue(model: Model, reply: Reply, to: Site?, disk: Disk?) {
+  files = model.queue(to, disk)
+  expect names_in(reply) == names_of(files)
+  for i, file in files {
+    expect reply.json_at("files.{i}.is_covered") == "{model.is_covered(file, to)}"
+  }
+}
+
+fn compare_manifest(model: Model, operator: TestClient, label: Disk) {
+  manifest = operator.get("/disks/{label}/files")
+  loaded = model.disks[Int(label)].loaded.keys().sorted_by(file => file.name)
+  expect names_in(manifest) == names_of(loaded)
+  for i, file in loaded {
+    expect manifest.json_at("files.{i}.needed") == "{model.needs(label, file)}"
+  }
+}
+
+// Each step asks about another site, disk and need.
+fn compare(model: Model, operator: TestClient, step: Int) {
+  (site, label) = (Site.all[step % 3], Disk.all[step % 2])
+  compare_files(model, operator)
+  compare_plan(model, operator, none)
+  compare_plan(model, operator, step % 7)
+  compare_manifest(model, operator, label)
+  compare_queue(model, operator.get("/queue"), none, none)
+  compare_queue(model, operator.get("/queue?to={site}"), site, none)
+  compare_queue(model, operator.get("/queue?disk={label}"), none, label)
+}
+
+const opening: List<Action> = [
+  :set_capacity(7),
+  :upload(:b),
+  :upload(:a),
+  :upload(:c),
+  :load(:d1, :a),
+  :load(:d1, :b),
+  :load(:d1, :c),
+  :load(:d2, :a),
+  :load(:d2, :b),
+]
+
+fn run_night(actions: [Action]) {
+  with_mountain(mountain => {
+    for label in Disk.all { mountain.new_disk(label.name, label.capacity) }
+    var model = Model {}
+    for action in opening { act(edit model, mountain, action) }
+    for step, action in actions {
+      act(edit model, mountain, action)
+      compare(model, mountain.operator, step)
+    }
+
+    for file in model.arrived {
+      download = mountain.technician.get("/files/{file}/content")
+      if model.held.has(file) {
+        expect download.body == file.contents()
+      } else {
+        expect download.status() == 410
+      }
+    }
+  })
 }
 
 test "the server agrees with a plain model of custody" (actions: Actions) {
   set_time_limit(120s)
-  with_mountain(mountain => {
-    for file in File.all { mountain.expose(file.name, file.name) }
-    for label in Disk.all {
-      mountain.new_disk(label.name)
-      _ = mountain.load(label.name, ["a", "b"])
-    }
+  run_night(actions)
+}
 
-    var model = Model {}
-    for action in actions {
-      act(edit model, mountain, action)
-      compare(model, mountain)
-    }
+// Generated lists are often short, and few get as far as clearing a file and then losing it.
+test "it still agrees long after clearing files that rely on a disk" (actions: [Action; 32]) {
+  set_time_limit(120s)
+  begun: List<Action> = [
+    :deliver_and_check(:d1, :tucson),
+    :receipts_for_all(:lyon),
+    :clear(:a),
+    :clear(:c),
+  ]
 
-    for file in File.all {
-      download = mountain.technician.get("/files/{file}/content")
-      expect download.status() == if model.held.has(file) { 200 } else { 410 }
-    }
-  })
+  run_night(begun + actions[..])
 }
