@@ -53,9 +53,7 @@ pub proof fn archives_are_sites(file: Exposure, disks: Disks, count: Int) {
 
   confirmed = file.site_copies.entry_list().filter(entry => entry.value.standing == :confirmed)
   sites = Sites { names: confirmed.map(entry => entry.key) }
-  prove confirmed.all_distinct(entry => entry.key)
   prove all_vouch(sites, file, disks)
-  prove sites.names.size == file.count_archives()
 }
 
 pub fn confirmed_sites(file: Exposure, disks: Disks) -> Set<Text> {

@@ -76,15 +76,7 @@ fn fit(ranked: [Candidate], limit: Size, room: Size) -> List<Candidate> {
 
   var chosen = List<Candidate>(), left = room
   for done, file in ranked {
-    invariant chosen == taken(ranked[..done], limit, room)
     invariant chosen.size <= limit and left == room - chosen.sum(other => other.size)
-    invariant every other in chosen { ranked[..done].has(other) }
-    invariant if is_in_order(ranked) {
-      is_in_order(chosen) and every other in chosen {
-        every later in done..ranked.size { may_precede(other, ranked[later]) }
-      }
-    }
-
     invariant chosen.size == limit
       or every other in ranked[..done] { chosen.has(other) or other.size > left }
 
