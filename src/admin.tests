@@ -1,4 +1,4 @@
-import server/scenarios { anonymous, kill, start }
+import server/scenarios { anonymous, checkpoint, count_writes_containing, kill, start }
 import ./scene { new_account, new_site, refusal, the_admin, with_server, with_token }
 
 with scenarios
@@ -44,6 +44,23 @@ test "an account's token works until it's revoked, and its name is never reused"
     expect refusal(the_admin().post("/accounts", `{"name":"noirlab","role":"operator"}`))
       == "409 name_taken"
     expect the_admin().delete("/accounts/nobody").status() == 404
+  })
+}
+
+test "a token is shown once, and is never logged or saved, even for a retry" {
+  with_server(() => {
+    since = checkpoint()
+    admin = the_admin().with_header("idempotency-key", "first-night")
+    body = `{"name":"night-operator","role":"operator"}`
+    token = admin.post("/accounts", body).text_at("token")
+    expect not admin.post("/accounts", body).contains(token)
+
+    operator = with_token("operator", token)
+    expect operator.get("/tonight").status() == 200
+    expect not operator.get("/accounts").contains(token)
+    expect not the_admin().get("/accounts").contains(token)
+    expect since.places_reached(token) == [] and count_writes_containing(token) == 0
+    expect count_writes_containing("night-operator") > 0
   })
 }
 
