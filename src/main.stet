@@ -22,8 +22,9 @@ import ./receipts
 import ./state { admin_role, database }
 import ./tonight
 
-// Only a receipt can vouch for a copy (see `Exposure`), and it's always judged in these two places.
+// Only a receipt can vouch for a copy (see `Exposure`), and each kind of report has one way in.
 claim never uses Exposure.take_receipt except [receipts.record_receipts]
+claim never uses Exposure.take_loss except [receipts.record_losses]
 claim never uses Exposure.take_disk_receipt except [receipts.record_disk_receipts]
 
 // Whatever route records a site's report passes on just what that request sent.

@@ -62,6 +62,14 @@ spec fn taken(ranked: [Candidate], limit: Int, room: Int) -> [Candidate] {
   }
 }
 
+// Whatever was left out, and would still fit, ranks no higher than any file that was chosen.
+spec fn jumps_nothing(chosen: [Candidate], offered: [Candidate], room: Int) -> Bool {
+  left = room - chosen.sum(file => file.size)
+  every other in offered {
+    chosen.has(other) or other.size > left or every file in chosen { may_precede(file, other) }
+  }
+}
+
 // Takes files in order, and passes over any that's too large for the room that's left.
 fn fit(ranked: [Candidate], limit: Size, room: Size) -> List<Candidate> {
   claim result == taken(ranked, limit, room)
@@ -74,11 +82,20 @@ fn fit(ranked: [Candidate], limit: Size, room: Size) -> List<Candidate> {
     result.has(file) or file.size > room - result.sum(other => other.size)
   }
 
+  claim if is_in_order(ranked) { jumps_nothing(result, ranked, room) }
+
   var chosen = List<Candidate>(), left = room
   for done, file in ranked {
     invariant chosen.size <= limit and left == room - chosen.sum(other => other.size)
     invariant chosen.size == limit
       or every other in ranked[..done] { chosen.has(other) or other.size > left }
+
+    invariant if is_in_order(ranked) { jumps_nothing(chosen, ranked[..done], room) }
+    invariant if is_in_order(ranked) {
+      every other in chosen {
+        every later in done..ranked.size { may_precede(other, ranked[later]) }
+      }
+    }
 
     if chosen.size == limit or file.size > left { continue }
     left -= file.size
@@ -190,6 +207,8 @@ fn queue_for(state: State, journey: Journey, room: Size, now: Moment) -> Queue {
       file.fingerprint.size > room - used or any listed in result.files { listed.name == name }
     }
   }
+
+  claim jumps_nothing(result.files, candidates(state, journey, now), room)
 
   var files = candidates(state, journey, now)
   rank(edit files)
