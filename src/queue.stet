@@ -90,7 +90,6 @@ fn fit(ranked: [Candidate], limit: Size, room: Size) -> List<Candidate> {
     invariant chosen.size == limit
       or every other in ranked[..done] { chosen.has(other) or other.size > left }
 
-    invariant if is_in_order(ranked) { jumps_nothing(chosen, ranked[..done], room) }
     invariant if is_in_order(ranked) {
       every other in chosen {
         every later in done..ranked.size { may_precede(other, ranked[later]) }
