@@ -17,16 +17,21 @@ SPEC.md is a brief, so each of these is a decision that the owner may want to ch
 - **Are sites trusted?** Yes. A site can read a file's checksum, so the service can't tell a site
   that checked its copy from one that sent the number back. The admin vouches that two sites with
   different names are independent.
+- **Should the service guard against something else filling its disk?** Here it only keeps its own
+  uploads from doing so (see Other rules), so give it a disk of its own.
 
 ## Rules that must always hold
 1. A file is never cleared from the mountain until the required number of separate sites have
    confirmed its size and checksum.
 2. A disk that's in transit, lost, wiped or still on the mountain counts as no site.
 3. A late receipt from a disk's earlier trip never vouches for its current load.
-4. A disk is never released for wiping while a cleared file still needs the copy on it.
+4. A disk is never released for wiping while a cleared file still needs the copy on it, and the
+   record of that copy is never dropped.
 5. An exposure that was accepted is never forgotten, or replaced by other contents.
 6. Only a site can confirm its own copy, and once it has reported that copy bad or gone, a receipt
    from before then can't bring it back.
+7. Every cleared file that's short of sites is counted and listed as at risk, and tonight's plan
+   names only files that are safe to clear.
 
 ## Other rules
 - A file's name is its own for good, across all instruments, even once it's cleared. Sending the
@@ -47,7 +52,7 @@ SPEC.md is a brief, so each of these is a decision that the owner may want to ch
 - Capacity counts the files that are held, and not uploads that are still arriving.
 - Whatever the capacity, an upload gets 507 `disk_nearly_full` if it would leave the real disk with
   less than 64 MiB, plus 12 KiB for each file on record. That room is for receipts and clearings.
-  Tonight's plan goes by the capacity alone.
+  An upload that's still arriving may use it for a while. Tonight's plan goes by the capacity alone.
 - If something else fills the real disk, the store's reserve takes only a few hundred files' worth
   of receipts, pickups, loads and clearings in all. The rest get 507 and save nothing.
 - Sites, accounts, disks and the records of files are never removed.

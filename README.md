@@ -95,25 +95,60 @@ would already cover come last.
 Records are kept in memory, and a run with 100,000 files peaked at about 240 MB.
 
 ## What's proved, and what's tested
-These are proved of every route, taking the store's library at its word. They're also checked
-again on every write.
+The proofs take the server's and the store's libraries at their word, including how a request's
+JSON is read and a reply's is written. They're about calls that don't panic.
+
+**Of every route.** These are also checked again on every write, and no route may skip them.
 
 - A file is cleared only when the required number of different sites vouch for it. A site vouches
   by its own confirmed copy, or by a disk that's there now and that it checked on the current trip.
   So a disk that's in transit, lost, wiped or at the summit is no site, and one disk is never two.
 - Only a site's own account confirms its copy or checks its disk, and a check from an earlier trip
-  is never recorded. A disk that leaves a place never resumes that trip, and a site's attempt never
-  goes back.
+  is never recorded. A disk that leaves a place never resumes that trip.
+- A site's attempt never goes back, and its copy can't be marked lost or mismatched, or stop being
+  confirmed, without ending the attempt.
 - No wipe is accepted that leaves a cleared file short of sites while the disk has a copy of it
-  that isn't known to be damaged.
+  that isn't known to be damaged. A file's record of that copy is never dropped, and changes only
+  when the file, still held, is loaded on the disk at the summit, or the site that has the disk
+  checks it.
 - A file's record is never removed, its size and checksum never change, and the bytes that are held
   had that size and checksum when they arrived.
 
-It's also proved that the functions which judge a receipt confirm it only if its size and checksum
-match, and, for a site's own copy, its attempt is current. That the routes hand them the numbers
-that the caller sent is only tested.
+**Of receipts and losses.** A route can't edit a copy's record itself, and of the changes that it
+can ask for, only a receipt confirms one. Whichever route records a receipt or a loss passes on just
+the body that it was sent. For any batch, even one that names a file twice:
 
-The rest is tested, much of it against a plain model and under simulated crashes, power cuts and
-races: who may call what, the queue's order, tonight's plan, the files at risk, and that cleared
-bytes are deleted. The capacity is tested, and checked on every write. test/night.py runs a night
+- A site's copy becomes confirmed only by a line with the file's name, size and checksum that quotes
+  the current attempt. Such a line does confirm it, unless another line for that file is a mismatch.
+- A mismatch or a loss ends the attempt.
+- A disk's receipt is taken just when it quotes the disk's current trip and the disk is at that
+  site. A copy in the present load then passes if its lines all match and it hasn't failed before,
+  and fails if one doesn't match.
+
+That the routes do record every report, that a mismatch is put down to the caller's own site, and
+the verdicts in the replies are only tested.
+
+**Of what the operator is told.** These are proved of the functions that work out the replies. That
+the routes give those the caller's query, and send what they return, is only tested.
+
+- Tonight's plan names only files that are held and safe, each once. If no need is given, or it says
+  that tonight would still be short, it names them all, as long as they fit in one batch. Its count
+  of the files at risk is exact. Which files it picks for a smaller need, and its byte totals, are
+  only tested.
+- `GET /files?status=at_risk` looks through every file that's at risk, and keeps just those. That
+  its pages miss none is only tested, and so is the list for one night.
+- The queue has only held files that are short of sites, and that the site asked about hasn't
+  confirmed and the disk asked about doesn't have. It's in the order given above, and fits the room.
+  Such a file is left out only if there's no room left for it, or the queue is at its limit with
+  files that rank at least as high. The room on a disk is only tested. So are each file's lists of
+  sites and whether it's covered, which the order goes by.
+
+**Checked on every write, and tested, but not proved:** that uploads stay within the capacity, only
+the admin sets the policy, an account keeps its role, the summit is no site, and a disk's history
+is fixed.
+
+**Only tested:** who may call what, that a token is never logged or saved, that safe files can be
+cleared and their bytes are deleted, and that receipts and clearings go through on a nearly full
+disk, which is a simulated one. A plain model follows generated nights, a search sends generated
+requests to every route, and scenes add crashes, power cuts and races. test/night.py runs a night
 through the built server, and slow/full_disk.sh does so with 100,000 files and one of 16 GiB.
