@@ -1,0 +1,59 @@
+# Reviews
+
+## 2027-01-07: an independent review of ccc3f1f
+I read the code and its claims, and then tried the built server, with a simulated disk for what
+needs a full one. These went right: an empty file and one of 64 GiB, odd names, dates, cursors and
+policies, a clearing or a revoked token during a download, a kill during an upload, a restart, and
+wiping 100,000 files that were each at three sites. No guard that's left can be reached by a
+request. I found no way to clear a file without enough confirmations on record.
+
+### Bugs, worst first
+1. **A good copy that's sent again is thrown away, while the mountain's own is damaged.** Upload a
+   file, then change, cut short or remove its bytes in the data folder. Downloads get 503. Send it
+   again. It should download again, since a 200 tells the instrument that it may let go of its
+   copy. It got 200, and downloads still got 503, even after a restart.
+2. **A retry can release a disk for wiping while a cleared file needs it.** Wipe an empty disk under
+   an `Idempotency-Key`. Load a file, confirm it and clear it, so that a wipe gets 409
+   `still_needed`. Repeat the first request. By rule 4 it should be refused, and it got the 200
+   that means "erase the disk". Likewise, a file at risk that was sent again under its first key
+   got 201 and `waiting`, but wasn't held again.
+3. **Tonight's plan says that there's room while uploads are refused.** With the default capacity,
+   64 MiB free on the real disk and a safe file, ask for `/tonight?need_bytes=1000`. It should name
+   that file. It named none, with a terabyte free and nothing short, and an upload of 1,000 bytes
+   then got 507.
+4. **A long backlog stops the queue.** With 880,000 small files waiting, which the limits allow,
+   `/queue?limit=1` should name one. It got 507 `over_memory`, so no archive could learn what to
+   take. With 770,000 it worked.
+5. **The queue offers a disk files that it won't take.** With 100,000 files on d1 and bytes to spare,
+   `/queue?disk=d1` should be empty. It listed more, and a technician who copied those got 409
+   `disk_full` for the load.
+
+### For the owner to decide
+I tried each of these. The first three can cost data.
+
+- **One bad read gives up a copy for good.** Tucson reported a mismatch for a cleared file's last
+  copy, on a disk. On the next trip Lyon found the right checksum and was told `damaged`, and the
+  wipe was allowed. A good check on a later trip could count, or a last copy could always stop a
+  wipe.
+- **A disk counts for its site until somebody says that it left.** Lyon had a disk whose departure
+  from Tucson wasn't reported. Its arrival got 409, Lyon copied the file and confirmed it, and the
+  file was cleared with both copies in Lyon. Such an arrival could stop the disk from counting.
+- **A site's losses leave its disks counting.** The operator reported Tucson's copy lost and was told
+  `withdrawn`, but Tucson still counted by a disk there, which the operator may not report lost.
+- **Nothing but the log says that a held file is damaged.** It stays `waiting` and in the queue, and
+  a disk that has its only good copy may be wiped. Nothing reads held files to check them.
+- **Any archive can say that a travelling or lost disk has reached it.** Lyon did so for one bound
+  for Tucson, whose own report then got 409, and Lyon was allowed to wipe it.
+- **A number that a client guesses can come true.** A receipt that quoted attempt 2 too early was
+  `stale`. After a loss, the same receipt confirmed the copy. Random numbers would prevent that.
+- **The queue's order frees space late.** Two archives that each took five of ten files from the
+  top left none clearable, where five could have been.
+- **Two disks at the summit are offered the same files,** until the first one's departure is
+  reported. And a damaged copy keeps its room on a disk, so the queue may not offer that file again
+  although the load would be accepted.
+- **Uploads wait for a large clearing's bytes to be deleted.** After 100,000 files one waited 10 s.
+  After 880,000 they got 503 for more than a minute.
+- **Overlapping uploads can be refused with room to spare.** With 9 MB of room on the real disk, the
+  second of two 4 MB uploads got 507 once it had all arrived. A retry was accepted.
+- **If something else fills the disk, receipts stop.** With no byte free, 300 were saved and the
+  rest got 507.
