@@ -1,5 +1,5 @@
 import tasks
-import server/scenarios { power_loss, start }
+import server/scenarios { main_host, power_loss, start }
 import ./scene { confirm, names_in, refusal, sha256_of, with_mountain }
 
 with scenarios
@@ -160,5 +160,28 @@ test "the files at risk are counted and listed, however many sites are required"
       expect names_in(mountain.operator.get("/files?status=at_risk")) == short
       expect mountain.operator.get("/tonight").int_at("at_risk_files") == short.size
     }
+  })
+}
+
+test "sending a file again mends the mountain's copy, if that has been damaged" {
+  with_mountain(mountain => {
+    mountain.expose("a", "starlight")
+    damage = each(0..3)
+    main_host().edit_disk(disk => {
+      [path] = disk.files.keys()
+          .filter(it => it.contains("blobs/") and not it.contains("/-")) else {
+        panic("one file is held")
+      }
+
+      match damage {
+        0 => disk.files[path][0] = 'X'
+        1 => disk.files[path].truncate(4)
+        else => _ = disk.files.swap_remove(path)
+      }
+    })
+
+    expect mountain.tucson.get("/files/a/content").status() == 503
+    expect mountain.upload("a", "starlight").status() == 200
+    expect mountain.tucson.get("/files/a/content").body == "starlight"
   })
 }
