@@ -181,6 +181,18 @@ fn accept(
   bytes: attachments.File,
   real_disk: RealDisk,
 ) -> Response {
+  // An instrument that's told yes may delete its copy. So the bytes that were just checked are the
+  // ones that are held, unless the file has been cleared and enough sites have it.
+  claim if succeeds {
+    state.files.row(name) is some(file)
+      and file.fingerprint.sha256 == bytes.sha256
+      and if file.local is some(held) {
+        identical(held, bytes)
+      } else {
+        custody.has_sites(file, state.disks, state.policy.required_sites)
+      }
+  }
+
   if bytes.sha256 != upload.sha256 {
     fail error.new(422, "What arrived has another checksum.", code: "checksum_mismatch")
   }
