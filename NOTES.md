@@ -27,7 +27,8 @@ SPEC.md is a brief, so each of these is a decision that the owner may want to ch
 3. A late receipt from a disk's earlier trip never vouches for its current load.
 4. A disk is never released for wiping while a cleared file still needs the copy on it, and the
    record of that copy is never dropped.
-5. An exposure that was accepted is never forgotten, or replaced by other contents.
+5. An exposure that was accepted is never forgotten, or replaced by other contents. An upload is
+   only acknowledged once its bytes are held, unless the file was cleared and is still safe.
 6. Only a site can confirm its own copy, and once it has reported that copy bad or gone, a receipt
    from before then can't bring it back.
 7. Every cleared file that's short of sites is counted and listed as at risk, and tonight's plan
@@ -35,8 +36,9 @@ SPEC.md is a brief, so each of these is a decision that the owner may want to ch
 
 ## Other rules
 - A file's name is its own for good, across all instruments, even once it's cleared. Sending the
-  same contents again gets 200 and keeps the first night and priority. If that file was cleared and
-  is now at risk, the mountain holds it again.
+  same contents again gets 200 and keeps the first night and priority. The new bytes replace those
+  that are held, which mends a damaged file, and a download that's resumed after that starts over.
+  A file that was cleared is held again only if it's now at risk.
 - A site may confirm a file without a pickup, as when it has copied it from a disk or another site.
 - A mismatch or a loss from a site is always believed, even if it's late, and ends the attempt.
 - A report of a site's losses covers its own storage. A disk on its shelf has to be reported lost.

@@ -199,12 +199,13 @@ fn accept(
 
   fingerprint = Fingerprint.of(bytes)
 
-  // An instrument that missed the first reply sends its file again.
+  // An instrument sends a file again if it missed the first reply, if the mountain's copy is
+  // damaged, or if the file was cleared and has since lost copies.
   if state.files.get(name) is some(known) {
     if fingerprint != known.fingerprint { fail name_taken() }
     var file = copy known
-    if needs_bytes(state, file) {
-      space.check_room(state, real_disk, fingerprint.size)
+    if file.is_held() or not state.is_safe(file) {
+      if not file.is_held() { space.check_room(state, real_disk, fingerprint.size) }
       file.local = bytes
       file.cleared_at = none
       state.files.put(name, file)
@@ -221,11 +222,6 @@ fn accept(
 
 fn name_taken() -> error.Error {
   error.conflict("Another file has that name.", code: "name_taken")
-}
-
-// A cleared file that has since lost copies is worth holding again.
-fn needs_bytes(state: State, file: Exposure) -> Bool {
-  not file.is_held() and not state.is_safe(file)
 }
 
 fn download(_: Courier, edit out: http.Stream, request: Request, name: Str) {

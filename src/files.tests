@@ -1,5 +1,5 @@
 import tasks
-import server/scenarios { main_host, power_loss, start }
+import server/scenarios { becomes_true, count_files_containing, main_host, power_loss, start }
 import ./scene { confirm, names_in, refusal, sha256_of, with_mountain }
 
 with scenarios
@@ -183,5 +183,25 @@ test "sending a file again mends the mountain's copy, if that has been damaged" 
     expect mountain.tucson.get("/files/a/content").status() == 503
     expect mountain.upload("a", "starlight").status() == 200
     expect mountain.tucson.get("/files/a/content").body == "starlight"
+  })
+}
+
+test "whatever fails, a file that's sent again is still held, and just once" {
+  with_mountain(mountain => {
+    mountain.expose("a", "starlight")
+    _ = simulate(() => mountain.upload("a", "starlight"))
+    expect mountain.tucson.get("/files/a/content").body == "starlight"
+    expect becomes_true(2h, () => count_files_containing("starlight") == 1)
+  })
+}
+
+test "a download that's resumed after its file was sent again starts over" {
+  with_mountain(mountain => {
+    mountain.expose("a", "starlight")
+    etag = mountain.tucson.get("/files/a/content").header("etag")
+    expect mountain.upload("a", "starlight").status() == 200
+    resuming = mountain.tucson.with_header("range", "bytes=4-").with_header("if-range", etag)
+    again = resuming.get("/files/a/content")
+    expect again.status() == 200 and again.body == "starlight"
   })
 }
