@@ -161,3 +161,22 @@ test "when a wipe and a clearing each rely on the other's copy, just one goes ah
     expect (wiping.status(), clearing.int_at("cleared.size")) is (200, 0) | (409, 1)
   })
 }
+
+test "a wipe that's retried under its key doesn't release a disk that has since become needed" {
+  with_mountain(mountain => {
+    mountain.new_disk("d1")
+    retrying = mountain.technician.with_header("idempotency-key", "wipe-d1")
+    expect retrying.post("/disks/d1/wipe", `{"trip":0}`).status() == 200
+
+    mountain.expose("a", "starlight")
+    _ = mountain.load("d1", ["a"])
+    mountain.drive("d1", "tucson")
+    _ = check_disk(mountain.tucson, "d1", 2, "a", "starlight")
+    _ = confirm(mountain.lyon, "a", "starlight")
+    _ = mountain.clear("a")
+    expect refusal(mountain.report("d1", "wipe")) == "409 still_needed"
+
+    retry = retrying.post("/disks/d1/wipe", `{"trip":0}`)
+    expect retry.status() == 409 and retry.text_at("error") == "wrong_trip"
+  })
+}

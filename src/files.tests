@@ -1,6 +1,6 @@
 import tasks
 import server/scenarios { becomes_true, count_files_containing, main_host, power_loss, start }
-import ./scene { confirm, names_in, refusal, sha256_of, with_mountain }
+import ./scene { Mountain, confirm, names_in, refusal, sha256_of, with_mountain }
 
 with scenarios
 
@@ -203,5 +203,18 @@ test "a download that's resumed after its file was sent again starts over" {
     resuming = mountain.tucson.with_header("range", "bytes=4-").with_header("if-range", etag)
     again = resuming.get("/files/a/content")
     expect again.status() == 200 and again.body == "starlight"
+  })
+}
+
+test "a file at risk is held again even if it's sent under its first key" {
+  with_mountain(mountain => {
+    keyed = Mountain { ..mountain, camera: mountain.camera.with_header("idempotency-key", "put-a") }
+    keyed.expose_and_confirm("a", "starlight")
+    _ = mountain.clear("a")
+    _ = confirm(mountain.lyon, "a", "starblight")
+
+    reply = keyed.upload("a", "starlight")
+    expect mountain.status_of("a") == "waiting" and reply.status() == 200
+    expect mountain.lyon.get("/files/a/content").body == "starlight"
   })
 }
