@@ -56,8 +56,12 @@ api "$tucson" /disks/d1/wipe --json '{"trip": 1}'  # refused: the file still nee
 
 ## The API
 Every route but `/healthz` takes a bearer token, and "anyone" means anyone who has one. A refusal
-is `{"error": CODE, "message": …}`. A write may be retried under an `Idempotency-Key` header. A list
-with a `next` goes on at `?from=NEXT`, and `limit` sets its length.
+is `{"error": CODE, "message": …}`. A list with a `next` goes on at `?from=NEXT`, and `limit` sets
+its length.
+
+A write may be retried under an `Idempotency-Key` header, and gets its first reply again. Uploads
+and wipes ignore the header, since their replies let someone delete a copy. Just send an upload
+again. A wipe that had gone through gets 409 `wrong_trip`, so look at the disk and ask afresh.
 
 | Route | Who | What |
 |-|-|-|

@@ -2,6 +2,7 @@
 import error
 import json { Json }
 import server/http { Created, Reply, Request, Response, SignedIn }
+import server/rules
 import server/verbs { Verbs }
 import ./access { Courier, Technician }
 import ./disk { Disk, Event, LogEntry, Stop }
@@ -103,7 +104,10 @@ fn wipe(courier: Courier, request: Request, label: Str, body: OnTrip) -> Respons
 }
 
 fn report(courier: Courier, request: Request, label: Str, trip: Int, event: Event) -> Response {
-  database.write(request, courier.caller, (state, tx) => {
+  // A stored reply could permit a wipe that's no longer safe. The trip stops a repeat anyway.
+  caller = rules.caller(courier.caller)
+  author = if event == :wipe { caller.ignore_idempotency_key() } else { caller }
+  database.write(request, author, (state, tx) => {
     tx.allow_when_full()  // Moving disks is how a full mountain gets its space back.
     disk = state.disk_on_trip(label, trip)
     if not courier.may_report(event, disk.place) { fail error.forbidden() }

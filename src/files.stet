@@ -154,7 +154,8 @@ fn upload(
   real_disk = RealDisk.measure()
   attachments.receive(
     request,
-    rules.caller(instrument.caller),
+    // A stored reply could say that a file is held when it no longer is. A repeat does no harm.
+    rules.caller(instrument.caller).ignore_idempotency_key(),
     database.upload_folder(),
     max_file_bytes,
     edit out,
