@@ -90,3 +90,12 @@ test "two uploads at once can't share the disk's last room, and a clearing gives
     mountain.expose("next", contents)
   })
 }
+
+test "tonight's plan makes room on the real disk, when that's fuller than the capacity" {
+  with_mountain(mountain => {
+    mountain.expose_and_confirm("a", "x".repeat(200_000))
+    leave_free(headroom(State {}))
+    expect refusal(mountain.upload("b", "x".repeat(1000))) == "507 disk_nearly_full"
+    expect mountain.operator.get("/tonight?need_bytes=1000").json_at("files") == `["a"]`
+  })
+}
