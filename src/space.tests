@@ -99,3 +99,26 @@ test "tonight's plan makes room on the real disk, when that's fuller than the ca
     expect mountain.operator.get("/tonight?need_bytes=1000").json_at("files") == `["a"]`
   })
 }
+
+// Sizes go by this step, with half a step to spare on the disk for the store's own writes.
+const step = 100_000
+
+test "once the plan is followed, a night fits just if the plan said so" {
+  set_time_limit(120s)
+  (under_capacity, on_disk, need) = (each(0, 1, 3), each(0, 1, 3), each(1, 2, 3))
+  with_mountain(mountain => {
+    mountain.expose("waiting", "x".repeat(step))
+    for name in ["a", "b"] { mountain.expose_and_confirm(name, "x".repeat(step)) }
+    scene.set_capacity((3 + under_capacity) * step)
+    leave_free(headroom(State {}) + 3 * (12 << 10) + on_disk * step + step / 2)
+
+    plan = mountain.operator.get("/tonight?need_bytes={need * step}")
+    lacking = need - min(under_capacity, on_disk)
+    expect plan.int_at("files.size") == lacking.clamp(0, 2)
+
+    _ = mountain.operator.post("/clearings", "\{\"files\":{plan.json_at("files")}}")
+    scenarios.wait(1m)
+    status = mountain.upload("tonight", "x".repeat(need * step)).status()
+    expect status == if plan.int_at("short_bytes") == 0 { 201 } else { 507 }
+  })
+}
