@@ -54,7 +54,10 @@ SPEC.md is a brief, so each of these is a decision that the owner may want to ch
 - Capacity counts the files that are held, and not uploads that are still arriving.
 - Whatever the capacity, an upload gets 507 `disk_nearly_full` if it would leave the real disk with
   less than 64 MiB, plus 12 KiB for each file on record. That room is for receipts and clearings.
-  An upload that's still arriving may use it for a while. Tonight's plan goes by the capacity alone.
+  An upload that's still arriving may use it for a while.
+- Tonight's plan, and its `free_bytes`, go by the capacity or the real disk, whichever has less room.
+  The disk's room comes back only as cleared bytes are deleted, and `need_bytes` should allow
+  12 KiB for each of tonight's files.
 - If something else fills the real disk, the store's reserve takes only a few hundred files' worth
   of receipts, pickups, loads and clearings in all. The rest get 507 and save nothing.
 - Sites, accounts, disks and the records of files are never removed.

@@ -9,8 +9,9 @@ import ./state { database, State }
 fn headroom(state: State) -> Int { (64 << 20) + state.files.size() * (12 << 10) }
 
 // What the real disk could hold if it had nothing more than the files: those that are held, and
-// its free space. Other uploads leave that as it is, so it's still good once a body has arrived.
-// It's none if the file system doesn't say.
+// its free space. Later uploads leave that as it is, so it's still good once a body has arrived.
+// It's too low by any bytes that are still arriving or waiting to be deleted, and it's none if the
+// file system doesn't say.
 pub type RealDisk { bytes: Int? }
 
 pub fn RealDisk.measure() -> RealDisk {
@@ -24,12 +25,18 @@ pub fn RealDisk.measure() -> RealDisk {
   RealDisk { bytes: if space.total == 0 { none } else { used + space.available } }
 }
 
+// The most that uploads may add, by the capacity and by the real disk. It may be negative.
+pub fn room(state: State, disk: RealDisk) -> Int {
+  bytes = disk.bytes else return state.room()
+  min(state.room(), bytes - state.used_bytes() - headroom(state))
+}
+
 pub fn check_room(state: State, disk: RealDisk, size: Int) {
   if size > state.room() {
     fail error.new(507, "The mountain has no room.", code: "no_room")
   }
 
-  if disk.bytes is some(bytes) and size > bytes - state.used_bytes() - headroom(state) {
+  if size > room(state, disk) {
     fail error.new(507, "The mountain's disk is nearly full.", code: "disk_nearly_full")
   }
 }

@@ -5,6 +5,7 @@ import server/http { Request, SignedIn }
 import server/verbs { Verbs }
 import ./custody
 import ./names { max_batch }
+import ./space { RealDisk }
 import ./state { database, State }
 
 pub fn add_routes(edit router: http.Router<Text>) { router.read("GET /tonight", show_plan) }
@@ -34,7 +35,7 @@ fn Tally.of(files: [Clearable]) -> Tally {
 
 data Plan is Json {
   capacity_bytes: Int,
-  free_bytes: Int,  // negative while the capacity is below what's in use
+  free_bytes: Int,  // what uploads may add, which is negative if the mountain is over full
   waiting: Tally,
   clearable: Tally,
   to_clear: Tally,
@@ -106,7 +107,7 @@ fn sort_held(state: State) -> (List<Clearable>, Tally) {
 
 // A file on the mountain is one more copy, so given `need_bytes` this clears no more than that
 // takes, from the oldest night on.
-fn plan(state: State, need_bytes: Size?) -> Plan {
+fn plan(state: State, real_disk: RealDisk, need_bytes: Size?) -> Plan {
   claim every name in result.files { may_go(state, name) }
   claim result.files.all_distinct(name => name)
   claim result.files.size == min(result.to_clear.files, max_batch)
@@ -121,12 +122,13 @@ fn plan(state: State, need_bytes: Size?) -> Plan {
   claim state.has_at_risk(result.at_risk_files)
 
   (clearable, waiting) = sort_held(state)
-  lacking = (need_bytes else 0) - state.room()
+  room = space.room(state, real_disk)
+  lacking = (need_bytes else 0) - room
   count = if need_bytes is none { clearable.size } else { count_to_free(clearable, lacking) }
   to_clear = Tally.of(clearable[..count])
   Plan {
     capacity_bytes: state.policy.capacity_bytes,
-    free_bytes: state.room(),
+    free_bytes: room,
     waiting,
     clearable: Tally.of(clearable),
     to_clear,
@@ -139,5 +141,6 @@ fn plan(state: State, need_bytes: Size?) -> Plan {
 data Tonight is http.Query { need_bytes: Size? = none }
 
 fn show_plan(_: SignedIn<Text>, request: Request, tonight: Tonight) -> Plan {
-  database.read(request, state => plan(state, tonight.need_bytes))
+  real_disk = RealDisk.measure()
+  database.read(request, state => plan(state, real_disk, tonight.need_bytes))
 }
