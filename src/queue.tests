@@ -1,4 +1,7 @@
+import server/attachments
 import server/scenarios { move_clock }
+import ./disk { Disk }
+import ./exposure { Exposure }
 import ./scene { Mountain, check_disk, confirm, names_in, refusal, with_mountain }
 
 with scenarios
@@ -81,4 +84,22 @@ test "an empty mountain has an empty queue, and a misspelled site or disk is ref
     expect refusal(mountain.operator.get("/queue?to=lion")) == "422 unknown_site"
     expect refusal(mountain.operator.get("/queue?disk=d9")) == "422 unknown_disk"
   })
+}
+
+test "the queue for a disk stops at the most files that a disk may carry" {
+  set_time_limit(120s)
+  var state = State {}
+  state.disks.insert("d1", Disk { capacity_bytes: 1 << 40 })
+  night = Date { year: 2027, month: 2, day: 28 }
+  waiting = Exposure(attachments.fake_file("x"), night, 0, "camera", Moment.epoch())
+  for name in ["a", "b", "c"] { state.files.insert(name, waiting) }
+
+  var loaded = copy waiting
+  loaded.load_onto("d1", 1)
+  for i in 0..99_998 { state.files.insert("loaded-{i}", loaded) }
+
+  for places in reverse 0..=2 {
+    expect queue_for(state, Journey { disk: "d1" }, 1 << 30, Moment.epoch()).files.size == places
+    state.files.insert("extra-{places}", loaded)
+  }
 }
