@@ -1,6 +1,9 @@
 // A portable disk, and how it may move.
 import ./names
 
+// A wipe looks at each file on the disk, and other changes wait for it.
+pub const max_files_per_disk = 100_000
+
 // Somewhere that a disk can stay.
 pub type Stop = summit | site(Text)
 

@@ -5,13 +5,11 @@ import server/http { Request, Response, SignedIn }
 import server/verbs { Verbs }
 import ./access { Technician }
 import ./custody { DiskCopyStatus }
+import ./disk { max_files_per_disk }
 import ./disks { Paging }
 import ./errors
 import ./names { FileNames }
 import ./state { database }
-
-// A wipe looks at each file on the disk, and other changes wait for it.
-const max_files_per_disk = 100_000
 
 pub fn add_routes(edit router: http.Router<Text>) {
   router.write("POST /disks/:label/files", load)

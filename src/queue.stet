@@ -5,6 +5,7 @@ import time { Date }
 import server/http { Request, SignedIn }
 import server/verbs { Verbs }
 import ./custody
+import ./disk { max_files_per_disk }
 import ./names { Name, PageSize }
 import ./state { database, State }
 
@@ -198,6 +199,11 @@ fn queue_for(state: State, journey: Journey, room: Size, now: Moment) -> Queue {
   claim is_in_order(result.files) and result.files.size <= journey.limit and used <= room
   claim every listed in result.files {
     is_wanted(state, journey, listed.name) and describes(state, listed)
+  }
+
+  // No disk is offered more files than it may still take.
+  claim if journey.disk is some(label) and state.disks.row(label) is some(disk) {
+    result.files.is_empty() or state.count_on(label, disk) + result.files.size <= max_files_per_disk
   }
 
   // A file that should leave is only left out of a queue that's full, or that has no room for it.
