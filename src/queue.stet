@@ -191,6 +191,13 @@ fn room_for(state: State, journey: Journey) -> Size {
   min(journey.max_bytes, Size(disk.capacity_bytes - state.bytes_on(label, disk)))
 }
 
+// The most files that the queue may list.
+fn limit_for(state: State, journey: Journey) -> Size {
+  label = journey.disk else return journey.limit
+  loaded = state.count_on(label, custody.disk_named(label, state.disks))
+  min(journey.limit, Size(max_files_per_disk - loaded))
+}
+
 // `total` counts all the files that could make this journey, including those that aren't listed.
 data Queue is Json { files: List<Candidate>, total: Int }
 
@@ -207,7 +214,10 @@ fn queue_for(state: State, journey: Journey, room: Size, now: Moment) -> Queue {
   }
 
   // A file that should leave is only left out of a queue that's full, or that has no room for it.
-  claim result.files.size == journey.limit or every name: Text {
+  spec fills_disk = journey.disk is some(label)
+    and state.disks.row(label) is some(disk)
+    and state.count_on(label, disk) + result.files.size == max_files_per_disk
+  claim result.files.size == journey.limit or fills_disk or every name: Text {
     if is_wanted(state, journey, name) and state.files.row(name) is some(file) {
       file.fingerprint.size > room - used or any listed in result.files { listed.name == name }
     }
@@ -217,7 +227,7 @@ fn queue_for(state: State, journey: Journey, room: Size, now: Moment) -> Queue {
 
   var files = candidates(state, journey, now)
   rank(edit files)
-  Queue { files: fit(files, journey.limit, room), total: files.size }
+  Queue { files: fit(files, limit_for(state, journey), room), total: files.size }
 }
 
 fn show_queue(_: SignedIn<Text>, request: Request, journey: Journey) -> Queue {
