@@ -1,0 +1,88 @@
+#!/usr/bin/env python3
+"""Holds as many files as one instrument may, with the longest names, and reads every list of them.
+
+It needs about 20 GB of free space and 4 GB of memory. Usage: slow/backlog.py PROGRAM [PORT]
+"""
+import hashlib
+import http.client
+import json
+import os
+import subprocess
+import sys
+import tempfile
+from multiprocessing import Pool
+
+FILES = 1_000_000
+BATCH = 1000
+ADMIN = "the-admin-token-of-this-script"
+PORT = sys.argv[2] if len(sys.argv) > 2 else "8099"
+SHA256 = hashlib.sha256(b"x").hexdigest()
+
+
+def connect():
+    return http.client.HTTPConnection("127.0.0.1", int(PORT), 600)
+
+
+def call(token, method, path, body=None, connection=None):
+    connection = connection or connect()
+    headers = {"Authorization": f"Bearer {token}"}
+    if isinstance(body, dict):
+        body, headers["Content-Type"] = json.dumps(body), "application/json"
+    connection.request(method, path, body, headers)
+    reply = connection.getresponse()
+    text = reply.read()
+    assert reply.status < 300, (method, path[:80], reply.status, text[:200])
+    return json.loads(text)
+
+
+def account(name, role, **site):
+    return call(ADMIN, "POST", "/accounts", {"name": name, "role": role, **site})["token"]
+
+
+def batch_from(first):
+    return [f"{n:0200}" for n in range(first, first + BATCH)]
+
+
+def upload(camera, first):
+    connection = connect()
+    for name in batch_from(first):
+        call(camera, "PUT", f"/files/{name}?night=2027-01-06&sha256={SHA256}", b"x", connection)
+
+
+def read_lists(waiting):
+    assert call(ADMIN, "GET", f"/queue?limit={BATCH}")["total"] == waiting
+    assert call(ADMIN, "GET", "/tonight")["clearable"]["files"] == FILES - waiting
+    for status, count in [("waiting", waiting), ("clearable", FILES - waiting)]:
+        assert len(call(ADMIN, "GET", f"/files?status={status}&limit={BATCH}")["files"]) == min(count, BATCH)
+    print(f"read the lists with {waiting} files waiting", flush=True)
+
+
+def run():
+    camera = account("camera", "instrument")
+    with Pool(24) as pool:
+        pool.starmap(upload, [(camera, first) for first in range(0, FILES, BATCH)], 1)
+    read_lists(waiting=FILES)
+
+    for site, waiting in [("tucson", FILES), ("lyon", 0)]:
+        call(ADMIN, "POST", "/sites", {"name": site})
+        archive = account(site, "archive", site=site)
+        for first in range(0, FILES, BATCH):
+            lines = [{"name": name, "size": 1, "sha256": SHA256} for name in batch_from(first)]
+            call(archive, "POST", "/receipts", {"files": lines})
+        read_lists(waiting)
+
+
+if __name__ == "__main__":
+    with tempfile.TemporaryDirectory() as folder:
+        server = subprocess.Popen(
+            [os.path.abspath(sys.argv[1])],
+            env={**os.environ, "ADMIN_TOKEN": ADMIN, "DATA": f"{folder}/data", "PORT": PORT},
+            stdout=subprocess.PIPE,
+            stderr=subprocess.DEVNULL,
+        )
+        try:
+            assert server.stdout.readline(), "the server didn't start"
+            run()
+        finally:
+            server.kill()
+            server.wait()
