@@ -95,8 +95,9 @@ good receipt that quotes another is `stale`. A pickup's reply has the number to 
 on their way, come first, then the most urgent, then the oldest. Files that the journeys under way
 would already cover come last.
 
-**Limits.** A file has 64 GiB at most, a request names 1,000 files, and a disk carries 100,000.
-Records are kept in memory, and a run with 100,000 files peaked at about 240 MB.
+**Limits.** A file has 64 GiB at most, a request names 1,000 files, and a disk carries 100,000. The
+mountain holds up to a million from each instrument. Records are kept in memory, and a run with
+100,000 files peaked at about 240 MB. The queue and tonight's plan may each use up to 2 GiB more.
 
 ## What's proved, and what's tested
 The proofs take the server's and the store's libraries at their word, including how a request's
@@ -156,3 +157,4 @@ cleared and their bytes are deleted, and that receipts and clearings go through 
 disk, which is a simulated one. A plain model follows generated nights, a search sends generated
 requests to every route, and scenes add crashes, power cuts and races. test/night.py runs a night
 through the built server, and slow/full_disk.sh does so with 100,000 files and one of 16 GiB.
+slow/backlog.py reads the lists with a million files held.

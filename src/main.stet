@@ -50,9 +50,13 @@ fn add_routes(edit router: http.Router<Text>) {
   disks.add_routes(edit router)
   loads.add_routes(edit router)
   pickups.add_routes(edit router)
-  queue.add_routes(edit router)
-  tonight.add_routes(edit router)
   router.health("/healthz", () => true)
+
+  // These sort all the files that are held, and they matter most when there are many.
+  router.with(http.Options { memory: 2 << 30 }, group => {
+    queue.add_routes(edit group)
+    tonight.add_routes(edit group)
+  })
 }
 
 // One instrument may rightly fill the whole mountain.
