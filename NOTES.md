@@ -1,8 +1,17 @@
 # Notes
 
 ## Open questions
-SPEC.md is a brief, so each of these is a decision that the owner may want to change.
+SPEC.md is a brief, so each of these is a decision that the owner may want to change. The first
+three can cost data. REVIEWS.md shows those and some smaller ones as they were tried.
 
+- **Should one failed check give up a disk's copy for good?** Here it does, even if it's a cleared
+  file's last copy and a later trip finds it intact, so the disk may then be wiped.
+- **Should a disk stop counting when another site says that it has it?** Here that report is refused,
+  and the disk counts for its old site until that site or a technician reports its departure.
+- **Should a site's losses cover the disks on its shelf?** Here they cover only its own storage. Its
+  disks count until they're reported lost, which the operator may not do.
+- **Should the service check the files that it holds?** Here damage is only found by a download,
+  which fails and is logged. The file's status doesn't show it.
 - **Does a disk on a site's shelf count as that site?** Here it does, once the site has checked the
   file on it, and only for as long as the disk stays there. A site that copies the file to its own
   storage sends an ordinary receipt, which outlasts the disk.
@@ -41,10 +50,12 @@ SPEC.md is a brief, so each of these is a decision that the owner may want to ch
   A file that was cleared is held again only if it's now at risk.
 - A site may confirm a file without a pickup, as when it has copied it from a disk or another site.
 - A mismatch or a loss from a site is always believed, even if it's late, and ends the attempt.
-- A report of a site's losses covers its own storage. A disk on its shelf has to be reported lost.
 - Revoking an archive's token leaves its site's confirmations standing.
-- A disk may arrive somewhere other than where it was bound. A lost disk that turns up is reported
-  as an arrival, and has to be checked again. Report a disk that has died as lost.
+- A disk may arrive somewhere other than where it was bound, and any archive may say that it has
+  reached its site. A lost disk that turns up is reported as an arrival, and has to be checked
+  again. Report a disk that has died as lost.
+- The queue takes no account of a disk's load until it departs, except when it's asked about that
+  disk. A damaged copy keeps its room there.
 - A copy that failed its check on a disk stays damaged until the file is loaded again, and doesn't
   stop a wipe. A copy that was never checked does, if its file is cleared and short of sites.
 - A file shows only its latest copy on each disk. A disk's history has all its moves and wipes.
@@ -54,7 +65,9 @@ SPEC.md is a brief, so each of these is a decision that the owner may want to ch
 - Capacity counts the files that are held, and not uploads that are still arriving.
 - Whatever the capacity, an upload gets 507 `disk_nearly_full` if it would leave the real disk with
   less than 64 MiB, plus 12 KiB for each file on record. That room is for receipts and clearings.
-  An upload that's still arriving may use it for a while.
+  An upload that's still arriving may use it for a while. Near that limit, one that overlaps another
+  may be refused although it would fit, and can be sent again.
+- An instrument's uploads wait while its cleared files are being deleted, and get 503 after 20 s.
 - Tonight's plan, and its `free_bytes`, go by the capacity or the real disk, whichever has less room.
   The disk's room comes back only as cleared bytes are deleted, and `need_bytes` should allow
   12 KiB for each of tonight's files.

@@ -78,7 +78,7 @@ again. A wipe that had gone through gets 409 `wrong_trip`, so look at the disk a
 | `POST /disks` | technician | `{label, capacity_bytes}` |
 | `GET /disks`, `/disks/:label`, `…/files`, `…/history` | anyone | A file in the manifest is `needed` if it stops a wipe |
 | `POST /disks/:label/files` | technician | `{trip, files: [name]}`, once they're copied to a disk at the summit |
-| `POST /disks/:label/departure`, `…/arrival`, `…/loss` | technician, the disk's site | `{trip, to}`, `{trip, at}` and `{trip}`. A place is a site or `summit` |
+| `POST /disks/:label/departure`, `…/arrival`, `…/loss` | technician, the disk's site, or one that it has reached | `{trip, to}`, `{trip, at}` and `{trip}`. A place is a site or `summit` |
 | `POST /disks/:label/receipts` | the disk's site | `{trip, files: [{name, size, sha256}]}`, for copies on a disk that has arrived |
 | `POST /disks/:label/wipe` | technician, the disk's site | `{trip}`. **Ask first, and erase the disk only after a 200** |
 | `GET /tonight?need_bytes` | anyone | The oldest safe files that make that much room, or all of them, and what would still be short |
@@ -89,7 +89,8 @@ another number gets 409 `wrong_trip`. A receipt has to quote the trip on which t
 don't give an old one a new number.
 
 **Attempts.** A site's first try at a file is attempt 1. A mismatch or a loss starts the next, and a
-good receipt that quotes another is `stale`. A pickup's reply has the number to quote.
+good receipt that quotes another is `stale`. A pickup's reply has the number to quote, so never
+guess one.
 
 **The queue** has the held files that are short of sites. Those with the fewest copies, confirmed or
 on their way, come first, then the most urgent, then the oldest. Files that the journeys under way

@@ -8,6 +8,8 @@ wiping 100,000 files that were each at three sites. No guard that's left can be 
 request. I found no way to clear a file without enough confirmations on record.
 
 ### Bugs, worst first
+All five have since been fixed.
+
 1. **A good copy that's sent again is thrown away, while the mountain's own is damaged.** Upload a
    file, then change, cut short or remove its bytes in the data folder. Downloads get 503. Send it
    again. It should download again, since a 200 tells the instrument that it may let go of its
