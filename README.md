@@ -101,8 +101,8 @@ mountain holds up to a million from each instrument. Records are kept in memory,
 100,000 files peaked at about 240 MB. The queue and tonight's plan may each use up to 2 GiB more.
 
 ## What's proved, and what's tested
-The proofs take the server's and the store's libraries at their word, including how a request's
-JSON is read and a reply's is written. They're about calls that don't panic.
+The proofs are about the service's records, so they're only as true as what people report. They take
+the server's and the store's libraries at their word, and they're about calls that don't panic.
 
 **Of every route.** These are also checked again on every write, and no route may skip them.
 
@@ -111,51 +111,48 @@ JSON is read and a reply's is written. They're about calls that don't panic.
   So a disk that's in transit, lost, wiped or at the summit is no site, and one disk is never two.
 - Only a site's own account confirms its copy or checks its disk, and a check from an earlier trip
   is never recorded. A disk that leaves a place never resumes that trip.
-- A site's attempt never goes back, and its copy can't be marked lost or mismatched, or stop being
-  confirmed, without ending the attempt.
-- No wipe is accepted that leaves a cleared file short of sites while the disk has a copy of it
-  that isn't known to be damaged. A file's record of that copy is never dropped, and changes only
-  when the file, still held, is loaded on the disk at the summit, or the site that has the disk
-  checks it.
-- A file's record is never removed, its size and checksum never change, and the bytes that are held
-  had that size and checksum when they arrived.
+- Withdrawing a site's copy ends its attempt, and an attempt that has ended never resumes.
+- No wipe is recorded while a cleared file needs its copy on that disk, unless that copy has failed
+  a check. That a wipe gets 200 only when it's recorded is only tested.
+- The record of a copy on a disk is never dropped. It changes only when the file is loaded on that
+  disk at the summit, or when the site that has the disk checks it.
+- A file's record is never removed, and its size and checksum never change. The bytes that are held
+  matched those when they arrived. Nothing shows that they still do.
 
-**Of receipts and losses.** A route can't edit a copy's record itself, and of the changes that it
-can ask for, only a receipt confirms one. Whichever route records a receipt or a loss passes on just
-the body that it was sent. For any batch, even one that names a file twice:
+**Of uploads, receipts and the operator's lists.** The rest is proved of the functions that do the
+work. That the routes call those for the right site or query, and reply with what they found, is
+only tested.
 
-- A site's copy becomes confirmed only by a line with the file's name, size and checksum that quotes
-  the current attempt. Such a line does confirm it, unless another line for that file is a mismatch.
+- An upload is accepted only if the bytes that just arrived are then the ones held, or the file has
+  been cleared and enough sites have it. That they match the instrument's checksum is only tested.
+- Only a receipt can confirm a copy, and a receipt or a loss is recorded just as it was sent.
+- A site's copy becomes confirmed only by a line with the file's name, size, checksum and current
+  attempt. Such a line does confirm it, unless the same batch has a mismatch for that file.
 - A mismatch or a loss ends the attempt.
 - A disk's receipt is taken just when it quotes the disk's current trip and the disk is at that
-  site. A copy in the present load then passes if its lines all match and it hasn't failed before,
-  and fails if one doesn't match.
-
-That the routes do record every report, that a mismatch is put down to the caller's own site, and
-the verdicts in the replies are only tested.
-
-**Of what the operator is told.** These are proved of the functions that work out the replies. That
-the routes give those the caller's query, and send what they return, is only tested.
-
+  site. A copy in the present load fails if any line for it is a mismatch. If they all match, it
+  passes, unless it has failed before.
 - Tonight's plan names only files that are held and safe, each once. If no need is given, or it says
-  that tonight would still be short, it names them all, as long as they fit in one batch. Its count
-  of the files at risk is exact. Which files it picks for a smaller need, and its byte totals, are
-  only tested.
-- `GET /files?status=at_risk` looks through every file that's at risk, and keeps just those. That
-  its pages miss none is only tested, and so is the list for one night.
-- The queue has only held files that are short of sites, and that the site asked about hasn't
-  confirmed and the disk asked about doesn't have. It's in the order given above, and fits the room.
-  Such a file is left out only if there's no room left for it, or the queue is at its limit with
-  files that rank at least as high. The room on a disk is only tested. So are each file's lists of
-  sites and whether it's covered, which the order goes by.
+  that tonight would still be short, it names them all, up to one batch. Its count of the files at
+  risk is exact. Its byte figures, including whether tonight is short, are only tested, and so is
+  which files it picks for a smaller need.
+- `GET /files?status=at_risk` keeps just the files that are at risk, and overlooks none. Its paging
+  is only tested, and so is the list for one night.
+- The queue has only held files that are short of sites, and that the site or the disk asked about
+  lacks. It fits the room, and never takes a disk past 100,000 files.
+- The queue is in the order given above. It leaves out a file that should go only if that wouldn't
+  fit, or if the queue is full of files that rank at least as high. Working out a disk's room, and
+  the copies and journeys that the order goes by, is only tested.
 
 **Checked on every write, and tested, but not proved:** that uploads stay within the capacity, only
 the admin sets the policy, an account keeps its role, the summit is no site, and a disk's history
 is fixed.
 
 **Only tested:** who may call what, that a token is never logged or saved, that safe files can be
-cleared and their bytes are deleted, and that receipts and clearings go through on a nearly full
-disk, which is a simulated one. A plain model follows generated nights, a search sends generated
-requests to every route, and scenes add crashes, power cuts and races. test/night.py runs a night
-through the built server, and slow/full_disk.sh does so with 100,000 files and one of 16 GiB.
-slow/backlog.py reads the lists with a million files held.
+cleared and their bytes are deleted, that a disk which isn't needed can be wiped, and that receipts
+and clearings go through on a nearly full disk, which is a simulated one.
+
+A plain model follows generated nights, a search sends generated requests to every route, and scenes
+add crashes, power cuts and races. test/night.py runs a night through the built server, and
+slow/full_disk.sh does so with 100,000 files and one of 16 GiB. slow/backlog.py reads the lists with
+a million files held.
