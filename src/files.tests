@@ -1,5 +1,5 @@
 import tasks
-import server/scenarios { becomes_true, count_files_containing, main_host, power_loss, start }
+import server/scenarios { becomes_true, count_files_containing, kill, main_host, power_loss, start }
 import ./scene { Mountain, confirm, names_in, refusal, sha256_of, with_mountain }
 
 with scenarios
@@ -187,11 +187,17 @@ test "sending a file again mends the mountain's copy, if that has been damaged" 
 }
 
 test "whatever fails, a file that's sent again is still held, and just once" {
+  set_time_limit(120s)
   with_mountain(mountain => {
     mountain.expose("a", "starlight")
     _ = simulate(() => mountain.upload("a", "starlight"))
     expect mountain.tucson.get("/files/a/content").body == "starlight"
-    expect becomes_true(2h, () => count_files_containing("starlight") == 1)
+
+    // An upload that panics leaves its bytes until the next start.
+    kill()
+    start([])
+    expect becomes_true(1m, () => count_files_containing("starlight") == 1)
+    expect mountain.tucson.get("/files/a/content").body == "starlight"
   })
 }
 
