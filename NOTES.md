@@ -6,8 +6,8 @@ three can cost data. REVIEWS.md shows those and some smaller ones as they were t
 
 - **Should one failed check give up a disk's copy for good?** Here it does, even if it's a cleared
   file's last copy and a later trip finds it intact, so the disk may then be wiped.
-- **Should a disk stop counting when another site says that it has it?** Here that report is refused,
-  and the disk counts for its old site until that site or a technician reports its departure.
+- **Should a disk stop counting when another site says that it has it?** Here that report is
+  refused, and the disk counts for its old site until that site or a technician says that it left.
 - **Should a site's losses cover the disks on its shelf?** Here they cover only its own storage. Its
   disks count until they're reported lost, which the operator may not do.
 - **Should the service check the files that it holds?** Here damage is only found by a download,
@@ -68,8 +68,8 @@ three can cost data. REVIEWS.md shows those and some smaller ones as they were t
   An upload that's still arriving may use it for a while. Near that limit, one that overlaps another
   may be refused although it would fit, and can be sent again.
 - An instrument's uploads wait while its cleared files are being deleted, and get 503 after 20 s.
-- Tonight's plan, and its `free_bytes`, go by the capacity or the real disk, whichever has less room.
-  The disk's room comes back only as cleared bytes are deleted, and `need_bytes` should allow
+- Tonight's plan, and its `free_bytes`, go by the capacity or the real disk, whichever has less
+  room. The disk's room comes back only as cleared bytes are deleted, and `need_bytes` should allow
   12 KiB for each of tonight's files.
 - If something else fills the real disk, the store's reserve takes only a few hundred files' worth
   of receipts, pickups, loads and clearings in all. The rest get 507 and save nothing.
