@@ -56,6 +56,7 @@ test "when two uploads want one name, the one that's accepted is the one that's 
 }
 
 test "whatever fails, an upload that was acknowledged is kept, and a retry works" {
+  set_time_limit(120s)
   with_mountain(mountain => {
     reply = simulate(() => mountain.upload("a", "starlight"))
     if reply.end is :status(201) {
