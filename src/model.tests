@@ -61,9 +61,20 @@ data ModelDisk {
   loaded: Set<File> = Set(),
   intact: Set<File> = Set(),
   checked: Set<File> = Set(),
+  misread: Set<File> = Set(),  // since the disk last moved
 }
 
 fn ModelDisk.is_away(self) -> Bool { @place is :road(_) | :missing }
+
+fn ModelDisk.status(self, file: File) -> Text {
+  if not @intact.has(file) { return "damaged" }
+  match @place {
+    :summit => "at_summit"
+    :road(_) => "in_transit"
+    :missing => "lost"
+    :shelved(_) => if @checked.has(file) { "confirmed" } else { "unchecked" }
+  }
+}
 
 // A good receipt that has been sent, and may be delivered again.
 data Letter { site: Site, file: File, disk: Disk?, number: Int, is_spoiled: Bool = false }
@@ -158,13 +169,16 @@ fn Model.plan(self, need: Int?) -> List<File> {
 
 // Whether wiping the disk would take a copy that the file can't spare.
 fn Model.needs(self, label: Disk, file: File) -> Bool {
-  @disks[Int(label)].intact.has(file)
+  disk = @disks[Int(label)]
+  others = @sites(file, ignoring: label).size
+  disk.loaded.has(file)
     and not @held.has(file)
-    and @sites(file, ignoring: label).size < @required
+    and (others == 0 or (disk.intact.has(file) and others < @required))
 }
 
 fn Model.forget_checks(edit self, label: Disk) {
   @disks[Int(label)].checked = Set()
+  @disks[Int(label)].misread = Set()
   for edit letter in @mail {
     if letter.disk == label { letter.is_spoiled = true }
   }
@@ -188,8 +202,14 @@ fn Model.deliver(edit self, letter: Letter) -> Bool {
   }
 
   edit disk = @disks[Int(label)]
-  counts = disk.place == :shelved(letter.site) and disk.intact.has(letter.file)
-  if counts { disk.checked.add(letter.file) }
+  counts = disk.place == :shelved(letter.site)
+    and disk.loaded.has(letter.file)
+    and not disk.misread.has(letter.file)
+  if counts {
+    disk.intact.add(letter.file)
+    disk.checked.add(letter.file)
+  }
+
   counts
 }
 
@@ -340,6 +360,7 @@ fn act(edit model: Model, mountain: Mountain, action: Action) {
       if disk.place == :shelved(site) {
         _ = disk.intact.swap_remove(file)
         _ = disk.checked.swap_remove(file)
+        disk.misread.add(file)
       }
     }
     :repeat_every_receipt => for letter in copy model.mail { send(edit model, mountain, letter) }
@@ -406,6 +427,7 @@ fn compare_manifest(model: Model, operator: TestClient, label: Disk) {
   expect names_in(manifest) == names_of(loaded)
   for i, file in loaded {
     expect manifest.json_at("files.{i}.needed") == "{model.needs(label, file)}"
+    expect manifest.text_at("files.{i}.status") == model.disks[Int(label)].status(file)
   }
 }
 
@@ -470,4 +492,37 @@ test "it still agrees long after clearing files that rely on a disk" (actions: [
   ]
 
   run_night(begun + actions[..])
+}
+
+// What may befall the file "a" and the disk d1. Every site sends each line, so the one that has the
+// disk is among them.
+type Mishap =
+  | good_line
+  | bad_line
+  | drive(Site)
+  | receipt(Site)
+  | loss(Site)
+  | repeats
+  | clear
+  | wipe
+
+fn Mishap.actions(self) -> List<Action> {
+  match self {
+    :good_line => Site.all.map(site => Action.check(:d1, site, :a))
+    :bad_line => Site.all.map(site => Action.bad_check(:d1, site, :a))
+    :drive(site) => [:depart(:d1, site), :arrive(:d1, site)]
+    :receipt(site) => [:receipt(site, :a)]
+    :loss(site) => [:report_loss(site, :a)]
+    :repeats => [:repeat_every_receipt]
+    :clear => [:clear(:a)]
+    :wipe => [:wipe(:d1)]
+  }
+}
+
+// Actions that are spread over every file and disk seldom pile up on one copy.
+test "it still agrees when mishaps pile up on one copy" (is_cleared: Bool, mishaps: [Mishap; 12]) {
+  set_time_limit(120s)
+  var begun: List<Action> = [:deliver_and_check(:d1, :tucson), :receipt(:lyon, :a)]
+  if is_cleared { begun.extend([:clear(:a), :report_loss(:lyon, :a)]) }
+  run_night(begun + mishaps.flat_map(mishap => mishap.actions()))
 }

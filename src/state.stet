@@ -251,6 +251,15 @@ pub fn State.misses_load(self, label: Str, load: Int) -> Bool {
     }
   }
 
+  // Whatever was said of a copy, it isn't given up while it may be all that's left of an exposure.
+  claim if not result {
+    every name: Text {
+      if @files.row(name) is some(file) and file.disk_copies.get(label)?.load == load {
+        file.local is not none or any site: Text { custody.vouches(site, file, @disks) }
+      }
+    }
+  }
+
   for row in @files.all_with_key(it => it.load, (label, load)) {
     if @misses_copy(row.value(), label) { return true }
   }
