@@ -2,10 +2,8 @@
 
 ## Open questions
 SPEC.md is a brief, so each of these is a decision that the owner may want to change. The first
-three can cost data. REVIEWS.md shows those and some smaller ones as they were tried.
+two can cost data. REVIEWS.md shows those and some smaller ones as they were tried.
 
-- **Should one failed check give up a disk's copy for good?** Here it does, even if it's a cleared
-  file's last copy and a later trip finds it intact, so the disk may then be wiped.
 - **Should a disk stop counting when another site says that it has it?** Here that report is
   refused, and the disk counts for its old site until that site or a technician says that it left.
 - **Should a site's losses cover the disks on its shelf?** Here they cover only its own storage. Its
@@ -35,7 +33,8 @@ three can cost data. REVIEWS.md shows those and some smaller ones as they were t
 2. A disk that's in transit, lost, wiped or still on the mountain counts as no site.
 3. A late receipt from a disk's earlier trip never vouches for its current load.
 4. A disk is never released for wiping while a cleared file still needs the copy on it, and the
-   record of that copy is never dropped.
+   record of that copy is never dropped. A cleared file that no other site or disk vouches for needs
+   every copy, even a damaged one.
 5. An exposure that was accepted is never forgotten, or replaced by other contents. An upload is
    only acknowledged once its bytes are held, unless the file was cleared and is still safe.
 6. Only a site can confirm its own copy, and once it has reported that copy bad or gone, a receipt
@@ -56,8 +55,11 @@ three can cost data. REVIEWS.md shows those and some smaller ones as they were t
   again. Report a disk that has died as lost.
 - The queue takes no account of a disk's load until it departs, except when it's asked about that
   disk. A damaged copy keeps its room there.
-- A copy that failed its check on a disk stays damaged until the file is loaded again, and doesn't
-  stop a wipe. A copy that was never checked does, if its file is cleared and short of sites.
+- A mismatch on a disk outweighs good lines on its own trip only. The copy stays damaged until the
+  file is loaded again, or a good line on a later trip confirms it. A mismatch that the first release
+  saved has no trip, so it stands until the disk's next arrival after the upgrade.
+- A damaged copy stops a wipe only while its file is cleared and no site at all vouches for it. Any
+  other copy, even one that was never checked, does if its file is cleared and short of sites.
 - A file shows only its latest copy on each disk. A disk's history has all its moves and wipes.
 - A load or a pickup is refused whole if it names an unknown or a cleared file. A clearing is
   refused whole for an unknown one, and otherwise keeps just the files that aren't safe.

@@ -23,7 +23,14 @@ pub type Place = at(Stop) | bound_for(Stop) | lost
 // Every report about a disk quotes its `trip`, which is how a late one is recognized. A disk comes
 // to rest in at most one place on each trip, and no number is used twice. `load` numbers what has
 // been put on it since it was last empty.
-pub data Disk { capacity_bytes: Size, place: Place = :at(:summit), trip: Int = 0, load: Int = 1 }
+pub data Disk {
+  capacity_bytes: Size,
+  place: Place = :at(:summit),
+  trip: Int = 0,
+  load: Int = 1,
+  // Whether it has moved since failed checks began to record their trips. See `DiskCopy`.
+  has_moved: Bool = false,
+}
 
 pub fn Disk.location(self) -> Text? {
   if @place is :at(stop) { stop.name() } else { none }
@@ -46,10 +53,11 @@ pub fn Disk.after(self, event: Event) -> Disk? {
     next.load == @load + if event is :wipe { 1 } else { 0 }
   }
 
+  moved = Disk { ..self, has_moved: true }
   match (event, @place) {
-    (:departure(to), :at(_)) => Disk { ..self, place: :bound_for(to), trip: @trip + 1 }
-    (:arrival(stop), :bound_for(_) | :lost) => Disk { ..self, place: :at(stop) }
-    (:loss, :at(_) | :bound_for(_)) => Disk { ..self, place: :lost, trip: @trip + 1 }
+    (:departure(to), :at(_)) => Disk { ..moved, place: :bound_for(to), trip: @trip + 1 }
+    (:arrival(stop), :bound_for(_) | :lost) => Disk { ..moved, place: :at(stop) }
+    (:loss, :at(_) | :bound_for(_)) => Disk { ..moved, place: :lost, trip: @trip + 1 }
     (:wipe, :at(_)) => Disk { ..self, trip: @trip + 1, load: @load + 1 }
     else => none
   }

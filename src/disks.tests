@@ -129,7 +129,7 @@ test "a disk isn't wiped, wherever it goes, until its cleared files are safe wit
   })
 }
 
-test "a damaged copy doesn't keep a disk from being wiped" {
+test "a damaged copy doesn't keep a disk from being wiped, if a site has the file" {
   with_disk_at_tucson(mountain => {
     _ = mountain.clear("a")
     _ = check_disk(mountain.tucson, "d1", 1, "a", "starblight")

@@ -2,6 +2,7 @@
 import time { Date }
 import server/attachments
 import server/store
+import ./disk { Disk }
 
 const hex_digits = ascii_set("0123456789abcdef")
 
@@ -29,7 +30,17 @@ pub data SiteCopy { standing: Standing, attempt: Int, since: Moment }
 pub type Check = unchecked | passed(site: Text, trip: Int) | failed
 
 // The copy on a portable disk. Where it is, and whether it's still there, is up to the disk's row.
-pub data DiskCopy { load: Int, check: Check }
+pub data DiskCopy {
+  load: Int,
+  check: Check,
+  failed_on: Int? = none,  // the trip of a failed check, which the first release didn't record
+}
+
+// A failure with no trip may be from this one, unless the disk has moved since.
+pub fn DiskCopy.has_failed_on_this_trip(self, disk: Disk) -> Bool {
+  @check == :failed
+    and if @failed_on is some(trip) { trip == disk.trip } else { not disk.has_moved }
+}
 
 // What came of one line of a site's report.
 pub type Verdict = confirmed | mismatch | stale | damaged | withdrawn | not_on_disk | unknown_file
@@ -154,38 +165,41 @@ pub fn Exposure.load_onto(edit self, label: Str, load: Int) {
   @disk_copies[label] = DiskCopy { load, check: :unchecked }
 }
 
-// Takes a site's word on the copy in a disk's `load`. A copy that has failed stays failed until
-// it's loaded again, so a good receipt that was overtaken by a bad one can't undo it.
+// Takes a site's word on the copy in a disk's present load. A failure stands for the rest of its
+// trip, so a good receipt that was overtaken by a bad one can't undo it.
 pub fn Exposure.take_disk_receipt(
   edit self,
   label: Str,
-  load: Int,
-  trip: Int,
+  disk: Disk,
   site: Str,
   found: Fingerprint,
 ) -> Verdict {
   spec original = old @fingerprint
   spec matches = found.size == original.size and found.sha256 == original.sha256
   spec earlier = (old @disk_copies).get(label)
-  claim (result == :confirmed) == (matches and earlier?.load == load and earlier?.check != :failed)
+  claim (result == :confirmed)
+    == (matches
+      and earlier is some(prior)
+      and prior.load == disk.load
+      and not prior.has_failed_on_this_trip(disk))
   claim if result == :confirmed {
     @disk_copies.get(label)?.check is some(:passed(checker, quoted))
       and checker == site
-      and quoted == trip
-  } else if earlier?.load == load {
-    @disk_copies.get(label)?.check == :failed
+      and quoted == disk.trip
+  } else if earlier?.load == disk.load {
+    @disk_copies.get(label) is some(later) and later.has_failed_on_this_trip(disk)
   } else {
     @disk_copies.get(label) == earlier
   }
 
   on_disk = @disk_copies.get(label) else return :not_on_disk
-  if on_disk.load != load { return :not_on_disk }
+  if on_disk.load != disk.load { return :not_on_disk }
   if found != @fingerprint {
-    @disk_copies[label] = DiskCopy { load, check: :failed }
+    @disk_copies[label] = DiskCopy { ..on_disk, check: :failed, failed_on: disk.trip }
     return :mismatch
   }
 
-  if on_disk.check == :failed { return :damaged }
-  @disk_copies[label] = DiskCopy { load, check: :passed(site, trip) }
+  if on_disk.has_failed_on_this_trip(disk) { return :damaged }
+  @disk_copies[label] = DiskCopy { ..on_disk, check: :passed(site, disk.trip), failed_on: none }
   :confirmed
 }

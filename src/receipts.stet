@@ -4,6 +4,7 @@ import json { Json }
 import server/http { Request, Response, SignedIn }
 import server/verbs { Verbs }
 import ./access
+import ./disk { Disk }
 import ./errors
 import ./exposure { Checksum, Exposure, Fingerprint, Verdict }
 import ./names { FileName, FileNames, max_batch }
@@ -172,15 +173,14 @@ fn take_disk_receipts(
 }
 
 // What a site's `lines` about a disk may and must do to the file called `name`. They only speak for
-// the copy in the disk's present `load`, and one mismatch outweighs any number of good lines.
+// the copy in the disk's present load, and one mismatch outweighs all the good lines of its trip.
 spec fn follows_disk_receipts(
   file: Exposure,
   was: Exposure,
   name: Text,
   site: Str,
   label: Str,
-  load: Int,
-  trip: Int,
+  disk: Disk,
   lines: [DiskReceipt],
 ) -> Bool {
   (on_disk, prior) = (file.disk_copies.get(label), was.disk_copies.get(label))
@@ -192,13 +192,18 @@ spec fn follows_disk_receipts(
 
   file.fingerprint == was.fingerprint
     and on_disk?.load == prior?.load
-    and if prior?.load != load or not (has_mismatch or has_receipt) {
-      on_disk == prior
-    } else if has_mismatch or prior?.check == :failed {
-      on_disk?.check == :failed
-    } else {
-      on_disk?.check is some(:passed(checker, quoted)) and checker == site and quoted == trip
-    }
+    and if prior?.load == disk.load and has_mismatch {
+      on_disk?.check == :failed and on_disk?.failed_on == disk.trip
+    } else if prior is some(earlier)
+        and earlier.load == disk.load
+        and has_receipt
+        and not earlier.has_failed_on_this_trip(disk) {
+          on_disk?.check is some(:passed(checker, quoted))
+            and checker == site
+            and quoted == disk.trip
+        } else {
+          on_disk == prior
+        }
 }
 
 fn record_disk_receipts(
@@ -215,9 +220,7 @@ fn record_disk_receipts(
   claim every name: Text {
     if succeeds and stored is some(disk) and (old state).files.row(name) is some(was) {
       state.files.row(name) is some(file)
-        and follows_disk_receipts(
-          file, was, name, site, label, disk.load, receipts.trip, receipts.files,
-        )
+        and follows_disk_receipts(file, was, name, site, label, disk, receipts.files)
     }
   }
 
@@ -232,16 +235,7 @@ fn record_disk_receipts(
     invariant every other: Text {
       if (old state).files.row(other) is some(was) {
         state.files.row(other) is some(later)
-          and follows_disk_receipts(
-            later,
-            was,
-            other,
-            site,
-            label,
-            disk.load,
-            receipts.trip,
-            receipts.files[..done],
-          )
+          and follows_disk_receipts(later, was, other, site, label, disk, receipts.files[..done])
       }
     }
 
@@ -250,8 +244,7 @@ fn record_disk_receipts(
       continue
     }
 
-    found = Fingerprint { size, sha256 }
-    verdict = file.take_disk_receipt(label, disk.load, receipts.trip, site, found)
+    verdict = file.take_disk_receipt(label, disk, site, Fingerprint { size, sha256 })
     outcomes.push(Outcome { name, verdict })
     state.files.put(name, file)
   }

@@ -1,4 +1,8 @@
+import time { Date }
+import server/attachments
 import server/scenarios
+import ./disk { Place }
+import ./exposure { DiskCopy, forge_disk_copy }
 import ./scene {
   Mountain, check_disk, confirm, new_account, receipt, refusal, sha256_of, verdict, with_mountain,
 }
@@ -148,4 +152,18 @@ test "a disk's receipt can't vouch for a file that wasn't loaded, or one that fa
     mountain.drive("d1", "tucson")
     expect verdict(check_disk(mountain.tucson, "d1", 3, "a", "starlight")) == "confirmed"
   })
+}
+
+test "a failure that was saved without its trip stands until the disk has moved" {
+  night = Date { year: 2027, month: 2, day: 28 }
+  var file = Exposure(attachments.fake_file("x"), night, 0, "camera", Moment.epoch())
+  forge_disk_copy(edit file, "d1", DiskCopy { load: 1, check: :failed })
+  found = copy file.fingerprint
+  shelved = Disk { capacity_bytes: 1, place: :at(:site("lyon")), trip: 3 }
+  expect file.take_disk_receipt("d1", shelved, "lyon", found) == :damaged
+
+  travelling = Disk { ..shelved, place: each<Place>(:bound_for(:site("lyon")), :lost) }
+  away = each<Disk?>(travelling, shelved.after(:departure(:site("lyon"))), shelved.after(:loss))
+  arrived = away?.after(:arrival(:site("lyon"))) else panic("a disk that's away may arrive")
+  expect file.take_disk_receipt("d1", arrived, "lyon", found) == :confirmed
 }

@@ -232,9 +232,12 @@ pub fn State.count_at_risk(self) -> Int {
 }
 
 // Whether the file was cleared, and is short of sites now that the copy on this disk is wiped. A
-// copy counts here even if it was never checked, since it may be the last one.
+// copy counts here even if it was never checked, since it may be the last one. A damaged one may
+// have been misread, so it counts if no site has the file at all.
 pub fn State.misses_copy(self, file: Exposure, label: Str) -> Bool {
-  not file.is_held() and file.disk_copies.get(label)?.check != :failed and not @is_safe(file)
+  if file.is_held() { return false }
+  if file.disk_copies.get(label)?.check != :failed { return not @is_safe(file) }
+  custody.confirmed_sites(file, @disks).is_empty()
 }
 
 // Whether any file misses the copy that it had in a load which has been wiped.
@@ -393,8 +396,13 @@ pub State is saved_state.Stored {
 
         disk.place is :at(:site(site))
           and speaker == site
-          and prior?.load == disk.load
-          and prior?.check != :failed
+          and prior is some(recorded)
+          and recorded.load == disk.load
+          and if on_disk.check == :failed {
+            on_disk.failed_on == disk.trip
+          } else {
+            not recorded.has_failed_on_this_trip(disk)
+          }
       })
     })
 

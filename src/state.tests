@@ -12,7 +12,8 @@ fn new_exposure(contents: Str) -> Exposure {
 
 // Lyon's archive has each file, and each is on disk d1, which is at Tucson on trip 5. Tucson has
 // checked "safe" and "gone" there, but not "unsafe". "gone" has been cleared. Two more files
-// are "damaged" on that disk and "unloaded", and the disk "home" is empty at the summit.
+// are "damaged" on that disk on this trip and "unloaded", and the disk "home" is empty at the
+// summit.
 fn sample() -> State {
   var state = State {}
   for site in ["tucson", "lyon"] {
@@ -38,7 +39,7 @@ fn sample() -> State {
   }
 
   var damaged = new_exposure("damaged")
-  forge_disk_copy(edit damaged, "d1", DiskCopy { load: 1, check: :failed })
+  forge_disk_copy(edit damaged, "d1", DiskCopy { load: 1, check: :failed, failed_on: 5 })
   state.files.insert("damaged", damaged)
   state.files.insert("unloaded", new_exposure("unloaded"))
   state
@@ -128,7 +129,8 @@ test "a file never forgets a disk that it was on" {
 }
 
 fn may_record(user_id: Str, name: Str, label: Str, check: Check, load: Int = 1) -> Bool {
-  may_edit_file(user_id, name, file => forge_disk_copy(edit file, label, DiskCopy { load, check }))
+  on_disk = DiskCopy { load, check, failed_on: if check == :failed { some(5) } else { none } }
+  may_edit_file(user_id, name, file => forge_disk_copy(edit file, label, on_disk))
 }
 
 test "nothing but its site's word lets a needed copy out of a wipe's sight" {
@@ -144,8 +146,17 @@ test "a file is loaded only while it's held, and onto a disk at the summit" {
   expect not may_record("tucson", "safe", each("d1", "no-such-disk"), :unchecked)
 }
 
-test "a check can't pass a copy that's damaged, or one that was never loaded" {
+test "a check can't pass a copy that has failed on this trip, or one that was never loaded" {
   expect not may_record("tucson", each("damaged", "unloaded"), "d1", :passed("tucson", 5))
+}
+
+test "a failure is recorded with the trip that it was on" {
+  failed = DiskCopy { load: 1, check: :failed, failed_on: each<Int?>(none, 4, 6) }
+  expect not may_edit_file(
+    "tucson",
+    each("safe", "damaged"),
+    file => forge_disk_copy(edit file, "d1", failed),
+  )
 }
 
 test "a disk that leaves a place never resumes that trip" {
