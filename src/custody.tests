@@ -1,4 +1,5 @@
 // Which copies count after a mishap with a disk, and which stop a wipe.
+import json
 import server/scenarios { Reply, TestClient }
 import ./scene { Mountain, check_disk, confirm, refusal, verdict, with_mountain }
 
@@ -72,5 +73,51 @@ test "a mismatch outweighs the good lines of its own trip, each time that there 
       expect good_line(mountain.tucson, trip) == "damaged" and mountain.sites_of("m31") == "[]"
       mountain.drive("d1", "tucson")
     }
+  })
+}
+
+fn report_arrival(reporter: TestClient, at: Str, trip: Int) -> Reply {
+  reporter.post("/disks/d1/arrival", json.object().put("trip", trip).put("at", at).finish())
+}
+
+// Where a reply says that the disk is, as in "at_site lyon 2".
+fn whereabouts(reply: Reply) -> Text {
+  "{reply.text_at("status")} {reply.text_at("at")} {reply.int_at("trip")}"
+}
+
+test "a disk that turns up at another site stops counting for the one that it left" {
+  with_checked_disk(mountain => {
+    arrival = report_arrival(mountain.lyon, "lyon", 1)
+    expect arrival.status() == 200 and whereabouts(arrival) == "at_site lyon 2"
+    expect mountain.disk_status_of("m31") == "unchecked" and mountain.sites_of("m31") == "[]"
+
+    history = mountain.operator.get("/disks/d1/history")
+    expect history.int_at("events.size") == 4
+    for i, event in ["arrival", "departure"] {
+      expect ["event", "place", "by"].map(field => history.text_at("events.{i}.{field}"))
+        == [event, "lyon", "lyon"]
+      expect history.int_at("events.{i}.trip") == 2
+    }
+
+    expect confirm(mountain.lyon, "m31", "starlight") == "confirmed"
+    expect mountain.clear("m31").json_at("kept") == `["m31"]`
+    expect refusal(check_disk(mountain.tucson, "d1", 1, "m31", "starlight")) == "409 wrong_trip"
+    expect refusal(report_arrival(mountain.lyon, "lyon", 1)) == "409 wrong_trip"
+    expect refusal(report_arrival(mountain.lyon, "lyon", 2)) == "409 at_site"
+  })
+}
+
+test "a disk may turn up at the summit or from it, by a technician's word or its new site's" {
+  with_checked_disk(mountain => {
+    expect report_arrival(mountain.serena, each("lyon", "summit"), 1).status() == 403
+    expect refusal(report_arrival(mountain.technician, "lion", 1)) == "422 unknown_site"
+    expect mountain.sites_of("m31") == `["tucson"]`
+
+    expect whereabouts(report_arrival(mountain.technician, "summit", 1)) == "at_summit summit 2"
+    expect mountain.sites_of("m31") == "[]"
+    expect refusal(report_arrival(mountain.technician, "summit", 2)) == "409 at_summit"
+
+    expect whereabouts(report_arrival(mountain.tucson, "tucson", 2)) == "at_site tucson 3"
+    expect mountain.disk_status_of("m31") == "unchecked"
   })
 }
