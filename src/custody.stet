@@ -1,7 +1,7 @@
 // Which copies count. Nothing here is stored: it's worked out from the file's row and the disks'
 // rows each time, so a disk stops counting in the same change that moves it.
 import server/store
-import ./disk { Disk }
+import ./disk { Disk, Stop }
 import ./exposure { DiskCopy, Exposure }
 
 pub type Disks = store.Table<Text, Disk>
@@ -94,6 +94,22 @@ pub proof fn idle_disk_adds_no_site(file: Exposure, without: Exposure, label: Te
 pub proof fn one_disk_is_one_site(file: Exposure, label: Text, a: Text, b: Text, disks: Disks) {
   require file.site_copies.is_empty(), every other, _ in file.disk_copies { other == label }
   claim if vouches(a, file, disks) and vouches(b, file, disks) { a == b }
+}
+
+// Wherever a disk was on record, it counts for no other place once it's said to have reached
+// `stop`. That goes for an arrival that's turned down too, so turning one down can't keep an old
+// site.
+pub proof fn arrived_disk_counts_nowhere_else(
+  file: Exposure,
+  label: Text,
+  was: Disk,
+  stop: Stop,
+  site: Text,
+  disks: Disks,
+) {
+  require file.site_copies.is_empty(), every other, _ in file.disk_copies { other == label }
+  require disks.row(label) == (was.after(:arrival(stop)) else was)
+  claim if vouches(site, file, disks) { stop is :site(reached) and reached == site }
 }
 
 // The sites that a copy is on its way to, or has reached on a disk that's still to be checked. This

@@ -37,6 +37,7 @@ type Action =
   | load(Disk, File)
   | depart(Disk, Site)
   | arrive(Disk, Site)
+  | arrive_home(Disk)
   | deliver_and_check(Disk, Site)
   | bring_home_and_wipe(Disk)
   | lose(Disk)
@@ -275,12 +276,13 @@ fn depart(edit model: Model, mountain: Mountain, label: Disk, to: Site?) {
 }
 
 fn arrive(edit model: Model, mountain: Mountain, label: Disk, at: Site?) {
-  edit disk = model.disks[Int(label)]
+  place: Where = if at is some(site) { :shelved(site) } else { :summit }
+  disk = model.disks[Int(label)]
   reply = mountain.report(label.name, "arrival", [("at", at?.name else "summit")])
-  expect (reply.status() == 200) == disk.is_away()
-  if disk.is_away() {
-    disk.place = if at is some(site) { :shelved(site) } else { :summit }
-  }
+  expect (reply.status() == 200) == (disk.place != place)
+  if disk.place == place { return }
+  if not disk.is_away() { model.forget_checks(label) }
+  model.disks[Int(label)].place = place
 }
 
 fn act(edit model: Model, mountain: Mountain, action: Action) {
@@ -321,6 +323,7 @@ fn act(edit model: Model, mountain: Mountain, action: Action) {
     }
     :depart(label, site) => depart(edit model, mountain, label, site)
     :arrive(label, site) => arrive(edit model, mountain, label, site)
+    :arrive_home(label) => arrive(edit model, mountain, label, none)
     :deliver_and_check(label, site) => {
       depart(edit model, mountain, label, site)
       arrive(edit model, mountain, label, site)
@@ -500,6 +503,7 @@ type Mishap =
   | good_line
   | bad_line
   | drive(Site)
+  | turn_up(Site)
   | receipt(Site)
   | loss(Site)
   | repeats
@@ -511,6 +515,7 @@ fn Mishap.actions(self) -> List<Action> {
     :good_line => Site.all.map(site => Action.check(:d1, site, :a))
     :bad_line => Site.all.map(site => Action.bad_check(:d1, site, :a))
     :drive(site) => [:depart(:d1, site), :arrive(:d1, site)]
+    :turn_up(site) => [:arrive(:d1, site)]
     :receipt(site) => [:receipt(site, :a)]
     :loss(site) => [:report_loss(site, :a)]
     :repeats => [:repeat_every_receipt]
