@@ -2,10 +2,8 @@
 
 ## Open questions
 SPEC.md is a brief, so each of these is a decision that the owner may want to change. The first
-two can cost data. REVIEWS.md shows those and some smaller ones as they were tried.
+can cost data. REVIEWS.md shows those and some smaller ones as they were tried.
 
-- **Should a disk stop counting when another site says that it has it?** Here that report is
-  refused, and the disk counts for its old site until that site or a technician says that it left.
 - **Should a site's losses cover the disks on its shelf?** Here they cover only its own storage. Its
   disks count until they're reported lost, which the operator may not do.
 - **Should the service check the files that it holds?** Here damage is only found by a download,
@@ -30,7 +28,8 @@ two can cost data. REVIEWS.md shows those and some smaller ones as they were tri
 ## Rules that must always hold
 1. A file is never cleared from the mountain until the required number of separate sites have
    confirmed its size and checksum.
-2. A disk that's in transit, lost, wiped or still on the mountain counts as no site.
+2. A disk that's in transit, lost, wiped or still on the mountain counts as no site. Once a disk's
+   arrival is accepted, it counts for no other place.
 3. A late receipt from a disk's earlier trip never vouches for its current load.
 4. A disk is never released for wiping while a cleared file still needs the copy on it, and the
    record of that copy is never dropped. A cleared file that no other site or disk vouches for needs

@@ -88,6 +88,10 @@ again. A wipe that had gone through gets 409 `wrong_trip`, so look at the disk a
 another number gets 409 `wrong_trip`. A receipt has to quote the trip on which the disk was read, so
 don't give an old one a new number.
 
+An arrival is believed even if the disk is on record at another place. That counts as a departure
+too, so the trip goes up, and the history shows both, by whoever reported the arrival. An arrival
+where the disk is already on record gets 409.
+
 **Attempts.** A site's first try at a file is attempt 1. A mismatch or a loss starts the next, and a
 good receipt that quotes another is `stale`. A pickup's reply has the number to quote, so never
 guess one.

@@ -91,7 +91,8 @@ pub Courier is verbs.Caller<Text> {
   }
 }
 
-// A technician may report on any disk, and an archive on one that's at its site or due there.
+// A technician may report on any disk, and an archive on one that's at its site or due there. An
+// archive may also say that any disk has reached its site.
 pub fn Courier.may_report(self, event: Event, place: Place) -> Bool {
   :archive(site) = @role else return true
   if event is :arrival(stop) { return stop == :site(site) }

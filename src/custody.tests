@@ -1,5 +1,6 @@
 // Which copies count after a mishap with a disk, and which stop a wipe.
 import json
+import tasks
 import server/scenarios { Reply, TestClient }
 import ./scene { Mountain, check_disk, confirm, refusal, verdict, with_mountain }
 
@@ -119,5 +120,19 @@ test "a disk may turn up at the summit or from it, by a technician's word or its
 
     expect whereabouts(report_arrival(mountain.tucson, "tucson", 2)) == "at_site tucson 3"
     expect mountain.disk_status_of("m31") == "unchecked"
+  })
+}
+
+test "a receipt that races the disk's arrival elsewhere leaves no site counting" {
+  with_checked_disk(mountain => {
+    (_, arrival) = simulate(
+      only: [],
+      () => tasks.all(
+        () => check_disk(mountain.tucson, "d1", 1, "m31", "starlight"),
+        () => report_arrival(mountain.lyon, "lyon", 1),
+      ),
+    )
+
+    expect arrival.status() == 200 and mountain.sites_of("m31") == "[]"
   })
 }

@@ -42,10 +42,11 @@ pub fn Disk.destination(self) -> Text? {
 
 pub type Event = departure(to: Stop) | arrival(at: Stop) | loss | wipe
 
-// Returns none if the event can't happen where the disk is. A lost disk that turns up "arrives".
+// Returns none if the event can't happen where the disk is. A lost disk that turns up "arrives",
+// and so does one that left another place with nobody saying so, which ends its trip there.
 pub fn Disk.after(self, event: Event) -> Disk? {
   claim if result is some(next) {
-    next.trip == @trip + if event is :arrival(_) { 0 } else { 1 }
+    next.trip == @trip + if event is :arrival(_) and @place is not :at(_) { 0 } else { 1 }
   }
 
   claim if result is some(next) and event is :departure(_) | :loss { next.place is not :at(_) }
@@ -57,6 +58,11 @@ pub fn Disk.after(self, event: Event) -> Disk? {
   match (event, @place) {
     (:departure(to), :at(_)) => Disk { ..moved, place: :bound_for(to), trip: @trip + 1 }
     (:arrival(stop), :bound_for(_) | :lost) => Disk { ..moved, place: :at(stop) }
+    (:arrival(stop), :at(left)) if left != stop => Disk {
+      ..moved,
+      place: :at(stop),
+      trip: @trip + 1,
+    }
     (:loss, :at(_) | :bound_for(_)) => Disk { ..moved, place: :lost, trip: @trip + 1 }
     (:wipe, :at(_)) => Disk { ..self, trip: @trip + 1, load: @load + 1 }
     else => none

@@ -116,6 +116,11 @@ fn report(courier: Courier, request: Request, label: Str, trip: Int, event: Even
     next = disk.after(event) else fail errors.wrong_place(disk.place)
     state.disks.put(label, next)
     entry = LogEntry { event, trip: next.trip, account: tx.user_id, at: tx.now }
+    if event is :arrival(stop) and disk.place is :at(_) {
+      // Nobody reported that it had left.
+      state.disk_log.insert((label, tx.new_id()), LogEntry { ..entry, event: :departure(stop) })
+    }
+
     state.disk_log.insert((label, tx.new_id()), entry)
     if event == :wipe and state.misses_load(label, disk.load) {
       fail error.conflict(

@@ -40,7 +40,7 @@ test "a report that can't be true is refused" {
     technician = mountain.technician
     expect refusal(technician.post("/disks", `{"label":"d1","capacity_bytes":1}`))
       == "409 name_taken"
-    expect refusal(technician.post("/disks/d1/arrival", `{"trip":0,"at":"lyon"}`))
+    expect refusal(technician.post("/disks/d1/arrival", `{"trip":0,"at":"summit"}`))
       == "409 at_summit"
     expect refusal(technician.post("/disks/d1/departure", `{"trip":0,"to":"lion"}`))
       == "422 unknown_site"
@@ -71,14 +71,15 @@ test "when two sites report the same disk's arrival, it's at just one" {
     (tucson, lyon) = simulate(
       only: [],
       () => tasks.all(
-        () => mountain.tucson.post("/disks/d1/arrival", `{"trip":1,"at":"tucson"}`).status(),
-        () => mountain.lyon.post("/disks/d1/arrival", `{"trip":1,"at":"lyon"}`).status(),
+        () => mountain.tucson.post("/disks/d1/arrival", `{"trip":1,"at":"tucson"}`).int_at("trip"),
+        () => mountain.lyon.post("/disks/d1/arrival", `{"trip":1,"at":"lyon"}`).int_at("trip"),
       ),
     )
 
-    expect (tucson, lyon) is (200, 409) | (409, 200)
+    // The later report is believed, and begins the next trip.
+    expect (tucson, lyon) is (1, 2) | (2, 1)
     expect mountain.operator.get("/disks/d1").text_at("at")
-      == if lyon == 200 { "lyon" } else { "tucson" }
+      == if lyon == 2 { "lyon" } else { "tucson" }
   })
 }
 
