@@ -1,8 +1,8 @@
 // Which copies count after a mishap with a disk, and which stop a wipe.
 import json
 import tasks
-import server/scenarios { Reply, TestClient }
-import ./scene { Mountain, check_disk, confirm, refusal, verdict, with_mountain }
+import server/scenarios { Reply, TestClient, kill, start }
+import ./scene { Mountain, check_disk, confirm, names_in, refusal, verdict, with_mountain }
 
 with scenarios
 
@@ -134,5 +134,115 @@ test "a receipt that races the disk's arrival elsewhere leaves no site counting"
     )
 
     expect arrival.status() == 200 and mountain.sites_of("m31") == "[]"
+  })
+}
+
+test "a site that has lost a file doesn't count by a disk on its shelf" {
+  with_checked_disk(mountain => {
+    expect confirm(mountain.lyon, "m31", "starlight") == "confirmed"
+    expect report_loss(mountain.operator, "tucson").json_at("files")
+      == `[{"name":"m31","verdict":"withdrawn","attempt":2}]`
+    expect mountain.status_of("m31") == "waiting" and mountain.sites_of("m31") == `["lyon"]`
+    expect mountain.disk_status_of("m31") == "withdrawn"
+    queue = mountain.tucson.get("/queue?to=tucson")
+    expect names_in(queue) == ["m31"] and queue.json_at("files.0.expected_sites") == "[]"
+
+    kill()
+    start([])
+    expect good_line(mountain.tucson, 1) == "stale"
+    expect mountain.clear("m31").json_at("kept") == `["m31"]`
+
+    expect confirm(mountain.tucson, "m31", "starlight", attempt: 2) == "confirmed"
+    expect mountain.status_of("m31") == "clearable"
+    expect good_line(mountain.tucson, 1) == "stale"
+      and mountain.disk_status_of("m31") == "withdrawn"
+  })
+}
+
+test "a withdrawn copy stops a wipe, and can be checked on a later trip" {
+  with_checked_disk(mountain => {
+    confirm_at_lyon_and_clear(mountain)
+    expect verdict(report_loss(mountain.tucson, "tucson")) == "withdrawn"
+    expect mountain.status_of("m31") == "at_risk" and is_needed(mountain)
+    expect refusal(mountain.report("d1", "wipe")) == "409 still_needed"
+
+    mountain.drive("d1", "serena")
+    expect mountain.trip_of("d1") == 2 and mountain.disk_status_of("m31") == "unchecked"
+    expect good_line(mountain.serena, 2) == "confirmed"
+    expect mountain.status_of("m31") == "cleared"
+      and mountain.sites_of("m31") == `["lyon","serena"]`
+  })
+}
+
+test "a mismatch for a site's own storage leaves its disks alone" {
+  with_checked_disk(mountain => {
+    expect confirm(mountain.tucson, "m31", "starblight") == "mismatch"
+    expect mountain.disk_status_of("m31") == "confirmed"
+      and mountain.sites_of("m31") == `["tucson"]`
+  })
+}
+
+test "a loss withdraws the file on every disk at the site, and no other copy" {
+  with_mountain(mountain => {
+    for name in ["m31", "m33"] { mountain.expose(name, "starlight") }
+    for label in ["d1", "d2", "d3", "d4"] {
+      mountain.new_disk(label)
+      _ = mountain.load(label, ["m31", "m33"])
+    }
+
+    for (label, archive) in [("d1", mountain.tucson), ("d3", mountain.lyon)] {
+      mountain.drive(label, archive.name)
+      for name in ["m31", "m33"] { _ = check_disk(archive, label, 1, name, "starlight") }
+    }
+
+    mountain.drive("d2", "tucson")
+    mountain.depart("d4", "tucson")
+    _ = report_loss(mountain.tucson, "tucson")
+    mountain.arrive("d4", "tucson")
+
+    for (name, statuses) in [
+      ("m31", "withdrawn withdrawn confirmed unchecked"),
+      ("m33", "confirmed unchecked confirmed unchecked"),
+    ] {
+      file = mountain.operator.get("/files/{name}")
+      expect List.filled_by(4, i => file.text_at("disk_copies.{i}.status")).join(" ") == statuses
+    }
+  })
+}
+
+test "a mismatch for a withdrawn copy is believed, before or after the loss" {
+  with_checked_disk(mountain => {
+    if each(true, false) { _ = report_loss(mountain.tucson, "tucson") }
+    expect bad_line(mountain.tucson, 1) == "mismatch"
+    if each(true, false) { _ = report_loss(mountain.tucson, "tucson") }
+    expect mountain.disk_status_of("m31") == "damaged"
+      and good_line(mountain.tucson, 1) == "damaged"
+  })
+}
+
+test "a loss also covers a copy that was damaged on an earlier trip" {
+  with_checked_disk(mountain => {
+    _ = bad_line(mountain.tucson, 1)
+    mountain.drive("d1", "lyon")
+    _ = report_loss(mountain.lyon, "lyon")
+    expect good_line(mountain.lyon, 2) == "stale"
+    expect mountain.disk_status_of("m31") == "damaged" and mountain.sites_of("m31") == "[]"
+
+    mountain.drive("d1", "lyon")
+    expect good_line(mountain.lyon, 3) == "confirmed"
+  })
+}
+
+test "a disk's receipt that races a loss leaves the site off the file" {
+  with_checked_disk(mountain => {
+    _ = simulate(
+      only: [],
+      () => tasks.all(
+        () => good_line(mountain.tucson, 1),
+        () => report_loss(mountain.operator, "tucson"),
+      ),
+    )
+
+    expect mountain.sites_of("m31") == "[]"
   })
 }
