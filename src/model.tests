@@ -62,13 +62,15 @@ data ModelDisk {
   loaded: Set<File> = Set(),
   intact: Set<File> = Set(),
   checked: Set<File> = Set(),
-  misread: Set<File> = Set(),  // since the disk last moved
+  misread: Set<File> = Set(),    // since the disk last moved
+  withdrawn: Set<File> = Set(),  // likewise
 }
 
 fn ModelDisk.is_away(self) -> Bool { @place is :road(_) | :missing }
 
 fn ModelDisk.status(self, file: File) -> Text {
   if not @intact.has(file) { return "damaged" }
+  if @withdrawn.has(file) { return "withdrawn" }
   match @place {
     :summit => "at_summit"
     :road(_) => "in_transit"
@@ -115,7 +117,9 @@ fn Model.is_safe(self, file: File) -> Bool { @sites(file).size >= @required }
 fn Model.likely_sites(self, file: File) -> List<Site> {
   Site.all.filter(
     site => @sites(file).has(site) or @pulling.has((site, file)) or @disks.any(disk => {
-      disk.intact.has(file) and (disk.place == :road(site) or disk.place == :shelved(site))
+      disk.intact.has(file)
+        and not disk.withdrawn.has(file)
+        and (disk.place == :road(site) or disk.place == :shelved(site))
     })
   )
 }
@@ -178,8 +182,8 @@ fn Model.needs(self, label: Disk, file: File) -> Bool {
 }
 
 fn Model.forget_checks(edit self, label: Disk) {
-  @disks[Int(label)].checked = Set()
-  @disks[Int(label)].misread = Set()
+  edit disk = @disks[Int(label)]
+  disk = ModelDisk { place: disk.place, loaded: disk.loaded, intact: disk.intact }
   for edit letter in @mail {
     if letter.disk == label { letter.is_spoiled = true }
   }
@@ -206,6 +210,7 @@ fn Model.deliver(edit self, letter: Letter) -> Bool {
   counts = disk.place == :shelved(letter.site)
     and disk.loaded.has(letter.file)
     and not disk.misread.has(letter.file)
+    and not disk.withdrawn.has(letter.file)
   if counts {
     disk.intact.add(letter.file)
     disk.checked.add(letter.file)
@@ -308,6 +313,11 @@ fn act(edit model: Model, mountain: Mountain, action: Action) {
     :report_loss(site, file) => {
       expect mountain.archive(site).post("/sites/{site}/losses", naming(file)).status() == 200
       model.withdraw(site, file)
+      for edit disk in model.disks {
+        if disk.place != :shelved(site) { continue }
+        _ = disk.checked.swap_remove(file)
+        disk.withdrawn.add(file)
+      }
     }
     :load(label, file) => {
       room = model.room_on(label)

@@ -4,6 +4,7 @@ import json { Json }
 import server/http { Request, Response, SignedIn }
 import server/verbs { Verbs }
 import ./access
+import ./custody
 import ./disk { Disk }
 import ./errors
 import ./exposure { Checksum, Exposure, Fingerprint, Verdict }
@@ -116,6 +117,11 @@ fn record_losses(edit state: State, site: Str, losses: Losses, now: Moment) -> O
     if (old state).files.row(name) is some(was) {
       state.files.row(name) is some(file) and follows_losses(file, was, name, site, losses.files)
     }
+  }
+
+  // The site no longer counts for those files, by any copy of any kind.
+  claim every name in losses.files {
+    if state.files.row(name) is some(file) { not custody.vouches(site, file, state.disks) }
   }
 
   var outcomes = List<Outcome>()
