@@ -1,11 +1,9 @@
 # Notes
 
 ## Open questions
-SPEC.md is a brief, so each of these is a decision that the owner may want to change. The first
-can cost data. REVIEWS.md shows those and some smaller ones as they were tried.
+SPEC.md is a brief, so each of these is a decision that the owner may want to change.
+REVIEWS.md shows some smaller ones as they were tried.
 
-- **Should a site's losses cover the disks on its shelf?** Here they cover only its own storage. Its
-  disks count until they're reported lost, which the operator may not do.
 - **Should the service check the files that it holds?** Here damage is only found by a download,
   which fails and is logged. The file's status doesn't show it.
 - **Does a disk on a site's shelf count as that site?** Here it does, once the site has checked the
@@ -37,7 +35,7 @@ can cost data. REVIEWS.md shows those and some smaller ones as they were tried.
 5. An exposure that was accepted is never forgotten, or replaced by other contents. An upload is
    only acknowledged once its bytes are held, unless the file was cleared and is still safe.
 6. Only a site can confirm its own copy, and once it has reported that copy bad or gone, a receipt
-   from before then can't bring it back.
+   from before then can't bring it back. A loss takes its site off the file at once, disks and all.
 7. Every cleared file that's short of sites is counted and listed as at risk, and tonight's plan
    names only files that are safe to clear.
 
@@ -48,6 +46,12 @@ can cost data. REVIEWS.md shows those and some smaller ones as they were tried.
   A file that was cleared is held again only if it's now at risk.
 - A site may confirm a file without a pickup, as when it has copied it from a disk or another site.
 - A mismatch or a loss from a site is always believed, even if it's late, and ends the attempt.
+- A loss also withdraws the file's copies on the disks that are on record at that site, for the rest
+  of their trips. Such a copy shows as `withdrawn`, a good line for it gets `stale`, and the queue
+  doesn't expect it at the site. It stops a wipe as an unchecked one does, and the queue for that
+  disk still leaves it out. A mismatch for a site's own storage leaves its disks alone.
+- A copy that's both withdrawn and damaged shows as `damaged`, and stops a wipe as a damaged one
+  does. A good line for it gets `damaged` on the mismatch's own trip, and otherwise `stale`.
 - Revoking an archive's token leaves its site's confirmations standing.
 - A disk may arrive somewhere other than where it was bound, and any archive may say that it has
   reached its site. A lost disk that turns up is reported as an arrival, and has to be checked

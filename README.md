@@ -74,7 +74,7 @@ again. A wipe that had gone through gets 409 `wrong_trip`, so look at the disk a
 | `GET /queue?to&disk&max_bytes&limit` | anyone | What should leave next, for a site, or to fit a disk |
 | `POST /pickups` | archive | `{files: [name]}`. They're expected there for six hours |
 | `POST /receipts` | archive | `{files: [{name, size, sha256, attempt?}]}`, for copies in the site's own storage. Each gets a verdict |
-| `POST /sites/:site/losses` | that site, operator | `{files: [name]}`, which it no longer has |
+| `POST /sites/:site/losses` | that site, operator | `{files: [name]}`, which it no longer has, in its own storage or on any disk that's there |
 | `POST /disks` | technician | `{label, capacity_bytes}` |
 | `GET /disks`, `/disks/:label`, `…/files`, `…/history` | anyone | A file in the manifest is `needed` if it stops a wipe |
 | `POST /disks/:label/files` | technician | `{trip, files: [name]}`, once they're copied to a disk at the summit |

@@ -7,7 +7,8 @@ import ./exposure { DiskCopy, Exposure }
 pub type Disks = store.Table<Text, Disk>
 
 // Whether the site stands behind a copy of the file now. Either it has confirmed one in its own
-// storage, or a disk is at the site whose present load it has checked on this very trip.
+// storage, or a disk is at the site whose present load it has checked on this very trip, and
+// the file hasn't been reported lost there on this trip.
 pub spec fn vouches(site: Text, file: Exposure, disks: Disks) -> Bool {
   file.site_copies.get(site)?.standing == :confirmed or any label, on_disk in file.disk_copies {
     disks.row(label) is some(disk)
@@ -17,6 +18,7 @@ pub spec fn vouches(site: Text, file: Exposure, disks: Disks) -> Bool {
       and on_disk.check is :passed(checker, trip)
       and checker == site
       and trip == disk.trip
+      and on_disk.withdrawn_on != disk.trip
   }
 }
 
@@ -140,11 +142,20 @@ pub fn disk_named(label: Str, disks: Disks) -> Disk {
   disks.get(label) else panic("a disk is never removed")
 }
 
-pub type DiskCopyStatus = at_summit | in_transit | unchecked | confirmed | damaged | lost | wiped
+pub type DiskCopyStatus =
+  | at_summit
+  | in_transit
+  | unchecked
+  | confirmed
+  | damaged
+  | withdrawn
+  | lost
+  | wiped
 
 pub fn status_of(on_disk: DiskCopy, disk: Disk) -> DiskCopyStatus {
   if on_disk.load != disk.load { return :wiped }
   if on_disk.check == :failed { return :damaged }
+  if on_disk.withdrawn_on == disk.trip { return :withdrawn }
   match disk.place {
     :at(:summit) => :at_summit
     :at(:site(site)) => if on_disk.check == :passed(site, disk.trip) {

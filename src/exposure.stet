@@ -2,6 +2,7 @@
 import time { Date }
 import server/attachments
 import server/store
+import ./custody { Disks }
 import ./disk { Disk }
 
 const hex_digits = ascii_set("0123456789abcdef")
@@ -34,6 +35,13 @@ pub data DiskCopy {
   load: Int,
   check: Check,
   failed_on: Int? = none,  // the trip of a failed check, which the first release didn't record
+  // The trip on which the disk's site reported the file lost. No check counts on that trip.
+  withdrawn_on: Int? = none,
+}
+
+// Whether the copy is in the present load of a disk that's at the site.
+pub fn DiskCopy.is_at(self, site: Str, disk: Disk) -> Bool {
+  @load == disk.load and disk.place is :at(:site(place)) and place == site
 }
 
 // A failure with no trip may be from this one, unless the disk has moved since.
@@ -68,7 +76,9 @@ pub type Exposure {
   // Nothing but a disk's receipt passes or fails the copy on it.
   claim every method except [take_disk_receipt] {
     every label, on_disk in @disk_copies {
-      on_disk.check == :unchecked or (old @disk_copies).get(label) == on_disk
+      on_disk.check == :unchecked
+        or ((old @disk_copies).get(label) is some(prior)
+          and on_disk == DiskCopy { ..prior, withdrawn_on: on_disk.withdrawn_on })
     }
   }
 
@@ -149,10 +159,15 @@ pub fn Exposure.take_receipt(
   :confirmed
 }
 
-pub fn Exposure.take_loss(edit self, site: Str, now: Moment) {
+// A loss covers the site's own storage, and the disks that are there now.
+pub fn Exposure.take_loss(edit self, site: Str, disks: Disks, now: Moment) {
   claim not @is_archived_at(site) and @attempt_at(site) == (old self).attempt_at(site) + 1
 
   @withdraw(site, :lost, now)
+  for label, edit on_disk in @disk_copies {
+    disk = custody.disk_named(label, disks)
+    if on_disk.is_at(site, disk) { on_disk.withdrawn_on = disk.trip }
+  }
 }
 
 fn Exposure.withdraw(edit self, site: Str, standing: Standing, now: Moment) {
@@ -165,8 +180,8 @@ pub fn Exposure.load_onto(edit self, label: Str, load: Int) {
   @disk_copies[label] = DiskCopy { load, check: :unchecked }
 }
 
-// Takes a site's word on the copy in a disk's present load. A failure stands for the rest of its
-// trip, so a good receipt that was overtaken by a bad one can't undo it.
+// Takes a site's word on the copy in a disk's present load. A failure or a loss stands for the rest
+// of its trip, so a good receipt that was overtaken by bad news can't undo it.
 pub fn Exposure.take_disk_receipt(
   edit self,
   label: Str,
@@ -181,12 +196,13 @@ pub fn Exposure.take_disk_receipt(
     == (matches
       and earlier is some(prior)
       and prior.load == disk.load
-      and not prior.has_failed_on_this_trip(disk))
+      and not prior.has_failed_on_this_trip(disk)
+      and prior.withdrawn_on != disk.trip)
   claim if result == :confirmed {
     @disk_copies.get(label)?.check is some(:passed(checker, quoted))
       and checker == site
       and quoted == disk.trip
-  } else if earlier?.load == disk.load {
+  } else if earlier?.load == disk.load and not matches {
     @disk_copies.get(label) is some(later) and later.has_failed_on_this_trip(disk)
   } else {
     @disk_copies.get(label) == earlier
@@ -200,6 +216,7 @@ pub fn Exposure.take_disk_receipt(
   }
 
   if on_disk.has_failed_on_this_trip(disk) { return :damaged }
+  if on_disk.withdrawn_on == disk.trip { return :stale }
   @disk_copies[label] = DiskCopy { ..on_disk, check: :passed(site, disk.trip), failed_on: none }
   :confirmed
 }

@@ -138,7 +138,7 @@ fn record_losses(edit state: State, site: Str, losses: Losses, now: Moment) -> O
       continue
     }
 
-    file.take_loss(site, now)
+    file.take_loss(site, state.disks, now)
     outcomes.push(Outcome { name, verdict: :withdrawn, attempt: file.attempt_at(site) })
     state.files.put(name, file)
   }
@@ -203,7 +203,8 @@ spec fn follows_disk_receipts(
     } else if prior is some(earlier)
         and earlier.load == disk.load
         and has_receipt
-        and not earlier.has_failed_on_this_trip(disk) {
+        and not earlier.has_failed_on_this_trip(disk)
+        and earlier.withdrawn_on != disk.trip {
           on_disk?.check is some(:passed(checker, quoted))
             and checker == site
             and quoted == disk.trip

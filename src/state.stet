@@ -7,7 +7,7 @@ import server/store
 import ./custody
 import ./disk { Disk, LogEntry }
 import ./errors
-import ./exposure { Exposure }
+import ./exposure { DiskCopy, Exposure }
 import ./names
 
 // A place off the mountain that keeps copies independently of the other sites.
@@ -359,7 +359,8 @@ pub State is saved_state.Stored {
       file = now else return true
       file.disk_copies.all((label, on_disk) => {
         :passed(site, trip) = on_disk.check else return true
-        if was is some(earlier) and earlier.disk_copies.get(label) == on_disk { return true }
+        prior = if was is some(earlier) { earlier.disk_copies.get(label) } else { none }
+        if prior?.check == on_disk.check and prior?.load == on_disk.load { return true }
         disk = disks.get(label) else return false
         speaker == site
           and disk.place == :at(:site(site))
@@ -390,27 +391,47 @@ pub State is saved_state.Stored {
         if prior == on_disk { return true }
         disk = disks.get(label) else return false
         if on_disk.load != disk.load { return false }
-        if on_disk.check == :unchecked {
-          return file.local is not none and disk.place == :at(:summit)
+        :at(:site(site)) = disk.place else {
+          is_fresh = on_disk == DiskCopy { load: disk.load, check: :unchecked }
+          return is_fresh and file.local is not none and disk.place == :at(:summit)
         }
 
-        disk.place is :at(:site(site))
-          and speaker == site
-          and prior is some(recorded)
+        recorded = prior else return false
+        if on_disk == DiskCopy { ..recorded, withdrawn_on: disk.trip } {
+          return file.site_copies.get(site)?.standing == :lost
+        }
+
+        speaker == site
           and recorded.load == disk.load
-          and if on_disk.check == :failed {
-            on_disk.failed_on == disk.trip
-          } else {
-            not recorded.has_failed_on_this_trip(disk)
+          and recorded.withdrawn_on == on_disk.withdrawn_on
+          and match on_disk.check {
+            :unchecked => false
+            :passed(_, _) => not recorded.has_failed_on_this_trip(disk)
+            :failed => on_disk.failed_on == disk.trip
           }
       })
     })
 
     kept_true = tx.keeps_rule(
-      "a copy on a disk changes only by a load at the summit, or a check at its site",
+      "a copy on a disk changes only by a load at the summit, or a check or a loss at its site",
       records_are_true,
     )
     proved require kept_true
+
+    losses_cover_disks = files.all_changes(before.files, (_, was, now) => {
+      file = now else return true
+      file.site_copies.all((site, kept) => {
+        if kept.standing != :lost { return true }
+        if was is some(earlier) and earlier.site_copies.get(site) == kept { return true }
+        file.disk_copies.all((label, on_disk) => {
+          disk = disks.get(label) else return true
+          not on_disk.is_at(site, disk) or on_disk.withdrawn_on == disk.trip
+        })
+      })
+    })
+
+    kept_losses = tx.keeps_rule("a loss covers every disk at its site", losses_cover_disks)
+    proved require kept_losses
 
     trips_are_final = disks.all_changes(before.disks, (_, was, now) => {
       disk = now else return false

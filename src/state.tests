@@ -12,8 +12,8 @@ fn new_exposure(contents: Str) -> Exposure {
 
 // Lyon's archive has each file, and each is on disk d1, which is at Tucson on trip 5. Tucson has
 // checked "safe" and "gone" there, but not "unsafe". "gone" has been cleared. Two more files
-// are "damaged" on that disk on this trip and "unloaded", and the disk "home" is empty at the
-// summit.
+// were "damaged" and "withdrawn" there on this trip, and one is "unloaded". The disk "home" is
+// empty at the summit.
 fn sample() -> State {
   var state = State {}
   for site in ["tucson", "lyon"] {
@@ -41,6 +41,9 @@ fn sample() -> State {
   var damaged = new_exposure("damaged")
   forge_disk_copy(edit damaged, "d1", DiskCopy { load: 1, check: :failed, failed_on: 5 })
   state.files.insert("damaged", damaged)
+  var withdrawn = new_exposure("withdrawn")
+  forge_disk_copy(edit withdrawn, "d1", DiskCopy { load: 1, check: :unchecked, withdrawn_on: 5 })
+  state.files.insert("withdrawn", withdrawn)
   state.files.insert("unloaded", new_exposure("unloaded"))
   state
 }
@@ -102,7 +105,7 @@ test "a copy that's withdrawn ends its attempt" {
 
   // Tucson has said nothing of its own copy yet, so it's on attempt 1.
   first = SiteCopy { ..withdrawn, attempt: attempt - 1 }
-  expect may_edit_file("tucson", "safe", file => forge_site_copy(edit file, "tucson", first))
+  expect may_edit_file("tucson", "unloaded", file => forge_site_copy(edit file, "tucson", first))
     == (attempt == 3 or standing is :pulling(_))
 }
 
@@ -157,6 +160,25 @@ test "a failure is recorded with the trip that it was on" {
     each("safe", "damaged"),
     file => forge_disk_copy(edit file, "d1", failed),
   )
+}
+
+test "a loss covers every disk at its site, and nothing else withdraws a copy" {
+  (loser, withdrawn_on) = (each("tucson", "lyon"), each<Int?>(none, 4, 5))
+  may_lose = may_edit_file("", "safe", file => {
+    forge_site_copy(edit file, loser, SiteCopy { ..archived, standing: :lost, attempt: 3 })
+    forge_disk_copy(edit file, "d1", DiskCopy {
+      load: 1,
+      check: :passed("tucson", 5),
+      withdrawn_on,
+    })
+  })
+
+  expect may_lose == if loser == "tucson" { withdrawn_on == 5 } else { withdrawn_on is none }
+}
+
+test "a copy stays withdrawn for the rest of its trip" {
+  check = each<Check>(:unchecked, :passed("tucson", 5), :failed)
+  expect not may_record("tucson", "withdrawn", "d1", check)
 }
 
 test "a disk that leaves a place never resumes that trip" {
