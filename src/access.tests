@@ -33,7 +33,7 @@ test "each route admits just its own roles" {
       ("POST", "/disks/d1/files", "technician"),
       ("POST", "/disks/d1/departure", "technician tucson"),
       ("POST", "/disks/d1/arrival", "technician tucson"),
-      ("POST", "/disks/d1/loss", "technician tucson"),
+      ("POST", "/disks/d1/loss", "technician operator tucson"),
       ("POST", "/disks/d1/wipe", "technician tucson"),
       ("POST", "/disks/d1/receipts", "tucson"),
       ("GET", "/tonight", everyone),

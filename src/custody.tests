@@ -246,3 +246,27 @@ test "a disk's receipt that races a loss leaves the site off the file" {
     expect mountain.sites_of("m31") == "[]"
   })
 }
+
+test "the operator may report a disk lost, but may not move or wipe it" {
+  with_checked_disk(mountain => {
+    operator = mountain.operator
+    expect operator.post("/disks/d1/departure", `{"trip":1,"to":"lyon"}`).status() == 403
+    expect report_arrival(operator, "lyon", 1).status() == 403
+    expect operator.post("/disks/d1/wipe", `{"trip":1}`).status() == 403
+    expect refusal(operator.post("/disks/d1/loss", `{"trip":0}`)) == "409 wrong_trip"
+
+    reply = operator.post("/disks/d1/loss", `{"trip":1}`)
+    expect reply.status() == 200 and reply.text_at("status") == "lost" and reply.int_at("trip") == 2
+    expect mountain.sites_of("m31") == "[]"
+    expect refusal(operator.post("/disks/d1/loss", `{"trip":2}`)) == "409 lost"
+  })
+}
+
+test "the operator may report a disk lost wherever it is" {
+  with_checked_disk(mountain => {
+    place = each("summit", "lyon")
+    mountain.depart("d1", place)
+    if each(true, false) { mountain.arrive("d1", place) }
+    expect mountain.operator.post("/disks/d1/loss", `{"trip":2}`).text_at("status") == "lost"
+  })
+}
