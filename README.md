@@ -78,7 +78,8 @@ again. A wipe that had gone through gets 409 `wrong_trip`, so look at the disk a
 | `POST /disks` | technician | `{label, capacity_bytes}` |
 | `GET /disks`, `/disks/:label`, `…/files`, `…/history` | anyone | A file in the manifest is `needed` if it stops a wipe |
 | `POST /disks/:label/files` | technician | `{trip, files: [name]}`, once they're copied to a disk at the summit |
-| `POST /disks/:label/departure`, `…/arrival`, `…/loss` | technician, the disk's site, or one that it has reached | `{trip, to}`, `{trip, at}` and `{trip}`. A place is a site or `summit` |
+| `POST /disks/:label/departure`, `…/arrival` | technician, the disk's site, or one that it has reached | `{trip, to}` and `{trip, at}`. A place is a site or `summit` |
+| `POST /disks/:label/loss` | technician, operator, the disk's site, or the one that it's bound for | `{trip}` |
 | `POST /disks/:label/receipts` | the disk's site | `{trip, files: [{name, size, sha256}]}`, for copies on a disk that has arrived |
 | `POST /disks/:label/wipe` | technician, the disk's site | `{trip}`. **Ask first, and erase the disk only after a 200** |
 | `GET /tonight?need_bytes` | anyone | The oldest safe files that make that much room, or all of them, and what would still be short |

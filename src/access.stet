@@ -80,7 +80,7 @@ pub Technician is verbs.Caller<Text> {
 }
 
 // Someone who takes files off the mountain: a technician or an archive.
-pub check Courier { pub readonly caller: SignedIn<Text>, role: Role }
+pub check Courier { pub readonly caller: SignedIn<Text>, pub readonly role: Role }
 
 pub Courier is verbs.Caller<Text> {
   checks = ["technician or archive"]
@@ -91,15 +91,33 @@ pub Courier is verbs.Caller<Text> {
   }
 }
 
-// A technician may report on any disk, and an archive on one that's at its site or due there. An
-// archive may also say that any disk has reached its site.
-pub fn Courier.may_report(self, event: Event, place: Place) -> Bool {
-  :archive(site) = @role else return true
-  if event is :arrival(stop) { return stop == :site(site) }
-  place is :at(stop) | :bound_for(stop) and stop == :site(site)
+// Someone who may say that a disk is lost: a courier or the operator.
+pub check Witness { pub readonly caller: SignedIn<Text>, pub readonly role: Role }
+
+pub Witness is verbs.Caller<Text> {
+  checks = ["technician, archive or operator"]
+  fn admit(take by: SignedIn<Text>, _given: (), edit _tx: NoDatabase) -> Witness {
+    role = role_of(by) else fail error.forbidden()
+    if role is not :technician | :archive(_) | :operator { fail error.forbidden() }
+    Witness { caller: by, role }
+  }
 }
 
-// The operator may too, since a site that has burned down can't report it.
+// A technician may report on any disk, and an archive on one that's at its site or due there. An
+// archive may also say that any disk has reached its site, and the operator that any is lost.
+pub fn may_report(role: Role, event: Event, place: Place) -> Bool {
+  match role {
+    :technician => true
+    :archive(site) => {
+      if event is :arrival(stop) { return stop == :site(site) }
+      place is :at(stop) | :bound_for(stop) and stop == :site(site)
+    }
+    :operator => event == :loss
+    :instrument => false
+  }
+}
+
+// A site reports its own losses. The operator may too, since a site that has burned down can't.
 pub fn may_report_losses(caller: SignedIn<Text>, site: Str) -> Bool {
   role = role_of(caller)
   role == :operator or role == :archive(site)

@@ -4,11 +4,11 @@ import json { Json }
 import server/http { Created, Reply, Request, Response, SignedIn }
 import server/rules
 import server/verbs { Verbs }
-import ./access { Courier, Technician }
+import ./access { Courier, Technician, Witness }
 import ./disk { Disk, Event, LogEntry, Stop }
 import ./errors
 import ./names { Name, PageSize }
-import ./state { database, State }
+import ./state { database, Role, State }
 
 pub fn add_routes(edit router: http.Router<Text>) {
   router.read("GET /disks", list)
@@ -87,30 +87,37 @@ data Arrival is Json { trip: Int, at: Name }
 data OnTrip is Json { trip: Int }
 
 fn depart(courier: Courier, request: Request, label: Str, body: Departure) -> Response {
-  report(courier, request, label, body.trip, :departure(Stop.named(body.to)))
+  report(courier.caller, courier.role, request, label, body.trip, :departure(Stop.named(body.to)))
 }
 
 fn arrive(courier: Courier, request: Request, label: Str, body: Arrival) -> Response {
-  report(courier, request, label, body.trip, :arrival(Stop.named(body.at)))
+  report(courier.caller, courier.role, request, label, body.trip, :arrival(Stop.named(body.at)))
 }
 
-fn lose(courier: Courier, request: Request, label: Str, body: OnTrip) -> Response {
-  report(courier, request, label, body.trip, :loss)
+fn lose(witness: Witness, request: Request, label: Str, body: OnTrip) -> Response {
+  report(witness.caller, witness.role, request, label, body.trip, :loss)
 }
 
 // This is asked before the disk is erased, and its success is the permission to erase it.
 fn wipe(courier: Courier, request: Request, label: Str, body: OnTrip) -> Response {
-  report(courier, request, label, body.trip, :wipe)
+  report(courier.caller, courier.role, request, label, body.trip, :wipe)
 }
 
-fn report(courier: Courier, request: Request, label: Str, trip: Int, event: Event) -> Response {
+fn report(
+  reporter: SignedIn<Text>,
+  role: Role,
+  request: Request,
+  label: Str,
+  trip: Int,
+  event: Event,
+) -> Response {
   // A stored reply could permit a wipe that's no longer safe. The trip stops a repeat anyway.
-  caller = rules.caller(courier.caller)
+  caller = rules.caller(reporter)
   author = if event == :wipe { caller.ignore_idempotency_key() } else { caller }
   database.write(request, author, (state, tx) => {
     tx.allow_when_full()  // Moving disks is how a full mountain gets its space back.
     disk = state.disk_on_trip(label, trip)
-    if not courier.may_report(event, disk.place) { fail error.forbidden() }
+    if not access.may_report(role, event, disk.place) { fail error.forbidden() }
     if event is :departure(:site(site)) | :arrival(:site(site)) { state.check_site(site) }
 
     next = disk.after(event) else fail errors.wrong_place(disk.place)
