@@ -159,9 +159,17 @@ pub fn Exposure.take_receipt(
   :confirmed
 }
 
+spec fn after_loss(earlier: DiskCopy?, site: Str, stored: Disk?) -> DiskCopy? {
+  (some(on_disk), some(disk)) = (earlier, stored) else return earlier
+  if on_disk.is_at(site, disk) { DiskCopy { ..on_disk, withdrawn_on: disk.trip } } else { on_disk }
+}
+
 // A loss covers the site's own storage, and the disks that are there now.
 pub fn Exposure.take_loss(edit self, site: Str, disks: Disks, now: Moment) {
   claim not @is_archived_at(site) and @attempt_at(site) == (old self).attempt_at(site) + 1
+  claim every label: Text {
+    @disk_copies.get(label) == after_loss((old @disk_copies).get(label), site, disks.row(label))
+  }
 
   @withdraw(site, :lost, now)
   for label, edit on_disk in @disk_copies {

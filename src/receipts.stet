@@ -133,6 +133,10 @@ fn record_losses(edit state: State, site: Str, losses: Losses, now: Moment) -> O
       }
     }
 
+    invariant every other in losses.files[..done] {
+      if state.files.row(other) is some(later) { not custody.vouches(site, later, state.disks) }
+    }
+
     var file = state.files.get(name) else {
       outcomes.push(Outcome { name, verdict: :unknown_file })
       continue

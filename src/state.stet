@@ -237,7 +237,9 @@ pub fn State.count_at_risk(self) -> Int {
 pub fn State.misses_copy(self, file: Exposure, label: Str) -> Bool {
   if file.is_held() { return false }
   if file.disk_copies.get(label)?.check != :failed { return not @is_safe(file) }
-  custody.confirmed_sites(file, @disks).is_empty()
+  sites = custody.confirmed_sites(file, @disks)
+  prove sites.is_empty() or custody.vouches(sites.keys()[0], file, @disks)
+  sites.is_empty()
 }
 
 // Whether any file misses the copy that it had in a load which has been wiped.
@@ -396,19 +398,19 @@ pub State is saved_state.Stored {
           return is_fresh and file.local is not none and disk.place == :at(:summit)
         }
 
-        recorded = prior else return false
-        if on_disk == DiskCopy { ..recorded, withdrawn_on: disk.trip } {
-          return file.site_copies.get(site)?.standing == :lost
+        (some(earlier), some(recorded)) = (was, prior) else return false
+        is_withdrawal =
+          on_disk.withdrawn_on == disk.trip and file.attempt_at(site) > earlier.attempt_at(site)
+        is_check = speaker == site and match on_disk.check {
+          :unchecked => false
+          :passed(_, _) => not recorded.has_failed_on_this_trip(disk)
+          :failed => on_disk.failed_on == disk.trip
         }
 
-        speaker == site
-          and recorded.load == disk.load
-          and recorded.withdrawn_on == on_disk.withdrawn_on
-          and match on_disk.check {
-            :unchecked => false
-            :passed(_, _) => not recorded.has_failed_on_this_trip(disk)
-            :failed => on_disk.failed_on == disk.trip
-          }
+        recorded.load == disk.load
+          and (is_withdrawal or on_disk.withdrawn_on == recorded.withdrawn_on)
+          and (is_check
+            or (on_disk.check == recorded.check and on_disk.failed_on == recorded.failed_on))
       })
     })
 
