@@ -235,6 +235,8 @@ pub fn State.count_at_risk(self) -> Int {
 // copy counts here even if it was never checked, since it may be the last one. A damaged one may
 // have been misread, so it counts if no site has the file at all.
 pub fn State.misses_copy(self, file: Exposure, label: Str) -> Bool {
+  claim result or file.local is not none or any site: Text { custody.vouches(site, file, @disks) }
+
   if file.is_held() { return false }
   if file.disk_copies.get(label)?.check != :failed { return not @is_safe(file) }
   sites = custody.confirmed_sites(file, @disks)
