@@ -98,6 +98,11 @@ try:
         path = f"/files/{line['name']}?night=2027-01-06&sha256={line['sha256']}"
         call(camera, "PUT", path, line["name"].encode(), 201)
 
+    def check_second_disk(found):
+        """Returns the verdicts that Lyon's lines get."""
+        replies = (call(lyon, "POST", "/disks/d2/receipts", {"trip": 1, "files": batch}) for batch in batches(found))
+        return {outcome["verdict"] for reply in replies for outcome in reply["files"]}
+
     with timed(f"upload {FILES} files, 8 at a time"), ThreadPoolExecutor(8) as pool:
         list(pool.map(upload, lines))
 
@@ -113,6 +118,11 @@ try:
         call(lyon, "POST", "/pickups", {"files": names[:1] * (BATCH + 1)}, 400)
         call(technician, "POST", "/disks/d1/departure", {"trip": 0, "to": "tucson"})
         call(tucson, "POST", "/disks/d1/arrival", {"trip": 1, "at": "tucson"})
+
+    with timed("load them on a second disk, which stays at the summit"):
+        call(technician, "POST", "/disks", {"label": "d2", "capacity_bytes": 200 * FILES}, 201)
+        for batch in batches(names):
+            call(technician, "POST", "/disks/d2/files", {"trip": 0, "files": batch})
 
     with timed("rank them again"):
         assert all(file["is_covered"] for file in call(lyon, "GET", "/queue")["files"])
@@ -168,10 +178,29 @@ try:
     with timed("wipe the disk"):
         assert call(tucson, "POST", "/disks/d1/wipe", {"trip": 1})["files"] == 0
 
-    with timed("report the loss of one site's copies"):
+    with timed("check the second disk, which turns up at a site"):
+        assert call(lyon, "POST", "/disks/d2/arrival", {"trip": 0, "at": "lyon"})["trip"] == 1
+        assert check_second_disk(lines) == {"confirmed"}
+
+    with timed("report the loss of that site's copies"):
         for batch in batches(names):
             call(operator, "POST", "/sites/lyon/losses", {"files": batch})
         assert call(operator, "GET", "/tonight")["at_risk_files"] == FILES
+
+    with timed("repeat the second disk's receipts"):
+        assert check_second_disk(lines) == {"stale"}
+        assert call(lyon, "POST", "/disks/d2/wipe", {"trip": 1}, 409)["error"] == "still_needed"
+
+    with timed("find every copy on it damaged"):
+        assert check_second_disk([{**line, "size": 0} for line in lines]) == {"mismatch"}
+
+    with timed("try to wipe it, while the last file is at no site"):
+        call(tucson, "POST", "/sites/tucson/losses", {"files": names[-1:]})
+        assert call(lyon, "POST", "/disks/d2/wipe", {"trip": 1}, 409)["error"] == "still_needed"
+
+    with timed("wipe it, once a site has that file again"):
+        call(tucson, "POST", "/receipts", {"files": [{**lines[-1], "attempt": 2}]})
+        assert call(lyon, "POST", "/disks/d2/wipe", {"trip": 1})["files"] == 0
 
     server.terminate()
     assert server.wait(30) == 0, "the server didn't stop cleanly"
