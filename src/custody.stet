@@ -99,8 +99,7 @@ pub proof fn one_disk_is_one_site(file: Exposure, label: Text, a: Text, b: Text,
 }
 
 // Wherever a disk was on record, it counts for no other place once it's said to have reached
-// `stop`. That goes for an arrival that's turned down too, so turning one down can't keep an old
-// site.
+// `stop`, even if `Disk.after` turns that arrival down.
 pub proof fn arrived_disk_counts_nowhere_else(
   file: Exposure,
   label: Text,

@@ -35,7 +35,7 @@ pub data DiskCopy {
   load: Int,
   check: Check,
   failed_on: Int? = none,  // the trip of a failed check, which the first release didn't record
-  // The trip on which the disk's site reported the file lost. No check counts on that trip.
+  // The trip on which the file was reported lost at the disk's site. No check counts on that trip.
   withdrawn_on: Int? = none,
 }
 

@@ -200,21 +200,19 @@ spec fn follows_disk_receipts(
 
   has_receipt = any line in lines { line.name == name and is_match(line.size, line.sha256, was) }
 
+  may_pass = prior is some(earlier)
+    and not earlier.has_failed_on_this_trip(disk)
+    and earlier.withdrawn_on != disk.trip
+
   file.fingerprint == was.fingerprint
     and on_disk?.load == prior?.load
-    and if prior?.load == disk.load and has_mismatch {
+    and if prior?.load != disk.load or not (has_mismatch or (has_receipt and may_pass)) {
+      on_disk == prior
+    } else if has_mismatch {
       on_disk?.check == :failed and on_disk?.failed_on == disk.trip
-    } else if prior is some(earlier)
-        and earlier.load == disk.load
-        and has_receipt
-        and not earlier.has_failed_on_this_trip(disk)
-        and earlier.withdrawn_on != disk.trip {
-          on_disk?.check is some(:passed(checker, quoted))
-            and checker == site
-            and quoted == disk.trip
-        } else {
-          on_disk == prior
-        }
+    } else {
+      on_disk?.check is some(:passed(checker, quoted)) and checker == site and quoted == disk.trip
+    }
 }
 
 fn record_disk_receipts(
