@@ -1,27 +1,12 @@
 # Notes
 
 ## Open questions
-SPEC.md is a brief, so each of these is a decision that the owner may want to change.
-REVIEWS.md shows some smaller ones as they were tried.
+The owner has left these two open, and asks that they not be changed yet.
 
-- **Should the service check the files that it holds?** Here damage is only found by a download,
-  which fails and is logged. The file's status doesn't show it.
-- **Does a disk on a site's shelf count as that site?** Here it does, once the site has checked the
-  file on it, and only for as long as the disk stays there. A site that copies the file to its own
-  storage sends an ordinary receipt, which outlasts the disk.
-- **May a late receipt vouch for the earlier trip's own load?** Here it's refused whole, since the
-  disk has moved on. If the site kept the files, it says so by an ordinary receipt.
-- **May a disk leave a site while cleared files rely on it?** Here it may, since it can't reach
-  another site otherwise. Those files are reported as at risk, and the disk can't be wiped.
-- **How many sites are required?** Two, until the admin sets another number. The number applies to
-  every file, including those that are already here.
 - **What should leave first?** Here it's the files with the fewest copies, which protects data
   first. Finishing the files that are nearly clearable would free space sooner.
-- **Are sites trusted?** Yes. A site can read a file's checksum, so the service can't tell a site
-  that checked its copy from one that sent the number back. The admin vouches that two sites with
-  different names are independent.
-- **Should the service guard against something else filling its disk?** Here it only keeps its own
-  uploads from doing so (see Other rules), so give it a disk of its own.
+- **Should two disks at the summit be offered the same files?** Here they are, until the first one's
+  departure is reported.
 
 ## Rules that must always hold
 1. A file is never cleared from the mountain until the required number of separate sites have
@@ -40,6 +25,26 @@ REVIEWS.md shows some smaller ones as they were tried.
    names only files that are safe to clear.
 
 ## Other rules
+The owner has decided these:
+- The service has a disk of its own. It only keeps its own uploads from filling that.
+- Held files aren't checked. Damage is only found by a download, which fails and is logged, and the
+  file's status doesn't show it.
+- A disk on a site's shelf counts as that site once the site has checked the file on it, for as long
+  as it stays there. A site that copies the file to its own storage sends an ordinary receipt, which
+  outlasts the disk.
+- A late receipt is refused whole, even for the earlier trip's own load. If the site kept the files,
+  it says so by an ordinary receipt.
+- A disk may leave a site while cleared files rely on it. Those files are then at risk, and the disk
+  can't be wiped.
+- Two sites are required, until the admin sets another number. The number applies to every file,
+  including those that are already here.
+- Sites are trusted, though one could read a checksum and send it back. The admin vouches that two
+  sites with different names are independent.
+- Attempts and trips are counted up, so a receipt that guessed a later number is good if it's sent
+  again once that number has come. Rule 6 is about receipts that quote the number they were given.
+- Any archive may say that any disk has reached its site, and may then move it or ask to wipe it.
+
+And these hold too:
 - A file's name is its own for good, across all instruments, even once it's cleared. Sending the
   same contents again gets 200 and keeps the first night and priority. The new bytes replace those
   that are held, which mends a damaged file, and a download that's resumed after that starts over.
@@ -53,16 +58,16 @@ REVIEWS.md shows some smaller ones as they were tried.
 - A copy that's both withdrawn and damaged shows as `damaged`, and stops a wipe as a damaged one
   does. A good line for it gets `damaged` on the mismatch's own trip, and otherwise `stale`.
 - Revoking an archive's token leaves its site's confirmations standing.
-- A disk may arrive somewhere other than where it was bound, and any archive may say that it has
-  reached its site. A lost disk that turns up is reported as an arrival, and has to be checked
-  again. Report a disk that has died as lost.
+- A disk may arrive somewhere other than where it was bound. A lost disk that turns up is reported
+  as an arrival, and has to be checked again. Report a disk that has died as lost.
 - The queue takes no account of a disk's load until it departs, except when it's asked about that
   disk. A damaged copy keeps its room there.
 - A mismatch on a disk outweighs good lines on its own trip only. The copy stays damaged until the
-  file is loaded again, or a good line on a later trip confirms it. A mismatch that the first release
-  saved has no trip, so it stands until the disk's next arrival after the upgrade.
+  file is loaded again, or a good line on a later trip confirms it.
 - A damaged copy stops a wipe only while its file is cleared and no site at all vouches for it. Any
   other copy, even one that was never checked, does if its file is cleared and short of sites.
+- The first release saved a disk's mismatch with no trip, so one of those stands until the disk's
+  first arrival after the upgrade. A loss that it saved covers no disks until it's reported again.
 - A file shows only its latest copy on each disk. A disk's history has all its moves and wipes.
 - A load or a pickup is refused whole if it names an unknown or a cleared file. A clearing is
   refused whole for an unknown one, and otherwise keeps just the files that aren't safe.

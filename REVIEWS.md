@@ -31,7 +31,11 @@ All five have since been fixed.
    `disk_full` for the load.
 
 ### For the owner to decide
-I tried each of these. The first three can cost data.
+I tried each of these. The first three could cost data.
+
+The owner has since decided them. The first three have been mended. The queue's order, and its
+offering two disks the same files, are still open. The rest are accepted as the program answers
+them, and the service will have a disk of its own. NOTES.md has today's rules.
 
 - **One bad read gives up a copy for good.** Tucson reported a mismatch for a cleared file's last
   copy, on a disk. On the next trip Lyon found the right checksum and was told `damaged`, and the
