@@ -11,8 +11,9 @@ the decisions that the brief left open.
     export ADMIN_TOKEN=$(head -c 24 /dev/urandom | base64)
     tmp/main &
 
-It listens on `HOST`:`PORT` (127.0.0.1:8080), and keeps everything in `DATA` (data/). It speaks
-plain HTTP, so put a TLS proxy in front of it, and set `HOSTS` to the name that it's called by.
+It listens on `HOST`:`PORT` (127.0.0.1:8080), and keeps everything in `DATA` (data/), which should
+be on a disk of its own. It speaks plain HTTP, so put a TLS proxy in front of it, and set `HOSTS` to
+the name that it's called by.
 
 ## A first night
 One file goes to Lyon over the network and to Tucson on a disk, and is then cleared.
@@ -103,7 +104,8 @@ would already cover come last.
 
 **Limits.** A file has 64 GiB at most, a request names 1,000 files, and a disk carries 100,000. The
 mountain holds up to a million from each instrument. Records are kept in memory, and a run with
-100,000 files peaked at about 240 MB. The queue and tonight's plan may each use up to 2 GiB more.
+100,000 files, each on two disks, peaked at about 280 MB. The queue and tonight's plan may each use
+up to 2 GiB more.
 
 ## What's proved, and what's tested
 The proofs are about the service's records, so they're only as true as what people report. They take
@@ -112,31 +114,39 @@ the server's and the store's libraries at their word, and they're about calls th
 **Of every route.** These are also checked again on every write, and no route may skip them.
 
 - A file is cleared only when the required number of different sites vouch for it. A site vouches
-  by its own confirmed copy, or by a disk that's there now and that it checked on the current trip.
-  So a disk that's in transit, lost, wiped or at the summit is no site, and one disk is never two.
+  by its own confirmed copy, or by a copy that it checked on the current trip of a disk that's there
+  now, unless that has been withdrawn. So a disk that's in transit, lost, wiped or at the summit is
+  no site, and one disk is never two.
 - Only a site's own account confirms its copy or checks its disk, and a check from an earlier trip
   is never recorded. A disk that leaves a place never resumes that trip.
 - Withdrawing a site's copy ends its attempt, and an attempt that has ended never resumes.
-- No wipe is recorded while a cleared file needs its copy on that disk, unless that copy has failed
-  a check. That a wipe gets 200 only when it's recorded is only tested.
+- When a loss is recorded, it withdraws the file on every disk at that site. A copy that's
+  withdrawn stays so for the rest of that trip.
+- No wipe is recorded while the disk has any copy, even a damaged one, of a cleared file that no
+  site would then vouch for, or an undamaged copy of one that would be short of sites. That a wipe
+  gets 200 only when it's recorded is only tested.
 - The record of a copy on a disk is never dropped. It changes only when the file is loaded on that
-  disk at the summit, or when the site that has the disk checks it.
+  disk at the summit, when the site that has the disk checks it, or when it's withdrawn as that
+  site's attempt ends.
 - A file's record is never removed, and its size and checksum never change. The bytes that are held
   matched those when they arrived. Nothing shows that they still do.
 
-**Of uploads, receipts and the operator's lists.** The rest is proved of the functions that do the
-work. That the routes call those for the right site or query, and reply with what they found, is
-only tested.
+**Of uploads, reports and the operator's lists.** The rest is proved of the functions that do the
+work. That the routes call those for the right site or query, save a disk's move, and reply with
+what they found, is only tested.
 
 - An upload is accepted only if the bytes that just arrived are then the ones held, or the file has
   been cleared and enough sites have it. That they match the instrument's checksum is only tested.
 - Only a receipt can confirm a copy, and a receipt or a loss is recorded just as it was sent.
 - A site's copy becomes confirmed only by a line with the file's name, size, checksum and current
   attempt. Such a line does confirm it, unless the same batch has a mismatch for that file.
-- A mismatch or a loss ends the attempt.
+- A mismatch or a loss ends the attempt. After a loss the site doesn't count for that file, by any
+  copy, and other files are as they were.
+- Once a disk's arrival is reported, it counts for no other place, wherever it was on record.
 - A disk's receipt is taken just when it quotes the disk's current trip and the disk is at that
   site. A copy in the present load fails if any line for it is a mismatch. If they all match, it
-  passes, unless it has failed before.
+  passes, unless it has failed or been withdrawn on this trip. Telling which trip a failure was on
+  is only tested.
 - Tonight's plan names only files that are held and safe, each once. If no need is given, or it says
   that tonight would still be short, it names them all, up to one batch. Its count of the files at
   risk is exact. Its byte figures, including whether tonight is short, are only tested, and so is
@@ -154,8 +164,9 @@ the admin sets the policy, an account keeps its role, the summit is no site, and
 is fixed.
 
 **Only tested:** who may call what, that a token is never logged or saved, that safe files can be
-cleared and their bytes are deleted, that a disk which isn't needed can be wiped, and that receipts
-and clearings go through on a nearly full disk, which is a simulated one.
+cleared and their bytes are deleted, that a disk which isn't needed can be wiped, that a mismatch
+for a site's own storage leaves its disks alone, what a disk's history shows, and that receipts and
+clearings go through on a nearly full disk, which is a simulated one.
 
 A plain model follows generated nights, a search sends generated requests to every route, and scenes
 add crashes, power cuts and races. test/night.py runs a night through the built server, and
