@@ -1,12 +1,7 @@
 # Notes
 
 ## Open questions
-The owner has left these two open, and asks that they not be changed yet.
-
-- **What should leave first?** Here it's the files with the fewest copies, which protects data
-  first. Finishing the files that are nearly clearable would free space sooner.
-- **Should two disks at the summit be offered the same files?** Here they are, until the first one's
-  departure is reported.
+None.
 
 ## Rules that must always hold
 1. A file is never cleared from the mountain until the required number of separate sites have
@@ -23,6 +18,12 @@ The owner has left these two open, and asks that they not be changed yet.
    from before then can't bring it back. A loss takes its site off the file at once, disks and all.
 7. Every cleared file that's short of sites is counted and listed as at risk, and tonight's plan
    names only files that are safe to clear.
+8. If the goal's `unmet_bytes` is 0, making the `coming` and `to_send` files safe leaves us not
+   short, and `to_send` stops at the first file that achieves that.
+9. A goal never takes a file out of the queue or adds one. It only changes their order, and so which
+   fit a limit. Only the operator sets it.
+10. A booking or a pickup never makes a file safe or makes us less short, and a booking never
+    outlasts its trip.
 
 ## Other rules
 The owner has decided these:
@@ -43,6 +44,8 @@ The owner has decided these:
 - Attempts and trips are counted up, so a receipt that guessed a later number is good if it's sent
   again once that number has come. Rule 6 is about receipts that quote the number they were given.
 - Any archive may say that any disk has reached its site, and may then move it or ask to wipe it.
+- While we're short of the goal, freeing space comes before giving a file its first copy, unless its
+  priority is 9. Otherwise the files with the fewest copies leave first.
 
 And these hold too:
 - A file's name is its own for good, across all instruments, even once it's cleared. Sending the
@@ -60,8 +63,12 @@ And these hold too:
 - Revoking an archive's token leaves its site's confirmations standing.
 - A disk may arrive somewhere other than where it was bound. A lost disk that turns up is reported
   as an arrival, and has to be checked again. Report a disk that has died as lost.
-- The queue takes no account of a disk's load until it departs, except when it's asked about that
-  disk. A damaged copy keeps its room there.
+- The queue takes no account of a disk's load until it's booked or departs, except when it's asked
+  about that disk. A damaged copy keeps its room there.
+- A second disk for a site is still offered the files on one that's booked for it, after all others.
+- A booking is checked for its trip, then the disk's place, then the site. Cancelling is checked for
+  the first two, and gets 200 even if there was no booking.
+- `coming` counts its files even when we aren't short, or there's no goal.
 - A mismatch on a disk outweighs good lines on its own trip only. The copy stays damaged until the
   file is loaded again, or a good line on a later trip confirms it.
 - A damaged copy stops a wipe only while its file is cleared and no site at all vouches for it. Any
