@@ -124,6 +124,8 @@ fn Model.likely_sites(self, file: File) -> List<Site> {
   )
 }
 
+fn Model.lacking(self, file: File) -> Int { max(@required - @likely_sites(file).size, 0) }
+
 fn Model.is_covered(self, file: File, to: Site?) -> Bool {
   likely = @likely_sites(file)
   likely.size >= @required or likely.any(site => site == to)
@@ -431,6 +433,7 @@ fn compare_queue(model: Model, reply: Reply, to: Site?, disk: Disk?) {
   expect names_in(reply) == names_of(files)
   for i, file in files {
     expect reply.json_at("files.{i}.is_covered") == "{model.is_covered(file, to)}"
+    expect reply.int_at("files.{i}.lacking") == model.lacking(file)
   }
 }
 

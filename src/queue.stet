@@ -21,6 +21,7 @@ data Candidate is Json {
   received_at: Moment,
   confirmed_sites: List<Text>,
   expected_sites: List<Text>,  // where it's on its way to
+  lacking: Int,                // how many more sites it has to be sent to
   // Whether journeys that are under way would make this one needless. Those can fail, so such a
   // file is still offered, after all the others.
   is_covered: Bool,
@@ -167,6 +168,7 @@ fn candidates(state: State, journey: Journey, now: Moment) -> List<Candidate> {
     if journey.disk is some(label) and custody.is_on_disk(file, label, state.disks) { continue }
 
     expected = custody.expected_sites(file, state.disks, now).difference(confirmed)
+    lacking = max(state.policy.required_sites - confirmed.size - expected.size, 0)
     found.push(Candidate {
       name: row.key(),
       size: file.fingerprint.size,
@@ -176,8 +178,8 @@ fn candidates(state: State, journey: Journey, now: Moment) -> List<Candidate> {
       received_at: file.received_at,
       confirmed_sites: confirmed.keys().sorted(),
       expected_sites: expected.keys().sorted(),
-      is_covered: confirmed.size + expected.size >= state.policy.required_sites
-        or (journey.to is some(site) and expected.has(site)),
+      lacking,
+      is_covered: lacking == 0 or (journey.to is some(site) and expected.has(site)),
     })
   }
 

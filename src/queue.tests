@@ -62,6 +62,21 @@ test "a file on the road goes to the back, and comes forward when its copy is lo
   })
 }
 
+test "an entry lacks the required sites, less those that are confirmed or expected" {
+  with_mountain(mountain => {
+    mountain.expose("a", "x")
+    _ = confirm(mountain.lyon, "a", "x")
+    for archive in [mountain.lyon, mountain.tucson, mountain.serena] {
+      _ = archive.post("/pickups", `{"files":["a"]}`)
+    }
+
+    for (required, lacking) in [(2, 0), (3, 0), (4, 1), (Int.max_value(), Int.max_value() - 3)] {
+      scene.require_sites(required)
+      expect mountain.operator.get("/queue?to=tucson").int_at("files.0.lacking") == lacking
+    }
+  })
+}
+
 test "the queue for a disk fits the room that's left, and leaves out what's already on it" {
   with_mountain(mountain => {
     for (name, contents) in [("a", "1234"), ("b", "1234567"), ("c", "123456"), ("d", "1")] {
