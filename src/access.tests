@@ -37,6 +37,8 @@ test "each route admits just its own roles" {
       ("POST", "/disks/d1/wipe", "technician tucson"),
       ("POST", "/disks/d1/receipts", "tucson"),
       ("GET", "/tonight", everyone),
+      ("PUT", "/goal", "operator"),
+      ("GET", "/goal", everyone),
       ("POST", "/clearings", "operator"),
     ] {
       body = if method == "GET" { "" } else { `{"files":[]}` }
@@ -90,6 +92,7 @@ fn set_up(name: Str) -> Customer {
   mountain.drive(shelf, "tucson-{name}")
   for file in [gone, safe] { _ = check_disk(mountain.tucson, shelf, 1, file, "x") }
   _ = mountain.clear(gone)
+  mountain.set_goal(1 << 50)
   Customer {
     people: [
       the_admin(),

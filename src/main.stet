@@ -15,6 +15,7 @@ import ./disks
 import ./errors
 import ./exposure { Exposure }
 import ./files
+import ./goal
 import ./loads
 import ./pickups
 import ./queue
@@ -54,6 +55,7 @@ fn add_routes(edit router: http.Router<Text>) {
 
   // These sort all the files that are held, and they matter most when there are many.
   router.with(http.Options { memory: 2 << 30 }, group => {
+    goal.add_routes(edit group)
     queue.add_routes(edit group)
     tonight.add_routes(edit group)
   })

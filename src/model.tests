@@ -49,6 +49,7 @@ type Action =
   | clear_all
   | require_sites(Required)
   | set_capacity(Capacity)
+  | set_goal(Capacity)
   | four_hours_pass
   | crash
 
@@ -85,6 +86,7 @@ data Letter { site: Site, file: File, disk: Disk?, number: Int, is_spoiled: Bool
 data Model {
   required: Int = 2,
   capacity: Int = 7,
+  goal: Int = 0,
   arrived: List<File> = [],  // in order
   held: Set<File> = Set(),
   archived: Set<(Site, File)> = Set(),
@@ -172,6 +174,10 @@ fn Model.plan(self, need: Int?) -> List<File> {
   }
 
   chosen
+}
+
+fn Model.short(self) -> Int {
+  if @goal == 0 { 0 } else { max(@goal - @free() - bytes_in(@plan(@goal)), 0) }
 }
 
 // Whether wiping the disk would take a copy that the file can't spare.
@@ -392,6 +398,10 @@ fn act(edit model: Model, mountain: Mountain, action: Action) {
       scene.set_capacity(bytes)
       model.capacity = bytes
     }
+    :set_goal(bytes) => {
+      mountain.set_goal(bytes)
+      model.goal = bytes
+    }
     :four_hours_pass => {
       move_clock(4h)
       for _, edit hours in model.pulling { hours -= 4 }
@@ -437,6 +447,11 @@ fn compare_queue(model: Model, reply: Reply, to: Site?, disk: Disk?) {
   }
 }
 
+fn compare_goal(model: Model, operator: TestClient) {
+  reply = operator.get("/goal")
+  expect reply.int_at("need_bytes") == model.goal and reply.int_at("short_bytes") == model.short()
+}
+
 fn compare_manifest(model: Model, operator: TestClient, label: Disk) {
   manifest = operator.get("/disks/{label}/files")
   loaded = model.disks[Int(label)].loaded.keys().sorted_by(file => file.name)
@@ -453,6 +468,7 @@ fn compare(model: Model, operator: TestClient, step: Int) {
   compare_files(model, operator)
   compare_plan(model, operator, none)
   compare_plan(model, operator, step % 7)
+  compare_goal(model, operator)
   compare_manifest(model, operator, label)
   compare_queue(model, operator.get("/queue"), none, none)
   compare_queue(model, operator.get("/queue?to={site}"), site, none)

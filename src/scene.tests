@@ -166,3 +166,38 @@ pub fn check_disk(archive: TestClient, label: Str, trip: Int, name: Str, content
 }
 
 pub fn verdict(reply: Reply) -> Text { reply.text_at("files.0.verdict") }
+
+pub fn Mountain.set_goal(self, need_bytes: Int) {
+  expect @operator.put("/goal", json.object().put("need_bytes", need_bytes).finish()).status()
+    == 200
+}
+
+// Only Lyon and Tucson are registered, so `serena` can't sign in.
+pub fn with_two_sites(scene: fn(Mountain)) {
+  with_server(() => scene(Mountain {
+    camera: new_account("camera", "instrument"),
+    technician: new_account("technician", "technician"),
+    operator: new_account("operator", "operator"),
+    tucson: new_archive("tucson"),
+    lyon: new_archive("lyon"),
+    serena: as_user("serena"),
+  }))
+}
+
+pub const hundred_bytes: Text = "x".repeat(100)
+
+// Confirms files whose contents are `hundred_bytes`.
+pub fn confirm_all(archive: TestClient, names: [Text]) {
+  for name in names { expect confirm(archive, name, hundred_bytes) == "confirmed" }
+}
+
+// The files "a" to "e" fill the mountain, and Lyon has the last two. Each disk takes two of them.
+pub fn with_backlog(scene: fn(Mountain)) {
+  with_two_sites(mountain => {
+    set_capacity(500)
+    for name in ["a", "b", "c", "d", "e"] { mountain.expose(name, hundred_bytes) }
+    confirm_all(mountain.lyon, ["d", "e"])
+    for label in ["d1", "d2"] { mountain.new_disk(label, capacity_bytes: 200) }
+    scene(mountain)
+  })
+}

@@ -100,6 +100,21 @@ test "tonight's plan makes room on the real disk, when that's fuller than the ca
   })
 }
 
+test "a goal can be set with no byte free, and goes by the real disk as tonight's plan does" {
+  with_mountain(mountain => {
+    mountain.expose_and_confirm("a", "starlight")
+    leave_free(0)
+    mountain.set_goal(1000)
+    leave_free(0)
+    short = mountain.operator.get("/tonight?need_bytes=1000").int_at("short_bytes")
+    expect short > 1000 and mountain.operator.get("/goal").int_at("short_bytes") == short
+
+    power_loss()
+    start([])
+    expect mountain.operator.get("/goal").int_at("need_bytes") == 1000
+  })
+}
+
 // Sizes go by this step, with half a step to spare on the disk for the store's own writes.
 const step = 100_000
 

@@ -87,6 +87,7 @@ pub type State {
   pub disk_log: store.Table<(Text, Text), LogEntry> = store.Table(),  // by disk, oldest first
   pub disks: custody.Disks = store.Table(),
   pub files: store.Table<Text, Exposure, store.InMemory, FileIndexes> = store.Table(),
+  pub goal_bytes: Size = 0,  // the room that the operator needs, or 0 for no goal
   pub policy: Policy = Policy {},
   pub sites: store.Table<Text, Site> = store.Table(),
 }
@@ -292,7 +293,7 @@ pub State is saved_state.Stored {
 
   fn rules(before: State, after: State, edit tx: Tx) {
     // A new table won't compile until it's listed here.
-    State { accounts, disk_log, disks, files, policy, sites } = after
+    State { accounts, disk_log, disks, files, goal_bytes, policy, sites } = after
 
     are_elsewhere = sites.all_changes(before.sites, (name, _, _) => name != names.summit)
     tx.guard_rule("the summit is never a site", are_elsewhere)
@@ -325,6 +326,11 @@ pub State is saved_state.Stored {
     tx.guard_rule(
       "only the admin sets the policy",
       policy == before.policy or tx.role == admin_role,
+    )
+
+    tx.guard_rule(
+      "only the operator sets the goal",
+      goal_bytes == before.goal_bytes or before.accounts.get(tx.user_id)?.role == :operator,
     )
 
     fits = after.room() >= 0 or after.used_bytes() <= before.used_bytes()

@@ -20,6 +20,7 @@ fn sample() -> State {
     state.accounts.insert(site, Account { role: :archive(site), token_hash: none })
   }
 
+  state.accounts.insert("operator", Account { role: :operator, token_hash: none })
   state.disks.insert("d1", Disk { capacity_bytes: 100, place: :at(:site("tucson")), trip: 5 })
   state.disks.insert("home", Disk { capacity_bytes: 100 })
   state.disk_log.insert(("d1", "1"), LogEntry {
@@ -199,6 +200,11 @@ test "no wipe takes a copy that a cleared file needs" {
 
   expect may_wipe == is_archived_twice
   expect not may_edit_disk(disk => disk = Disk { ..disk, trip: 6, load: 0 })
+}
+
+test "only the operator sets the goal" {
+  user_id = each("operator", "lyon", "")
+  expect is_allowed(user_id, state => state.goal_bytes = 1) == (user_id == "operator")
 }
 
 test "the set-up and the history are guarded too" {

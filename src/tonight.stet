@@ -138,6 +138,14 @@ fn plan(state: State, real_disk: RealDisk, need_bytes: Size?) -> Plan {
   }
 }
 
+// What tonight's plan would still lack, if its need were the operator's goal.
+pub fn short_of_goal(state: State, real_disk: RealDisk) -> Int {
+  lacking = state.goal_bytes - space.room(state, real_disk)
+  if state.goal_bytes == 0 or lacking <= 0 { return 0 }
+  (clearable, _) = sort_held(state)
+  max(lacking - Tally.of(clearable).bytes, 0)
+}
+
 data Tonight is http.Query { need_bytes: Size? = none }
 
 fn show_plan(_: SignedIn<Text>, request: Request, tonight: Tonight) -> Plan {
