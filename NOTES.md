@@ -68,6 +68,8 @@ And these hold too:
 - A second disk for a site is still offered the files on one that's booked for it, after all others.
 - A booking is checked for its trip, then the disk's place, then the site. Cancelling is checked for
   the first two, and gets 200 even if there was no booking.
+- If the real disk's free space can't be read, `GET /goal` fails as tonight's plan does. The queue
+  still answers, and goes by the capacity alone to say whether we're short.
 - `coming` counts its files even when we aren't short, or there's no goal.
 - A mismatch on a disk outweighs good lines on its own trip only. The copy stays damaged until the
   file is loaded again, or a good line on a later trip confirms it.

@@ -1,5 +1,7 @@
-import server/scenarios { kill, start }
-import ./scene { Mountain, confirm_all, set_capacity, the_admin, with_backlog }
+import server/scenarios { kill, move_clock, start }
+import ./scene {
+  Mountain, confirm_all, hundred_bytes, names_in, set_capacity, the_admin, with_backlog,
+}
 
 with scenarios
 
@@ -40,5 +42,33 @@ test "a mountain that's over full is short only if there's a goal" {
     expect short_bytes(mountain) == 0
     mountain.set_goal(1)
     expect short_bytes(mountain) == 201
+  })
+}
+
+test "in a week on a slow link, a goal makes a file safe for every two transfers" {
+  set_time_limit(120s)
+  (need, expected_safe, expected_refused) = each((10_000, 280, 60), (0, 80, 220))
+  scene.with_two_sites(mountain => {
+    set_capacity(40_000)
+    mountain.set_goal(need)
+    var cleared = 0, refused = 0
+    for night in 1..=7 {
+      planned = mountain.operator.get("/tonight?need_bytes=10000").json_at("files")
+      clearing = mountain.operator.post("/clearings", "\{\"files\":{planned}}")
+      cleared += clearing.int_at("cleared.size")
+      for i in 0..100 {
+        reply = mountain.upload("{night}-{i.zero_pad(2)}", hundred_bytes, "night=2027-03-0{night}")
+        if reply.status() == 507 { refused += 1 } else { expect reply.status() == 201 }
+      }
+
+      for archive in [mountain.lyon, mountain.tucson] {
+        confirm_all(archive, names_in(archive.get("/queue?to={archive.name}&limit=40")))
+      }
+
+      move_clock(24h)
+    }
+
+    safe = cleared + mountain.operator.get("/tonight").int_at("clearable.files")
+    expect safe == expected_safe and refused == expected_refused
   })
 }

@@ -7,12 +7,13 @@ import ./scene { Mountain, check_disk, confirm, names_in, with_mountain }
 
 with scenarios
 
-// "a" and "b" differ only in when they arrive. The night begins with all but "d" on the mountain.
+// "a" and "b" differ only in when they arrive. The night begins with the first three held.
 table File | size: Int | day: Int | priority: Int {
   a        | 1         | 27       | 0
   b        | 2         | 27       | 0
   c        | 3         | 26       | 0
   d        | 2         | 28       | 5
+  e        | 0         | 28       | 9
 }
 
 fn File.contents(self) -> Text { @name.repeat(@size) }
@@ -154,8 +155,16 @@ fn Model.queue(self, to: Site?, disk: Disk?) -> List<File> {
   // The sorts are stable, so the last one matters most.
   files.sort_by(file => file.day)
   files.sort_by(file => -file.priority)
-  files.sort_by(file => @likely_sites(file).size)
-  files.sort_by(file => @is_covered(file, to))
+  var open = files.filter(file => not @is_covered(file, to))
+  if @short() > 0 {
+    open.sort_by(file => @lacking(file))
+    open.sort_by(file => not (file.priority == 9 and @sites(file).is_empty()))
+  } else {
+    open.sort_by(file => @likely_sites(file).size)
+  }
+
+  covered = files.filter(file => @is_covered(file, to))
+  files = open + covered.sorted_by(file => @likely_sites(file).size)
 
   label = disk else return files
   var chosen = List<File>()

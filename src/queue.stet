@@ -7,7 +7,9 @@ import server/verbs { Verbs }
 import ./custody
 import ./disk { max_files_per_disk }
 import ./names { Name, PageSize }
+import ./space { RealDisk }
 import ./state { database, State }
+import ./tonight
 
 pub fn add_routes(edit router: http.Router<Text>) { router.read("GET /queue", show_queue) }
 
@@ -29,28 +31,44 @@ data Candidate is Json {
 
 fn Candidate.copies(self) -> Int { @confirmed_sites.size + @expected_sites.size }
 
+// Such a file's first copy matters more than the goal.
+fn Candidate.is_urgent(self) -> Bool { @priority == 9 and @confirmed_sites.is_empty() }
+
 // The order that README.md gives.
-spec fn may_precede(a: Candidate, b: Candidate) -> Bool {
+spec fn may_precede(a: Candidate, b: Candidate, is_short: Bool) -> Bool {
   copies_of_a = a.confirmed_sites.size + a.expected_sites.size
   copies_of_b = b.confirmed_sites.size + b.expected_sites.size
   if a.is_covered != b.is_covered { return b.is_covered }
-  if copies_of_a != copies_of_b { return copies_of_a < copies_of_b }
+  if is_short and not a.is_covered {
+    a_is_urgent = a.priority == 9 and a.confirmed_sites.size == 0
+    b_is_urgent = b.priority == 9 and b.confirmed_sites.size == 0
+    if a_is_urgent != b_is_urgent { return a_is_urgent }
+    if a.lacking != b.lacking { return a.lacking < b.lacking }
+  } else if copies_of_a != copies_of_b {
+    return copies_of_a < copies_of_b
+  }
+
   if a.priority != b.priority { return a.priority > b.priority }
   if a.night != b.night { return a.night < b.night }
   a.received_at <= b.received_at
 }
 
-spec fn is_in_order(files: [Candidate]) -> Bool {
+spec fn is_in_order(files: [Candidate], is_short: Bool) -> Bool {
   every j in 0..files.size {
-    every i in 0..j { may_precede(files[i], files[j]) }
+    every i in 0..j { may_precede(files[i], files[j], is_short) }
   }
 }
 
 // Ties are left in the order of their names.
-fn rank(edit candidates: List<Candidate>) {
-  claim is_permutation(candidates, old candidates) and is_in_order(candidates)
+fn rank(edit candidates: List<Candidate>, is_short: Bool) {
+  claim is_permutation(candidates, old candidates) and is_in_order(candidates, is_short)
 
-  candidates.sort_by(it => (it.is_covered, it.copies(), -it.priority, it.night, it.received_at))
+  candidates.sort_by(it => {
+    serves_goal = is_short and not it.is_covered
+    can_wait = serves_goal and not it.is_urgent()
+    sites = if serves_goal { it.lacking } else { it.copies() }
+    (it.is_covered, can_wait, sites, -it.priority, it.night, it.received_at)
+  })
 }
 
 // A file is taken if there's a place and room for it, after those taken ahead of it.
@@ -65,10 +83,17 @@ spec fn taken(ranked: [Candidate], limit: Int, room: Int) -> [Candidate] {
 }
 
 // Whatever was left out, and would still fit, ranks no higher than any file that was chosen.
-spec fn jumps_nothing(chosen: [Candidate], offered: [Candidate], room: Int) -> Bool {
+spec fn jumps_nothing(
+  chosen: [Candidate],
+  offered: [Candidate],
+  room: Int,
+  is_short: Bool,
+) -> Bool {
   left = room - chosen.sum(file => file.size)
   every other in offered {
-    chosen.has(other) or other.size > left or every file in chosen { may_precede(file, other) }
+    chosen.has(other)
+      or other.size > left
+      or every file in chosen { may_precede(file, other, is_short) }
   }
 }
 
@@ -77,14 +102,18 @@ fn fit(ranked: [Candidate], limit: Size, room: Size) -> List<Candidate> {
   claim result == taken(ranked, limit, room)
   claim result.size <= limit and result.sum(file => file.size) <= room
   claim every file in result { ranked.has(file) }
-  claim if is_in_order(ranked) { is_in_order(result) }
+  claim every is_short: Bool {
+    if is_in_order(ranked, is_short) { is_in_order(result, is_short) }
+  }
 
   // No disk leaves with room for a file that was left behind.
   claim result.size == limit or every file in ranked {
     result.has(file) or file.size > room - result.sum(other => other.size)
   }
 
-  claim if is_in_order(ranked) { jumps_nothing(result, ranked, room) }
+  claim every is_short: Bool {
+    if is_in_order(ranked, is_short) { jumps_nothing(result, ranked, room, is_short) }
+  }
 
   var chosen = List<Candidate>(), left = room
   for done, file in ranked {
@@ -92,9 +121,11 @@ fn fit(ranked: [Candidate], limit: Size, room: Size) -> List<Candidate> {
     invariant chosen.size == limit
       or every other in ranked[..done] { chosen.has(other) or other.size > left }
 
-    invariant if is_in_order(ranked) {
-      every other in chosen {
-        every later in done..ranked.size { may_precede(other, ranked[later]) }
+    invariant every is_short: Bool {
+      if is_in_order(ranked, is_short) {
+        every other in chosen {
+          every later in done..ranked.size { may_precede(other, ranked[later], is_short) }
+        }
       }
     }
 
@@ -203,9 +234,9 @@ fn limit_for(state: State, journey: Journey) -> Size {
 // `total` counts all the files that could make this journey, including those that aren't listed.
 data Queue is Json { files: List<Candidate>, total: Int }
 
-fn queue_for(state: State, journey: Journey, room: Size, now: Moment) -> Queue {
+fn queue_for(state: State, journey: Journey, room: Size, is_short: Bool, now: Moment) -> Queue {
   spec used = result.files.sum(file => file.size)
-  claim is_in_order(result.files) and result.files.size <= journey.limit and used <= room
+  claim is_in_order(result.files, is_short) and result.files.size <= journey.limit and used <= room
   claim every listed in result.files {
     is_wanted(state, journey, listed.name) and describes(state, listed)
   }
@@ -225,17 +256,28 @@ fn queue_for(state: State, journey: Journey, room: Size, now: Moment) -> Queue {
     }
   }
 
-  claim jumps_nothing(result.files, candidates(state, journey, now), room)
+  claim jumps_nothing(result.files, candidates(state, journey, now), room, is_short)
 
   var files = candidates(state, journey, now)
-  rank(edit files)
+  rank(edit files, is_short)
   Queue { files: fit(files, limit_for(state, journey), room), total: files.size }
 }
 
+// Only a goal needs the real disk's free space, and files have to keep leaving if it can't be read.
+fn measure_for_goal() -> RealDisk {
+  if database.state().goal_bytes == 0 { return RealDisk.unknown() }
+  RealDisk.measure() catch e {
+    Log.line("the queue goes by the capacity alone: {e}")
+    RealDisk.unknown()
+  }
+}
+
 fn show_queue(_: SignedIn<Text>, request: Request, journey: Journey) -> Queue {
+  real_disk = measure_for_goal()
   now = Clock.now()
   database.read(request, state => {
     if journey.to is some(site) { state.check_site(site) }
-    queue_for(state, journey, room_for(state, journey), now)
+    is_short = tonight.short_of_goal(state, real_disk) > 0
+    queue_for(state, journey, room_for(state, journey), is_short, now)
   })
 }

@@ -2,7 +2,10 @@ import server/attachments
 import server/scenarios { move_clock }
 import ./disk { Disk }
 import ./exposure { Exposure }
-import ./scene { Mountain, check_disk, confirm, names_in, refusal, with_mountain }
+import ./scene {
+  Mountain, check_disk, confirm, confirm_all, hundred_bytes, names_in, refusal, with_backlog,
+  with_mountain,
+}
 
 with scenarios
 
@@ -62,6 +65,54 @@ test "a file on the road goes to the back, and comes forward when its copy is lo
   })
 }
 
+test "while we're short, the files that lack the fewest sites go first" {
+  with_backlog(mountain => {
+    expect queue(mountain, "to=tucson") == ["a", "b", "c", "d", "e"]
+    mountain.set_goal(250)
+    expect queue(mountain, "to=tucson") == ["d", "e", "a", "b", "c"]
+    expect queue(mountain, "to=lyon") == ["a", "b", "c"]
+
+    scene.set_capacity(749)
+    expect queue(mountain, "limit=1") == ["d"]
+    scene.set_capacity(750)
+    expect queue(mountain, "limit=1") == ["a"]
+
+    mountain.set_goal(0)
+    scene.set_capacity(300)
+    expect queue(mountain, "to=tucson") == ["a", "b", "c", "d", "e"]
+  })
+}
+
+test "priority 9 goes ahead of the goal, until a site confirms the file or it's covered" {
+  with_backlog(mountain => {
+    scene.set_capacity(700)
+    mountain.expose("f", hundred_bytes, "night=2027-02-28&priority=8")
+    mountain.expose("g", hundred_bytes, "night=2027-02-28&priority=9")
+    mountain.set_goal(200)
+    expect queue(mountain, "to=tucson") == ["g", "d", "e", "f", "a", "b", "c"]
+
+    // Now "d" lacks one site, and "g" two.
+    scene.require_sites(3)
+    _ = mountain.tucson.post("/pickups", `{"files":["d","g"]}`)
+    expect queue(mountain, "limit=3") == ["g", "d", "e"]
+    expect queue(mountain, "to=tucson") == ["e", "f", "a", "b", "c", "g", "d"]
+    confirm_all(mountain.tucson, ["g"])
+    expect queue(mountain, "limit=3") == ["d", "g", "e"]
+  })
+}
+
+test "covered files go by their copies even while we're short, however urgent they are" {
+  with_mountain(mountain => {
+    mountain.expose("urgent", "x", "night=2027-02-28&priority=9")
+    for name in ["two", "one", "uncovered"] { mountain.expose(name, "x") }
+    _ = mountain.tucson.post("/pickups", `{"files":["urgent","two","one"]}`)
+    _ = mountain.lyon.post("/pickups", `{"files":["urgent","two"]}`)
+    _ = mountain.serena.post("/pickups", `{"files":["urgent"]}`)
+    mountain.set_goal(1 << 50)
+    expect queue(mountain, "to=tucson") == ["uncovered", "one", "two", "urgent"]
+  })
+}
+
 test "an entry lacks the required sites, less those that are confirmed or expected" {
   with_mountain(mountain => {
     mountain.expose("a", "x")
@@ -114,7 +165,8 @@ test "the queue for a disk stops at the most files that a disk may carry" {
   for i in 0..99_998 { state.files.insert("loaded-{i}", loaded) }
 
   for places in reverse 0..=2 {
-    expect queue_for(state, Journey { disk: "d1" }, 1 << 30, Moment.epoch()).files.size == places
+    offered = queue_for(state, Journey { disk: "d1" }, 1 << 30, false, Moment.epoch())
+    expect offered.files.size == places
     state.files.insert("extra-{places}", loaded)
   }
 }

@@ -14,6 +14,8 @@ fn headroom(state: State) -> Int { (64 << 20) + state.files.size() * (12 << 10) 
 // file system doesn't say.
 pub type RealDisk { bytes: Int? }
 
+pub fn RealDisk.unknown() -> RealDisk { RealDisk { bytes: none } }
+
 pub fn RealDisk.measure() -> RealDisk {
   used = database.state().used_bytes()
 

@@ -115,6 +115,18 @@ test "a goal can be set with no byte free, and goes by the real disk as tonight'
   })
 }
 
+test "the queue works toward a goal that the real disk can't meet, and outlasts a failure to ask" {
+  scene.with_backlog(mountain => {
+    scene.set_capacity(1_000_000_000_000)
+    mountain.set_goal(200)
+    leave_free(0)
+    expect scene.names_in(mountain.tucson.get("/queue")) == ["d", "e", "a", "b", "c"]
+
+    FileInfo.disk_space.answer_next(:failed(:denied))
+    expect scene.names_in(mountain.tucson.get("/queue")) == ["a", "b", "c", "d", "e"]
+  })
+}
+
 // Sizes go by this step, with half a step to spare on the disk for the store's own writes.
 const step = 100_000
 
