@@ -189,6 +189,28 @@ fn Model.short(self) -> Int {
   if @goal == 0 { 0 } else { max(@goal - @free() - bytes_in(@plan(@goal)), 0) }
 }
 
+fn Model.coming(self) -> List<File> { @files("waiting").filter(file => @lacking(file) == 0) }
+
+fn Model.short_once_safe(self, files: [File]) -> Int {
+  var later = copy self
+  for file in files {
+    for site in Site.all { later.archived.add((site, file)) }
+  }
+
+  later.short()
+}
+
+// This tries making the files safe, where the server adds up their sizes.
+fn Model.to_send(self) -> List<File> {
+  var chosen = List<File>()
+  for file in @queue(none, none) {
+    if @short_once_safe(@coming() + chosen) == 0 { break }
+    if not @coming().has(file) { chosen.push(file) }
+  }
+
+  chosen
+}
+
 // Whether wiping the disk would take a copy that the file can't spare.
 fn Model.needs(self, label: Disk, file: File) -> Bool {
   disk = @disks[Int(label)]
@@ -459,6 +481,15 @@ fn compare_queue(model: Model, reply: Reply, to: Site?, disk: Disk?) {
 fn compare_goal(model: Model, operator: TestClient) {
   reply = operator.get("/goal")
   expect reply.int_at("need_bytes") == model.goal and reply.int_at("short_bytes") == model.short()
+  (coming, to_send) = (model.coming(), model.to_send())
+  for (tally, files) in [("coming", coming), ("to_send", to_send)] {
+    expect reply.int_at("{tally}.files") == files.size
+    expect reply.int_at("{tally}.bytes") == bytes_in(files)
+  }
+
+  expect names_in(reply) == names_of(to_send)
+  expect reply.int_at("transfer_bytes") == to_send.sum(file => file.size * model.lacking(file))
+  expect reply.int_at("unmet_bytes") == model.short_once_safe(coming + to_send)
 }
 
 fn compare_manifest(model: Model, operator: TestClient, label: Disk) {
@@ -530,6 +561,21 @@ test "it still agrees long after clearing files that rely on a disk" (actions: [
     :receipts_for_all(:lyon),
     :clear(:a),
     :clear(:c),
+  ]
+
+  run_night(begun + actions[..])
+}
+
+// Few generated nights set a goal that the mountain is short of.
+test "it still agrees while we're short of a goal" (need: Capacity, actions: [Action; 16]) {
+  set_time_limit(120s)
+  begun: List<Action> = [
+    :set_capacity(8),
+    :upload(:d),
+    :upload(:e),
+    :receipt(:lyon, :a),
+    :pick_up(:tucson, :b),
+    :set_goal(need),
   ]
 
   run_night(begun + actions[..])

@@ -14,7 +14,7 @@ import ./tonight
 pub fn add_routes(edit router: http.Router<Text>) { router.read("GET /queue", show_queue) }
 
 // A file that's on the mountain, and that too few sites have confirmed.
-data Candidate is Json {
+pub data Candidate is Json {
   name: Text,
   size: Size,
   sha256: Text,
@@ -215,6 +215,13 @@ fn candidates(state: State, journey: Journey, now: Moment) -> List<Candidate> {
   }
 
   found
+}
+
+// The queue with no site, disk or limit.
+pub fn all_waiting(state: State, is_short: Bool, now: Moment) -> List<Candidate> {
+  var files = candidates(state, Journey {}, now)
+  rank(edit files, is_short)
+  files
 }
 
 fn room_for(state: State, journey: Journey) -> Size {

@@ -90,6 +90,8 @@ test "priority 9 goes ahead of the goal, until a site confirms the file or it's 
     mountain.expose("g", hundred_bytes, "night=2027-02-28&priority=9")
     mountain.set_goal(200)
     expect queue(mountain, "to=tucson") == ["g", "d", "e", "f", "a", "b", "c"]
+    to_send = mountain.operator.get("/goal")
+    expect names_in(to_send) == ["g", "d"] and to_send.int_at("transfer_bytes") == 300
 
     // Now "d" lacks one site, and "g" two.
     scene.require_sites(3)

@@ -13,21 +13,21 @@ pub fn add_routes(edit router: http.Router<Text>) { router.read("GET /tonight", 
 data Clearable { name: Text, size: Size, night: Date, received_at: Moment }
 
 // How many of the files, from the first on, it takes to free `bytes`, or all of them if they can't.
-fn count_to_free(files: [Clearable], bytes: Int) -> Size {
-  claim result <= files.size
-  claim result == files.size or files[..result].sum(file => file.size) >= bytes
-  claim result == 0 or files[..result - 1].sum(file => file.size) < bytes
+pub fn count_to_free(sizes: [Size], bytes: Int) -> Size {
+  claim result <= sizes.size
+  claim result == sizes.size or sizes[..result].sum() >= bytes
+  claim result == 0 or sizes[..result - 1].sum() < bytes
 
   var freed = 0
-  for count, file in files {
+  for count, size in sizes {
     if freed >= bytes { return count }
-    freed += file.size
+    freed += size
   }
 
-  files.size
+  sizes.size
 }
 
-data Tally is Json { files: Int, bytes: Int }
+pub data Tally is Json { files: Int, bytes: Int }
 
 fn Tally.of(files: [Clearable]) -> Tally {
   Tally { files: files.size, bytes: files.sum(file => file.size) }
@@ -124,7 +124,8 @@ fn plan(state: State, real_disk: RealDisk, need_bytes: Size?) -> Plan {
   (clearable, waiting) = sort_held(state)
   room = space.room(state, real_disk)
   lacking = (need_bytes else 0) - room
-  count = if need_bytes is none { clearable.size } else { count_to_free(clearable, lacking) }
+  sizes = clearable.map(file => file.size)
+  count = if need_bytes is none { clearable.size } else { count_to_free(sizes, lacking) }
   to_clear = Tally.of(clearable[..count])
   Plan {
     capacity_bytes: state.policy.capacity_bytes,
