@@ -67,7 +67,8 @@ And these hold too:
   about that disk. A damaged copy keeps its room there.
 - A second disk for a site is still offered the files on one that's booked for it, after all others.
 - A booking is checked for its trip, then the disk's place, then the site. Cancelling is checked for
-  the first two, and gets 200 even if there was no booking.
+  the first two, and gets 200 even if there was no booking. A `to` that couldn't be a site's name
+  gets `unknown_site` too, where a departure's gets 400.
 - If the real disk's free space can't be read, `GET /goal` fails as tonight's plan does. The queue
   still answers, and goes by the capacity alone to say whether we're short.
 - `coming` counts its files even when we aren't short, or there's no goal.

@@ -31,6 +31,7 @@ test "each route admits just its own roles" {
       ("GET", "/disks/d1/history", everyone),
       ("GET", "/disks/d1/files", everyone),
       ("POST", "/disks/d1/files", "technician"),
+      ("POST", "/disks/d1/booking", "technician"),
       ("POST", "/disks/d1/departure", "technician tucson"),
       ("POST", "/disks/d1/arrival", "technician tucson"),
       ("POST", "/disks/d1/loss", "technician operator tucson"),
@@ -88,6 +89,7 @@ fn set_up(name: Str) -> Customer {
   _ = mountain.load(shelf, [gone, safe, waiting])
   _ = mountain.report(home, "wipe")
   _ = mountain.load(home, [waiting])
+  mountain.book(home, "tucson-{name}")
   mountain.depart(road, "tucson-{name}")
   mountain.drive(shelf, "tucson-{name}")
   for file in [gone, safe] { _ = check_disk(mountain.tucson, shelf, 1, file, "x") }

@@ -20,6 +20,9 @@ pub fn Stop.name(self) -> Text {
 
 pub type Place = at(Stop) | bound_for(Stop) | lost
 
+// The site that a disk at the summit is being filled for.
+pub data Booking { site: Text, until: Moment }
+
 // Every report about a disk quotes its `trip`, which is how a late one is recognized. A disk comes
 // to rest in at most one place on each trip, and no number is used twice. `load` numbers what has
 // been put on it since it was last empty.
@@ -30,6 +33,11 @@ pub data Disk {
   load: Int = 1,
   // Whether it has moved since failed checks began to record their trips. See `DiskCopy`.
   has_moved: Bool = false,
+  booking: Booking? = none,  // It may have lapsed, so ask `booking_at`.
+}
+
+pub fn Disk.booking_at(self, now: Moment) -> Booking? {
+  if @booking is some(booking) and now < booking.until { booking } else { none }
 }
 
 pub fn Disk.location(self) -> Text? {
@@ -54,7 +62,7 @@ pub fn Disk.after(self, event: Event) -> Disk? {
     next.load == @load + if event is :wipe { 1 } else { 0 }
   }
 
-  moved = Disk { ..self, has_moved: true }
+  moved = Disk { ..self, has_moved: true, booking: none }
   match (event, @place) {
     (:departure(to), :at(_)) => Disk { ..moved, place: :bound_for(to), trip: @trip + 1 }
     (:arrival(stop), :bound_for(_) | :lost) => Disk { ..moved, place: :at(stop) }
@@ -64,7 +72,7 @@ pub fn Disk.after(self, event: Event) -> Disk? {
       trip: @trip + 1,
     }
     (:loss, :at(_) | :bound_for(_)) => Disk { ..moved, place: :lost, trip: @trip + 1 }
-    (:wipe, :at(_)) => Disk { ..self, trip: @trip + 1, load: @load + 1 }
+    (:wipe, :at(_)) => Disk { ..self, trip: @trip + 1, load: @load + 1, booking: none }
     else => none
   }
 }

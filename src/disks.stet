@@ -34,9 +34,11 @@ pub data DiskView is Json {
   capacity_bytes: Int,
   used_bytes: Int,
   files: Int,
+  booked_for: Text?,
+  booked_until: Moment?,
 }
 
-pub fn disk_view(state: State, label: Str, disk: Disk) -> DiskView {
+pub fn disk_view(state: State, label: Str, disk: Disk, now: Moment) -> DiskView {
   status: Status = match disk.place {
     :at(:summit) => :at_summit
     :at(:site(_)) => :at_site
@@ -44,6 +46,7 @@ pub fn disk_view(state: State, label: Str, disk: Disk) -> DiskView {
     :lost => :lost
   }
 
+  booking = disk.booking_at(now)
   DiskView {
     label,
     status,
@@ -53,6 +56,8 @@ pub fn disk_view(state: State, label: Str, disk: Disk) -> DiskView {
     capacity_bytes: disk.capacity_bytes,
     used_bytes: state.bytes_on(label, disk),
     files: state.count_on(label, disk),
+    booked_for: booking?.site,
+    booked_until: booking?.until,
   }
 }
 
@@ -60,25 +65,29 @@ pub data Paging is http.Query { from: Text = "", limit: PageSize = 100 }
 data Disks is Json { disks: List<DiskView>, next: Text? }
 
 fn list(_: SignedIn<Text>, request: Request, paging: Paging) -> Disks {
+  now = Clock.now()
   database.read(request, state => {
     page = state.disks.all()
-      .page(paging.from, paging.limit, (label, disk) => disk_view(state, label, disk))
+      .page(paging.from, paging.limit, (label, disk) => disk_view(state, label, disk, now))
     Disks { disks: page.items, next: page.next }
   })
 }
 
 fn show(_: SignedIn<Text>, request: Request, label: Str) -> DiskView {
-  database.read(request, state => disk_view(state, label, error.found(state.disks.get(label))))
+  now = Clock.now()
+  database.read(request, state => {
+    disk_view(state, label, error.found(state.disks.get(label)), now)
+  })
 }
 
 data NewDisk is Json { label: Name, capacity_bytes: Size }
 
 fn register(technician: Technician, request: Request, new: NewDisk) -> Response {
-  database.write(request, technician.caller, (state, _) => {
+  database.write(request, technician.caller, (state, tx) => {
     if state.disks.has(new.label) { fail error.conflict(code: "name_taken") }
     disk = Disk { capacity_bytes: new.capacity_bytes }
     state.disks.insert(new.label, disk)
-    Created(disk_view(state, new.label, disk)).respond()
+    Created(disk_view(state, new.label, disk, tx.now)).respond()
   })
 }
 
@@ -136,7 +145,7 @@ fn report(
       )
     }
 
-    http.json_of(200, disk_view(state, label, next))
+    http.json_of(200, disk_view(state, label, next, tx.now))
   })
 }
 

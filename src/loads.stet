@@ -38,7 +38,7 @@ fn load(technician: Technician, request: Request, label: Str, loading: Loading) 
       fail error.conflict("A disk takes {max_files_per_disk} files at most.", code: "disk_full")
     }
 
-    http.json_of(200, disks.disk_view(state, label, disk))
+    http.json_of(200, disks.disk_view(state, label, disk, tx.now))
   })
 }
 

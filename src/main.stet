@@ -10,6 +10,7 @@ import server/http
 import server/saved_state
 import ./access
 import ./admin
+import ./bookings
 import ./clearing
 import ./disks
 import ./errors
@@ -50,6 +51,7 @@ fn add_routes(edit router: http.Router<Text>) {
   clearing.add_routes(edit router)
   disks.add_routes(edit router)
   loads.add_routes(edit router)
+  bookings.add_routes(edit router)
   pickups.add_routes(edit router)
   router.health("/healthz", () => true)
 

@@ -135,6 +135,10 @@ pub fn Mountain.report(self, label: Str, event: Str, fields: [(Str, Str)] = []) 
   @technician.post("/disks/{label}/{event}", body.finish())
 }
 
+pub fn Mountain.book(self, label: Str, to: Str) {
+  expect @report(label, "booking", [("to", to)]).status() == 200
+}
+
 pub fn Mountain.depart(self, label: Str, to: Str) {
   expect @report(label, "departure", [("to", to)]).status() == 200
 }

@@ -58,6 +58,8 @@ test "with no byte free, one file can still be picked up, driven down, confirmed
     leave_free(0)
     expect confirm(mountain.lyon, "a", "starlight", attempt: 2) == "confirmed"
     leave_free(0)
+    mountain.book("d1", "tucson")
+    leave_free(0)
     expect mountain.load("d1", ["a"]).status() == 200
     leave_free(0)
     mountain.drive("d1", "tucson")

@@ -455,6 +455,14 @@ pub State is saved_state.Stored {
       tx.keeps_rule("a disk that leaves a place never resumes that trip", trips_are_final)
     proved require kept_trips
 
+    bookings_end = disks.all_changes(before.disks, (_, was, now) => {
+      disk = now else return true
+      disk.booking is none or (disk.place == :at(:summit) and was?.trip == disk.trip)
+    })
+
+    kept_bookings = tx.keeps_rule("a booking is for one trip, at the summit", bookings_end)
+    proved require kept_bookings
+
     wipes_are_safe = disks.all_changes(before.disks, (label, was, now) => {
       (some(earlier), some(disk)) = (was, now) else return true
       disk.load == earlier.load

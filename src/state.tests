@@ -1,6 +1,7 @@
 // These tests break each rule in `State.rules` on purpose. The routes never do, so nothing else
 // would notice if a rule were weakened or removed.
 import server/attachments
+import ./disk { Booking }
 import ./exposure { Check, DiskCopy, SiteCopy, Standing, forge_disk_copy, forge_site_copy }
 
 const archived = SiteCopy { standing: :confirmed, attempt: 2, since: Moment.epoch() }
@@ -187,6 +188,18 @@ test "a disk that leaves a place never resumes that trip" {
   expect not may_edit_disk(disk => disk.place = :lost)
   expect not may_edit_disk(disk => disk.trip = 4)
   expect not is_allowed("", state => state.disks.remove("d1"))
+}
+
+test "a booking is for one trip, at the summit" {
+  (label, trips) = (each("home", "d1"), each(0, 1))
+  may_book = is_allowed("", state => {
+    _ = state.disks.update(label, disk => {
+      disk.booking = Booking { site: "lyon", until: Moment.epoch() }
+      disk.trip += trips
+    })
+  })
+
+  expect may_book == (label == "home" and trips == 0)
 }
 
 test "no wipe takes a copy that a cleared file needs" {

@@ -1,0 +1,33 @@
+// The route by which a technician says which site a disk is being filled for.
+import json { Json }
+import server/http { Request, Response }
+import server/verbs { Verbs }
+import ./access { Technician }
+import ./disk { Booking, Disk }
+import ./disks
+import ./errors
+import ./state { database }
+
+// A disk that's forgotten at the summit mustn't keep its files at the back of the queue for ever.
+const booking_lasts = 24h
+
+pub fn add_routes(edit router: http.Router<Text>) {
+  router.write("POST /disks/:label/booking", book)
+}
+
+// With no `to`, this cancels any booking.
+data NewBooking is Json { trip: Int, to: Text? = none }
+
+fn book(technician: Technician, request: Request, label: Str, new: NewBooking) -> Response {
+  database.write(request, technician.caller, (state, tx) => {
+    tx.allow_when_full()
+    disk = state.disk_on_trip(label, new.trip)
+    if disk.place != :at(:summit) { fail errors.wrong_place(disk.place) }
+    if new.to is some(site) { state.check_site(site) }
+
+    booking = new.to.map(site => Booking { site, until: tx.now + booking_lasts })
+    next = Disk { ..disk, booking }
+    state.disks.put(label, next)
+    http.json_of(200, disks.disk_view(state, label, next, tx.now))
+  })
+}
