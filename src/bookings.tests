@@ -1,7 +1,7 @@
 import tasks
 import time
 import server/scenarios { kill, move_clock, start }
-import ./scene { Mountain, refusal, with_backlog }
+import ./scene { Mountain, check_disk, names_in, refusal, with_backlog }
 
 with scenarios
 
@@ -9,6 +9,16 @@ fn booked_for(mountain: Mountain) -> Text? {
   shown = mountain.operator.get("/disks/d1")
   expect mountain.operator.get("/disks").json_at("disks.0") == shown.body
   if shown.body.contains("booked_") { shown.text_at("booked_for") } else { none }
+}
+
+fn queue(mountain: Mountain, query: Str) -> List<Text> {
+  names_in(mountain.technician.get("/queue?{query}"))
+}
+
+// The sites where a waiting file is expected, as JSON.
+fn expected_sites(mountain: Mountain, name: Str) -> Text {
+  reply = mountain.technician.get("/queue")
+  reply.json_at("files.{names_in(reply).find(name) else panic("it's waiting")}.expected_sites")
 }
 
 test "a booking lasts 24 hours from when it was last made, and isn't in the disk's history" {
@@ -93,5 +103,77 @@ test "a booking needs a technician, the current trip, a disk at the summit and a
 
     mountain.arrive("d1", "lyon")
     expect refusal(technician.post(path, `{"trip":2,"to":"lyon"}`)) == "409 at_site"
+  })
+}
+
+test "bookings stop two disks from being filled with the same files" {
+  with_backlog(mountain => {
+    _ = mountain.load("d1", ["a", "b"])
+    expect queue(mountain, "to=tucson&disk=d2") == ["a", "b"]
+    mountain.book("d1", "tucson")
+    expect queue(mountain, "to=tucson&disk=d2") == ["c", "d"]
+    for_tucson = mountain.tucson.get("/queue?to=tucson")
+    expect names_in(for_tucson) == ["c", "d", "e", "a", "b"]
+    for i in [3, 4] {
+      expect for_tucson.json_at("files.{i}.is_covered") == "true"
+      expect for_tucson.json_at("files.{i}.expected_sites") == `["tucson"]`
+    }
+
+    mountain.book("d2", "lyon")
+    expect queue(mountain, "disk=d2") == ["c", "a"]
+    expect queue(mountain, "to=tucson&disk=d2") == ["c", "d"]
+    mountain.set_goal(200)
+    expect queue(mountain, "disk=d2") == ["a", "b"]
+  })
+}
+
+test "a booked disk's files are coming but not safe, until the booking lapses or is cancelled" {
+  with_backlog(mountain => {
+    mountain.set_goal(200)
+    for is_cancelled in [false, true] {
+      mountain.book("d1", "tucson")
+      if not is_cancelled { _ = mountain.load("d1", ["d", "e"]) }
+      kill()
+      start([])
+      booked = mountain.operator.get("/goal")
+      expect booked.int_at("coming.files") == 2 and booked.int_at("to_send.files") == 0
+      expect booked.int_at("short_bytes") == 200
+      clearing = mountain.operator.post("/clearings", `{"files":["d","e"]}`)
+      expect clearing.json_at("kept") == `["d","e"]`
+
+      if is_cancelled { _ = mountain.report("d1", "booking") } else { move_clock(24h) }
+      unbooked = mountain.operator.get("/goal")
+      expect booked_for(mountain) is none
+      expect unbooked.int_at("coming.files") == 0 and names_in(unbooked) == ["d", "e"]
+    }
+  })
+}
+
+test "a booking from an earlier trip makes no file expected" {
+  with_backlog(mountain => {
+    mountain.book("d1", "tucson")
+    _ = mountain.report("d1", "wipe")
+    expect mountain.load("d1", ["a"]).int_at("trip") == 1
+    expect booked_for(mountain) is none and expected_sites(mountain, "a") == "[]"
+
+    mountain.book("d1", "tucson")
+    mountain.depart("d1", "lyon")
+    expect booked_for(mountain) is none and expected_sites(mountain, "a") == `["lyon"]`
+  })
+}
+
+test "a booking doesn't cover a copy that's damaged or wiped, until it's loaded again" {
+  with_backlog(mountain => {
+    _ = mountain.load("d1", ["a"])
+    _ = mountain.report("d1", "wipe")
+    _ = mountain.load("d1", ["b", "c"])
+    mountain.drive("d1", "lyon")
+    _ = check_disk(mountain.lyon, "d1", 2, "b", "misread")
+    mountain.drive("d1", "summit")
+    mountain.book("d1", "tucson")
+    expect ["a", "b", "c"].map(name => expected_sites(mountain, name)) == ["[]", "[]", `["tucson"]`]
+
+    _ = mountain.load("d1", ["b"])
+    expect expected_sites(mountain, "b") == `["tucson"]`
   })
 }

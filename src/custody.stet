@@ -113,8 +113,8 @@ pub proof fn arrived_disk_counts_nowhere_else(
   claim if vouches(site, file, disks) { stop is :site(reached) and reached == site }
 }
 
-// The sites that a copy is on its way to, or has reached on a disk that's still to be checked. This
-// only orders the queue, and never makes a file safe.
+// The sites that a copy is booked for or on its way to, or has reached on a disk that's still to be
+// checked. This only says what to send next, and never makes a file safe.
 pub fn expected_sites(file: Exposure, disks: Disks, now: Moment) -> Set<Text> {
   var sites = Set<Text>()
   for site, kept in file.site_copies {
@@ -123,7 +123,9 @@ pub fn expected_sites(file: Exposure, disks: Disks, now: Moment) -> Set<Text> {
 
   for label, on_disk in file.disk_copies {
     disk = disk_named(label, disks)
-    if status_of(on_disk, disk) is not :in_transit | :unchecked { continue }
+    status = status_of(on_disk, disk)
+    if status == :at_summit and disk.booking_at(now) is some(booking) { sites.add(booking.site) }
+    if status is not :in_transit | :unchecked { continue }
     if disk.place is :bound_for(:site(site)) | :at(:site(site)) { sites.add(site) }
   }
 

@@ -36,6 +36,7 @@ type Action =
   | bad_receipt(Site, File)
   | report_loss(Site, File)
   | load(Disk, File)
+  | book(Disk, Site?)
   | depart(Disk, Site)
   | arrive(Disk, Site)
   | arrive_home(Disk)
@@ -52,6 +53,7 @@ type Action =
   | set_capacity(Capacity)
   | set_goal(Capacity)
   | four_hours_pass
+  | twenty_hours_pass
   | crash
 
 type Actions = List<Action> where it.size <= 24
@@ -66,9 +68,15 @@ data ModelDisk {
   checked: Set<File> = Set(),
   misread: Set<File> = Set(),    // since the disk last moved
   withdrawn: Set<File> = Set(),  // likewise
+  booked_for: Site? = none,
+  booked_hours: Int = 0,  // that are left
 }
 
 fn ModelDisk.is_away(self) -> Bool { @place is :road(_) | :missing }
+
+fn ModelDisk.booking(self) -> Site? {
+  if @booked_hours > 0 { @booked_for } else { none }
+}
 
 fn ModelDisk.status(self, file: File) -> Text {
   if not @intact.has(file) { return "damaged" }
@@ -122,7 +130,7 @@ fn Model.likely_sites(self, file: File) -> List<Site> {
     site => @sites(file).has(site) or @pulling.has((site, file)) or @disks.any(disk => {
       disk.intact.has(file)
         and not disk.withdrawn.has(file)
-        and (disk.place == :road(site) or disk.place == :shelved(site))
+        and (disk.place == :road(site) or disk.place == :shelved(site) or disk.booking() == site)
     })
   )
 }
@@ -370,6 +378,19 @@ fn act(edit model: Model, mountain: Mountain, action: Action) {
         disk.intact.add(file)
       }
     }
+    :book(label, to) => {
+      edit disk = model.disks[Int(label)]
+      reply = if to is some(site) {
+        mountain.report(label.name, "booking", [("to", site.name)])
+      } else {
+        mountain.report(label.name, "booking")
+      }
+
+      expect (reply.status() == 200) == (disk.place == :summit)
+      if disk.place == :summit {
+        disk = ModelDisk { ..disk, booked_for: to, booked_hours: 24 }
+      }
+    }
     :depart(label, site) => depart(edit model, mountain, label, site)
     :arrive(label, site) => arrive(edit model, mountain, label, site)
     :arrive_home(label) => arrive(edit model, mountain, label, none)
@@ -437,7 +458,9 @@ fn act(edit model: Model, mountain: Mountain, action: Action) {
       move_clock(4h)
       for _, edit hours in model.pulling { hours -= 4 }
       model.pulling.retain((_, hours) => hours > 0)
+      for edit disk in model.disks { disk.booked_hours -= 4 }
     }
+    :twenty_hours_pass => for _ in 0..5 { act(edit model, mountain, :four_hours_pass) }
     :crash => {
       kill()
       start([])
@@ -512,7 +535,8 @@ fn compare(model: Model, operator: TestClient, step: Int) {
   compare_manifest(model, operator, label)
   compare_queue(model, operator.get("/queue"), none, none)
   compare_queue(model, operator.get("/queue?to={site}"), site, none)
-  compare_queue(model, operator.get("/queue?disk={label}"), none, label)
+  booked_for = model.disks[Int(label)].booking()
+  compare_queue(model, operator.get("/queue?disk={label}"), booked_for, label)
 }
 
 const opening: List<Action> = [
@@ -575,6 +599,7 @@ test "it still agrees while we're short of a goal" (need: Capacity, actions: [Ac
     :upload(:e),
     :receipt(:lyon, :a),
     :pick_up(:tucson, :b),
+    :book(:d2, :serena),
     :set_goal(need),
   ]
 

@@ -22,7 +22,7 @@ pub data Candidate is Json {
   priority: Int,
   received_at: Moment,
   confirmed_sites: List<Text>,
-  expected_sites: List<Text>,  // where it's on its way to
+  expected_sites: List<Text>,  // where it's on its way to, or booked for
   lacking: Int,                // how many more sites it has to be sent to
   // Whether journeys that are under way would make this one needless. Those can fail, so such a
   // file is still offered, after all the others.
@@ -143,6 +143,13 @@ data Journey is http.Query {
   disk: Name? = none,
   max_bytes: Size = 1 << 56,
   limit: PageSize = 100,
+}
+
+// A booked disk is being filled for that site, unless the caller names another.
+fn Journey.with_booking(self, state: State, now: Moment) -> Journey {
+  (none, some(label)) = (@to, @disk) else return self
+  booking = state.disks.get(label)?.booking_at(now) else return self
+  Journey { ..self, to: booking.site }
 }
 
 // Whether the file is held and short of sites, and this journey would give it a copy that it lacks.
@@ -285,6 +292,6 @@ fn show_queue(_: SignedIn<Text>, request: Request, journey: Journey) -> Queue {
   database.read(request, state => {
     if journey.to is some(site) { state.check_site(site) }
     is_short = tonight.short_of_goal(state, real_disk) > 0
-    queue_for(state, journey, room_for(state, journey), is_short, now)
+    queue_for(state, journey.with_booking(state, now), room_for(state, journey), is_short, now)
   })
 }
