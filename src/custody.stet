@@ -113,6 +113,18 @@ pub proof fn arrived_disk_counts_nowhere_else(
   claim if vouches(site, file, disks) { stop is :site(reached) and reached == site }
 }
 
+// Making, changing or cancelling a booking leaves every file with the sites that it had.
+pub proof fn booking_adds_no_site(file: Exposure, before: Disks, after: Disks) {
+  require every label: Text {
+    match (before.row(label), after.row(label)) {
+      (some(was), some(disk)) => disk == Disk { ..was, booking: disk.booking }
+      (was, disk) => was == disk
+    }
+  }
+
+  claim every site: Text { vouches(site, file, after) == vouches(site, file, before) }
+}
+
 // The sites that a copy is booked for or on its way to, or has reached on a disk that's still to be
 // checked. This only says what to send next, and never makes a file safe.
 pub fn expected_sites(file: Exposure, disks: Disks, now: Moment) -> Set<Text> {

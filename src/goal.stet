@@ -39,11 +39,38 @@ data Progress is Json {
 }
 
 fn progress(state: State, real_disk: RealDisk, now: Moment) -> Progress {
+  spec short = tonight.short_of_goal(state, real_disk)
+  spec queued = queue.all_waiting(state, short > 0, now)
+  spec arriving = queued.filter(file => file.lacking == 0)
+  spec has_sites = state.sites.size() >= state.policy.required_sites
+  claim result.short_bytes == short
+  claim result.coming.files == arriving.size
+    and result.coming.bytes == arriving.sum(file => file.size)
+
+  // `to_send` is the front of the queue, and has no file that's counted as coming.
+  spec sent = queued.first_items(result.to_send.files)
+  claim result.to_send.files == sent.size and result.to_send.bytes == sent.sum(file => file.size)
+  claim every file in sent { file.lacking > 0 }
+  claim result.files == sent.first_items(1000)
+  claim result.transfer_bytes == sent.sum(file => file.size * file.lacking)
+
+  // Nobody is told that the goal will be met when it won't, or is asked to send a file too many.
+  claim result.unmet_bytes == max(short - result.coming.bytes - result.to_send.bytes, 0)
+  claim if sent.last() is some(last) {
+    has_sites and result.coming.bytes + result.to_send.bytes - last.size < short
+  }
+
+  // Nor is the goal given up while there's a file that could be sent.
+  claim if result.unmet_bytes > 0 and has_sites { sent.size + arriving.size == queued.size }
+
   short_bytes = tonight.short_of_goal(state, real_disk)
   waiting = queue.all_waiting(state, short_bytes > 0, now)
 
   // The files that lack no site are covered, so they're at the end of the queue.
   first_coming = waiting.find_where(file => file.lacking == 0) else waiting.size
+  prove every file in waiting[..first_coming] { file.lacking > 0 }
+  prove every file in waiting[first_coming..] { file.lacking == 0 }
+  proof coming_files_are_last(waiting, first_coming)
   (others, coming) = (waiting[..first_coming], tally(waiting[first_coming..]))
   count = if state.sites.size() < state.policy.required_sites {
     0
@@ -61,6 +88,15 @@ fn progress(state: State, real_disk: RealDisk, now: Moment) -> Progress {
     transfer_bytes: others[..count].sum(file => file.size * file.lacking),
     unmet_bytes: max(short_bytes - coming.bytes - to_send.bytes, 0),
   }
+}
+
+proof fn coming_files_are_last(waiting: [Candidate], first: Size) {
+  require first <= waiting.size
+  require every file in waiting[..first] { file.lacking > 0 }
+  require every file in waiting[first..] { file.lacking == 0 }
+  claim waiting.filter(file => file.lacking == 0) == waiting[first..]
+
+  if first < waiting.size { coming_files_are_last(waiting[..waiting.size - 1], first) }
 }
 
 fn show_progress(_: SignedIn<Text>, request: Request) -> Progress {

@@ -175,6 +175,12 @@ spec fn describes(state: State, listed: Candidate) -> Bool {
     and listed.received_at == file.received_at
 }
 
+spec fn counts_sites(state: State, journey: Journey, listed: Candidate) -> Bool {
+  sites = listed.confirmed_sites.size + listed.expected_sites.size
+  listed.lacking == max(state.policy.required_sites - sites, 0)
+    and if journey.to is none { listed.is_covered == (listed.lacking == 0) } else { true }
+}
+
 fn candidates(state: State, journey: Journey, now: Moment) -> List<Candidate> {
   claim every listed in result {
     is_wanted(state, journey, listed.name) and describes(state, listed)
@@ -185,6 +191,9 @@ fn candidates(state: State, journey: Journey, now: Moment) -> List<Candidate> {
       any listed in result { listed.name == name }
     }
   }
+
+  claim every listed in result { counts_sites(state, journey, listed) }
+  claim result.all_distinct(listed => listed.name)
 
   var found = List<Candidate>()
   for row in state.files.all_with_key(it => it.held, true) {
@@ -197,6 +206,12 @@ fn candidates(state: State, journey: Journey, now: Moment) -> List<Candidate> {
         _rest.rows_left().has(name) or any listed in found { listed.name == name }
       }
     }
+
+    invariant every listed in found {
+      counts_sites(state, journey, listed) and not _rest.rows_left().has(listed.name)
+    }
+
+    invariant found.all_distinct(listed => listed.name)
 
     file = row.value()
     if state.is_safe(file) { continue }
@@ -226,6 +241,19 @@ fn candidates(state: State, journey: Journey, now: Moment) -> List<Candidate> {
 
 // The queue with no site, disk or limit.
 pub fn all_waiting(state: State, is_short: Bool, now: Moment) -> List<Candidate> {
+  claim is_in_order(result, is_short) and result.all_distinct(listed => listed.name)
+  claim every listed in result {
+    is_wanted(state, Journey {}, listed.name)
+      and describes(state, listed)
+      and counts_sites(state, Journey {}, listed)
+  }
+
+  claim every name: Text {
+    if is_wanted(state, Journey {}, name) {
+      any listed in result { listed.name == name }
+    }
+  }
+
   var files = candidates(state, Journey {}, now)
   rank(edit files, is_short)
   files
@@ -271,6 +299,7 @@ fn queue_for(state: State, journey: Journey, room: Size, is_short: Bool, now: Mo
   }
 
   claim jumps_nothing(result.files, candidates(state, journey, now), room, is_short)
+  claim result.total == candidates(state, journey, now).size
 
   var files = candidates(state, journey, now)
   rank(edit files, is_short)

@@ -119,6 +119,8 @@ fn plan(state: State, real_disk: RealDisk, need_bytes: Size?) -> Plan {
     }
   }
 
+  claim result.short_bytes
+    == max((need_bytes else 0) - result.free_bytes - result.clearable.bytes, 0)
   claim state.has_at_risk(result.at_risk_files)
 
   (clearable, waiting) = sort_held(state)
@@ -141,6 +143,11 @@ fn plan(state: State, real_disk: RealDisk, need_bytes: Size?) -> Plan {
 
 // What tonight's plan would still lack, if its need were the operator's goal.
 pub fn short_of_goal(state: State, real_disk: RealDisk) -> Int {
+  claim if state.goal_bytes == 0 { result == 0 }
+  claim if plan(state, real_disk, state.goal_bytes) returns planned {
+    state.goal_bytes == 0 or result == planned.short_bytes
+  }
+
   lacking = state.goal_bytes - space.room(state, real_disk)
   if state.goal_bytes == 0 or lacking <= 0 { return 0 }
   (clearable, _) = sort_held(state)
