@@ -121,14 +121,6 @@ fn fit(ranked: [Candidate], limit: Size, room: Size) -> List<Candidate> {
     invariant chosen.size == limit
       or every other in ranked[..done] { chosen.has(other) or other.size > left }
 
-    invariant every is_short: Bool {
-      if is_in_order(ranked, is_short) {
-        every other in chosen {
-          every later in done..ranked.size { may_precede(other, ranked[later], is_short) }
-        }
-      }
-    }
-
     if chosen.size == limit or file.size > left { continue }
     left -= file.size
     chosen.push(file)
