@@ -14,6 +14,7 @@ from multiprocessing import Pool
 
 FILES = 1_000_000
 BATCH = 1000
+FILES_PER_DISK = 100_000
 ADMIN = "the-admin-token-of-this-script"
 PORT = sys.argv[2] if len(sys.argv) > 2 else "8099"
 SHA256 = hashlib.sha256(b"x").hexdigest()
@@ -57,19 +58,54 @@ def read_lists(waiting):
     print(f"read the lists with {waiting} files waiting", flush=True)
 
 
+def read_goal(short, coming, transfers):
+    goal = call(ADMIN, "GET", "/goal")
+    to_send = short - coming
+    assert (goal["short_bytes"], goal["coming"]["files"], goal["to_send"]["files"]) == (short, coming, to_send)
+    assert (len(goal["files"]), goal["transfer_bytes"], goal["unmet_bytes"]) == (min(to_send, BATCH), transfers, 0)
+
+
+def book_every_file(site):
+    technician = account("technician", "technician")
+    for first in range(0, FILES, BATCH):
+        label = f"d{first // FILES_PER_DISK}"
+        if first % FILES_PER_DISK == 0:
+            call(technician, "POST", "/disks", {"label": label, "capacity_bytes": FILES_PER_DISK})
+            call(technician, "POST", f"/disks/{label}/booking", {"trip": 0, "to": site})
+        call(technician, "POST", f"/disks/{label}/files", {"trip": 0, "files": batch_from(first)})
+
+
+def confirm_every_file(site):
+    archive = account(site, "archive", site=site)
+    for first in range(0, FILES, BATCH):
+        lines = [{"name": name, "size": 1, "sha256": SHA256} for name in batch_from(first)]
+        call(archive, "POST", "/receipts", {"files": lines})
+
+
 def run():
     camera = account("camera", "instrument")
     with Pool(24) as pool:
         pool.starmap(upload, [(camera, first) for first in range(0, FILES, BATCH)], 1)
     read_lists(waiting=FILES)
 
-    for site, waiting in [("tucson", FILES), ("lyon", 0)]:
+    # Every file has to leave for this goal to be met.
+    for site in ["tucson", "lyon"]:
         call(ADMIN, "POST", "/sites", {"name": site})
-        archive = account(site, "archive", site=site)
-        for first in range(0, FILES, BATCH):
-            lines = [{"name": name, "size": 1, "sha256": SHA256} for name in batch_from(first)]
-            call(archive, "POST", "/receipts", {"files": lines})
-        read_lists(waiting)
+    call(ADMIN, "PATCH", "/policy", {"capacity_bytes": FILES})
+    call(account("operator", "operator"), "PUT", "/goal", {"need_bytes": FILES})
+    read_goal(short=FILES, coming=0, transfers=2 * FILES)
+
+    confirm_every_file("tucson")
+    read_lists(waiting=FILES)
+    read_goal(short=FILES, coming=0, transfers=FILES)
+
+    book_every_file("lyon")
+    read_lists(waiting=FILES)
+    read_goal(short=FILES, coming=FILES, transfers=0)
+
+    confirm_every_file("lyon")
+    read_lists(waiting=0)
+    read_goal(short=0, coming=0, transfers=0)
 
 
 if __name__ == "__main__":

@@ -110,12 +110,19 @@ try:
         queue = call(lyon, "GET", f"/queue?to=lyon&limit={BATCH}")
         assert queue["total"] == FILES and len(queue["files"]) == BATCH
 
-    with timed("pick them up, and load them on a disk"):
+    with timed("set a goal that takes them all"):
+        call(operator, "PUT", "/goal", {"need_bytes": 1 << 56})
+        goal = call(operator, "GET", "/goal")
+        assert goal["to_send"]["files"] == FILES and goal["files"] == queue["files"]
+
+    with timed("pick them up, and load them on a booked disk"):
         call(technician, "POST", "/disks", {"label": "d1", "capacity_bytes": 200 * FILES}, 201)
+        call(technician, "POST", "/disks/d1/booking", {"trip": 0, "to": "tucson"})
         for batch in batches(names):
             call(lyon, "POST", "/pickups", {"files": batch})
             call(technician, "POST", "/disks/d1/files", {"trip": 0, "files": batch})
         call(lyon, "POST", "/pickups", {"files": names[:1] * (BATCH + 1)}, 400)
+        assert call(operator, "GET", "/goal")["coming"]["files"] == FILES
         call(technician, "POST", "/disks/d1/departure", {"trip": 0, "to": "tucson"})
         call(tucson, "POST", "/disks/d1/arrival", {"trip": 1, "at": "tucson"})
 
