@@ -1,7 +1,12 @@
 # Notes
 
 ## Open questions
-None.
+- **Should the store's own use of the real disk count in how short we are?** It does here, since
+  we're short by what `/tonight` gives, and that's to stay as it is. So while the real disk has less
+  room than the capacity, any write moves the figure, and rules 8 and 10 hold only apart from that.
+  Receipts take some room. With no byte free, a booking and a pickup drew on the store's reserve,
+  and we were 16 KB less short until it was refilled. A capacity below the real disk's room avoids
+  this.
 
 ## Rules that must always hold
 1. A file is never cleared from the mountain until the required number of separate sites have
