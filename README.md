@@ -55,6 +55,31 @@ api "$operator" /clearings --json '{"files": ["m31.fits"]}'
 api "$tucson" /disks/d1/wipe --json '{"trip": 1}'  # refused: the file still needs this disk
 ```
 
+## When the link falls behind
+The operator says how much room the telescope needs. Until that much is free or safe to clear, the
+queue has everyone finish the same files. This goes on from the night above.
+
+```sh
+api "$operator" /goal -X PUT --json '{"need_bytes": 500000000000}'
+api "$camera" "/files/m33.fits?night=2027-01-07&sha256=$(sha256sum m31.fits | cut -c-64)" -T m31.fits
+api "$operator" /goal  # we're short, and m33.fits has to be sent to two sites
+
+# The technician books a disk before filling it, so that the next disk gets other files first.
+api "$technician" /disks --json '{"label": "d2", "capacity_bytes": 8000000000000}'
+api "$technician" /disks/d2/booking --json '{"trip": 0, "to": "tucson"}'
+api "$technician" '/queue?disk=d2'
+api "$technician" /disks/d2/files --json '{"trip": 0, "files": ["m33.fits"]}'
+api "$lyon" /pickups --json '{"files": ["m33.fits"]}'
+api "$operator" /goal  # it's coming, but we're short until both sites confirm it
+
+api "$technician" /disks/d2/booking --json '{"trip": 0}'  # cancels the booking
+api "$operator" /goal -X PUT --json '{"need_bytes": 0}'   # ends the goal
+```
+
+A goal clears nothing, so the operator still asks `/tonight` and sends a clearing. If `unmet_bytes`
+isn't 0, sending files won't be enough: too few sites are registered, or the need is more than the
+mountain can hold.
+
 ## The API
 Every route but `/healthz` takes a bearer token, and "anyone" means anyone who has one. A refusal
 is `{"error": CODE, "message": …}`. A list with a `next` goes on at `?from=NEXT`, and `limit` sets
@@ -79,11 +104,13 @@ again. A wipe that had gone through gets 409 `wrong_trip`, so look at the disk a
 | `POST /disks` | technician | `{label, capacity_bytes}` |
 | `GET /disks`, `/disks/:label`, `…/files`, `…/history` | anyone | A file in the manifest is `needed` if it stops a wipe |
 | `POST /disks/:label/files` | technician | `{trip, files: [name]}`, once they're copied to a disk at the summit |
+| `POST /disks/:label/booking` | technician | `{trip, to}` books a disk at the summit for a site, and `{trip}` cancels |
 | `POST /disks/:label/departure`, `…/arrival` | technician, the disk's site, or one that it has reached | `{trip, to}` and `{trip, at}`. A place is a site or `summit` |
 | `POST /disks/:label/loss` | technician, operator, the disk's site, or the one that it's bound for | `{trip}` |
 | `POST /disks/:label/receipts` | the disk's site | `{trip, files: [{name, size, sha256}]}`, for copies on a disk that has arrived |
 | `POST /disks/:label/wipe` | technician, the disk's site | `{trip}`. **Ask first, and erase the disk only after a 200** |
 | `GET /tonight?need_bytes` | anyone | The oldest safe files that make that much room, or all of them, and what would still be short |
+| `PUT /goal`, `GET /goal` | operator; anyone reads | `{need_bytes}`, which stands until it's changed. It starts at 0, which is no goal |
 | `POST /clearings` | operator | `{files: [name]}`. Deletes the safe ones, and lists the rest as `kept` |
 
 **Trips.** A disk's `trip` goes up when it departs, is lost or is wiped, and a report that quotes
@@ -100,12 +127,33 @@ guess one.
 
 **The queue** has the held files that are short of sites. Those with the fewest copies, confirmed or
 on their way, come first, then the most urgent, then the oldest. Files that the journeys under way
-would already cover come last.
+would already cover come last. An entry's `lacking` is the required sites, less its confirmed and
+expected ones, and at least 0.
+
+While we're short of the goal, files of priority 9 that no site has confirmed come first, and then
+the rest. In each group the lowest `lacking` goes first, then the most urgent, then the oldest.
+Covered files still come last, in their usual order.
+
+**The goal.** `GET /goal` gives `need_bytes`, and these:
+
+| Field | What |
+|-|-|
+| `short_bytes` | What tonight's plan would be short by for that need. With no goal it's 0 |
+| `coming` | The `{files, bytes}` of the waiting files whose `lacking` is 0 |
+| `to_send` | The same of the other waiting files, in the queue's order, until they and `coming` cover `short_bytes`. It's empty if fewer sites are registered than are required |
+| `files` | The first 1,000 of `to_send`, as queue entries |
+| `transfer_bytes` | Size times `lacking`, over all of `to_send` |
+| `unmet_bytes` | What `coming` and `to_send` leave of `short_bytes` |
+
+**Bookings.** A booked disk shows `booked_for` and `booked_until`. Its undamaged copies are expected
+at that site, and the queue for the disk uses that site unless `to` is given. A booking lasts 24
+hours, or until the trip changes, and booking again replaces it. The disk may still depart for
+anywhere, and its history leaves bookings out.
 
 **Limits.** A file has 64 GiB at most, a request names 1,000 files, and a disk carries 100,000. The
 mountain holds up to a million from each instrument. Records are kept in memory, and a run with
-100,000 files, each on two disks, peaked at about 280 MB. The queue and tonight's plan may each use
-up to 2 GiB more.
+100,000 files, each on two disks, peaked at about 280 MB. The queue, the goal and tonight's plan may
+each use up to 2 GiB more.
 
 ## What's proved, and what's tested
 The proofs are about the service's records, so they're only as true as what people report. They take
@@ -119,6 +167,7 @@ the server's and the store's libraries at their word, and they're about calls th
   no site, and one disk is never two.
 - Only a site's own account confirms its copy or checks its disk, and a check from an earlier trip
   is never recorded. A disk that leaves a place never resumes that trip.
+- A disk has a booking only at the summit, and never keeps one when its trip changes.
 - Withdrawing a site's copy ends its attempt, and an attempt that has ended never resumes.
 - When a loss is recorded, it withdraws the file on every disk at that site. A copy that's
   withdrawn stays so for the rest of that trip.
@@ -149,26 +198,37 @@ what they found, is only tested.
   is only tested.
 - Tonight's plan names only files that are held and safe, each once. If no need is given, or it says
   that tonight would still be short, it names them all, up to one batch. Its count of the files at
-  risk is exact. Its byte figures, including whether tonight is short, are only tested, and so is
-  which files it picks for a smaller need.
+  risk is exact. It's short by the need, less the bytes that it gives as free and as clearable.
+  Its other byte figures are only tested, and so is which files it picks for a smaller need.
 - `GET /files?status=at_risk` keeps just the files that are at risk, and overlooks none. Its paging
   is only tested, and so is the list for one night.
 - The queue has only held files that are short of sites, and that the site or the disk asked about
   lacks. It fits the room, and never takes a disk past 100,000 files.
-- The queue is in the order given above. It leaves out a file that should go only if that wouldn't
-  fit, or if the queue is full of files that rank at least as high. Working out a disk's room, and
-  the copies and journeys that the order goes by, is only tested.
+- The queue is in the order given above, whether or not we're short. Either way, it leaves out a
+  file that should go only if that wouldn't fit, or if the queue is full of files that rank at least
+  as high. So a goal only changes the order. Choosing between the two orders is only tested, and so
+  is working out a disk's room, its booked site, and the copies and journeys that the order goes by.
+- We're short of a goal by just what tonight's plan gives for that need, and never without a goal.
+- `coming` counts each waiting file that lacks no site, once. `to_send` is the front of the queue,
+  has none of those, and stops at the first file with which the two cover what we're short by.
+  `files`, `transfer_bytes` and `unmet_bytes` are as given above. If enough sites are registered,
+  nothing is unmet while a waiting file is left out. That making those files safe then leaves us not
+  short is only tested.
+- A disk's booking has no bearing on which sites vouch for a file. That the route changes nothing
+  else, and that a booking or a pickup leaves us just as short, is only tested. NOTES.md has a limit
+  of that, on a real disk that's full.
 
 **Checked on every write, and tested, but not proved:** that uploads stay within the capacity, only
-the admin sets the policy, an account keeps its role, the summit is no site, and a disk's history
-is fixed.
+the admin sets the policy, only the operator sets the goal, an account keeps its role, the summit is
+no site, and a disk's history is fixed.
 
 **Only tested:** who may call what, that a token is never logged or saved, that safe files can be
 cleared and their bytes are deleted, that a disk which isn't needed can be wiped, that a mismatch
-for a site's own storage leaves its disks alone, what a disk's history shows, and that receipts and
-clearings go through on a nearly full disk, which is a simulated one.
+for a site's own storage leaves its disks alone, what a disk's history shows, that a booking lapses,
+and that receipts, clearings, goals and bookings go through on a nearly full disk, which is a
+simulated one.
 
 A plain model follows generated nights, a search sends generated requests to every route, and scenes
 add crashes, power cuts and races. test/night.py runs a night through the built server, and
-slow/full_disk.sh does so with 100,000 files and one of 16 GiB. slow/backlog.py reads the lists with
-a million files held.
+slow/full_disk.sh does so with 100,000 files and one of 16 GiB. slow/backlog.py reads the lists and
+the goal with a million files held.
