@@ -1,12 +1,11 @@
 # Notes
 
 ## Open questions
-- **Should the store's own use of the real disk count in how short we are?** It does here, since
-  we're short by what `/tonight` gives, and that's to stay as it is. So while the real disk has less
-  room than the capacity, any write moves the figure, and rules 8 and 10 hold only apart from that.
-  Receipts take some room. With no byte free, a booking and a pickup drew on the store's reserve,
-  and we were 16 KB less short until it was refilled. A capacity below the real disk's room avoids
-  this.
+- **May a technician take off a copy that a cleared file still needs?** Not here. The ticket for
+  removals makes no exception, but the technician deletes what's taken off, and that may be an
+  exposure's last copy. So rule 4 wins: a removal that names a file which the manifest shows as
+  `needed` is refused whole, with 409 `still_needed`. The cost is that such a copy keeps its room,
+  even if it was never really written, until the file has its sites again or is uploaded again.
 
 ## Rules that must always hold
 1. A file is never cleared from the mountain until the required number of separate sites have
@@ -14,9 +13,9 @@
 2. A disk that's in transit, lost, wiped or still on the mountain counts as no site. Once a disk's
    arrival is accepted, it counts for no other place.
 3. A late receipt from a disk's earlier trip never vouches for its current load.
-4. A disk is never released for wiping while a cleared file still needs the copy on it, and the
-   record of that copy is never dropped. A cleared file that no other site or disk vouches for needs
-   every copy, even a damaged one.
+4. A disk is never released for wiping while a cleared file still needs the copy on it. That copy is
+   never taken off, and its record is never dropped. A cleared file that no other site or disk
+   vouches for needs every copy, even a damaged one.
 5. An exposure that was accepted is never forgotten, or replaced by other contents. An upload is
    only acknowledged once its bytes are held, unless the file was cleared and is still safe.
 6. Only a site can confirm its own copy, and once it has reported that copy bad or gone, a receipt
@@ -29,6 +28,9 @@
    fit a limit. Only the operator sets it.
 10. A booking or a pickup never makes a file safe or makes us less short, and a booking never
     outlasts its trip.
+11. A copy that was taken off a disk is never confirmed or expected at any site, unless the file is
+    loaded again.
+12. Taking a file off a disk changes no other file, and none of that file's other copies.
 
 ## Other rules
 The owner has decided these:
@@ -51,6 +53,8 @@ The owner has decided these:
 - Any archive may say that any disk has reached its site, and may then move it or ask to wipe it.
 - While we're short of the goal, freeing space comes before giving a file its first copy, unless its
   priority is 9. Otherwise the files with the fewest copies leave first.
+- The store's own use of the real disk counts in how short we are. So while the real disk has less
+  room than the capacity, any write moves that figure, and rules 8 and 10 hold apart from that.
 
 And these hold too:
 - A file's name is its own for good, across all instruments, even once it's cleared. Sending the
@@ -86,6 +90,7 @@ And these hold too:
 - A file shows only its latest copy on each disk. A disk's history has all its moves and wipes.
 - A load or a pickup is refused whole if it names an unknown or a cleared file. A clearing is
   refused whole for an unknown one, and otherwise keeps just the files that aren't safe.
+- A removal is checked for its trip, the disk's place, unknown names and then needed copies.
 - Nothing is cleared automatically. The operator asks for it.
 - Capacity counts the files that are held, and not uploads that are still arriving.
 - Whatever the capacity, an upload gets 507 `disk_nearly_full` if it would leave the real disk with
