@@ -31,6 +31,7 @@ test "each route admits just its own roles" {
       ("GET", "/disks/d1/history", everyone),
       ("GET", "/disks/d1/files", everyone),
       ("POST", "/disks/d1/files", "technician"),
+      ("POST", "/disks/d1/removals", "technician"),
       ("POST", "/disks/d1/booking", "technician"),
       ("POST", "/disks/d1/departure", "technician tucson"),
       ("POST", "/disks/d1/arrival", "technician tucson"),

@@ -30,14 +30,16 @@ pub data SiteCopy { standing: Standing, attempt: Int, since: Moment }
 // A check that passed speaks only for the trip that its receipt quoted.
 pub type Check = unchecked | passed(site: Text, trip: Int) | failed
 
-// The copy on a portable disk. Where it is, and whether it's still there, is up to the disk's row.
+// The copy on a portable disk. Where it is, and whether it has been wiped, is up to the disk's row.
 pub data DiskCopy {
-  load: Int,
+  load: Int?,  // none once it has been taken off
   check: Check,
   failed_on: Int? = none,  // the trip of a failed check, which the first release didn't record
   // The trip on which the file was reported lost at the disk's site. No check counts on that trip.
   withdrawn_on: Int? = none,
 }
+
+pub const taken_off = DiskCopy { load: none, check: :unchecked }
 
 // Whether the copy is in the present load of a disk that's at the site.
 pub fn DiskCopy.is_at(self, site: Str, disk: Disk) -> Bool {
@@ -187,6 +189,8 @@ fn Exposure.withdraw(edit self, site: Str, standing: Standing, now: Moment) {
 pub fn Exposure.load_onto(edit self, label: Str, load: Int) {
   @disk_copies[label] = DiskCopy { load, check: :unchecked }
 }
+
+pub fn Exposure.take_off(edit self, label: Str) { @disk_copies[label] = taken_off }
 
 // Takes a site's word on the copy in a disk's present load. A failure or a loss stands for the rest
 // of its trip, so a good receipt that was overtaken by bad news can't undo it.

@@ -5,15 +5,16 @@ import server/http { Request, Response, SignedIn }
 import server/verbs { Verbs }
 import ./access { Technician }
 import ./custody { DiskCopyStatus }
-import ./disk { max_files_per_disk }
+import ./disk { Disk, max_files_per_disk }
 import ./disks { Paging }
 import ./errors
 import ./names { FileNames }
-import ./state { database }
+import ./state { database, State }
 
 pub fn add_routes(edit router: http.Router<Text>) {
   router.write("POST /disks/:label/files", load)
   router.read("GET /disks/:label/files", show_manifest)
+  router.write("POST /disks/:label/removals", remove)
 }
 
 data Loading is Json { trip: Int, files: FileNames }
@@ -42,7 +43,44 @@ fn load(technician: Technician, request: Request, label: Str, loading: Loading) 
   })
 }
 
-// A file is `needed` if it stops the disk from being wiped.
+data Removal is Json { trip: Int, files: FileNames }
+
+// This is asked before the copies are deleted, and its success is the permission to delete them.
+fn remove(technician: Technician, request: Request, label: Str, removal: Removal) -> Response {
+  database.write(request, technician.caller, (state, tx) => {
+    tx.allow_when_full()
+    disk = state.disk_on_trip(label, removal.trip)
+    if disk.place != :at(:summit) { fail errors.wrong_place(disk.place) }
+
+    // An unknown name is refused ahead of a needed copy, wherever it is in the list.
+    for name in removal.files { _ = state.named_file(name) }
+    record_removals(edit state, label, disk, removal.files)
+    http.json_of(200, disks.disk_view(state, label, disk, tx.now))
+  })
+}
+
+fn record_removals(edit state: State, label: Str, disk: Disk, named: FileNames) {
+  for name in named {
+    var file = state.named_file(name)
+    on_disk = file.disk_copies.get(label) else continue
+    if on_disk.load != disk.load { continue }
+
+    file.take_off(label)
+    if state.misses_copy(file, on_disk) {
+      fail errors.about_file(
+        error.conflict(
+          "That cleared file still needs its copy on this disk.",
+          code: "still_needed",
+        ),
+        name,
+      )
+    }
+
+    state.files.put(name, file)
+  }
+}
+
+// A file is `needed` if it can't be taken off, and stops the disk from being wiped.
 data ManifestLine is Json {
   name: Text,
   size: Int,
@@ -65,7 +103,7 @@ fn show_manifest(_: SignedIn<Text>, request: Request, label: Str, paging: Paging
         size: file.fingerprint.size,
         sha256: file.fingerprint.sha256,
         status: custody.status_of(on_disk, disk),
-        needed: wiped.misses_copy(file, label),
+        needed: wiped.misses_copy(file, on_disk),
       }
     })
 

@@ -157,6 +157,11 @@ pub fn Mountain.load(self, label: Str, names: [Str]) -> Reply {
   @technician.post("/disks/{label}/files", body)
 }
 
+pub fn Mountain.take_off(self, label: Str, names: [Str]) -> Reply {
+  body = json.object().put("trip", @trip_of(label)).put("files", names).finish()
+  @technician.post("/disks/{label}/removals", body)
+}
+
 // The status of the file's copy on its first disk.
 pub fn Mountain.disk_status_of(self, name: Str) -> Text {
   @operator.get("/files/{name}").text_at("disk_copies.0.status")

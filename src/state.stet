@@ -7,7 +7,7 @@ import server/store
 import ./custody
 import ./disk { Disk, LogEntry }
 import ./errors
-import ./exposure { DiskCopy, Exposure }
+import ./exposure { DiskCopy, Exposure, taken_off }
 import ./names
 
 // A place off the mountain that keeps copies independently of the other sites.
@@ -50,7 +50,10 @@ pub data FileIndexes {
 
 FileIndexes is store.Indexes<Text, Exposure> {
   fn add_keys(edit self, _name: Text, file: Exposure) {
-    claim every label, on_disk in file.disk_copies { @load.has((label, on_disk.load)) }
+    claim every label, on_disk in file.disk_copies {
+      if on_disk.load is some(load) { @load.has((label, load)) }
+    }
+
     claim every is_held: Bool {
       @held.has(is_held) == ((old @held).has(is_held) or is_held == (file.local is not none))
     }
@@ -76,7 +79,7 @@ FileIndexes is store.Indexes<Text, Exposure> {
     }
 
     for label, on_disk in file.disk_copies {
-      @load.add_amount((label, on_disk.load), file.fingerprint.size)
+      if on_disk.load is some(load) { @load.add_amount((label, load), file.fingerprint.size) }
     }
   }
 }
@@ -232,14 +235,14 @@ pub fn State.count_at_risk(self) -> Int {
   count
 }
 
-// Whether the file was cleared, and is short of sites now that the copy on this disk is wiped. A
+// Whether the file was cleared, and is short of sites now that this copy is wiped or taken off. A
 // copy counts here even if it was never checked, since it may be the last one. A damaged one may
 // have been misread, so it counts if no site has the file at all.
-pub fn State.misses_copy(self, file: Exposure, label: Str) -> Bool {
+pub fn State.misses_copy(self, file: Exposure, gone: DiskCopy) -> Bool {
   claim result or file.local is not none or any site: Text { custody.vouches(site, file, @disks) }
 
   if file.is_held() { return false }
-  if file.disk_copies.get(label)?.check != :failed { return not @is_safe(file) }
+  if gone.check != :failed { return not @is_safe(file) }
   sites = custody.confirmed_sites(file, @disks)
   prove sites.is_empty() or custody.vouches(sites.keys()[0], file, @disks)
   sites.is_empty()
@@ -269,7 +272,9 @@ pub fn State.misses_load(self, label: Str, load: Int) -> Bool {
   }
 
   for row in @files.all_with_key(it => it.load, (label, load)) {
-    if @misses_copy(row.value(), label) { return true }
+    file = row.value()
+    on_disk = file.disk_copies.get(label) else panic("the index has only the disk's files")
+    if @misses_copy(file, on_disk) { return true }
   }
 
   false
@@ -400,6 +405,10 @@ pub State is saved_state.Stored {
         prior = if was is some(earlier) { earlier.disk_copies.get(label) } else { none }
         if prior == on_disk { return true }
         disk = disks.get(label) else return false
+        if on_disk == taken_off {
+          return prior?.load == disk.load and disk.place == :at(:summit)
+        }
+
         if on_disk.load != disk.load { return false }
         :at(:site(site)) = disk.place else {
           is_fresh = on_disk == DiskCopy { load: disk.load, check: :unchecked }
@@ -423,10 +432,23 @@ pub State is saved_state.Stored {
     })
 
     kept_true = tx.keeps_rule(
-      "a copy on a disk changes only by a load at the summit, or a check or a loss at its site",
+      "a disk's copy changes only by a load or removal at the summit, or a check or loss at its site",
       records_are_true,
     )
     proved require kept_true
+
+    removals_are_safe = files.all_changes(before.files, (_, was, now) => {
+      (some(earlier), some(file)) = (was, now) else return true
+      earlier.disk_copies.all((label, prior) => {
+        prior == taken_off
+          or file.disk_copies.get(label) != taken_off
+          or not after.misses_copy(file, prior)
+      })
+    })
+
+    kept_removals =
+      tx.keeps_rule("no removal takes a copy that a cleared file needs", removals_are_safe)
+    proved require kept_removals
 
     losses_cover_disks = files.all_changes(before.files, (_, was, now) => {
       file = now else return true

@@ -215,6 +215,23 @@ test "no wipe takes a copy that a cleared file needs" {
   expect not may_edit_disk(disk => disk = Disk { ..disk, trip: 6, load: 0 })
 }
 
+test "a copy is taken off only at the summit, and never while a cleared file needs it" {
+  (name, is_home) = (each("safe", "damaged", "gone", "unloaded"), each(true, false))
+  is_archived_twice = each(true, false)
+  may_take_off = is_allowed("tucson", state => {
+    if is_home {
+      _ = state.disks.update("d1", disk => disk = Disk { ..disk, place: :at(:summit), trip: 6 })
+    }
+
+    _ = state.files.update(name, file => {
+      if is_archived_twice { forge_site_copy(edit file, "tucson", archived) }
+      file.take_off("d1")
+    })
+  })
+
+  expect may_take_off == (is_home and name != "unloaded" and (name != "gone" or is_archived_twice))
+}
+
 test "only the operator sets the goal" {
   user_id = each("operator", "lyon", "")
   expect is_allowed(user_id, state => state.goal_bytes = 1) == (user_id == "operator")
