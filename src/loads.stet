@@ -2,6 +2,7 @@
 import error
 import json { Json }
 import server/http { Request, Response, SignedIn }
+import server/rules
 import server/verbs { Verbs }
 import ./access { Technician }
 import ./custody { DiskCopyStatus }
@@ -47,7 +48,9 @@ data Removal is Json { trip: Int, files: FileNames }
 
 // This is asked before the copies are deleted, and its success is the permission to delete them.
 fn remove(technician: Technician, request: Request, label: Str, removal: Removal) -> Response {
-  database.write(request, technician.caller, (state, tx) => {
+  // A stored reply could permit deleting a copy that has since been loaded again.
+  author = rules.caller(technician.caller).ignore_idempotency_key()
+  database.write(request, author, (state, tx) => {
     tx.allow_when_full()
     disk = state.disk_on_trip(label, removal.trip)
     if disk.place != :at(:summit) { fail errors.wrong_place(disk.place) }

@@ -234,3 +234,16 @@ test "a file at risk is passed over too, if it has no copy on the disk" {
     expect mountain.take_off("d1", [name]).status() == 200
   })
 }
+
+test "a removal that's retried under its key doesn't release a copy that has since become needed" {
+  with_full_disk(mountain => {
+    retrying = mountain.technician.with_header("idempotency-key", "remove-a")
+    (path, body) = ("/disks/d1/removals", `{"trip":0,"files":["a"]}`)
+    expect retrying.post(path, body).status() == 200
+
+    _ = mountain.load("d1", ["a"])
+    archive_and_clear(mountain, "a")
+    lose_at(mountain, "lyon", "a")
+    expect refusal(retrying.post(path, body)) == "409 still_needed"
+  })
+}
