@@ -89,7 +89,8 @@ fn set_up(name: Str) -> Customer {
   for file in [gone, safe] { _ = confirm(mountain.lyon, file, "x") }
   _ = mountain.load(shelf, [gone, safe, waiting])
   _ = mountain.report(home, "wipe")
-  _ = mountain.load(home, [waiting])
+  _ = mountain.load(home, [gone, safe, waiting])
+  _ = mountain.take_off(home, [safe])
   mountain.book(home, "tucson-{name}")
   mountain.depart(road, "tucson-{name}")
   mountain.drive(shelf, "tucson-{name}")

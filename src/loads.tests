@@ -247,3 +247,17 @@ test "a removal that's retried under its key doesn't release a copy that has sin
     expect refusal(retrying.post(path, body)) == "409 still_needed"
   })
 }
+
+test "a removal that races the disk's departure takes the file off only if it was accepted" {
+  with_full_disk(mountain => {
+    (reply, _) = simulate(
+      only: [],
+      () => tasks.all(
+        () => mountain.technician.post("/disks/d1/removals", `{"trip":0,"files":["a"]}`),
+        () => mountain.technician.post("/disks/d1/departure", `{"trip":0,"to":"lyon"}`),
+      ),
+    )
+
+    expect (reply.status(), on_d1(mountain).has("a")) is (200, false) | (409, true)
+  })
+}

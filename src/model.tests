@@ -36,6 +36,7 @@ type Action =
   | bad_receipt(Site, File)
   | report_loss(Site, File)
   | load(Disk, File)
+  | take_off(Disk, File)
   | book(Disk, Site?)
   | depart(Disk, Site)
   | arrive(Disk, Site)
@@ -219,7 +220,7 @@ fn Model.to_send(self) -> List<File> {
   chosen
 }
 
-// Whether wiping the disk would take a copy that the file can't spare.
+// Whether the disk has a copy that the file can't spare.
 fn Model.needs(self, label: Disk, file: File) -> Bool {
   disk = @disks[Int(label)]
   others = @sites(file, ignoring: label).size
@@ -376,6 +377,16 @@ fn act(edit model: Model, mountain: Mountain, action: Action) {
       if may {
         disk.loaded.add(file)
         disk.intact.add(file)
+      }
+    }
+    :take_off(label, file) => {
+      is_needed = model.needs(label, file)
+      edit disk = model.disks[Int(label)]
+      may = disk.place == :summit and model.arrived.has(file) and not is_needed
+      expect (mountain.take_off(label.name, [file.name]).status() == 200) == may
+      if may {
+        _ = disk.loaded.swap_remove(file)
+        _ = disk.intact.swap_remove(file)
       }
     }
     :book(label, to) => {
@@ -639,4 +650,21 @@ test "it still agrees when mishaps pile up on one copy" (is_cleared: Bool, misha
   var begun: List<Action> = [:deliver_and_check(:d1, :tucson), :receipt(:lyon, :a)]
   if is_cleared { begun.extend([:clear(:a), :report_loss(:lyon, :a)]) }
   run_night(begun + mishaps.flat_map(mishap => mishap.actions()))
+}
+
+// Few generated nights bring a disk home with its files still on it.
+test "it still agrees when a copy is taken off after its mishaps" (
+  is_cleared: Bool,
+  before: [Mishap; 4],
+  is_loaded_again: Bool,
+  after: [Mishap; 4],
+) {
+  set_time_limit(120s)
+  var night: List<Action> = [:deliver_and_check(:d1, :tucson), :receipt(:lyon, :a)]
+  if is_cleared { night.push(:clear(:a)) }
+  night += before.flat_map(mishap => mishap.actions())
+  night.extend([:arrive_home(:d1), :book(:d1, :serena), :take_off(:d1, :a)])
+  if is_loaded_again { night.push(:load(:d1, :a)) }
+  night.extend([:depart(:d1, :serena), :arrive(:d1, :serena)])
+  run_night(night + after.flat_map(mishap => mishap.actions()))
 }

@@ -35,6 +35,8 @@ test "when uploads have filled the disk, the largest batches of receipts and cle
 
     expect mountain.lyon.post("/receipts", "\{\"files\":[{lines}]}").status() == 200
     expect mountain.load("d1", batch).status() == 200
+    expect mountain.take_off("d1", batch).int_at("files") == 0
+    expect mountain.load("d1", batch).status() == 200
     mountain.drive("d1", "tucson")
     checks = "\{\"trip\":1,\"files\":[{lines}]}"
     expect mountain.tucson.post("/disks/d1/receipts", checks).status() == 200
@@ -72,6 +74,20 @@ test "with no byte free, one file can still be picked up, driven down, confirmed
     power_loss()
     start([])
     expect mountain.status_of("a") == "cleared" and mountain.sites_of("a") == `["lyon","tucson"]`
+  })
+}
+
+test "with no byte free, a file can be taken off a disk, and that outlasts a power cut" {
+  with_mountain(mountain => {
+    mountain.expose("a", "starlight")
+    mountain.new_disk("d1")
+    _ = mountain.load("d1", ["a"])
+    leave_free(0)
+    expect mountain.take_off("d1", ["a"]).status() == 200
+
+    power_loss()
+    start([])
+    expect mountain.disk_status_of("a") == "wiped"
   })
 }
 
