@@ -2,7 +2,7 @@
 // rows each time, so a disk stops counting in the same change that moves it.
 import server/store
 import ./disk { Disk, Stop }
-import ./exposure { DiskCopy, Exposure }
+import ./exposure { DiskCopy, Exposure, taken_off }
 
 pub type Disks = store.Table<Text, Disk>
 
@@ -75,7 +75,8 @@ pub fn confirmed_sites(file: Exposure, disks: Disks) -> Set<Text> {
 }
 
 // A disk that's in transit, lost, at the summit or wiped, or that was last checked on another trip,
-// makes no difference: the file has the same sites as if it had never been on that disk.
+// makes no difference: the file has the same sites as if it had never been on that disk. Nor does
+// one that the file was taken off.
 pub proof fn idle_disk_adds_no_site(file: Exposure, without: Exposure, label: Text, disks: Disks) {
   require identical(without.site_copies, file.site_copies), not without.disk_copies.has(label)
   require every other: Text {
@@ -88,6 +89,7 @@ pub proof fn idle_disk_adds_no_site(file: Exposure, without: Exposure, label: Te
     and file.disk_copies.get(label) is some(on_disk)
     and (disk.place is :bound_for(_) | :lost | :at(:summit)
       or on_disk.load != disk.load
+      or on_disk == taken_off
       or (on_disk.check is :passed(_, trip) and trip != disk.trip))
   claim every site: Text { vouches(site, file, disks) == vouches(site, without, disks) }
 }
@@ -125,9 +127,22 @@ pub proof fn booking_adds_no_site(file: Exposure, before: Disks, after: Disks) {
   claim every site: Text { vouches(site, file, after) == vouches(site, file, before) }
 }
 
+spec fn is_meant_for(site: Text, disk: Disk) -> Bool {
+  disk.booking?.site == site
+    or (disk.place is :bound_for(:site(stop)) | :at(:site(stop)) and stop == site)
+}
+
 // The sites that a copy is booked for or on its way to, or has reached on a disk that's still to be
 // checked. This only says what to send next, and never makes a file safe.
 pub fn expected_sites(file: Exposure, disks: Disks, now: Moment) -> Set<Text> {
+  // A copy that was wiped or taken off is expected nowhere.
+  claim every site in result {
+    file.site_copies.get(site)?.standing is some(:pulling(_))
+      or any label, on_disk in file.disk_copies {
+        disks.row(label) is some(disk) and on_disk.load == disk.load and is_meant_for(site, disk)
+      }
+  }
+
   var sites = Set<Text>()
   for site, kept in file.site_copies {
     if kept.standing is :pulling(until) and now < until { sites.add(site) }

@@ -192,6 +192,13 @@ pub fn Exposure.load_onto(edit self, label: Str, load: Int) {
 
 pub fn Exposure.take_off(edit self, label: Str) { @disk_copies[label] = taken_off }
 
+// Whether the two are the same, apart from their copies on one disk.
+pub spec fn Exposure.differs_only_on(self, label: Str, was: Exposure) -> Bool {
+  identical(self, Exposure { ..was, disk_copies: @disk_copies }) and every other: Text {
+    other == label or @disk_copies.get(other) == was.disk_copies.get(other)
+  }
+}
+
 // Takes a site's word on the copy in a disk's present load. A failure or a loss stands for the rest
 // of its trip, so a good receipt that was overtaken by bad news can't undo it.
 pub fn Exposure.take_disk_receipt(

@@ -9,7 +9,8 @@ import ./custody { DiskCopyStatus }
 import ./disk { Disk, max_files_per_disk }
 import ./disks { Paging }
 import ./errors
-import ./names { FileNames }
+import ./exposure { Exposure, taken_off }
+import ./names { FileName, FileNames }
 import ./state { database, State }
 
 pub fn add_routes(edit router: http.Router<Text>) {
@@ -62,8 +63,47 @@ fn remove(technician: Technician, request: Request, label: Str, removal: Removal
   })
 }
 
+// What taking off the `named` files does to the one called `name`, which `was` as it stood before.
+spec fn follows_removals(
+  file: Exposure,
+  was: Exposure,
+  name: Text,
+  label: Str,
+  disk: Disk,
+  named: [FileName],
+) -> Bool {
+  if was.disk_copies.get(label)?.load == disk.load and any other in named { other == name } {
+    file.disk_copies.get(label) == taken_off and file.differs_only_on(label, was)
+  } else {
+    identical(file, was)
+  }
+}
+
 fn record_removals(edit state: State, label: Str, disk: Disk, named: FileNames) {
-  for name in named {
+  claim identical(state, State { ..old state, files: state.files })
+  claim every name: Text {
+    if succeeds and (old state).files.row(name) is some(was) {
+      state.files.row(name) is some(file) and follows_removals(file, was, name, label, disk, named)
+    }
+  }
+
+  // No technician is told to delete a copy that may be all that's left of an exposure.
+  claim every name in named {
+    if succeeds
+        and (old state).files.row(name)?.disk_copies.get(label)?.load == disk.load
+        and state.files.row(name) is some(file) {
+      file.local is not none or any site: Text { custody.vouches(site, file, state.disks) }
+    }
+  }
+
+  for done, name in named {
+    invariant every other: Text {
+      if (old state).files.row(other) is some(was) {
+        state.files.row(other) is some(later)
+          and follows_removals(later, was, other, label, disk, named[..done])
+      }
+    }
+
     var file = state.named_file(name)
     on_disk = file.disk_copies.get(label) else continue
     if on_disk.load != disk.load { continue }

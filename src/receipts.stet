@@ -41,6 +41,13 @@ spec fn is_match(size: Int, sha256: Text, file: Exposure) -> Bool {
   size == file.fingerprint.size and sha256 == file.fingerprint.sha256
 }
 
+// No site's report puts a file on a disk or takes it off.
+spec fn has_same_loads(file: Exposure, was: Exposure) -> Bool {
+  every label: Text {
+    file.disk_copies.get(label)?.load == was.disk_copies.get(label)?.load
+  }
+}
+
 // What a site's `lines` may and must do to the file called `name`, which `was` as it stood before.
 spec fn follows_receipts(
   file: Exposure,
@@ -59,6 +66,7 @@ spec fn follows_receipts(
   }
 
   file.fingerprint == was.fingerprint
+    and has_same_loads(file, was)
     and if has_mismatch {
       // That ended the attempt, so only a good line for the one that's now open can confirm it.
       attempt > was.attempt_at(site) and (has_receipt or not file.is_archived_at(site))
@@ -158,7 +166,9 @@ spec fn follows_losses(
   lost: [FileName],
 ) -> Bool {
   if any other in lost { other == name } {
-    not file.is_archived_at(site) and file.attempt_at(site) > was.attempt_at(site)
+    not file.is_archived_at(site)
+      and file.attempt_at(site) > was.attempt_at(site)
+      and has_same_loads(file, was)
   } else {
     identical(file, was)
   }
@@ -205,7 +215,7 @@ spec fn follows_disk_receipts(
     and earlier.withdrawn_on != disk.trip
 
   file.fingerprint == was.fingerprint
-    and on_disk?.load == prior?.load
+    and has_same_loads(file, was)
     and if prior?.load != disk.load or not (has_mismatch or (has_receipt and may_pass)) {
       on_disk == prior
     } else if has_mismatch {

@@ -240,10 +240,18 @@ pub fn State.count_at_risk(self) -> Int {
 // have been misread, so it counts if no site has the file at all.
 pub fn State.misses_copy(self, file: Exposure, gone: DiskCopy) -> Bool {
   claim result or file.local is not none or any site: Text { custody.vouches(site, file, @disks) }
+  claim result
+    == (file.local is none
+      and not custody.has_sites(
+        file,
+        @disks,
+        if gone.check == :failed { 1 } else { @policy.required_sites },
+      ))
 
   if file.is_held() { return false }
   if gone.check != :failed { return not @is_safe(file) }
   sites = custody.confirmed_sites(file, @disks)
+  proof custody.counts_the_sites(sites, file, @disks, 1)
   prove sites.is_empty() or custody.vouches(sites.keys()[0], file, @disks)
   sites.is_empty()
 }
@@ -439,11 +447,17 @@ pub State is saved_state.Stored {
 
     removals_are_safe = files.all_changes(before.files, (_, was, now) => {
       (some(earlier), some(file)) = (was, now) else return true
-      earlier.disk_copies.all((label, prior) => {
-        prior == taken_off
-          or file.disk_copies.get(label) != taken_off
-          or not after.misses_copy(file, prior)
+      keeps_all = file.disk_copies.all((label, on_disk) => {
+        on_disk.load is not none or earlier.disk_copies.get(label)?.load is none
       })
+
+      if keeps_all or file.local is not none or after.is_safe(file) { return true }
+      keeps_undamaged = file.disk_copies.all((label, on_disk) => {
+        prior = earlier.disk_copies.get(label)
+        on_disk.load is not none or prior?.load is none or prior?.check == :failed
+      })
+
+      keeps_undamaged and not custody.confirmed_sites(file, disks).is_empty()
     })
 
     kept_removals =
