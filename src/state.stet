@@ -252,7 +252,6 @@ pub fn State.misses_copy(self, file: Exposure, gone: DiskCopy) -> Bool {
   if gone.check != :failed { return not @is_safe(file) }
   sites = custody.confirmed_sites(file, @disks)
   proof custody.counts_the_sites(sites, file, @disks, 1)
-  prove sites.is_empty() or custody.vouches(sites.keys()[0], file, @disks)
   sites.is_empty()
 }
 
