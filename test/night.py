@@ -126,10 +126,11 @@ try:
         call(technician, "POST", "/disks/d1/departure", {"trip": 0, "to": "tucson"})
         call(tucson, "POST", "/disks/d1/arrival", {"trip": 1, "at": "tucson"})
 
-    with timed("load them on a second disk, which stays at the summit"):
-        call(technician, "POST", "/disks", {"label": "d2", "capacity_bytes": 200 * FILES}, 201)
-        for batch in batches(names):
-            call(technician, "POST", "/disks/d2/files", {"trip": 0, "files": batch})
+    with timed("load them on two more disks, which stay at the summit"):
+        for label in ["d2", "d3"]:
+            call(technician, "POST", "/disks", {"label": label, "capacity_bytes": 200 * FILES}, 201)
+            for batch in batches(names):
+                call(technician, "POST", f"/disks/{label}/files", {"trip": 0, "files": batch})
 
     with timed("rank them again"):
         assert all(file["is_covered"] for file in call(lyon, "GET", "/queue")["files"])
@@ -176,6 +177,13 @@ try:
         assert all(file["needed"] for file in call(tucson, "GET", f"/disks/d1/files?limit={BATCH}")["files"])
         assert call(operator, "GET", "/files?status=at_risk")["files"] == []
         assert call(operator, "GET", "/tonight")["at_risk_files"] == 0
+
+    with timed("take them off the third disk"):
+        call(technician, "POST", "/disks/d3/removals", {"trip": 0, "files": names[:1] * (BATCH + 1)}, 400)
+        for batch in batches(names):
+            left = call(technician, "POST", "/disks/d3/removals", {"trip": 0, "files": batch})
+        assert left["files"] == left["used_bytes"] == 0
+        assert call(technician, "GET", "/disks/d2")["files"] == FILES
 
     with timed("archive the disk's files at its site"):
         assert call(tucson, "POST", "/disks/d1/wipe", {"trip": 1}, 409)["error"] == "still_needed"
