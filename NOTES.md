@@ -90,7 +90,8 @@ And these hold too:
 - A file shows only its latest copy on each disk. A disk's history has all its moves and wipes.
 - A load or a pickup is refused whole if it names an unknown or a cleared file. A clearing is
   refused whole for an unknown one, and otherwise keeps just the files that aren't safe.
-- A removal is checked for its trip, the disk's place, unknown names and then needed copies.
+- A removal is checked for its trip, the disk's place, unknown names and then needed copies. One
+  that's sent again is judged afresh, so it takes off a file that has been loaded again meanwhile.
 - Nothing is cleared automatically. The operator asks for it.
 - Capacity counts the files that are held, and not uploads that are still arriving.
 - Whatever the capacity, an upload gets 507 `disk_nearly_full` if it would leave the real disk with
@@ -102,5 +103,5 @@ And these hold too:
   room. The disk's room comes back only as cleared bytes are deleted, and `need_bytes` should allow
   12 KiB for each of tonight's files.
 - If something else fills the real disk, the store's reserve takes only a few hundred files' worth
-  of receipts, pickups, loads and clearings in all. The rest get 507 and save nothing.
+  of receipts, pickups, loads, removals and clearings in all. The rest get 507 and save nothing.
 - Sites, accounts, disks and the records of files are never removed.

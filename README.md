@@ -85,9 +85,10 @@ Every route but `/healthz` takes a bearer token, and "anyone" means anyone who h
 is `{"error": CODE, "message": …}`. A list with a `next` goes on at `?from=NEXT`, and `limit` sets
 its length.
 
-A write may be retried under an `Idempotency-Key` header, and gets its first reply again. Uploads
-and wipes ignore the header, since their replies let someone delete a copy. Just send an upload
-again. A wipe that had gone through gets 409 `wrong_trip`, so look at the disk and ask afresh.
+A write may be retried under an `Idempotency-Key` header, and gets its first reply again. Uploads,
+removals and wipes ignore the header, since their replies let someone delete a copy. Just send an
+upload or a removal again. A wipe that had gone through gets 409 `wrong_trip`, so look at the disk
+and ask afresh.
 
 | Route | Who | What |
 |-|-|-|
@@ -102,8 +103,9 @@ again. A wipe that had gone through gets 409 `wrong_trip`, so look at the disk a
 | `POST /receipts` | archive | `{files: [{name, size, sha256, attempt?}]}`, for copies in the site's own storage. Each gets a verdict |
 | `POST /sites/:site/losses` | that site, operator | `{files: [name]}`, which it no longer has, in its own storage or on any disk that's there |
 | `POST /disks` | technician | `{label, capacity_bytes}` |
-| `GET /disks`, `/disks/:label`, `…/files`, `…/history` | anyone | A file in the manifest is `needed` if it stops a wipe |
+| `GET /disks`, `/disks/:label`, `…/files`, `…/history` | anyone | A file in the manifest is `needed` if it stops a wipe and can't be taken off |
 | `POST /disks/:label/files` | technician | `{trip, files: [name]}`, once they're copied to a disk at the summit |
+| `POST /disks/:label/removals` | technician | `{trip, files: [name]}`, to take off a disk at the summit. **Ask first, and delete the copies only after a 200** |
 | `POST /disks/:label/booking` | technician | `{trip, to}` books a disk at the summit for a site, and `{trip}` cancels |
 | `POST /disks/:label/departure`, `…/arrival` | technician, the disk's site, or one that it has reached | `{trip, to}` and `{trip, at}`. A place is a site or `summit` |
 | `POST /disks/:label/loss` | technician, operator, the disk's site, or the one that it's bound for | `{trip}` |
@@ -150,6 +152,11 @@ at that site, and the queue for the disk uses that site unless `to` is given. A 
 hours, or until the trip changes, and booking again replaces it. The disk may still depart for
 anywhere, and its history leaves bookings out.
 
+**Removals.** A file that's taken off a disk gives up its room there, and its copy shows as `wiped`.
+It may be loaded again while it's held. A file that isn't on the disk is passed over. The reply is
+the disk, whose trip, booking and history stay as they are. If any of the files is `needed`, the
+request gets 409 `still_needed`, which names the first, and nothing is taken off.
+
 **Limits.** A file has 64 GiB at most, a request names 1,000 files, and a disk carries 100,000. The
 mountain holds up to a million from each instrument. Records are kept in memory, and a run with
 100,000 files, each on two disks, peaked at about 280 MB. The queue, the goal and tonight's plan may
@@ -174,9 +181,11 @@ the server's and the store's libraries at their word, and they're about calls th
 - No wipe is recorded while the disk has any copy, even a damaged one, of a cleared file that no
   site would then vouch for, or an undamaged copy of one that would be short of sites. That a wipe
   gets 200 only when it's recorded is only tested.
+- Nor is such a copy ever taken off a disk.
 - The record of a copy on a disk is never dropped. It changes only when the file is loaded on that
-  disk at the summit, when the site that has the disk checks it, or when it's withdrawn as that
-  site's attempt ends.
+  disk or taken off it at the summit, when the site that has the disk checks it, or when it's
+  withdrawn as that site's attempt ends.
+- A copy that was taken off vouches for no site, and only a load brings it back.
 - A file's record is never removed, and its size and checksum never change. The bytes that are held
   matched those when they arrived. Nothing shows that they still do.
 
@@ -196,7 +205,11 @@ what they found, is only tested.
   site. A copy in the present load fails if any line for it is a mismatch. If they all match, it
   passes, unless it has failed or been withdrawn on this trip. Telling which trip a failure was on
   is only tested.
-- Tonight's plan names only files that are held and safe, each once. If no need is given, or it says
+- A removal takes off each named file that's on the disk. It changes no other file, nothing else
+  about those files, and no disk or history. No site is expected to get a file by a copy that was
+  taken off. That the manifest and the disk's totals leave it out is only tested, and so is that a
+  refused removal changes nothing.
+ files that are held and safe, each once. If no need is given, or it says
   that tonight would still be short, it names them all, up to one batch. Its count of the files at
   risk is exact. It's short by the need, less the bytes that it gives as free and as clearable.
   Its other byte figures are only tested, and so is which files it picks for a smaller need.
@@ -223,10 +236,10 @@ the admin sets the policy, only the operator sets the goal, an account keeps its
 no site, and a disk's history is fixed.
 
 **Only tested:** who may call what, that a token is never logged or saved, that safe files can be
-cleared and their bytes are deleted, that a disk which isn't needed can be wiped, that a mismatch
-for a site's own storage leaves its disks alone, what a disk's history shows, that a booking lapses,
-and that receipts, clearings, goals and bookings go through on a nearly full disk, which is a
-simulated one.
+cleared and their bytes are deleted, that a disk or a copy which isn't needed can be wiped or taken
+off, that a mismatch for a site's own storage leaves its disks alone, what a disk's history shows,
+that a booking lapses, and that receipts, clearings, removals, goals and bookings go through on a
+nearly full disk, which is a simulated one.
 
 A plain model follows generated nights, a search sends generated requests to every route, and scenes
 add crashes, power cuts and races. test/night.py runs a night through the built server, and
