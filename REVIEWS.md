@@ -1,5 +1,48 @@
 # Reviews
 
+## 2027-01-07: an independent review of 6d9e4af
+I found no bug. I read the code and its claims, and then tried these on the built server:
+
+- 30,000 random steps against a model of my own, with kills between them. After each I compared the
+  files, a manifest, a history, four queues, the goal and tonight's plan.
+- README.md's two walk-throughs, strangers and wrong roles, repeats, odd bodies, and extreme numbers.
+- 300 removals that raced a departure, and a kill while 100,000 files were being taken off a disk.
+- Data from two earlier releases, data reached through links, a second server on the same data, and
+  a journal that was cut short. The last two rightly refused to start.
+- 600,000 files waiting, with 16 callers reading the lists during uploads, pickups and downloads.
+  Every call succeeded, and the slowest took 7 s. Then eight disks of 100,000 files each.
+
+I didn't try a nearly full real disk, or wait for a booking or a pickup to lapse.
+
+### For the owner to decide
+I saw each of these. The first two could cost data, and the next four can keep a file waiting.
+
+- **An arrival with the wrong trip leaves the disk counting for its old site.** d1 was on record at
+  Tucson on trip 1. Lyon said that it had d1 on trip 2, got 409 `wrong_trip`, and confirmed a file
+  from it in its own storage. The file was then cleared, with Tucson as its second site.
+- **A removal can release a held file's only good copy.** I loaded a file, and cut the mountain's
+  copy short, so that its download got 503. The manifest didn't show it as `needed`, and taking it
+  off got 200. That follows from not checking held files, which was decided before removals came.
+- **A copy that a site never checks stays `coming`.** Tucson's receipt for d1 left out c, as it might
+  if c had never been written. Lyon had c, so the goal counted it as coming and didn't ask for it.
+  Unlike a pickup or a booking, this has no time limit, and nor does a disk in transit.
+- **A copy that was reported lost is expected again on the next trip.** Tucson reported b lost while
+  d1 was there. Once d1 was home and booked, b showed as `at_summit` without being loaded again, and
+  the goal moved it from `to_send` to `coming`.
+- **A late arrival moves a disk that has come home.** d3 left for Tucson on trip 1, was next reported
+  at the summit, and was loaded. Tucson's late arrival for trip 1 then got 200, and the new load was
+  expected there. Its late receipt was rightly refused.
+- **Bookings can put an urgent file last.** A file of priority 9 on two booked disks was last in both
+  sites' queues, behind files of priority 0, though no copy of it had left the mountain.
+- **A misspelled name in a query is ignored.** An upload with `priorty=9` got 201 and priority 0, and
+  sending it again couldn't raise that. `/tonight?need=5` is taken as no need, which names every safe
+  file. A misspelled name in a body gets 400.
+- **A retried `POST /accounts` gets 409 `already_done`,** and not its first reply, even under its
+  `Idempotency-Key`. So if that reply is lost, the account needs another name to get a token.
+
+On the open question in NOTES.md: a removal that named a needed copy was refused whole. I'd keep
+that, since the technician may otherwise delete an exposure's last copy.
+
 ## 2027-01-07: an independent review of ccc3f1f
 I read the code and its claims, and then tried the built server, with a simulated disk for what
 needs a full one. These went right: an empty file and one of 64 GiB, odd names, dates, cursors and
