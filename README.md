@@ -166,7 +166,7 @@ each use up to 2 GiB more.
 The proofs are about the service's records, so they're only as true as what people report. They take
 the server's and the store's libraries at their word, and they're about calls that don't panic.
 
-**Of every route.** These are also checked again on every write, and no route may skip them.
+**Proved of every route.** These are also checked again on every write, and no route may skip them.
 
 - A file is cleared only when the required number of different sites vouch for it. A site vouches
   by its own confirmed copy, or by a copy that it checked on the current trip of a disk that's there
@@ -178,58 +178,67 @@ the server's and the store's libraries at their word, and they're about calls th
 - Withdrawing a site's copy ends its attempt, and an attempt that has ended never resumes.
 - When a loss is recorded, it withdraws the file on every disk at that site. A copy that's
   withdrawn stays so for the rest of that trip.
-- No wipe is recorded while the disk has any copy, even a damaged one, of a cleared file that no
-  site would then vouch for, or an undamaged copy of one that would be short of sites. That a wipe
-  gets 200 only when it's recorded is only tested.
-- Nor is such a copy ever taken off a disk.
+- No wipe or removal is recorded if it would take a copy that a cleared file needs. The file needs
+  an undamaged copy if it's short of sites without it, and a damaged one if no site vouches for it.
+  That a wipe or a removal gets 200 only when it's recorded is only tested.
 - The record of a copy on a disk is never dropped. It changes only when the file is loaded on that
   disk or taken off it at the summit, when the site that has the disk checks it, or when it's
   withdrawn as that site's attempt ends.
-- A copy that was taken off vouches for no site, and only a load brings it back.
+- A copy that was taken off counts for no site, and only a load brings it back.
 - A file's record is never removed, and its size and checksum never change. The bytes that are held
   matched those when they arrived. Nothing shows that they still do.
 
-**Of uploads, reports and the operator's lists.** The rest is proved of the functions that do the
-work. That the routes call those for the right site or query, save a disk's move, and reply with
-what they found, is only tested.
+**Proved of uploads and reports.** These, and the lists below, are proved of the functions that do
+the work. It's only tested that each route gives those the right site, disk, files or query, saves a
+disk's move, and replies with what they found.
 
 - An upload is accepted only if the bytes that just arrived are then the ones held, or the file has
   been cleared and enough sites have it. That they match the instrument's checksum is only tested.
 - Only a receipt can confirm a copy, and a receipt or a loss is recorded just as it was sent.
 - A site's copy becomes confirmed only by a line with the file's name, size, checksum and current
   attempt. Such a line does confirm it, unless the same batch has a mismatch for that file.
-- A mismatch or a loss ends the attempt. After a loss the site doesn't count for that file, by any
-  copy, and other files are as they were.
-- Once a disk's arrival is reported, it counts for no other place, wherever it was on record.
+- A loss, or a mismatch in the site's own storage, ends the attempt. After a loss the site doesn't
+  count for that file, by any copy, and other files are as they were.
+- Once a disk's arrival is accepted, it counts for no other place, wherever it was on record. An
+  arrival with the wrong trip is refused, so the disk goes on counting where it was.
 - A disk's receipt is taken just when it quotes the disk's current trip and the disk is at that
   site. A copy in the present load fails if any line for it is a mismatch. If they all match, it
   passes, unless it has failed or been withdrawn on this trip. Telling which trip a failure was on
   is only tested.
-- A removal takes off each named file that's on the disk. It changes no other file, nothing else
-  about those files, and no disk or history. No site is expected to get a file by a copy that was
-  taken off. That the manifest and the disk's totals leave it out is only tested, and so is that a
-  refused removal changes nothing.
- files that are held and safe, each once. If no need is given, or it says
-  that tonight would still be short, it names them all, up to one batch. Its count of the files at
-  risk is exact. It's short by the need, less the bytes that it gives as free and as clearable.
-  Its other byte figures are only tested, and so is which files it picks for a smaller need.
+- A removal that's accepted takes off each named file that's on the disk. It changes no other file,
+  nothing else about those files, and no disk's trip, booking or history. It's only tested that the
+  manifest and the disk's totals then leave the file out, and that a refused removal changes nothing.
+- A disk's booking has no bearing on which sites vouch for a file. It's only tested that booking
+  changes nothing else.
+
+**Proved of tonight's plan, the queue and the goal.** These go by some figures that are only tested:
+the free and clearable bytes, the room that a queue has to fit, a disk's booked site, and each
+entry's `confirmed_sites` and `expected_sites`, from which its `lacking` comes.
+
+- Tonight's plan names only files that are held and safe, each once. If no need is given, or it says
+  that tonight would still be short, it names them all, up to 1,000. Which it picks for a smaller
+  need is only tested.
+- The plan's count of the files at risk is exact. Its `short_bytes` is the need, less the free and
+  clearable bytes. Its other byte figures are only tested.
 - `GET /files?status=at_risk` keeps just the files that are at risk, and overlooks none. Its paging
   is only tested, and so is the list for one night.
 - The queue has only held files that are short of sites, and that the site or the disk asked about
   lacks. It fits the room, and never takes a disk past 100,000 files.
-- The queue is in the order given above, whether or not we're short. Either way, it leaves out a
-  file that should go only if that wouldn't fit, or if the queue is full of files that rank at least
-  as high. So a goal only changes the order. Choosing between the two orders is only tested, and so
-  is working out a disk's room, its booked site, and the copies and journeys that the order goes by.
+- The queue is in one of the two orders given above. It's only tested that it picks the right one,
+  and which files count as covered in the queue for a site.
+- In either order, the queue leaves out a file that should go only if that wouldn't fit, or if the
+  queue is full of files that rank at least as high. So a goal changes only the order, and with it
+  which files fit.
+- A copy that was wiped or taken off a disk is expected at no site.
 - We're short of a goal by just what tonight's plan gives for that need, and never without a goal.
-- `coming` counts each waiting file that lacks no site, once. `to_send` is the front of the queue,
+- `coming` counts each waiting file whose `lacking` is 0, once. `to_send` is the front of the queue,
   has none of those, and stops at the first file with which the two cover what we're short by.
   `files`, `transfer_bytes` and `unmet_bytes` are as given above. If enough sites are registered,
-  nothing is unmet while a waiting file is left out. That making those files safe then leaves us not
-  short is only tested.
-- A disk's booking has no bearing on which sites vouch for a file. That the route changes nothing
-  else, and that a booking or a pickup leaves us just as short, is only tested. NOTES.md has a limit
-  of that, on a real disk that's full.
+  `unmet_bytes` is above 0 only when every waiting file is in `coming` or `to_send`.
+
+It's only tested that making those files safe ends the shortage when nothing is unmet, and that a
+booking or a pickup leaves us just as short. While the real disk has less room than the capacity,
+the store's own writes can also change how short we are.
 
 **Checked on every write, and tested, but not proved:** that uploads stay within the capacity, only
 the admin sets the policy, only the operator sets the goal, an account keeps its role, the summit is
