@@ -213,7 +213,8 @@ disk's move, and replies with what they found.
 
 **Proved of tonight's plan, the queue and the goal.** These go by some figures that are only tested:
 the free and clearable bytes, the room that a queue has to fit, a disk's booked site, and each
-entry's `confirmed_sites` and `expected_sites`, from which its `lacking` comes.
+entry's `confirmed_sites` and `expected_sites`, from which its `lacking` comes. One thing is proved
+of finding the expected sites: it never counts a copy that was wiped or taken off.
 
 - Tonight's plan names only files that are held and safe, each once. If no need is given, or it says
   that tonight would still be short, it names them all, up to 1,000. Which it picks for a smaller
@@ -229,7 +230,6 @@ entry's `confirmed_sites` and `expected_sites`, from which its `lacking` comes.
 - In either order, the queue leaves out a file that should go only if that wouldn't fit, or if the
   queue is full of files that rank at least as high. So a goal changes only the order, and with it
   which files fit.
-- A copy that was wiped or taken off a disk is expected at no site.
 - We're short of a goal by just what tonight's plan gives for that need, and never without a goal.
 - `coming` counts each waiting file whose `lacking` is 0, once. `to_send` is the front of the queue,
   has none of those, and stops at the first file with which the two cover what we're short by.
