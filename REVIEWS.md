@@ -1,5 +1,58 @@
 # Reviews
 
+## 2027-01-07: a second independent review, of bd5670d
+I found three bugs. I read the code and its claims, and tried the built server where the review
+below hadn't. To reach a later time or a nearly full disk, I offset the clock and the free space that
+the system reported to it. No real disk was filled. These went right:
+
+- Pickups and bookings lapsing, with a restart between, and a clock that was set back a year.
+- Filling the disk with uploads, and making room by tonight's plan. Writes and syncs that failed.
+- Resumed and odd ranges, damage at three places in a large file, and slow or broken-off transfers.
+- 200 races for one name, and 300 between a repeated upload, a clearing and a loss.
+- A kill while 100,000 cleared files were being deleted, and wipes with each of those on six disks.
+- Starting with older records, or none, beside newer files. No bytes were deleted.
+
+### Bugs, worst first
+1. **A receipt from before a loss brings the site back, and the file is cleared.** Lyon has confirmed
+   m. It's also on d1, which has reached Tucson on trip 1, though nobody has said so yet. Tucson's
+   good receipt for d1 gets 409 `in_transit`. Tucson then reports m lost, and gets `withdrawn`. The
+   technician reports the arrival, and Tucson's receipt is retried unchanged. By rule 6 it shouldn't
+   count, and a clearing should keep m. It got `confirmed`, and m was cleared with one real copy.
+   NOTES.md has a loss cover the disks "on record" at the site, but rule 6 makes no such exception.
+2. **Tonight's plan and the goal say that there's room while an instrument's uploads are refused.**
+   Hold a million small files from one instrument, all confirmed at both sites, and ask for
+   `/tonight?need_bytes=1000`. It should name files to clear, or say that we're short. It named none,
+   with 66 GB free and nothing short, and a goal of 10 GB wasn't short either. That instrument's
+   upload of 1,000 bytes then got 507 `too_many_files`. Clearing one file let just one in. An
+   operator who clears only what the plan names for the night's need gets there, if a million of
+   the instrument's files fit in the capacity.
+3. **A file that's sent again can take the room that's kept for receipts and clearings.** With
+   300 MiB free, upload 200 MiB, remove its bytes from the data folder, upload another 90 MiB, and
+   send the first again. By NOTES.md that should get 507 `disk_nearly_full`, since it leaves less
+   than 64 MiB. It got 200, and the disk stayed at 9 MiB free. If mending a file matters more than
+   that room, it's NOTES.md that should change.
+
+### For the owner to decide
+I saw each of these.
+
+- **A file can't be sent again without room for a second copy.** With 99 MiB free, a held file of
+  200 MiB got 507 `full`. So an instrument that missed the first reply is told no for a file that's
+  held, and a large damaged file has to wait for room before it can be mended.
+- **Missing data doesn't stop the server.** With its records gone it started empty. With only the
+  files' folder gone it started, and `/healthz` said `ok` while a download got 503. The log suggests
+  `DATA_THERE=1` and a backup, and README.md mentions neither.
+- **Records fill the memory for good, and tonight's plan doesn't warn of it.** With
+  `STET_MEMORY=256M` and 170,000 files with the longest names, nearly all cleared, uploads began to
+  get 507 `memory`. By 182,000 the queue was refused too. The plan still had nothing short.
+- **An `Idempotency-Key` has limits that README.md doesn't give.** It lasts a day, so a load that was
+  retried after two put back a file that had since been taken off the disk. And after 100,000 keyed
+  receipts in a day, that archive's keyed receipts and losses got 429.
+- **One malformed line refuses a whole receipt.** A line for `.DS_Store`, or a checksum in capitals,
+  got 400 for a batch that also had a mismatch. A name that's merely unknown gets its own verdict.
+- **A download that races a repeated upload can look like damage.** 25 of 50,000 got 503, and the log
+  said that the file was missing, though it was sound.
+- **The queue offers files for a disk that's in transit,** though it can't be loaded there.
+
 ## 2027-01-07: an independent review of 6d9e4af
 I found no bug. I read the code and its claims, and then tried these on the built server:
 
