@@ -210,3 +210,15 @@ pub fn with_backlog(scene: fn(Mountain)) {
     scene(mountain)
   })
 }
+
+// Lyon has the files "m" and "n", and both are on d1, which has left for Tucson on trip 1.
+pub fn with_disk_on_the_road(scene: fn(Mountain)) {
+  with_two_sites(mountain => {
+    for name in ["m", "n"] { mountain.expose(name, hundred_bytes) }
+    confirm_all(mountain.lyon, ["m", "n"])
+    mountain.new_disk("d1", capacity_bytes: 1000)
+    expect mountain.load("d1", ["m", "n"]).status() == 200
+    mountain.depart("d1", "tucson")
+    scene(mountain)
+  })
+}

@@ -1,0 +1,69 @@
+// What a site's loss of a file does to its copy on a disk, as that disk travels on.
+import server/scenarios { TestClient, kill, start }
+import ./scene {
+  Mountain, check_disk, confirm, hundred_bytes, names_in, refusal, verdict, with_disk_on_the_road,
+}
+
+with scenarios
+
+fn lose_m(archive: TestClient) {
+  expect verdict(archive.post("/sites/{archive.name}/losses", `{"files":["m"]}`)) == "withdrawn"
+}
+
+// Sends a good line for the file's copy on d1, and returns the verdict.
+fn good_line(archive: TestClient, trip: Int, name: Str = "m") -> Text {
+  verdict(check_disk(archive, "d1", trip, name, hundred_bytes))
+}
+
+test "a receipt that was refused before a loss is stale once its disk has arrived" {
+  with_disk_on_the_road(mountain => {
+    tucson = mountain.tucson
+    expect refusal(check_disk(tucson, "d1", 1, "m", hundred_bytes)) == "409 in_transit"
+    lose_m(tucson)
+    expect mountain.disk_status_of("m") == "in_transit"
+    queue = tucson.get("/queue?to=tucson")
+    expect names_in(queue) == ["m", "n"] and queue.int_at("files.0.lacking") == 1
+    expect queue.json_at("files.0.expected_sites") == "[]"
+    expect queue.json_at("files.1.expected_sites") == `["tucson"]`
+
+    kill()
+    start([])
+    mountain.arrive("d1", "tucson")
+    expect mountain.disk_status_of("m") == "withdrawn"
+    expect good_line(tucson, 1) == "stale" and good_line(tucson, 1, "n") == "confirmed"
+    clearing = mountain.operator.post("/clearings", `{"files":["m","n"]}`)
+    expect clearing.json_at("kept") == `["m"]` and clearing.json_at("cleared") == `["n"]`
+    expect confirm(tucson, "m", hundred_bytes, attempt: 2) == "confirmed"
+  })
+}
+
+test "a loss doesn't touch a travelling copy at any other site" {
+  with_disk_on_the_road(mountain => {
+    lose_m(mountain.lyon)
+    expect mountain.lyon.get("/queue").json_at("files.0.expected_sites") == `["tucson"]`
+    mountain.arrive("d1", "tucson")
+    expect good_line(mountain.tucson, 1) == "confirmed"
+  })
+}
+
+test "a loss covers a disk that was bound elsewhere, but only on that trip" {
+  with_disk_on_the_road(mountain => {
+    lose_m(mountain.lyon)
+    mountain.arrive("d1", "lyon")
+    expect good_line(mountain.lyon, 1) == "stale"
+    mountain.drive("d1", "summit")
+    expect mountain.trip_of("d1") == 2 and mountain.disk_status_of("m") == "at_summit"
+    mountain.drive("d1", "lyon")
+    expect good_line(mountain.lyon, 3) == "confirmed"
+  })
+}
+
+test "a loss covers a lost disk that turns up at the site" {
+  with_disk_on_the_road(mountain => {
+    expect mountain.report("d1", "loss").int_at("trip") == 2
+    lose_m(mountain.tucson)
+    mountain.arrive("d1", "tucson")
+    expect good_line(mountain.tucson, 2) == "stale"
+    expect good_line(mountain.tucson, 2, "n") == "confirmed"
+  })
+}
