@@ -52,6 +52,11 @@ pub fn DiskCopy.has_failed_on_this_trip(self, disk: Disk) -> Bool {
     and if @failed_on is some(trip) { trip == disk.trip } else { not disk.has_moved }
 }
 
+// Whether a good line from the site that has the disk would confirm the copy.
+pub spec fn DiskCopy.may_pass(self, disk: Disk) -> Bool {
+  @load == disk.load and not @has_failed_on_this_trip(disk) and @withdrawn_on != disk.trip
+}
+
 // What came of one line of a site's report.
 pub type Verdict = confirmed | mismatch | stale | damaged | withdrawn | not_on_disk | unknown_file
 
@@ -173,6 +178,15 @@ pub fn Exposure.take_loss(edit self, site: Str, disks: Disks, now: Moment) {
     @disk_copies.get(label) == after_loss((old @disk_copies).get(label), site, disks.row(label))
   }
 
+  // The site may already have sent a receipt for any disk's present trip. Wherever that disk is on
+  // record, it can't be at the site on that trip with a copy that the receipt would confirm.
+  claim every label, on_disk in @disk_copies {
+    if disks.row(label) is some(disk) {
+      there = disk.after(:arrival(:site(site))) else disk
+      there.trip > disk.trip or not on_disk.may_pass(there)
+    }
+  }
+
   @withdraw(site, :lost, now)
   for label, edit on_disk in @disk_copies {
     disk = custody.disk_named(label, disks)
@@ -211,12 +225,7 @@ pub fn Exposure.take_disk_receipt(
   spec original = old @fingerprint
   spec matches = found.size == original.size and found.sha256 == original.sha256
   spec earlier = (old @disk_copies).get(label)
-  claim (result == :confirmed)
-    == (matches
-      and earlier is some(prior)
-      and prior.load == disk.load
-      and not prior.has_failed_on_this_trip(disk)
-      and prior.withdrawn_on != disk.trip)
+  claim (result == :confirmed) == (matches and earlier is some(prior) and prior.may_pass(disk))
   claim if result == :confirmed {
     @disk_copies.get(label)?.check is some(:passed(checker, quoted))
       and checker == site

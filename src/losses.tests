@@ -67,3 +67,43 @@ test "a loss covers a lost disk that turns up at the site" {
     expect good_line(mountain.tucson, 2, "n") == "confirmed"
   })
 }
+
+type Stop = summit | tucson | lyon
+type Report = departure(Stop) | arrival(Stop) | disk_lost | loss_at_lyon
+
+// A report that doesn't fit where the disk is gets refused, and changes nothing.
+fn Report.send(self, mountain: Mountain) {
+  match self {
+    :departure(stop) => _ = mountain.report("d1", "departure", [("to", stop.name)])
+    :arrival(stop) => _ = mountain.report("d1", "arrival", [("at", stop.name)])
+    :disk_lost => _ = mountain.report("d1", "loss")
+    :loss_at_lyon => lose_m(mountain.lyon)
+  }
+}
+
+fn every_report() -> List<Report> {
+  moves = Stop.all.flat_map(stop => [Report.departure(stop), Report.arrival(stop)])
+  moves + [Report.disk_lost, Report.loss_at_lyon]
+}
+
+test "wherever a disk goes, no receipt from before a loss makes the site count again" {
+  set_time_limit(120s)
+  (before, after) = (each(every_report()), each(every_report()))
+  with_disk_on_the_road(mountain => {
+    if before is :departure(_) { mountain.arrive("d1", "tucson") }
+    before.send(mountain)
+    last_trip = mountain.trip_of("d1")
+    _ = check_disk(mountain.tucson, "d1", last_trip, "m", hundred_bytes)
+    lose_m(mountain.tucson)
+
+    for report in [after, :arrival(:tucson)] {
+      report.send(mountain)
+      for trip in 0..=last_trip {
+        _ = check_disk(mountain.tucson, "d1", trip, "m", hundred_bytes)
+      }
+
+      _ = confirm(mountain.tucson, "m", hundred_bytes)
+      expect not mountain.sites_of("m").contains("tucson")
+    }
+  })
+}

@@ -210,9 +210,7 @@ spec fn follows_disk_receipts(
 
   has_receipt = any line in lines { line.name == name and is_match(line.size, line.sha256, was) }
 
-  may_pass = prior is some(earlier)
-    and not earlier.has_failed_on_this_trip(disk)
-    and earlier.withdrawn_on != disk.trip
+  may_pass = prior is some(earlier) and earlier.may_pass(disk)
 
   file.fingerprint == was.fingerprint
     and has_same_loads(file, was)
