@@ -19,7 +19,8 @@
 5. An exposure that was accepted is never forgotten, or replaced by other contents. An upload is
    only acknowledged once its bytes are held, unless the file was cleared and is still safe.
 6. Only a site can confirm its own copy, and once it has reported that copy bad or gone, a receipt
-   from before then can't bring it back. A loss takes its site off the file at once, disks and all.
+   from before then can't bring it back, wherever the disk was on record. A loss takes its site off
+   the file at once, disks and all.
 7. Every cleared file that's short of sites is counted and listed as at risk, and tonight's plan
    names only files that are safe to clear.
 8. If the goal's `unmet_bytes` is 0, making the `coming` and `to_send` files safe leaves us not
@@ -87,6 +88,10 @@ And these hold too:
   other copy, even one that was never checked, does if its file is cleared and short of sites.
 - The first release saved a disk's mismatch with no trip, so one of those stands until the disk's
   first arrival after the upgrade. A loss that it saved covers no disks until it's reported again.
+- A loss that was saved before losses covered the disks in transit or lost doesn't cover those until
+  it's reported again.
+- A copy that's covered by a loss while its disk is away still shows as `in_transit` or `lost`. If
+  the disk reaches the summit on that trip, a booking makes it expected even at that site.
 - A file shows only its latest copy on each disk. A disk's history has all its moves and wipes.
 - A load or a pickup is refused whole if it names an unknown or a cleared file. A clearing is
   refused whole for an unknown one, and otherwise keeps just the files that aren't safe.

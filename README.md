@@ -101,7 +101,7 @@ and ask afresh.
 | `GET /queue?to&disk&max_bytes&limit` | anyone | What should leave next, for a site, or to fit a disk |
 | `POST /pickups` | archive | `{files: [name]}`. They're expected there for six hours |
 | `POST /receipts` | archive | `{files: [{name, size, sha256, attempt?}]}`, for copies in the site's own storage. Each gets a verdict |
-| `POST /sites/:site/losses` | that site, operator | `{files: [name]}`, which it no longer has, in its own storage or on any disk that's there |
+| `POST /sites/:site/losses` | that site, operator | `{files: [name]}`, which it no longer has, in its own storage or on any disk. See **Losses** |
 | `POST /disks` | technician | `{label, capacity_bytes}` |
 | `GET /disks`, `/disks/:label`, `…/files`, `…/history` | anyone | A file in the manifest is `needed` if it stops a wipe and can't be taken off |
 | `POST /disks/:label/files` | technician | `{trip, files: [name]}`, once they're copied to a disk at the summit |
@@ -126,6 +126,14 @@ where the disk is already on record gets 409.
 **Attempts.** A site's first try at a file is attempt 1. A mismatch or a loss starts the next, and a
 good receipt that quotes another is `stale`. A pickup's reply has the number to quote, so never
 guess one.
+
+**Losses.** A site's loss of a file withdraws its copies on the disks that are on record there. Such
+a copy shows as `withdrawn`, and a good line for it gets `stale` for the rest of that trip.
+
+A loss also covers the file's copy on any disk that's in transit or lost, for that site and that
+trip alone. The copy isn't expected at that site, and is withdrawn if the disk arrives there on that
+trip. **That catches a sound replacement too,** if it was already on its way. The site can then copy
+the file to its own storage, and send an ordinary receipt with the attempt from the loss's reply.
 
 **The queue** has the held files that are short of sites. Those with the fewest copies, confirmed or
 on their way, come first, then the most urgent, then the oldest. Files that the journeys under way
@@ -176,14 +184,14 @@ the server's and the store's libraries at their word, and they're about calls th
   is never recorded. A disk that leaves a place never resumes that trip.
 - A disk has a booking only at the summit, and never keeps one when its trip changes.
 - Withdrawing a site's copy ends its attempt, and an attempt that has ended never resumes.
-- When a loss is recorded, it withdraws the file on every disk at that site. A copy that's
-  withdrawn stays so for the rest of that trip.
+- When a loss is recorded, it withdraws the file on every disk at that site, and covers it for that
+  site on every disk that's in transit or lost. Either stands for the rest of that trip.
 - No wipe or removal is recorded if it would take a copy that a cleared file needs. The file needs
   an undamaged copy if it's short of sites without it, and a damaged one if no site vouches for it.
   That a wipe or a removal gets 200 only when it's recorded is only tested.
 - The record of a copy on a disk is never dropped. It changes only when the file is loaded on that
   disk or taken off it at the summit, when the site that has the disk checks it, or when it's
-  withdrawn as that site's attempt ends.
+  withdrawn or covered for a site as that site's attempt ends.
 - A copy that was taken off counts for no site, and only a load brings it back.
 - A file's record is never removed, and its size and checksum never change. The bytes that are held
   matched those when they arrived. Nothing shows that they still do.
@@ -199,6 +207,8 @@ disk's move, and replies with what they found.
   attempt. Such a line does confirm it, unless the same batch has a mismatch for that file.
 - A loss, or a mismatch in the site's own storage, ends the attempt. After a loss the site doesn't
   count for that file, by any copy, and other files are as they were.
+- After a loss, no disk can be at that site on its present trip with a copy of the file that a good
+  line would confirm, wherever the disk was on record.
 - Once a disk's arrival is accepted, it counts for no other place, wherever it was on record. An
   arrival with the wrong trip is refused, so the disk goes on counting where it was.
 - A disk's receipt is taken just when it quotes the disk's current trip and the disk is at that

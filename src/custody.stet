@@ -19,6 +19,7 @@ pub spec fn vouches(site: Text, file: Exposure, disks: Disks) -> Bool {
       and checker == site
       and trip == disk.trip
       and on_disk.withdrawn_on != disk.trip
+      and not on_disk.has_away_loss(site, disk.trip)
   }
 }
 
@@ -153,7 +154,8 @@ pub fn expected_sites(file: Exposure, disks: Disks, now: Moment) -> Set<Text> {
     status = status_of(on_disk, disk)
     if status == :at_summit and disk.booking_at(now) is some(booking) { sites.add(booking.site) }
     if status is not :in_transit | :unchecked { continue }
-    if disk.place is :bound_for(:site(site)) | :at(:site(site)) { sites.add(site) }
+    :bound_for(:site(site)) | :at(:site(site)) = disk.place else continue
+    if not on_disk.has_away_loss(site, disk.trip) { sites.add(site) }
   }
 
   sites
@@ -183,7 +185,7 @@ pub type DiskCopyStatus =
 pub fn status_of(on_disk: DiskCopy, disk: Disk) -> DiskCopyStatus {
   if on_disk.load != disk.load { return :wiped }
   if on_disk.check == :failed { return :damaged }
-  if on_disk.withdrawn_on == disk.trip { return :withdrawn }
+  if on_disk.is_lost_on_this_trip(disk) { return :withdrawn }
   match disk.place {
     :at(:summit) => :at_summit
     :at(:site(site)) => if on_disk.check == :passed(site, disk.trip) {

@@ -182,7 +182,7 @@ test "a mismatch for a site's own storage leaves its disks alone" {
   })
 }
 
-test "a loss withdraws the file on every disk at the site, and no other copy" {
+test "a loss withdraws the file on every disk at the site or on its way, and no other copy" {
   with_mountain(mountain => {
     for name in ["m31", "m33"] { mountain.expose(name, "starlight") }
     for label in ["d1", "d2", "d3", "d4"] {
@@ -201,7 +201,7 @@ test "a loss withdraws the file on every disk at the site, and no other copy" {
     mountain.arrive("d4", "tucson")
 
     for (name, statuses) in [
-      ("m31", "withdrawn withdrawn confirmed unchecked"),
+      ("m31", "withdrawn withdrawn confirmed withdrawn"),
       ("m33", "confirmed unchecked confirmed unchecked"),
     ] {
       file = mountain.operator.get("/files/{name}")

@@ -40,6 +40,9 @@ pub fn Disk.booking_at(self, now: Moment) -> Booking? {
   if @booking is some(booking) and now < booking.until { booking } else { none }
 }
 
+// Such a disk may turn out to be at any site, on the trip that it's on now.
+pub fn Disk.is_away(self) -> Bool { @place is :bound_for(_) | :lost }
+
 pub fn Disk.location(self) -> Text? {
   if @place is :at(stop) { stop.name() } else { none }
 }

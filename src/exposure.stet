@@ -30,6 +30,9 @@ pub data SiteCopy { standing: Standing, attempt: Int, since: Moment }
 // A check that passed speaks only for the trip that its receipt quoted.
 pub type Check = unchecked | passed(site: Text, trip: Int) | failed
 
+// A site's loss, which covers a copy if its disk reaches that site on that trip.
+pub data AwayLoss { site: Text, trip: Int }
+
 // The copy on a portable disk. Where it is, and whether it has been wiped, is up to the disk's row.
 pub data DiskCopy {
   load: Int?,  // none once it has been taken off
@@ -37,6 +40,8 @@ pub data DiskCopy {
   failed_on: Int? = none,  // the trip of a failed check, which the first release didn't record
   // The trip on which the file was reported lost at the disk's site. No check counts on that trip.
   withdrawn_on: Int? = none,
+  // The losses that were reported while the disk was in transit or lost.
+  away_losses: List<AwayLoss> = [],
 }
 
 pub const taken_off = DiskCopy { load: none, check: :unchecked }
@@ -52,9 +57,18 @@ pub fn DiskCopy.has_failed_on_this_trip(self, disk: Disk) -> Bool {
     and if @failed_on is some(trip) { trip == disk.trip } else { not disk.has_moved }
 }
 
+pub fn DiskCopy.has_away_loss(self, site: Str, trip: Int) -> Bool {
+  @away_losses.any(loss => loss.site == site and loss.trip == trip)
+}
+
+// Whether the site that has the disk has reported the file lost since this trip began.
+pub fn DiskCopy.is_lost_on_this_trip(self, disk: Disk) -> Bool {
+  @withdrawn_on == disk.trip or (disk.place is :at(:site(site)) and @has_away_loss(site, disk.trip))
+}
+
 // Whether a good line from the site that has the disk would confirm the copy.
 pub spec fn DiskCopy.may_pass(self, disk: Disk) -> Bool {
-  @load == disk.load and not @has_failed_on_this_trip(disk) and @withdrawn_on != disk.trip
+  @load == disk.load and not @has_failed_on_this_trip(disk) and not @is_lost_on_this_trip(disk)
 }
 
 // What came of one line of a site's report.
@@ -85,7 +99,9 @@ pub type Exposure {
     every label, on_disk in @disk_copies {
       on_disk.check == :unchecked
         or ((old @disk_copies).get(label) is some(prior)
-          and on_disk == DiskCopy { ..prior, withdrawn_on: on_disk.withdrawn_on })
+          and on_disk.load == prior.load
+          and on_disk.check == prior.check
+          and on_disk.failed_on == prior.failed_on)
     }
   }
 
@@ -166,16 +182,28 @@ pub fn Exposure.take_receipt(
   :confirmed
 }
 
-spec fn after_loss(earlier: DiskCopy?, site: Str, stored: Disk?) -> DiskCopy? {
-  (some(on_disk), some(disk)) = (earlier, stored) else return earlier
-  if on_disk.is_at(site, disk) { DiskCopy { ..on_disk, withdrawn_on: disk.trip } } else { on_disk }
+// What the site's loss does to a copy, which `was` as it stood before.
+pub spec fn follows_loss(later: DiskCopy?, was: DiskCopy?, site: Str, stored: Disk?) -> Bool {
+  (some(on_disk), some(prior), some(disk)) = (later, was, stored) else return later == was
+  if prior.is_at(site, disk) {
+    return on_disk == DiskCopy { ..prior, withdrawn_on: disk.trip }
+  }
+
+  if prior.load != disk.load or not disk.is_away() { return on_disk == prior }
+  on_disk == DiskCopy { ..prior, away_losses: on_disk.away_losses }
+    and on_disk.has_away_loss(site, disk.trip)
+    and prior.away_losses.all(loss => on_disk.away_losses.has(loss))
+    and on_disk.away_losses.all(loss => {
+      prior.away_losses.has(loss) or (loss.site == site and loss.trip == disk.trip)
+    })
 }
 
-// A loss covers the site's own storage, and the disks that are there now.
+// A loss covers the site's own storage, the disks that are there now, and any that may turn out to
+// be.
 pub fn Exposure.take_loss(edit self, site: Str, disks: Disks, now: Moment) {
   claim not @is_archived_at(site) and @attempt_at(site) == (old self).attempt_at(site) + 1
   claim every label: Text {
-    @disk_copies.get(label) == after_loss((old @disk_copies).get(label), site, disks.row(label))
+    follows_loss(@disk_copies.get(label), (old @disk_copies).get(label), site, disks.row(label))
   }
 
   // The site may already have sent a receipt for any disk's present trip. Wherever that disk is on
@@ -189,8 +217,16 @@ pub fn Exposure.take_loss(edit self, site: Str, disks: Disks, now: Moment) {
 
   @withdraw(site, :lost, now)
   for label, edit on_disk in @disk_copies {
+    invariant every other: Text {
+      (later, was) = (@disk_copies.get(other), (old @disk_copies).get(other))
+      if _rest.has(other) { later == was } else { follows_loss(later, was, site, disks.row(other)) }
+    }
+
     disk = custody.disk_named(label, disks)
     if on_disk.is_at(site, disk) { on_disk.withdrawn_on = disk.trip }
+    if on_disk.load == disk.load and disk.is_away() {
+      on_disk.away_losses.push_unique(AwayLoss { site, trip: disk.trip })
+    }
   }
 }
 
@@ -236,15 +272,17 @@ pub fn Exposure.take_disk_receipt(
     @disk_copies.get(label) == earlier
   }
 
-  on_disk = @disk_copies.get(label) else return :not_on_disk
+  edit on_disk = @disk_copies.get(label) else return :not_on_disk
   if on_disk.load != disk.load { return :not_on_disk }
   if found != @fingerprint {
-    @disk_copies[label] = DiskCopy { ..on_disk, check: :failed, failed_on: disk.trip }
+    on_disk.check = :failed
+    on_disk.failed_on = disk.trip
     return :mismatch
   }
 
   if on_disk.has_failed_on_this_trip(disk) { return :damaged }
-  if on_disk.withdrawn_on == disk.trip { return :stale }
-  @disk_copies[label] = DiskCopy { ..on_disk, check: :passed(site, disk.trip), failed_on: none }
+  if on_disk.is_lost_on_this_trip(disk) { return :stale }
+  on_disk.check = :passed(site, disk.trip)
+  on_disk.failed_on = none
   :confirmed
 }

@@ -1,4 +1,5 @@
 // What a site's loss of a file does to its copy on a disk, as that disk travels on.
+import tasks
 import server/scenarios { TestClient, kill, start }
 import ./scene {
   Mountain, check_disk, confirm, hundred_bytes, names_in, refusal, verdict, with_disk_on_the_road,
@@ -105,5 +106,39 @@ test "wherever a disk goes, no receipt from before a loss makes the site count a
       _ = confirm(mountain.tucson, "m", hundred_bytes)
       expect not mountain.sites_of("m").contains("tucson")
     }
+  })
+}
+
+test "each site's loss covers a travelling copy, whichever came last" {
+  with_disk_on_the_road(mountain => {
+    for archive in [mountain.tucson, mountain.lyon] { lose_m(archive) }
+    archive = each(mountain.tucson, mountain.lyon)
+    mountain.arrive("d1", archive.name)
+    expect good_line(archive, 1) == "stale"
+  })
+}
+
+test "a copy that was on its way home during a loss may be booked for that site" {
+  with_disk_on_the_road(mountain => {
+    lose_m(mountain.tucson)
+    mountain.arrive("d1", "summit")
+    mountain.book("d1", "tucson")
+    expect mountain.disk_status_of("m") == "at_summit"
+    expect mountain.lyon.get("/goal").int_at("coming.files") == 2
+  })
+}
+
+test "a loss that races the disk's arrival and its receipt leaves the site off the file" {
+  with_disk_on_the_road(mountain => {
+    _ = simulate(
+      only: [],
+      () => tasks.all(
+        () => mountain.arrive("d1", "tucson"),
+        () => check_disk(mountain.tucson, "d1", 1, "m", hundred_bytes),
+        () => lose_m(mountain.tucson),
+      ),
+    )
+
+    expect good_line(mountain.tucson, 1) == "stale" and mountain.sites_of("m") == `["lyon"]`
   })
 }

@@ -67,8 +67,9 @@ data ModelDisk {
   loaded: Set<File> = Set(),
   intact: Set<File> = Set(),
   checked: Set<File> = Set(),
-  misread: Set<File> = Set(),    // since the disk last moved
-  withdrawn: Set<File> = Set(),  // likewise
+  misread: Set<File> = Set(),          // since the disk last moved
+  withdrawn: Set<File> = Set(),        // likewise
+  lost_by: Set<(Site, File)> = Set(),  // the losses while it was last away, until it moves on
   booked_for: Site? = none,
   booked_hours: Int = 0,  // that are left
 }
@@ -82,6 +83,7 @@ fn ModelDisk.booking(self) -> Site? {
 fn ModelDisk.status(self, file: File) -> Text {
   if not @intact.has(file) { return "damaged" }
   if @withdrawn.has(file) { return "withdrawn" }
+  if @place is :shelved(site) and @lost_by.has((site, file)) { return "withdrawn" }
   match @place {
     :summit => "at_summit"
     :road(_) => "in_transit"
@@ -131,7 +133,9 @@ fn Model.likely_sites(self, file: File) -> List<Site> {
     site => @sites(file).has(site) or @pulling.has((site, file)) or @disks.any(disk => {
       disk.intact.has(file)
         and not disk.withdrawn.has(file)
-        and (disk.place == :road(site) or disk.place == :shelved(site) or disk.booking() == site)
+        and (disk.booking() == site
+          or ((disk.place == :road(site) or disk.place == :shelved(site))
+            and not disk.lost_by.has((site, file))))
     })
   )
 }
@@ -259,6 +263,7 @@ fn Model.deliver(edit self, letter: Letter) -> Bool {
     and disk.loaded.has(letter.file)
     and not disk.misread.has(letter.file)
     and not disk.withdrawn.has(letter.file)
+    and not disk.lost_by.has((letter.site, letter.file))
   if counts {
     disk.intact.add(letter.file)
     disk.checked.add(letter.file)
@@ -362,6 +367,7 @@ fn act(edit model: Model, mountain: Mountain, action: Action) {
       expect mountain.archive(site).post("/sites/{site}/losses", naming(file)).status() == 200
       model.withdraw(site, file)
       for edit disk in model.disks {
+        if disk.is_away() { disk.lost_by.add((site, file)) }
         if disk.place != :shelved(site) { continue }
         _ = disk.checked.swap_remove(file)
         disk.withdrawn.add(file)
@@ -622,6 +628,8 @@ test "it still agrees while we're short of a goal" (need: Capacity, actions: [Ac
 type Mishap =
   | good_line
   | bad_line
+  | depart(Site)
+  | go_missing
   | drive(Site)
   | turn_up(Site)
   | receipt(Site)
@@ -634,6 +642,8 @@ fn Mishap.actions(self) -> List<Action> {
   match self {
     :good_line => Site.all.map(site => Action.check(:d1, site, :a))
     :bad_line => Site.all.map(site => Action.bad_check(:d1, site, :a))
+    :depart(site) => [:depart(:d1, site)]
+    :go_missing => [:lose(:d1)]
     :drive(site) => [:depart(:d1, site), :arrive(:d1, site)]
     :turn_up(site) => [:arrive(:d1, site)]
     :receipt(site) => [:receipt(site, :a)]

@@ -123,7 +123,10 @@ fn record_losses(edit state: State, site: Str, losses: Losses, now: Moment) -> O
   // Each copy that's named stops counting, and no receipt for its attempt is good any more.
   claim every name: Text {
     if (old state).files.row(name) is some(was) {
-      state.files.row(name) is some(file) and follows_losses(file, was, name, site, losses.files)
+      state.files.row(name) is some(file)
+        and follows_losses(file, was, name, site, state.disks, losses.files)
+    } else {
+      state.files.row(name) is none
     }
   }
 
@@ -137,7 +140,9 @@ fn record_losses(edit state: State, site: Str, losses: Losses, now: Moment) -> O
     invariant every other: Text {
       if (old state).files.row(other) is some(was) {
         state.files.row(other) is some(later)
-          and follows_losses(later, was, other, site, losses.files[..done])
+          and follows_losses(later, was, other, site, state.disks, losses.files[..done])
+      } else {
+        state.files.row(other) is none
       }
     }
 
@@ -163,12 +168,20 @@ spec fn follows_losses(
   was: Exposure,
   name: Text,
   site: Str,
+  disks: custody.Disks,
   lost: [FileName],
 ) -> Bool {
   if any other in lost { other == name } {
     not file.is_archived_at(site)
       and file.attempt_at(site) > was.attempt_at(site)
       and has_same_loads(file, was)
+      and every other: Text {
+        other == site or file.site_copies.get(other) == was.site_copies.get(other)
+      }
+      and every label: Text {
+        (later, earlier) = (file.disk_copies.get(label), was.disk_copies.get(label))
+        exposure.follows_loss(later, earlier, site, disks.row(label))
+      }
   } else {
     identical(file, was)
   }

@@ -417,12 +417,25 @@ pub State is saved_state.Stored {
         }
 
         if on_disk.load != disk.load { return false }
-        :at(:site(site)) = disk.place else {
-          is_fresh = on_disk == DiskCopy { load: disk.load, check: :unchecked }
-          return is_fresh and file.local is not none and disk.place == :at(:summit)
+        if disk.place == :at(:summit) {
+          return on_disk == DiskCopy { load: disk.load, check: :unchecked }
+            and file.local is not none
         }
 
         (some(earlier), some(recorded)) = (was, prior) else return false
+        :at(:site(site)) = disk.place else {
+          keeps_losses = recorded.away_losses.all(loss => on_disk.away_losses.has(loss))
+          adds_true_ones = on_disk.away_losses.all(loss => {
+            recorded.away_losses.has(loss)
+              or (loss.trip == disk.trip
+                and file.attempt_at(loss.site) > earlier.attempt_at(loss.site))
+          })
+
+          return on_disk == DiskCopy { ..recorded, away_losses: on_disk.away_losses }
+            and keeps_losses
+            and adds_true_ones
+        }
+
         is_withdrawal =
           on_disk.withdrawn_on == disk.trip and file.attempt_at(site) > earlier.attempt_at(site)
         is_check = speaker == site and match on_disk.check {
@@ -432,6 +445,7 @@ pub State is saved_state.Stored {
         }
 
         recorded.load == disk.load
+          and on_disk.away_losses == recorded.away_losses
           and (is_withdrawal or on_disk.withdrawn_on == recorded.withdrawn_on)
           and (is_check
             or (on_disk.check == recorded.check and on_disk.failed_on == recorded.failed_on))
@@ -439,7 +453,7 @@ pub State is saved_state.Stored {
     })
 
     kept_true = tx.keeps_rule(
-      "a disk's copy changes only by a load or removal at the summit, or a check or loss at its site",
+      "a disk's copy changes only by a load or removal at the summit, a check at its site, or a loss",
       records_are_true,
     )
     proved require kept_true
@@ -470,12 +484,17 @@ pub State is saved_state.Stored {
         if was is some(earlier) and earlier.site_copies.get(site) == kept { return true }
         file.disk_copies.all((label, on_disk) => {
           disk = disks.get(label) else return true
+          if on_disk.load == disk.load and disk.is_away() {
+            return on_disk.has_away_loss(site, disk.trip)
+          }
+
           not on_disk.is_at(site, disk) or on_disk.withdrawn_on == disk.trip
         })
       })
     })
 
-    kept_losses = tx.keeps_rule("a loss covers every disk at its site", losses_cover_disks)
+    kept_losses =
+      tx.keeps_rule("a loss covers every disk that may be at its site", losses_cover_disks)
     proved require kept_losses
 
     trips_are_final = disks.all_changes(before.disks, (_, was, now) => {

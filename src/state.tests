@@ -2,7 +2,9 @@
 // would notice if a rule were weakened or removed.
 import server/attachments
 import ./disk { Booking }
-import ./exposure { Check, DiskCopy, SiteCopy, Standing, forge_disk_copy, forge_site_copy }
+import ./exposure {
+  AwayLoss, Check, DiskCopy, SiteCopy, Standing, forge_disk_copy, forge_site_copy,
+}
 
 const archived = SiteCopy { standing: :confirmed, attempt: 2, since: Moment.epoch() }
 
@@ -14,7 +16,7 @@ fn new_exposure(contents: Str) -> Exposure {
 // Lyon's archive has each file, and each is on disk d1, which is at Tucson on trip 5. Tucson has
 // checked "safe" and "gone" there, but not "unsafe". "gone" has been cleared. Two more files
 // were "damaged" and "withdrawn" there on this trip, and one is "unloaded". The disk "home" is
-// empty at the summit.
+// empty at the summit. "road" is on trip 5 too, with "travelling", which Lyon has since lost.
 fn sample() -> State {
   var state = State {}
   for site in ["tucson", "lyon"] {
@@ -47,6 +49,12 @@ fn sample() -> State {
   forge_disk_copy(edit withdrawn, "d1", DiskCopy { load: 1, check: :unchecked, withdrawn_on: 5 })
   state.files.insert("withdrawn", withdrawn)
   state.files.insert("unloaded", new_exposure("unloaded"))
+
+  state.disks.insert("road", Disk { capacity_bytes: 100, place: :bound_for(:summit), trip: 5 })
+  var travelling = new_exposure("travelling")
+  travelling.load_onto("road", 1)
+  travelling.take_loss("lyon", state.disks, Moment.epoch())
+  state.files.insert("travelling", travelling)
   state
 }
 
@@ -176,6 +184,34 @@ test "a loss covers every disk at its site, and nothing else withdraws a copy" {
   })
 
   expect may_lose == if loser == "tucson" { withdrawn_on == 5 } else { withdrawn_on is none }
+}
+
+test "a loss covers every disk that's away, and leaves other sites' losses as they are" {
+  (is_lost, at_tucson, at_lyon) =
+    (each(true, false), each<Int?>(none, 4, 5), each<Int?>(none, 4, 5))
+  var on_disk = DiskCopy { load: 1, check: :unchecked }
+  if at_tucson is some(trip) { on_disk.away_losses.push(AwayLoss { site: "tucson", trip }) }
+  if at_lyon is some(trip) { on_disk.away_losses.push(AwayLoss { site: "lyon", trip }) }
+  may_record_it = may_edit_file("", "travelling", file => {
+    if is_lost {
+      forge_site_copy(edit file, "tucson", SiteCopy { ..archived, standing: :lost })
+    }
+
+    forge_disk_copy(edit file, "road", on_disk)
+  })
+
+  expect may_record_it
+    == (at_lyon == 5 and if is_lost { at_tucson == 5 } else { at_tucson is none })
+}
+
+test "a loss from while a disk was away outlasts its arrival" {
+  expect not is_allowed("lyon", state => {
+    _ = state.disks.update("road", disk => disk.place = :at(:site("lyon")))
+    _ = state.files.update("travelling", file => forge_disk_copy(edit file, "road", DiskCopy {
+      load: 1,
+      check: :passed("lyon", 5),
+    }))
+  })
 }
 
 test "a copy stays withdrawn for the rest of its trip" {
