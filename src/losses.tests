@@ -2,7 +2,8 @@
 import tasks
 import server/scenarios { TestClient, kill, start }
 import ./scene {
-  Mountain, check_disk, confirm, hundred_bytes, names_in, refusal, verdict, with_disk_on_the_road,
+  Mountain, check_disk, confirm, hundred_bytes, names_in, refusal, set_capacity, verdict,
+  with_disk_on_the_road,
 }
 
 with scenarios
@@ -66,6 +67,51 @@ test "a loss covers a lost disk that turns up at the site" {
     mountain.arrive("d1", "tucson")
     expect good_line(mountain.tucson, 2) == "stale"
     expect good_line(mountain.tucson, 2, "n") == "confirmed"
+  })
+}
+
+// Tucson confirmed n on d1 and reported m lost. d1 is home on trip 2, and booked for Tucson again.
+fn with_lost_copy_at_home(scene: fn(Mountain)) {
+  with_disk_on_the_road(mountain => {
+    set_capacity(200)
+    mountain.set_goal(200)
+    mountain.arrive("d1", "tucson")
+    expect good_line(mountain.tucson, 1, "n") == "confirmed"
+    lose_m(mountain.tucson)
+    mountain.drive("d1", "summit")
+    mountain.book("d1", "tucson")
+    scene(mountain)
+  })
+}
+
+test "a copy that was reported lost isn't counted on until it's loaded again" {
+  with_lost_copy_at_home(mountain => {
+    technician = mountain.technician
+    expect mountain.disk_status_of("m") == "withdrawn"
+    expect technician.get("/disks/d1").int_at("used_bytes") == 200
+    expect names_in(technician.get("/queue?disk=d1")) == ["m"]
+    goal = technician.get("/goal")
+    expect goal.int_at("short_bytes") == 200 and names_in(goal) == ["m"]
+    expect goal.json_at("coming") == `{"files":1,"bytes":100}`
+
+    expect mountain.load("d1", ["m"]).status() == 200
+    expect mountain.disk_status_of("m") == "at_summit"
+    expect technician.get("/goal").int_at("coming.files") == 2
+    expect names_in(technician.get("/queue?disk=d1")).is_empty()
+  })
+}
+
+test "a copy that was reported lost travels as withdrawn, until a later trip confirms it" {
+  with_lost_copy_at_home(mountain => {
+    mountain.depart("d1", "tucson")
+    expect mountain.disk_status_of("m") == "withdrawn"
+    queue = mountain.tucson.get("/queue")
+    expect names_in(queue) == ["m", "n"] and queue.json_at("files.0.expected_sites") == "[]"
+
+    mountain.arrive("d1", "tucson")
+    expect good_line(mountain.tucson, 3) == "confirmed"
+    mountain.depart("d1", "summit")
+    expect mountain.disk_status_of("m") == "in_transit"
   })
 }
 
