@@ -128,19 +128,31 @@ pub proof fn booking_adds_no_site(file: Exposure, before: Disks, after: Disks) {
   claim every site: Text { vouches(site, file, after) == vouches(site, file, before) }
 }
 
-spec fn is_meant_for(site: Text, disk: Disk) -> Bool {
+// Whether the copy is in the disk's present load, and no bad news about it still stands. A loss at
+// the disk's site stands until a later trip confirms the copy. One from while the disk was away
+// stands only at that site, on that trip.
+pub spec fn is_sound(on_disk: DiskCopy, disk: Disk) -> Bool {
+  is_lost_here = disk.place is :at(:site(site)) and on_disk.has_away_loss(site, disk.trip)
+  if on_disk.load != disk.load or on_disk.check == :failed or is_lost_here { return false }
+  lost_on = on_disk.withdrawn_on else return true
+  lost_on != disk.trip and on_disk.check is :passed(_, trip) and trip > lost_on
+}
+
+spec fn is_meant_for(site: Text, on_disk: DiskCopy, disk: Disk) -> Bool {
   disk.booking?.site == site
-    or (disk.place is :bound_for(:site(stop)) | :at(:site(stop)) and stop == site)
+    or (disk.place is :bound_for(:site(stop)) | :at(:site(stop))
+      and stop == site
+      and not on_disk.has_away_loss(site, disk.trip))
 }
 
 // The sites that a copy is booked for or on its way to, or has reached on a disk that's still to be
 // checked. This only says what to send next, and never makes a file safe.
 pub fn expected_sites(file: Exposure, disks: Disks, now: Moment) -> Set<Text> {
-  // A copy that was wiped or taken off is expected nowhere.
+  // Nobody waits for a copy that's gone or in doubt, or that's shown as withdrawn.
   claim every site in result {
     file.site_copies.get(site)?.standing is some(:pulling(_))
       or any label, on_disk in file.disk_copies {
-        disks.row(label) is some(disk) and on_disk.load == disk.load and is_meant_for(site, disk)
+        disks.row(label) is some(disk) and is_sound(on_disk, disk) and status_of(on_disk, disk) != :withdrawn and is_meant_for(site, on_disk, disk)
       }
   }
 

@@ -67,8 +67,9 @@ data ModelDisk {
   loaded: Set<File> = Set(),
   intact: Set<File> = Set(),
   checked: Set<File> = Set(),
-  misread: Set<File> = Set(),          // since the disk last moved
-  withdrawn: Set<File> = Set(),        // likewise
+  misread: Set<File> = Set(),  // since the disk last moved
+  withdrawn: Set<File> = Set(),  // likewise
+  doubted: Set<File> = Set(),  // withdrawn at a site, and neither loaded nor confirmed since
   lost_by: Set<(Site, File)> = Set(),  // the losses while it was last away, until it moves on
   booked_for: Site? = none,
   booked_hours: Int = 0,  // that are left
@@ -82,7 +83,7 @@ fn ModelDisk.booking(self) -> Site? {
 
 fn ModelDisk.status(self, file: File) -> Text {
   if not @intact.has(file) { return "damaged" }
-  if @withdrawn.has(file) { return "withdrawn" }
+  if @doubted.has(file) { return "withdrawn" }
   if @place is :shelved(site) and @lost_by.has((site, file)) { return "withdrawn" }
   match @place {
     :summit => "at_summit"
@@ -132,7 +133,7 @@ fn Model.likely_sites(self, file: File) -> List<Site> {
   Site.all.filter(
     site => @sites(file).has(site) or @pulling.has((site, file)) or @disks.any(disk => {
       disk.intact.has(file)
-        and not disk.withdrawn.has(file)
+        and not disk.doubted.has(file)
         and (disk.booking() == site
           or ((disk.place == :road(site) or disk.place == :shelved(site))
             and not disk.lost_by.has((site, file))))
@@ -162,7 +163,8 @@ fn Model.queue(self, to: Site?, disk: Disk?) -> List<File> {
   var files = @files("waiting")
   if to is some(site) { files.retain(file => not @sites(file).has(site)) }
   if disk is some(label) {
-    files.retain(file => not @disks[Int(label)].intact.has(file))
+    on = @disks[Int(label)]
+    files.retain(file => not on.intact.has(file) or on.status(file) == "withdrawn")
   }
 
   // The sorts are stable, so the last one matters most.
@@ -235,7 +237,13 @@ fn Model.needs(self, label: Disk, file: File) -> Bool {
 
 fn Model.forget_checks(edit self, label: Disk) {
   edit disk = @disks[Int(label)]
-  disk = ModelDisk { place: disk.place, loaded: disk.loaded, intact: disk.intact }
+  disk = ModelDisk {
+    place: disk.place,
+    loaded: disk.loaded,
+    intact: disk.intact,
+    doubted: disk.doubted,
+  }
+
   for edit letter in @mail {
     if letter.disk == label { letter.is_spoiled = true }
   }
@@ -267,6 +275,7 @@ fn Model.deliver(edit self, letter: Letter) -> Bool {
   if counts {
     disk.intact.add(letter.file)
     disk.checked.add(letter.file)
+    _ = disk.doubted.swap_remove(letter.file)
   }
 
   counts
@@ -371,6 +380,7 @@ fn act(edit model: Model, mountain: Mountain, action: Action) {
         if disk.place != :shelved(site) { continue }
         _ = disk.checked.swap_remove(file)
         disk.withdrawn.add(file)
+        disk.doubted.add(file)
       }
     }
     :load(label, file) => {
@@ -383,6 +393,7 @@ fn act(edit model: Model, mountain: Mountain, action: Action) {
       if may {
         disk.loaded.add(file)
         disk.intact.add(file)
+        _ = disk.doubted.swap_remove(file)
       }
     }
     :take_off(label, file) => {
@@ -677,4 +688,16 @@ test "it still agrees when a copy is taken off after its mishaps" (
   if is_loaded_again { night.push(:load(:d1, :a)) }
   night.extend([:depart(:d1, :serena), :arrive(:d1, :serena)])
   run_night(night + after.flat_map(mishap => mishap.actions()))
+}
+
+// Few generated nights send a disk out again after a site has lost one of its files.
+test "it still agrees when a copy travels on after a loss" (
+  is_loaded_again: Bool,
+  mishaps: [Mishap; 8],
+) {
+  set_time_limit(120s)
+  var night: List<Action> = [:deliver_and_check(:d1, :tucson), :report_loss(:tucson, :a)]
+  night.extend([:arrive_home(:d1), :book(:d1, :serena)])
+  if is_loaded_again { night.push(:load(:d1, :a)) }
+  run_night(night + mishaps.flat_map(mishap => mishap.actions()))
 }

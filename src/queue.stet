@@ -150,8 +150,8 @@ spec fn is_wanted(state: State, journey: Journey, name: Text) -> Bool {
   is_there = journey.to is some(site) and custody.vouches(site, file, state.disks)
   is_loaded = journey.disk is some(label)
     and file.disk_copies.get(label) is some(on_disk)
-    and state.disks.row(label)?.load == on_disk.load
-    and on_disk.check != :failed
+    and state.disks.row(label) is some(disk)
+    and custody.is_sound(on_disk, disk)
   file.local is not none
     and not custody.has_sites(file, state.disks, state.policy.required_sites)
     and not is_there
