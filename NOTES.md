@@ -32,6 +32,8 @@
 11. A copy that was taken off a disk is never confirmed or expected at any site, unless the file is
     loaded again.
 12. Taking a file off a disk changes no other file, and none of that file's other copies.
+13. A `withdrawn` copy is never expected at any site, and still stops a wipe while a cleared file
+    needs it.
 
 ## Other rules
 The owner has decided these:
@@ -64,12 +66,12 @@ And these hold too:
   A file that was cleared is held again only if it's now at risk.
 - A site may confirm a file without a pickup, as when it has copied it from a disk or another site.
 - A mismatch or a loss from a site is always believed, even if it's late, and ends the attempt.
-- A loss also withdraws the file's copies on the disks that are on record at that site, for the rest
-  of their trips. Such a copy shows as `withdrawn`, a good line for it gets `stale`, and the queue
-  doesn't expect it at the site. It stops a wipe as an unchecked one does, and the queue for that
-  disk still leaves it out. A mismatch for a site's own storage leaves its disks alone.
+- A mismatch for a site's own storage leaves its disks alone.
+- A copy that's withdrawn by a loss from while its disk was away is offered by that disk's queue too,
+  for as long as it shows as `withdrawn`.
 - A copy that's both withdrawn and damaged shows as `damaged`, and stops a wipe as a damaged one
-  does. A good line for it gets `damaged` on the mismatch's own trip, and otherwise `stale`.
+  does. A good line for it gets `damaged` on the mismatch's own trip, and otherwise `stale` on the
+  loss's.
 - Revoking an archive's token leaves its site's confirmations standing.
 - A disk may arrive somewhere other than where it was bound. A lost disk that turns up is reported
   as an arrival, and has to be checked again. Report a disk that has died as lost.

@@ -128,7 +128,10 @@ good receipt that quotes another is `stale`. A pickup's reply has the number to 
 guess one.
 
 **Losses.** A site's loss of a file withdraws its copies on the disks that are on record there. Such
-a copy shows as `withdrawn`, and a good line for it gets `stale` for the rest of that trip.
+a copy shows as `withdrawn` wherever the disk goes, until the file is loaded again or a good line on
+a later trip confirms it. A good line on the same trip gets `stale`. Meanwhile it's expected nowhere,
+and the queue for that disk offers the file. It keeps its room, and stops a wipe or a removal as an
+unchecked copy does.
 
 A loss also covers the file's copy on any disk that's in transit or lost, for that site and that
 trip alone. The copy isn't expected at that site, and is withdrawn if the disk arrives there on that
@@ -155,10 +158,10 @@ Covered files still come last, in their usual order.
 | `transfer_bytes` | Size times `lacking`, over all of `to_send` |
 | `unmet_bytes` | What `coming` and `to_send` leave of `short_bytes` |
 
-**Bookings.** A booked disk shows `booked_for` and `booked_until`. Its undamaged copies are expected
-at that site, and the queue for the disk uses that site unless `to` is given. A booking lasts 24
-hours, or until the trip changes, and booking again replaces it. The disk may still depart for
-anywhere, and its history leaves bookings out.
+**Bookings.** A booked disk shows `booked_for` and `booked_until`. Its copies are expected at that
+site unless they're damaged or withdrawn, and the queue for the disk uses that site unless `to` is
+given. A booking lasts 24 hours, or until the trip changes, and booking again replaces it. The disk
+may still depart for anywhere, and its history leaves bookings out.
 
 **Removals.** A file that's taken off a disk gives up its room there, and its copy shows as `wiped`.
 It may be loaded again while it's held. A file that isn't on the disk is passed over. The reply is
@@ -224,7 +227,8 @@ disk's move, and replies with what they found.
 **Proved of tonight's plan, the queue and the goal.** These go by some figures that are only tested:
 the free and clearable bytes, the room that a queue has to fit, a disk's booked site, and each
 entry's `confirmed_sites` and `expected_sites`, from which its `lacking` comes. One thing is proved
-of finding the expected sites: it never counts a copy that was wiped or taken off.
+of finding the expected sites: it never counts a copy that's wiped, taken off, damaged or withdrawn,
+or one that's heading for a site whose loss covers it.
 
 - Tonight's plan names only files that are held and safe, each once. If no need is given, or it says
   that tonight would still be short, it names them all, up to 1,000. Which it picks for a smaller
@@ -234,7 +238,8 @@ of finding the expected sites: it never counts a copy that was wiped or taken of
 - `GET /files?status=at_risk` keeps just the files that are at risk, and overlooks none. Its paging
   is only tested, and so is the list for one night.
 - The queue has only held files that are short of sites, and that the site or the disk asked about
-  lacks. It fits the room, and never takes a disk past 100,000 files.
+  lacks. A disk lacks a file whose copy there is damaged or withdrawn. The queue fits the room, and
+  never takes a disk past 100,000 files.
 - The queue is in one of the two orders given above. It's only tested that it picks the right one,
   and which files count as covered in the queue for a site.
 - In either order, the queue leaves out a file that should go only if that wouldn't fit, or if the

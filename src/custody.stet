@@ -18,7 +18,7 @@ pub spec fn vouches(site: Text, file: Exposure, disks: Disks) -> Bool {
       and on_disk.check is :passed(checker, trip)
       and checker == site
       and trip == disk.trip
-      and on_disk.withdrawn_on != disk.trip
+      and not (on_disk.withdrawn_on is some(lost_on) and lost_on >= trip)
       and not on_disk.has_away_loss(site, disk.trip)
   }
 }
@@ -152,7 +152,10 @@ pub fn expected_sites(file: Exposure, disks: Disks, now: Moment) -> Set<Text> {
   claim every site in result {
     file.site_copies.get(site)?.standing is some(:pulling(_))
       or any label, on_disk in file.disk_copies {
-        disks.row(label) is some(disk) and is_sound(on_disk, disk) and status_of(on_disk, disk) != :withdrawn and is_meant_for(site, on_disk, disk)
+        disks.row(label) is some(disk)
+          and is_sound(on_disk, disk)
+          and status_of(on_disk, disk) != :withdrawn
+          and is_meant_for(site, on_disk, disk)
       }
   }
 
@@ -173,10 +176,10 @@ pub fn expected_sites(file: Exposure, disks: Disks, now: Moment) -> Set<Text> {
   sites
 }
 
-// Whether the disk has a copy that isn't known to be damaged.
+// Whether the disk has a copy that isn't known to be damaged or lost.
 pub fn is_on_disk(file: Exposure, label: Str, disks: Disks) -> Bool {
   on_disk = file.disk_copies.get(label) else return false
-  status_of(on_disk, disk_named(label, disks)) is not :wiped | :damaged
+  status_of(on_disk, disk_named(label, disks)) is not :wiped | :damaged | :withdrawn
 }
 
 // The disk that a copy is on.
@@ -197,7 +200,7 @@ pub type DiskCopyStatus =
 pub fn status_of(on_disk: DiskCopy, disk: Disk) -> DiskCopyStatus {
   if on_disk.load != disk.load { return :wiped }
   if on_disk.check == :failed { return :damaged }
-  if on_disk.is_lost_on_this_trip(disk) { return :withdrawn }
+  if on_disk.is_withdrawn(disk) { return :withdrawn }
   match disk.place {
     :at(:summit) => :at_summit
     :at(:site(site)) => if on_disk.check == :passed(site, disk.trip) {

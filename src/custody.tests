@@ -167,7 +167,7 @@ test "a withdrawn copy stops a wipe, and can be checked on a later trip" {
     expect refusal(mountain.report("d1", "wipe")) == "409 still_needed"
 
     mountain.drive("d1", "serena")
-    expect mountain.trip_of("d1") == 2 and mountain.disk_status_of("m31") == "unchecked"
+    expect mountain.trip_of("d1") == 2 and mountain.disk_status_of("m31") == "withdrawn"
     expect good_line(mountain.serena, 2) == "confirmed"
     expect mountain.status_of("m31") == "cleared"
       and mountain.sites_of("m31") == `["lyon","serena"]`

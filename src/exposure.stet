@@ -38,7 +38,8 @@ pub data DiskCopy {
   load: Int?,  // none once it has been taken off
   check: Check,
   failed_on: Int? = none,  // the trip of a failed check, which the first release didn't record
-  // The trip on which the file was reported lost at the disk's site. No check counts on that trip.
+  // The trip on which the file was last reported lost at the disk's site. Only a check from a later
+  // trip counts.
   withdrawn_on: Int? = none,
   // The losses that were reported while the disk was in transit or lost.
   away_losses: List<AwayLoss> = [],
@@ -64,6 +65,13 @@ pub fn DiskCopy.has_away_loss(self, site: Str, trip: Int) -> Bool {
 // Whether the site that has the disk has reported the file lost since this trip began.
 pub fn DiskCopy.is_lost_on_this_trip(self, disk: Disk) -> Bool {
   @withdrawn_on == disk.trip or (disk.place is :at(:site(site)) and @has_away_loss(site, disk.trip))
+}
+
+// A loss at the disk's site outlasts its trip, until a later one confirms the copy.
+pub fn DiskCopy.is_withdrawn(self, disk: Disk) -> Bool {
+  if @is_lost_on_this_trip(disk) { return true }
+  lost_on = @withdrawn_on else return false
+  not (@check is :passed(_, trip) and trip > lost_on)
 }
 
 // Whether a good line from the site that has the disk would confirm the copy.

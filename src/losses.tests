@@ -115,6 +115,34 @@ test "a copy that was reported lost travels as withdrawn, until a later trip con
   })
 }
 
+test "a withdrawn copy that has come home stops a wipe and a removal while its file needs it" {
+  with_disk_on_the_road(mountain => {
+    mountain.arrive("d1", "tucson")
+    expect good_line(mountain.tucson, 1) == "confirmed"
+    expect mountain.clear("m").json_at("cleared") == `["m"]`
+    lose_m(mountain.tucson)
+    mountain.drive("d1", "summit")
+    expect mountain.disk_status_of("m") == "withdrawn"
+    expect refusal(mountain.report("d1", "wipe")) == "409 still_needed"
+    expect refusal(mountain.take_off("d1", ["m"])) == "409 still_needed"
+
+    expect confirm(mountain.tucson, "m", hundred_bytes, attempt: 2) == "confirmed"
+    expect mountain.take_off("d1", ["m"]).status() == 200
+      and mountain.disk_status_of("m") == "wiped"
+  })
+}
+
+test "a second loss, while a withdrawn copy is on its way back, makes that trip's line stale" {
+  with_lost_copy_at_home(mountain => {
+    mountain.depart("d1", "tucson")
+    lose_m(mountain.tucson)
+    mountain.arrive("d1", "tucson")
+    expect good_line(mountain.tucson, 3) == "stale"
+    mountain.drive("d1", "summit")
+    expect mountain.disk_status_of("m") == "withdrawn"
+  })
+}
+
 type Stop = summit | tucson | lyon
 type Report = departure(Stop) | arrival(Stop) | disk_lost | loss_at_lyon
 
