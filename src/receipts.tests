@@ -1,10 +1,11 @@
 import time { Date }
 import server/attachments
-import server/scenarios
+import server/scenarios { Reply }
 import ./disk { Place }
 import ./exposure { DiskCopy, forge_disk_copy }
 import ./scene {
   Mountain, check_disk, confirm, new_account, receipt, refusal, sha256_of, verdict, with_mountain,
+  hundred_bytes, with_disk_on_the_road,
 }
 
 with scenarios
@@ -166,4 +167,54 @@ test "a failure that was saved without its trip stands until the disk has moved"
   away = each<Disk?>(travelling, shelved.after(:departure(:site("lyon"))), shelved.after(:loss))
   arrived = away?.after(:arrival(:site("lyon"))) else panic("a disk that's away may arrive")
   expect file.take_disk_receipt("d1", arrived, "lyon", found) == :confirmed
+}
+
+// A line is written by hand here, since it may be one that a `Receipt` can't hold.
+fn line_for(name: Str, sha256: Str) -> Text {
+  json.object().put("name", name).put("size", 100).put("sha256", sha256).finish()
+}
+
+// Sends Tucson's lines for d1 on trip 1, or for its own storage.
+fn send_lines(mountain: Mountain, is_for_disk: Bool, lines: [Text]) -> Reply {
+  if is_for_disk {
+    return mountain.tucson.post("/disks/d1/receipts", "\{\"trip\":1,\"files\":[{lines.join(",")}]}")
+  }
+
+  mountain.tucson.post("/receipts", "\{\"files\":[{lines.join(",")}]}")
+}
+
+fn verdicts(reply: Reply) -> List<Text> {
+  List.filled_by(reply.int_at("files.size"), i => reply.text_at("files.{i}.verdict"))
+}
+
+// d1 has reached Tucson, which has confirmed m on it or in its own storage.
+fn with_clearable_file(is_for_disk: Bool, scene: fn(Mountain)) {
+  with_disk_on_the_road(mountain => {
+    mountain.arrive("d1", "tucson")
+    reply = send_lines(mountain, is_for_disk, [line_for("m", sha256_of(hundred_bytes))])
+    expect verdict(reply) == "confirmed"
+    scene(mountain)
+  })
+}
+
+test "a stray name or a checksum in capitals doesn't cost a site its mismatch" {
+  is_for_disk = each(true, false)
+  with_clearable_file(is_for_disk, mountain => {
+    (right, mismatch) = (sha256_of(hundred_bytes), line_for("m", sha256_of("other")))
+    expect send_lines(mountain, is_for_disk, [mismatch, line_for("n", right[..63])]).status() == 400
+    expect mountain.status_of("m") == "clearable"
+
+    lines = [mismatch, line_for(".DS_Store", right), line_for("n", right.upper_ascii())]
+    reply = send_lines(mountain, is_for_disk, lines)
+    expect reply.status() == 200 and verdicts(reply) == ["mismatch", "unknown_file", "confirmed"]
+    expect mountain.status_of("m") == "waiting"
+  })
+}
+
+test "a stray name doesn't cost a site its loss" {
+  with_clearable_file(true, mountain => {
+    reply = mountain.lyon.post("/sites/lyon/losses", `{"files":[".DS_Store","n"]}`)
+    expect reply.status() == 200 and verdicts(reply) == ["unknown_file", "withdrawn"]
+    expect mountain.sites_of("n") == "[]"
+  })
 }
