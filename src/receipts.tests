@@ -218,3 +218,58 @@ test "a stray name doesn't cost a site its loss" {
     expect mountain.sites_of("n") == "[]"
   })
 }
+
+type Report = receipt | disk_receipt | loss
+
+test "whatever else a report names, and however it spells a checksum, its bad news counts" (
+  drawn: [Text; 8],
+  capitals: [Bool; 64],
+) {
+  set_time_limit(120s)
+  report = each(Report.all)
+  odd: List<Text> = ["", "M", "m ", "../m", "-rf", "m\u{0}", "\"é\"", "m".repeat(5000)]
+  strays = (odd + drawn[..]).filter(name => name != "m" and name != "n")
+  var right = ""
+  for i, digit in sha256_of(hundred_bytes).bytes {
+    right.add(if capitals[i] { "{Char(digit)}".upper_ascii() } else { "{Char(digit)}" })
+  }
+
+  with_clearable_file(report != :receipt, mountain => {
+    reply = if report == :loss {
+      body = json.object().put("files", strays + ["m"]).finish()
+      mountain.tucson.post("/sites/tucson/losses", body)
+    } else {
+      lines = strays.map(name => line_for(name, right)) + [line_for("m", "F".repeat(64))]
+      send_lines(mountain, report == :disk_receipt, lines + [line_for("n", right)])
+    }
+
+    rest: List<Text> = if report == :loss { ["withdrawn"] } else { ["mismatch", "confirmed"] }
+    expect reply.status() == 200 and scene.names_in(reply).first_items(strays.size) == strays[..]
+    expect verdicts(reply) == List<Text>.filled(strays.size, "unknown_file") + rest
+    expect mountain.status_of("m") == "waiting"
+  })
+}
+
+test "anything else that's malformed refuses the whole report" {
+  is_for_disk = each(true, false)
+  with_clearable_file(is_for_disk, mountain => {
+    right = sha256_of(hundred_bytes)
+    for malformed in [
+      line_for("n", "{right}0"),
+      line_for("n", "G".repeat(64)),
+      line_for(".DS_Store", ""),
+      line_for("n", right).replace("100", "-1"),
+      line_for("n", right).replace(`"n"`, "7"),
+      line_for("n", right).replace(`"n"`, "null"),
+    ] {
+      lines = [line_for("m", sha256_of("other")), malformed]
+      expect send_lines(mountain, is_for_disk, lines).status() == 400
+    }
+
+    for files in [`["m",7]`, json.encode(List<Text>.filled(1001, "m"))] {
+      expect mountain.tucson.post("/sites/tucson/losses", "\{\"files\":{files}}").status() == 400
+    }
+
+    expect mountain.status_of("m") == "clearable"
+  })
+}
