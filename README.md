@@ -127,6 +127,10 @@ where the disk is already on record gets 409.
 good receipt that quotes another is `stale`. A pickup's reply has the number to quote, so never
 guess one.
 
+**Stray lines.** In a receipt of either kind, or a loss, a name that's no file's gets `unknown_file`,
+even if no file could have it, and the other lines count. A receipt's checksum may be in either
+case. Anything else that's malformed gets 400 for the whole request.
+
 **Losses.** A site's loss of a file withdraws its copies on the disks that are on record there. Such
 a copy shows as `withdrawn` wherever the disk goes, until the file is loaded again or a good line on
 a later trip confirms it. A good line on the same trip gets `stale`. Meanwhile it's expected nowhere,

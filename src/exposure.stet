@@ -11,6 +11,11 @@ pub type Checksum = Text
   where it.size == 64 and it.bytes.all(byte => hex_digits.has(byte)),
     "must be a SHA-256, as 64 lower-case hex digits"
 
+// Sites' tools print checksums in either case.
+pub type ReportedChecksum = Text
+  where it.size == 64 and it.bytes.all(byte => hex_digits.has(byte.lower_ascii())),
+    "must be a SHA-256, as 64 hex digits"
+
 // Higher is more urgent.
 pub type Priority = Int where 0 <= it <= 9
 

@@ -7,8 +7,8 @@ import ./access
 import ./custody
 import ./disk { Disk }
 import ./errors
-import ./exposure { Checksum, Exposure, Fingerprint, Verdict }
-import ./names { FileName, FileNames, max_batch }
+import ./exposure { Exposure, Fingerprint, ReportedChecksum, Verdict }
+import ./names { max_batch }
 import ./state { database, State }
 
 pub fn add_routes(edit router: http.Router<Text>) {
@@ -19,7 +19,9 @@ pub fn add_routes(edit router: http.Router<Text>) {
 
 pub type Attempt = Int where it >= 1
 
-pub data Receipt is Json { name: FileName, size: Size, sha256: Checksum, attempt: Attempt = 1 }
+// A report may name anything that a site found, so that a stray name can't get its bad news
+// refused.
+pub data Receipt is Json { name: Text, size: Size, sha256: ReportedChecksum, attempt: Attempt = 1 }
 
 pub type ReceiptList = List<Receipt> where it.size <= max_batch
 pub data Receipts is Json { files: ReceiptList }
@@ -38,7 +40,7 @@ fn take_receipts(archive: access.Archive, request: Request, receipts: Receipts) 
 }
 
 spec fn is_match(size: Int, sha256: Text, file: Exposure) -> Bool {
-  size == file.fingerprint.size and sha256 == file.fingerprint.sha256
+  size == file.fingerprint.size and sha256.lower_ascii() == file.fingerprint.sha256
 }
 
 // No site's report puts a file on a disk or takes it off.
@@ -99,7 +101,8 @@ fn record_receipts(edit state: State, site: Str, receipts: Receipts, now: Moment
       continue
     }
 
-    verdict = file.take_receipt(site, Fingerprint { size, sha256 }, attempt, now)
+    found = Fingerprint { size, sha256: sha256.lower_ascii() }
+    verdict = file.take_receipt(site, found, attempt, now)
     outcomes.push(Outcome { name, verdict, attempt: file.attempt_at(site) })
     state.files.put(name, file)
   }
@@ -107,7 +110,8 @@ fn record_receipts(edit state: State, site: Str, receipts: Receipts, now: Moment
   Outcomes { files: outcomes }
 }
 
-pub data Losses is Json { files: FileNames }
+pub type LossList = List<Text> where it.size <= max_batch
+pub data Losses is Json { files: LossList }
 
 fn take_losses(caller: SignedIn<Text>, request: Request, site: Str, losses: Losses) -> Response {
   if not access.may_report_losses(caller, site) { fail error.forbidden() }
@@ -169,7 +173,7 @@ spec fn follows_losses(
   name: Text,
   site: Str,
   disks: custody.Disks,
-  lost: [FileName],
+  lost: [Text],
 ) -> Bool {
   if any other in lost { other == name } {
     not file.is_archived_at(site)
@@ -187,7 +191,7 @@ spec fn follows_losses(
   }
 }
 
-pub data DiskReceipt is Json { name: FileName, size: Size, sha256: Checksum }
+pub data DiskReceipt is Json { name: Text, size: Size, sha256: ReportedChecksum }
 
 pub type DiskReceiptList = List<DiskReceipt> where it.size <= max_batch
 pub data DiskReceipts is Json { trip: Int, files: DiskReceiptList }
@@ -274,7 +278,8 @@ fn record_disk_receipts(
       continue
     }
 
-    verdict = file.take_disk_receipt(label, disk, site, Fingerprint { size, sha256 })
+    found = Fingerprint { size, sha256: sha256.lower_ascii() }
+    verdict = file.take_disk_receipt(label, disk, site, found)
     outcomes.push(Outcome { name, verdict })
     state.files.put(name, file)
   }
