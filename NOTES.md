@@ -99,6 +99,8 @@ And these hold too:
   refused whole for an unknown one, and otherwise keeps just the files that aren't safe.
 - A removal is checked for its trip, the disk's place, unknown names and then needed copies. One
   that's sent again is judged afresh, so it takes off a file that has been loaded again meanwhile.
+- A query's unknown name is refused ahead of its other faults. A route that takes no query ignores
+  any that it's sent.
 - Nothing is cleared automatically. The operator asks for it.
 - Capacity counts the files that are held, and not uploads that are still arriving.
 - Whatever the capacity, an upload gets 507 `disk_nearly_full` if it would leave the real disk with

@@ -83,7 +83,8 @@ mountain can hold.
 ## The API
 Every route but `/healthz` takes a bearer token, and "anyone" means anyone who has one. A refusal
 is `{"error": CODE, "message": …}`. A list with a `next` goes on at `?from=NEXT`, and `limit` sets
-its length.
+its length. A route that takes a query refuses a name that it doesn't know with 400 `unknown_name`,
+which has that name as its `field`.
 
 A write may be retried under an `Idempotency-Key` header, and gets its first reply again. Uploads,
 removals and wipes ignore the header, since their replies let someone delete a copy. Just send an

@@ -1,13 +1,14 @@
 // The routes that register disks and follow them around.
 import error
 import json { Json }
-import server/http { Created, Reply, Request, Response, SignedIn }
+import server/http { Created, Later, Reply, Request, Response, SignedIn }
 import server/rules
 import server/verbs { Verbs }
 import ./access { Courier, Technician, Witness }
 import ./disk { Disk, Event, LogEntry, Stop }
 import ./errors
 import ./names { Name, PageSize }
+import ./queries
 import ./state { database, Role, State }
 
 pub fn add_routes(edit router: http.Router<Text>) {
@@ -64,7 +65,8 @@ pub fn disk_view(state: State, label: Str, disk: Disk, now: Moment) -> DiskView 
 pub data Paging is http.Query { from: Text = "", limit: PageSize = 100 }
 data Disks is Json { disks: List<DiskView>, next: Text? }
 
-fn list(_: SignedIn<Text>, request: Request, paging: Paging) -> Disks {
+fn list(_: SignedIn<Text>, request: Request, query: Later<Paging>) -> Disks {
+  paging = queries.read(request, query)
   now = Clock.now()
   database.read(request, state => {
     page = state.disks.all()
@@ -165,7 +167,8 @@ fn entry_view(entry: LogEntry) -> EntryView {
 }
 
 // The latest event is first.
-fn show_history(_: SignedIn<Text>, request: Request, label: Str, paging: Paging) -> History {
+fn show_history(_: SignedIn<Text>, request: Request, label: Str, query: Later<Paging>) -> History {
+  paging = queries.read(request, query)
   database.read(request, state => {
     if not state.disks.has(label) { fail error.not_found() }
     entries = state.disk_log.all().under(label).reversed()

@@ -3,7 +3,7 @@ import error
 import json { Json }
 import time { Date }
 import server/attachments
-import server/http { Created, Reply, Request, Response, SignedIn }
+import server/http { Created, Later, Reply, Request, Response, SignedIn }
 import server/rules
 import server/saved_state { Tx }
 import server/verbs { Verbs }
@@ -12,6 +12,7 @@ import ./custody { DiskCopyStatus }
 import ./disk { Disk }
 import ./exposure { Checksum, DiskCopy, Exposure, Fingerprint, Priority, SiteCopy }
 import ./names { FileName, PageSize }
+import ./queries
 import ./space { RealDisk }
 import ./state { database, State }
 
@@ -108,7 +109,8 @@ data Search is http.Query {
 
 data Files is Json { files: List<FileView>, next: Text? }
 
-fn list(_: SignedIn<Text>, request: Request, search: Search) -> Files {
+fn list(_: SignedIn<Text>, request: Request, query: Later<Search>) -> Files {
+  search = queries.read(request, query)
   now = Clock.now()
   database.read(request, state => {
     page = match (search.night, search.status) {
@@ -148,8 +150,9 @@ fn upload(
   edit out: http.Stream,
   request: Request,
   name: FileName,
-  upload: Upload,
+  query: Later<Upload>,
 ) {
+  upload = queries.read(request, query)
   announced_size = request.header("content-length")?.to_int()
   real_disk = RealDisk.measure()
   attachments.receive(

@@ -1,7 +1,7 @@
 // The routes for what's on a disk.
 import error
 import json { Json }
-import server/http { Request, Response, SignedIn }
+import server/http { Later, Request, Response, SignedIn }
 import server/rules
 import server/verbs { Verbs }
 import ./access { Technician }
@@ -11,6 +11,7 @@ import ./disks { Paging }
 import ./errors
 import ./exposure { Exposure, taken_off }
 import ./names { FileName, FileNames }
+import ./queries
 import ./state { database, State }
 
 pub fn add_routes(edit router: http.Router<Text>) {
@@ -134,7 +135,13 @@ data ManifestLine is Json {
 
 data Manifest is Json { trip: Int, files: List<ManifestLine>, next: Text? }
 
-fn show_manifest(_: SignedIn<Text>, request: Request, label: Str, paging: Paging) -> Manifest {
+fn show_manifest(
+  _: SignedIn<Text>,
+  request: Request,
+  label: Str,
+  query: Later<Paging>,
+) -> Manifest {
+  paging = queries.read(request, query)
   database.read(request, state => {
     disk = error.found(state.disks.get(label))
     wiped = state.if_wiped(label, disk)

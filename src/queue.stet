@@ -2,11 +2,12 @@
 import error
 import json { Json }
 import time { Date }
-import server/http { Request, SignedIn }
+import server/http { Later, Request, SignedIn }
 import server/verbs { Verbs }
 import ./custody
 import ./disk { max_files_per_disk }
 import ./names { Name, PageSize }
+import ./queries
 import ./space { RealDisk }
 import ./state { database, State }
 import ./tonight
@@ -307,7 +308,8 @@ fn measure_for_goal() -> RealDisk {
   }
 }
 
-fn show_queue(_: SignedIn<Text>, request: Request, journey: Journey) -> Queue {
+fn show_queue(_: SignedIn<Text>, request: Request, query: Later<Journey>) -> Queue {
+  journey = queries.read(request, query)
   real_disk = measure_for_goal()
   now = Clock.now()
   database.read(request, state => {

@@ -1,10 +1,11 @@
 // What the night operator can clear for tonight's observing.
 import json { Json }
 import time { Date }
-import server/http { Request, SignedIn }
+import server/http { Later, Request, SignedIn }
 import server/verbs { Verbs }
 import ./custody
 import ./names { max_batch }
+import ./queries
 import ./space { RealDisk }
 import ./state { database, State }
 
@@ -156,7 +157,8 @@ pub fn short_of_goal(state: State, real_disk: RealDisk) -> Int {
 
 data Tonight is http.Query { need_bytes: Size? = none }
 
-fn show_plan(_: SignedIn<Text>, request: Request, tonight: Tonight) -> Plan {
+fn show_plan(_: SignedIn<Text>, request: Request, query: Later<Tonight>) -> Plan {
+  tonight = queries.read(request, query)
   real_disk = RealDisk.measure()
   database.read(request, state => plan(state, real_disk, tonight.need_bytes))
 }
