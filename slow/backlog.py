@@ -108,7 +108,7 @@ def run():
     read_goal(short=0, coming=0, transfers=0)
 
 
-if __name__ == "__main__":
+def serve(run):
     with tempfile.TemporaryDirectory() as folder:
         server = subprocess.Popen(
             [os.path.abspath(sys.argv[1])],
@@ -122,3 +122,7 @@ if __name__ == "__main__":
         finally:
             server.kill()
             server.wait()
+
+
+if __name__ == "__main__":
+    serve(run)
