@@ -21,6 +21,7 @@ import ./loads
 import ./pickups
 import ./queue
 import ./receipts
+import ./space
 import ./state { admin_role, database }
 import ./tonight
 
@@ -66,7 +67,7 @@ fn add_routes(edit router: http.Router<Text>) {
 // One instrument may rightly fill the whole mountain.
 const upload_limits = attachments.Options {
   max_bytes_per_owner: system.no_limit,
-  max_files_per_owner: 1_000_000,
+  max_files_per_owner: space.max_files_per_instrument,
 }
 
 fn main() {

@@ -517,6 +517,7 @@ fn compare_plan(model: Model, operator: TestClient, need: Int?) {
   expect plan.int_at("free_bytes") == model.free()
   expect plan.int_at("short_bytes") == max((need else 0) - model.free() - bytes_in(files), 0)
   expect plan.int_at("waiting.bytes") == bytes_in(model.files("waiting"))
+  expect plan.json_at("crowded") == "[]"
   expect plan.int_at("at_risk_files") == model.files("at_risk").size
 }
 

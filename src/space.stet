@@ -4,6 +4,9 @@ import error
 import unix { FileInfo }
 import ./state { database, State }
 
+// The store refuses an instrument's uploads once it holds this many files, however small they are.
+pub const max_files_per_instrument = 1_000_000
+
 // The store may take twelve times the size of its rows, and a file's row is up to about 1 KiB. The
 // rest is for the batches that it writes before it next compacts itself.
 fn headroom(state: State) -> Int { (64 << 20) + state.files.size() * (12 << 10) }

@@ -11,7 +11,10 @@ import ./state { database, State }
 
 pub fn add_routes(edit router: http.Router<Text>) { router.read("GET /tonight", show_plan) }
 
-data Clearable { name: Text, size: Size, night: Date, received_at: Moment }
+// An instrument that holds more files than this has too little room left for more.
+const crowded_above = space.max_files_per_instrument - 100_000
+
+data Clearable { name: Text, instrument: Text, size: Size, night: Date, received_at: Moment }
 
 // How many of the files, from the first on, it takes to free `bytes`, or all of them if they can't.
 pub fn count_to_free(sizes: [Size], bytes: Int) -> Size {
@@ -40,8 +43,9 @@ data Plan is Json {
   waiting: Tally,
   clearable: Tally,
   to_clear: Tally,
-  files: List<Text>,  // the first batch of `to_clear`
-  short_bytes: Int,   // what tonight would still lack once all of `to_clear` is gone
+  files: List<Text>,    // the first batch of `to_clear`
+  short_bytes: Int,     // what tonight would still lack once all of `to_clear` is gone
+  crowded: List<Text>,  // the instruments that would still hold too many files
   at_risk_files: Int,
 }
 
@@ -53,6 +57,7 @@ spec fn may_go(state: State, name: Text) -> Bool {
 
 spec fn describes(state: State, listed: Clearable) -> Bool {
   state.files.row(listed.name) is some(file)
+    and listed.instrument == file.instrument
     and listed.size == file.fingerprint.size
     and listed.night == file.night
 }
@@ -92,6 +97,7 @@ fn sort_held(state: State) -> (List<Clearable>, Tally) {
     if state.is_safe(file) {
       clearable.push(Clearable {
         name: row.key(),
+        instrument: file.instrument,
         size,
         night: file.night,
         received_at: file.received_at,
@@ -106,9 +112,64 @@ fn sort_held(state: State) -> (List<Clearable>, Tally) {
   (clearable, waiting)
 }
 
-// A file on the mountain is one more copy, so given `need_bytes` this clears no more than that
-// takes, from the oldest night on.
-fn plan(state: State, real_disk: RealDisk, need_bytes: Size?) -> Plan {
+// How many files each instrument holds.
+fn count_held(state: State) -> Map<Text, Int> {
+  var counts = Map<Text, Int>()
+  for row in state.files.all_with_key(it => it.held, true) {
+    counts.increment(row.value().instrument)
+  }
+
+  counts
+}
+
+// How many files the instrument would hold once those are `gone`.
+spec fn left_with(instrument: Text, held: Map<Text, Int>, gone: [Clearable]) -> Int {
+  (held.get(instrument) else 0) - gone.count(file => file.instrument == instrument)
+}
+
+data Choice { to_clear: List<Clearable>, crowded: List<Text> }
+
+// Takes the first `count` files, and then the oldest of each instrument that would still hold more
+// than `max_held`.
+fn choose(
+  take clearable: List<Clearable>,
+  count: Size,
+  held: Map<Text, Int>,
+  max_held: Size,
+) -> Choice {
+  proved require count <= clearable.size
+  spec safe = old clearable
+  claim result.to_clear.size >= count and result.to_clear[..count] == safe[..count]
+  claim every file in result.to_clear { safe.has(file) }
+  claim if safe.all_distinct(file => file.name) { result.to_clear.all_distinct(file => file.name) }
+  claim if count == safe.size { result.to_clear == safe }
+
+  // No instrument is left near its limit without the operator being told, or while a safe file of
+  // its own is kept back.
+  claim every instrument: Text {
+    result.crowded.has(instrument) == (left_with(instrument, held, result.to_clear) > max_held)
+  }
+
+  claim every file in safe {
+    result.to_clear.has(file) or not result.crowded.has(file.instrument)
+  }
+
+  // Nor does the mountain give up a copy that it could have kept.
+  claim every file in result.to_clear[count..] {
+    left_with(file.instrument, held, result.to_clear) >= max_held
+  }
+
+  Choice { to_clear: clearable[..count], crowded: [] }
+}
+
+// A file on the mountain is one more copy, so given `need_bytes` this clears no more than it has
+// to, from the oldest night on.
+fn plan(
+  state: State,
+  real_disk: RealDisk,
+  need_bytes: Size?,
+  max_held: Size = crowded_above,
+) -> Plan {
   claim every name in result.files { may_go(state, name) }
   claim result.files.all_distinct(name => name)
   claim result.files.size == min(result.to_clear.files, max_batch)
@@ -129,15 +190,23 @@ fn plan(state: State, real_disk: RealDisk, need_bytes: Size?) -> Plan {
   lacking = (need_bytes else 0) - room
   sizes = clearable.map(file => file.size)
   count = if need_bytes is none { clearable.size } else { count_to_free(sizes, lacking) }
-  to_clear = Tally.of(clearable[..count])
+  all_safe = Tally.of(clearable)
+  prove clearable[..count].sum(file => file.size) == sizes[..count].sum()
+  prove all_safe.bytes >= sizes[..count].sum()
+  Choice { to_clear, crowded } = choose(clearable, count, count_held(state), max_held)
+  going = Tally.of(to_clear)
+  prove to_clear == to_clear[..count] + to_clear[count..]
+  prove to_clear[..count].sum(file => file.size) == sizes[..count].sum()
+  prove going.bytes >= sizes[..count].sum()
   Plan {
     capacity_bytes: state.policy.capacity_bytes,
     free_bytes: room,
     waiting,
-    clearable: Tally.of(clearable),
-    to_clear,
-    files: clearable[..min(count, max_batch)].map(file => file.name),
-    short_bytes: max(lacking - to_clear.bytes, 0),
+    clearable: all_safe,
+    to_clear: going,
+    files: to_clear.first_items(max_batch).map(file => file.name),
+    short_bytes: max(lacking - going.bytes, 0),
+    crowded,
     at_risk_files: state.count_at_risk(),
   }
 }

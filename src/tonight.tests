@@ -1,5 +1,8 @@
+import server/attachments
 import server/scenarios
+import ./exposure { Exposure }
 import ./scene { Mountain, check_disk, confirm, set_capacity, the_admin, with_mountain }
+import ./state { Policy }
 
 with scenarios
 
@@ -72,4 +75,76 @@ test "the operator is told of cleared files that have since fallen short" {
     _ = the_admin().patch("/policy", `{"required_sites":3}`)
     expect mountain.operator.get("/tonight").int_at("at_risk_files") == 2
   })
+}
+
+// Holds a file of one byte, which is from that day of February.
+fn hold(edit state: State, name: Str, instrument: Str, day: Int, is_safe: Bool) {
+  night = Date { year: 2027, month: 2, day }
+  var file = Exposure(attachments.fake_file("x"), night, 0, instrument, Moment.epoch())
+  for site in ["lyon", "tucson"] {
+    if is_safe {
+      _ = file.take_receipt(site, copy file.fingerprint, 1, Moment.epoch())
+    }
+  }
+
+  state.files.insert(name, file)
+}
+
+// slow/crowded.py has the real limit.
+test "the plan thins out an instrument that holds too many files, or says that it can't" {
+  (held, safe, cleared, is_crowded) = each(
+    (9500, 9500, 1500, false),
+    (9500, 10, 10, true),
+    (8001, 0, 0, true),
+    (8000, 8000, 0, false),
+    (8000, 0, 0, false),
+  )
+
+  var state = State {}
+  hold(edit state, "older", "camera", 1, true)
+  for i in 0..held { hold(edit state, i.zero_pad(4), "guider", 2, i < safe) }
+
+  shown = plan(state, RealDisk.unknown(), 1000, max_held: 8000)
+  expect shown.to_clear == Tally { files: cleared, bytes: cleared } and shown.short_bytes == 0
+  expect shown.files == List.filled_by(min(cleared, 1000), i => i.zero_pad(4))
+  expect shown.crowded.size == if is_crowded { 1 } else { 0 }
+  expect shown.crowded.has("guider") == is_crowded
+}
+
+type Instrument = guider | camera | spectrograph
+type Few = Int where 0 <= it <= 6
+data Drawn { instrument: Instrument, day: Few, is_safe: Bool, is_cleared: Bool }
+
+test "following the plan leaves just the crowded instruments over the mark" (
+  drawn: [Drawn; 16],
+  need: Few?,
+  free: Few,
+  max_held: Few,
+) {
+  var state = State {}
+  for i, file in drawn {
+    hold(edit state, i.zero_pad(2), file.instrument.name, file.day + 1, file.is_safe)
+    if file.is_cleared {
+      _ = state.files.update(i.zero_pad(2), row => row.local = none)
+    }
+  }
+
+  state.policy = Policy { capacity_bytes: state.used_bytes() + free }
+  shown = plan(state, RealDisk.unknown(), need.map(bytes => Size(bytes)), max_held)
+
+  // This clears a file at a time, and counts again after each.
+  var held = List.filled_by(drawn.size, i => i).filter(i => not drawn[i].is_cleared)
+  var cleared = List<Text>()
+  for i in held.filter(i => drawn[i].is_safe).sorted_by(i => drawn[i].day) {
+    needs_room = need is none or free + cleared.size < (need else 0)
+    if needs_room or held.count(j => drawn[j].instrument == drawn[i].instrument) > max_held {
+      held.retain(j => j != i)
+      cleared.push(i.zero_pad(2))
+    }
+  }
+
+  over = Instrument.all.filter(it => held.count(i => drawn[i].instrument == it) > max_held)
+  expect shown.files == cleared and shown.to_clear.files == cleared.size
+  expect shown.crowded == over.map(it => "{it}").sorted()
+  expect shown.short_bytes == max((need else 0) - free - cleared.size, 0)
 }
