@@ -34,6 +34,8 @@
 12. Taking a file off a disk changes no other file, and none of that file's other copies.
 13. A `withdrawn` copy is never expected at any site, and still stops a wipe while a cleared file
     needs it.
+14. If tonight's plan doesn't call an instrument crowded, clearing `to_clear` leaves it at least
+    100,000 files below its limit.
 
 ## Other rules
 The owner has decided these:
@@ -108,6 +110,7 @@ And these hold too:
   An upload that's still arriving may use it for a while. Near that limit, one that overlaps another
   may be refused although it would fit, and can be sent again.
 - An instrument's uploads wait while its cleared files are being deleted, and get 503 after 20 s.
+- The files that tonight's plan adds for several instruments are in one list, oldest first.
 - Tonight's plan, and its `free_bytes`, go by the capacity or the real disk, whichever has less
   room. The disk's room comes back only as cleared bytes are deleted, and `need_bytes` should allow
   12 KiB for each of tonight's files.

@@ -112,7 +112,7 @@ and ask afresh.
 | `POST /disks/:label/loss` | technician, operator, the disk's site, or the one that it's bound for | `{trip}` |
 | `POST /disks/:label/receipts` | the disk's site | `{trip, files: [{name, size, sha256}]}`, for copies on a disk that has arrived |
 | `POST /disks/:label/wipe` | technician, the disk's site | `{trip}`. **Ask first, and erase the disk only after a 200** |
-| `GET /tonight?need_bytes` | anyone | The oldest safe files that make that much room, or all of them, and what would still be short |
+| `GET /tonight?need_bytes` | anyone | The oldest safe files that make that much room, or all of them, and what would still be short. See **Crowded instruments** |
 | `PUT /goal`, `GET /goal` | operator; anyone reads | `{need_bytes}`, which stands until it's changed. It starts at 0, which is no goal |
 | `POST /clearings` | operator | `{files: [name]}`. Deletes the safe ones, and lists the rest as `kept` |
 
@@ -151,6 +151,12 @@ expected ones, and at least 0.
 While we're short of the goal, files of priority 9 that no site has confirmed come first, and then
 the rest. In each group the lowest `lacking` goes first, then the most urgent, then the oldest.
 Covered files still come last, in their usual order.
+
+**Crowded instruments.** The mountain holds at most a million files from one instrument, and its
+uploads then get 507 `too_many_files`. So after the files that make the room, tonight's `to_clear`
+goes on with the oldest safe files of each instrument that would still hold more than 900,000, until
+it wouldn't. `crowded` lists by name the instruments that would still hold more once `to_clear` is
+gone. `short_bytes` and the goal go by bytes alone.
 
 **The goal.** `GET /goal` gives `need_bytes`, and these:
 
@@ -238,6 +244,10 @@ or one that's heading for a site whose loss covers it.
 - Tonight's plan names only files that are held and safe, each once. If no need is given, or it says
   that tonight would still be short, it names them all, up to 1,000. Which it picks for a smaller
   need is only tested.
+- The plan calls an instrument crowded just when it would hold more than 900,000 files once
+  `to_clear` is gone, and then `to_clear` has all of its safe files. The files that are added for an
+  instrument never take it below 900,000. It's only tested that those are its oldest, and that the
+  plan counts each instrument's files rightly and shows the choice that was made.
 - The plan's count of the files at risk is exact. Its `short_bytes` is the need, less the free and
   clearable bytes. Its other byte figures are only tested.
 - `GET /files?status=at_risk` keeps just the files that are at risk, and overlooks none. Its paging
@@ -273,4 +283,5 @@ nearly full disk, which is a simulated one.
 A plain model follows generated nights, a search sends generated requests to every route, and scenes
 add crashes, power cuts and races. test/night.py runs a night through the built server, and
 slow/full_disk.sh does so with 100,000 files and one of 16 GiB. slow/backlog.py reads the lists and
-the goal with a million files held.
+the goal with a million files held, and slow/crowded.py follows tonight's plan at an instrument's
+real limit.

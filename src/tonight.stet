@@ -159,7 +159,34 @@ fn choose(
     left_with(file.instrument, held, result.to_clear) >= max_held
   }
 
-  Choice { to_clear: clearable[..count], crowded: [] }
+  var to_clear = List<Clearable>(), left = copy held
+  for done, file in take clearable {
+    invariant every instrument: Text {
+      (left.get(instrument) else 0) == left_with(instrument, held, to_clear)
+    }
+
+    invariant if done <= count {
+      to_clear == safe[..done]
+    } else {
+      to_clear.size >= count and to_clear[..count] == safe[..count]
+    }
+
+    invariant every chosen in to_clear { safe[..done].has(chosen) }
+    invariant if safe.all_distinct(it => it.name) { to_clear.all_distinct(it => it.name) }
+    invariant every other in safe[..done] {
+      to_clear.has(other) or (left.get(other.instrument) else 0) <= max_held
+    }
+
+    edit holding = left.get_or_insert(file.instrument, 0)
+    if done >= count and holding <= max_held { continue }
+    holding -= 1
+    to_clear.push(file)
+  }
+
+  Choice {
+    to_clear,
+    crowded: left.keys().filter(instrument => left[instrument] > max_held).sorted(),
+  }
 }
 
 // A file on the mountain is one more copy, so given `need_bytes` this clears no more than it has
