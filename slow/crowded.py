@@ -66,6 +66,21 @@ def run():
     assert sorted(cleared) == names[:50_000]
     expect_plan(0, [])
 
+    # The store's limit counts a file against whoever sent it last, and so must the plan.
+    put(guider, "c")
+    assert expect_plan(1, []) == ["c"]
+    put(camera, name_of(50_000))
+    expect_plan(0, [])
+
+    upload(guider, 950_000, 1_050_000)
+    try:
+        put(guider, "one-too-many")
+    except AssertionError as refusal:
+        assert "too_many_files" in str(refusal), refusal
+    else:
+        raise AssertionError("the store's limit isn't the one that the plan goes by")
+    expect_plan(100_000, [])
+
 
 if __name__ == "__main__":
     serve(run)

@@ -225,3 +225,11 @@ test "a file at risk is held again even if it's sent under its first key" {
     expect mountain.lyon.get("/files/a/content").body == "starlight"
   })
 }
+
+// Has the instrument send a file that's on record again, for a test that has no server.
+pub fn send_again(edit state: State, instrument: Str, name: Str, contents: Str) {
+  upload = Upload { night: Date { year: 2027, month: 2, day: 28 }, sha256: sha256_of(contents) }
+  tx = saved_state.fake_tx(instrument, Moment.epoch())
+  bytes = attachments.fake_file(contents)
+  expect accept(edit state, tx, name, upload, bytes, RealDisk.unknown()).status == 200
+}

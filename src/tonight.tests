@@ -1,6 +1,7 @@
 import server/attachments
 import server/scenarios
 import ./exposure { Exposure }
+import ./files { send_again }
 import ./scene { Mountain, check_disk, confirm, set_capacity, the_admin, with_mountain }
 import ./state { Policy }
 
@@ -109,6 +110,20 @@ test "the plan thins out an instrument that holds too many files, or says that i
   expect shown.files == List.filled_by(min(cleared, 1000), i => i.zero_pad(4))
   expect shown.crowded.size == if is_crowded { 1 } else { 0 }
   expect shown.crowded.has("guider") == is_crowded
+}
+
+test "a file counts against the instrument that last sent it, as it does for the store's limit" {
+  is_safe = each(true, false)
+  var state = State {}
+  hold(edit state, "a", "camera", 1, is_safe)
+  hold(edit state, "b", "guider", 2, is_safe: false)
+  send_again(edit state, "guider", "a", "x")
+  shown = plan(state, RealDisk.unknown(), 0, max_held: 1)
+  expect shown.files.has("a") == is_safe and shown.crowded.has("guider") == not is_safe
+
+  send_again(edit state, "camera", "a", "x")
+  later = plan(state, RealDisk.unknown(), 0, max_held: 1)
+  expect later.files.is_empty() and later.crowded.is_empty()
 }
 
 type Instrument = guider | camera | spectrograph
