@@ -110,6 +110,8 @@ And these hold too:
   An upload that's still arriving may use it for a while. Near that limit, one that overlaps another
   may be refused although it would fit, and can be sent again.
 - An instrument's uploads wait while its cleared files are being deleted, and get 503 after 20 s.
+- A held file counts toward the limit of the instrument that last sent it, though it still shows the
+  first. For one that was sent again before the plan had `crowded`, the plan goes by the first.
 - The files that tonight's plan adds for several instruments are in one list, oldest first.
 - Tonight's plan, and its `free_bytes`, go by the capacity or the real disk, whichever has less
   room. The disk's room comes back only as cleared bytes are deleted, and `need_bytes` should allow

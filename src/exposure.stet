@@ -98,6 +98,7 @@ pub type Exposure {
   // The bytes on the mountain. The store deletes them once this is none.
   pub local: attachments.File?,
   pub cleared_at: Moment? = none,
+  pub resent_by: Text? = none,  // the instrument that last replaced those bytes
   pub readonly site_copies: Map<Text, SiteCopy> = Map(),  // by site
   pub readonly disk_copies: Map<Text, DiskCopy> = Map(),  // by disk
 }
@@ -140,6 +141,9 @@ pub fn Exposure.new(
 }
 
 pub fn Exposure.is_held(self) -> Bool { @local is not none }
+
+// The store counts a held file against the instrument that sent its bytes.
+pub fn Exposure.sender(self) -> Str { @resent_by else @instrument }
 
 pub fn Exposure.holds_original(self) -> Bool {
   @local is some(bytes)

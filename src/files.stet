@@ -186,12 +186,12 @@ fn accept(
   real_disk: RealDisk,
 ) -> Response {
   // An instrument that's told yes may delete its copy. So the bytes that were just checked are the
-  // ones that are held, unless the file has been cleared and enough sites have it.
+  // ones that are held, on its account, unless the file has been cleared and enough sites have it.
   claim if succeeds {
     state.files.row(name) is some(file)
       and file.fingerprint.sha256 == bytes.sha256
       and if file.local is some(held) {
-        identical(held, bytes)
+        identical(held, bytes) and file.sender() == tx.user_id
       } else {
         custody.has_sites(file, state.disks, state.policy.required_sites)
       }
@@ -212,6 +212,7 @@ fn accept(
       if not file.is_held() { space.check_room(state, real_disk, fingerprint.size) }
       file.local = bytes
       file.cleared_at = none
+      file.resent_by = tx.user_id
       state.files.put(name, file)
     }
 

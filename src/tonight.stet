@@ -57,7 +57,7 @@ spec fn may_go(state: State, name: Text) -> Bool {
 
 spec fn describes(state: State, listed: Clearable) -> Bool {
   state.files.row(listed.name) is some(file)
-    and listed.instrument == file.instrument
+    and listed.instrument == file.sender()
     and listed.size == file.fingerprint.size
     and listed.night == file.night
 }
@@ -97,7 +97,7 @@ fn sort_held(state: State) -> (List<Clearable>, Tally) {
     if state.is_safe(file) {
       clearable.push(Clearable {
         name: row.key(),
-        instrument: file.instrument,
+        instrument: file.sender(),
         size,
         night: file.night,
         received_at: file.received_at,
@@ -116,7 +116,7 @@ fn sort_held(state: State) -> (List<Clearable>, Tally) {
 fn count_held(state: State) -> Map<Text, Int> {
   var counts = Map<Text, Int>()
   for row in state.files.all_with_key(it => it.held, true) {
-    counts.increment(row.value().instrument)
+    counts.increment(row.value().sender())
   }
 
   counts
