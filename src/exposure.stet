@@ -219,6 +219,10 @@ pub spec fn follows_loss(later: DiskCopy?, was: DiskCopy?, site: Str, stored: Di
 // be.
 pub fn Exposure.take_loss(edit self, site: Str, disks: Disks, now: Moment) {
   claim not @is_archived_at(site) and @attempt_at(site) == (old self).attempt_at(site) + 1
+  claim every other: Text {
+    other == site or @site_copies.get(other) == (old @site_copies).get(other)
+  }
+
   claim every label: Text {
     follows_loss(@disk_copies.get(label), (old @disk_copies).get(label), site, disks.row(label))
   }
