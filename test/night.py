@@ -98,9 +98,9 @@ try:
         path = f"/files/{line['name']}?night=2027-01-06&sha256={line['sha256']}"
         call(camera, "PUT", path, line["name"].encode(), 201)
 
-    def check_second_disk(found):
+    def check_disk(label, found):
         """Returns the verdicts that Lyon's lines get."""
-        replies = (call(lyon, "POST", "/disks/d2/receipts", {"trip": 1, "files": batch}) for batch in batches(found))
+        replies = (call(lyon, "POST", f"/disks/{label}/receipts", {"trip": 1, "files": batch}) for batch in batches(found))
         return {outcome["verdict"] for reply in replies for outcome in reply["files"]}
 
     with timed(f"upload {FILES} files, 8 at a time"), ThreadPoolExecutor(8) as pool:
@@ -126,8 +126,8 @@ try:
         call(technician, "POST", "/disks/d1/departure", {"trip": 0, "to": "tucson"})
         call(tucson, "POST", "/disks/d1/arrival", {"trip": 1, "at": "tucson"})
 
-    with timed("load them on two more disks, which stay at the summit"):
-        for label in ["d2", "d3"]:
+    with timed("load them on three more disks, which stay at the summit"):
+        for label in ["d2", "d3", "d4"]:
             call(technician, "POST", "/disks", {"label": label, "capacity_bytes": 200 * FILES}, 201)
             for batch in batches(names):
                 call(technician, "POST", f"/disks/{label}/files", {"trip": 0, "files": batch})
@@ -195,19 +195,30 @@ try:
 
     with timed("check the second disk, which turns up at a site"):
         assert call(lyon, "POST", "/disks/d2/arrival", {"trip": 0, "at": "lyon"})["trip"] == 1
-        assert check_second_disk(lines) == {"confirmed"}
+        assert check_disk("d2", lines) == {"confirmed"}
 
-    with timed("report the loss of that site's copies"):
+    with timed("report a full batch of long stray names, with checksums in capitals"):
+        strays = [{**line, "name": f".{line['name']}".ljust(900), "sha256": line["sha256"].upper()} for line in lines[:BATCH]]
+        assert check_disk("d2", strays) == {"unknown_file"}
+        for path, files in [("/receipts", strays), ("/sites/lyon/losses", [line["name"] for line in strays])]:
+            assert {line["verdict"] for line in call(lyon, "POST", path, {"files": files})["files"]} == {"unknown_file"}
+
+    with timed("report the loss of that site's copies, while the fourth disk is on its way there"):
+        call(technician, "POST", "/disks/d4/departure", {"trip": 0, "to": "lyon"})
         for batch in batches(names):
             call(operator, "POST", "/sites/lyon/losses", {"files": batch})
         assert call(operator, "GET", "/tonight")["at_risk_files"] == FILES
 
+    with timed("check the fourth disk once it has arrived"):
+        call(lyon, "POST", "/disks/d4/arrival", {"trip": 1, "at": "lyon"})
+        assert check_disk("d4", lines) == {"stale"}
+
     with timed("repeat the second disk's receipts"):
-        assert check_second_disk(lines) == {"stale"}
+        assert check_disk("d2", lines) == {"stale"}
         assert call(lyon, "POST", "/disks/d2/wipe", {"trip": 1}, 409)["error"] == "still_needed"
 
     with timed("find every copy on it damaged"):
-        assert check_second_disk([{**line, "size": 0} for line in lines]) == {"mismatch"}
+        assert check_disk("d2", [{**line, "size": 0} for line in lines]) == {"mismatch"}
 
     with timed("try to wipe it, while the last file is at no site"):
         call(tucson, "POST", "/sites/tucson/losses", {"files": names[-1:]})
