@@ -1,11 +1,7 @@
 # Notes
 
 ## Open questions
-- **May a technician take off a copy that a cleared file still needs?** Not here. The ticket for
-  removals makes no exception, but the technician deletes what's taken off, and that may be an
-  exposure's last copy. So rule 4 wins: a removal that names a file which the manifest shows as
-  `needed` is refused whole, with 409 `still_needed`. The cost is that such a copy keeps its room,
-  even if it was never really written, until the file has its sites again or is uploaded again.
+None.
 
 ## Rules that must always hold
 1. A file is never cleared from the mountain until the required number of separate sites have
@@ -60,6 +56,10 @@ The owner has decided these:
   priority is 9. Otherwise the files with the fewest copies leave first.
 - The store's own use of the real disk counts in how short we are. So while the real disk has less
   room than the capacity, any write moves that figure, and rules 8 and 10 hold apart from that.
+- A removal that names a `needed` copy is refused whole. So such a copy keeps its room, even if it
+  was never really written, until the file has its sites again or is uploaded again.
+- Mending a held file by sending it again may use the room that's kept for receipts and clearings.
+- The other gaps in REVIEWS.md are accepted as the program answers them.
 
 And these hold too:
 - A file's name is its own for good, across all instruments, even once it's cleared. Sending the
@@ -67,6 +67,8 @@ And these hold too:
   that are held, which mends a damaged file, and a download that's resumed after that starts over.
   A file that was cleared is held again only if it's now at risk.
 - A site may confirm a file without a pickup, as when it has copied it from a disk or another site.
+- A name that isn't valid Unicode makes a report malformed. A reply gives each stray name back, and
+  if that takes it over 1 MiB, a repeat under its `Idempotency-Key` gets 409 `already_done`.
 - A mismatch or a loss from a site is always believed, even if it's late, and ends the attempt.
 - A mismatch for a site's own storage leaves its disks alone.
 - A copy that's withdrawn by a loss from while its disk was away is offered by that disk's queue too,
@@ -105,10 +107,10 @@ And these hold too:
   any that it's sent.
 - Nothing is cleared automatically. The operator asks for it.
 - Capacity counts the files that are held, and not uploads that are still arriving.
-- Whatever the capacity, an upload gets 507 `disk_nearly_full` if it would leave the real disk with
-  less than 64 MiB, plus 12 KiB for each file on record. That room is for receipts and clearings.
-  An upload that's still arriving may use it for a while. Near that limit, one that overlaps another
-  may be refused although it would fit, and can be sent again.
+- Whatever the capacity, an upload of a file that isn't held gets 507 `disk_nearly_full` if it would
+  leave the real disk with less than 64 MiB, plus 12 KiB for each file on record. That room is for
+  receipts and clearings. An upload that's still arriving may use it for a while. Near that limit,
+  one that overlaps another may be refused although it would fit, and can be sent again.
 - An instrument's uploads wait while its cleared files are being deleted, and get 503 after 20 s.
 - A held file counts toward the limit of the instrument that last sent it, though it still shows the
   first. For one that was sent again before the plan had `crowded`, the plan goes by the first.

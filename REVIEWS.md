@@ -13,6 +13,8 @@ the system reported to it. No real disk was filled. These went right:
 - Starting with older records, or none, beside newer files. No bytes were deleted.
 
 ### Bugs, worst first
+The first two have since been fixed. For the third, the owner decided that NOTES.md should change.
+
 1. **A receipt from before a loss brings the site back, and the file is cleared.** Lyon has confirmed
    m. It's also on d1, which has reached Tucson on trip 1, though nobody has said so yet. Tucson's
    good receipt for d1 gets 409 `in_transit`. Tucson then reports m lost, and gets `withdrawn`. The
@@ -34,6 +36,9 @@ the system reported to it. No real disk was filled. These went right:
 
 ### For the owner to decide
 I saw each of these.
+
+The owner has since decided them. A stray name or a checksum in capitals no longer refuses a
+receipt, and the rest are accepted as the program answers them.
 
 - **A file can't be sent again without room for a second copy.** With 99 MiB free, a held file of
   200 MiB got 507 `full`. So an instrument that missed the first reply is told no for a file that's
@@ -69,6 +74,10 @@ I didn't try a nearly full real disk, or wait for a booking or a pickup to lapse
 
 ### For the owner to decide
 I saw each of these. The first two could cost data, and the next four can keep a file waiting.
+
+The owner has since decided them. A copy that was reported lost is no longer expected again, and a
+misspelled name in a query is refused. The rest are accepted as the program answers them, and so is
+the refusal of a needed copy's removal.
 
 - **An arrival with the wrong trip leaves the disk counting for its old site.** d1 was on record at
   Tucson on trip 1. Lyon said that it had d1 on trip 2, got 409 `wrong_trip`, and confirmed a file
