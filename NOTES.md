@@ -71,8 +71,8 @@ And these hold too:
   if that takes it over 1 MiB, a repeat under its `Idempotency-Key` gets 409 `already_done`.
 - A mismatch or a loss from a site is always believed, even if it's late, and ends the attempt.
 - A mismatch for a site's own storage leaves its disks alone.
-- A copy that's withdrawn by a loss from while its disk was away is offered by that disk's queue too,
-  for as long as it shows as `withdrawn`.
+- A copy that's withdrawn by a loss from while its disk was away is offered by that disk's queue
+  too, for as long as it shows as `withdrawn`.
 - A copy that's both withdrawn and damaged shows as `damaged`, and stops a wipe as a damaged one
   does. A good line for it gets `damaged` on the mismatch's own trip, and otherwise `stale` on the
   loss's.

@@ -128,15 +128,15 @@ where the disk is already on record gets 409.
 good receipt that quotes another is `stale`. A pickup's reply has the number to quote, so never
 guess one.
 
-**Stray lines.** In a receipt of either kind, or a loss, a name that's no file's gets `unknown_file`,
-even if no file could have it, and the other lines count. A receipt's checksum may be in either
-case. Anything else that's malformed gets 400 for the whole request.
+**Stray lines.** In a receipt of either kind, or a loss, a name that's no file's gets
+`unknown_file`, even if no file could have it, and the other lines count. A receipt's checksum may
+be in either case. Anything else that's malformed gets 400 for the whole request.
 
 **Losses.** A site's loss of a file withdraws its copies on the disks that are on record there. Such
 a copy shows as `withdrawn` wherever the disk goes, until the file is loaded again or a good line on
-a later trip confirms it. A good line on the same trip gets `stale`. Meanwhile it's expected nowhere,
-and the queue for that disk offers the file. It keeps its room, and stops a wipe or a removal as an
-unchecked copy does.
+a later trip confirms it. A good line on the same trip gets `stale`. Meanwhile it's expected
+nowhere, and the queue for that disk offers the file. It keeps its room, and stops a wipe or a
+removal as an unchecked copy does.
 
 A loss also covers the file's copy on any disk that's in transit or lost, for that site and that
 trip alone. The copy isn't expected at that site, and is withdrawn if the disk arrives there on that
@@ -199,7 +199,8 @@ the server's and the store's libraries at their word, and they're about calls th
 - A disk has a booking only at the summit, and never keeps one when its trip changes.
 - Withdrawing a site's copy ends its attempt, and an attempt that has ended never resumes.
 - When a loss is recorded, it withdraws the file on every disk at that site, and covers it for that
-  site on every disk that's in transit or lost. Either stands for the rest of that trip.
+  site on every disk that's in transit or lost. Either stands for the rest of that trip, unless the
+  file is loaded again or taken off.
 - No wipe or removal is recorded if it would take a copy that a cleared file needs. The file needs
   an undamaged copy if it's short of sites without it, and a damaged one if no site vouches for it.
   That a wipe or a removal gets 200 only when it's recorded is only tested.
@@ -231,7 +232,8 @@ disk's move, and replies with what they found.
   is only tested.
 - A removal that's accepted takes off each named file that's on the disk. It changes no other file,
   nothing else about those files, and no disk's trip, booking or history. It's only tested that the
-  manifest and the disk's totals then leave the file out, and that a refused removal changes nothing.
+  manifest and the disk's totals then leave the file out, and that a refused removal changes
+  nothing.
 - A disk's booking has no bearing on which sites vouch for a file. It's only tested that booking
   changes nothing else.
 
@@ -246,8 +248,9 @@ or one that's heading for a site whose loss covers it.
   need is only tested.
 - The plan calls an instrument crowded just when it would hold more than 900,000 files once
   `to_clear` is gone, and then `to_clear` has all of its safe files. The files that are added for an
-  instrument never take it below 900,000. It's only tested that those are its oldest, and that the
-  plan counts each instrument's files rightly and shows the choice that was made.
+  instrument never take it below 900,000. It's only tested that those are its oldest, that 900,000
+  is the mark that's used, and that the plan counts each instrument's files rightly and shows the
+  choice that was made.
 - The plan's count of the files at risk is exact. Its `short_bytes` is the need, less the free and
   clearable bytes. Its other byte figures are only tested.
 - `GET /files?status=at_risk` keeps just the files that are at risk, and overlooks none. Its paging
@@ -274,11 +277,13 @@ the store's own writes can also change how short we are.
 the admin sets the policy, only the operator sets the goal, an account keeps its role, the summit is
 no site, and a disk's history is fixed.
 
-**Only tested:** who may call what, that a token is never logged or saved, that safe files can be
-cleared and their bytes are deleted, that a disk or a copy which isn't needed can be wiped or taken
-off, that a mismatch for a site's own storage leaves its disks alone, what a disk's history shows,
-that a booking lapses, and that receipts, clearings, removals, goals and bookings go through on a
-nearly full disk, which is a simulated one.
+**Only tested:** who may call what, that a stray name doesn't get a report refused, that a query's
+unknown name is refused, that a loss leaves a travelling copy alone at other sites and on later
+trips, that a token is never logged or saved, that safe files can be cleared and their bytes are
+deleted, that a disk or a copy which isn't needed can be wiped or taken off, that a mismatch for a
+site's own storage leaves its disks alone, what a disk's history shows, that a booking lapses, and
+that receipts, clearings, removals, goals and bookings go through on a nearly full disk, which is a
+simulated one.
 
 A plain model follows generated nights, a search sends generated requests to every route, and scenes
 add crashes, power cuts and races. test/night.py runs a night through the built server, and

@@ -91,6 +91,8 @@ fn hold(edit state: State, name: Str, instrument: Str, day: Int, is_safe: Bool) 
   state.files.insert(name, file)
 }
 
+expect crowded_above == 900_000
+
 // slow/crowded.py has the real limit.
 test "the plan thins out an instrument that holds too many files, or says that it can't" {
   (held, safe, cleared, is_crowded) = each(
