@@ -11,10 +11,6 @@ fn booked_for(mountain: Mountain) -> Text? {
   if shown.body.contains("booked_") { shown.text_at("booked_for") } else { none }
 }
 
-fn queue(mountain: Mountain, query: Str) -> List<Text> {
-  names_in(mountain.technician.get("/queue?{query}"))
-}
-
 // The sites where a waiting file is expected, as JSON.
 fn expected_sites(mountain: Mountain, name: Str) -> Text {
   reply = mountain.technician.get("/queue")
@@ -109,9 +105,9 @@ test "a booking needs a technician, the current trip, a disk at the summit and a
 test "bookings stop two disks from being filled with the same files" {
   with_backlog(mountain => {
     _ = mountain.load("d1", ["a", "b"])
-    expect queue(mountain, "to=tucson&disk=d2") == ["a", "b"]
+    expect mountain.queue("to=tucson&disk=d2") == ["a", "b"]
     mountain.book("d1", "tucson")
-    expect queue(mountain, "to=tucson&disk=d2") == ["c", "d"]
+    expect mountain.queue("to=tucson&disk=d2") == ["c", "d"]
     for_tucson = mountain.tucson.get("/queue?to=tucson")
     expect names_in(for_tucson) == ["c", "d", "e", "a", "b"]
     for i in [3, 4] {
@@ -120,10 +116,10 @@ test "bookings stop two disks from being filled with the same files" {
     }
 
     mountain.book("d2", "lyon")
-    expect queue(mountain, "disk=d2") == ["c", "a"]
-    expect queue(mountain, "to=tucson&disk=d2") == ["c", "d"]
+    expect mountain.queue("disk=d2") == ["c", "a"]
+    expect mountain.queue("to=tucson&disk=d2") == ["c", "d"]
     mountain.set_goal(200)
-    expect queue(mountain, "disk=d2") == ["a", "b"]
+    expect mountain.queue("disk=d2") == ["a", "b"]
   })
 }
 

@@ -2,7 +2,9 @@
 import json
 import tasks
 import server/scenarios { Reply, TestClient, kill, start }
-import ./scene { Mountain, check_disk, confirm, names_in, refusal, verdict, with_mountain }
+import ./scene {
+  Mountain, check_disk, confirm, names_in, naming, refusal, report_loss, verdict, with_mountain,
+}
 
 with scenarios
 
@@ -27,10 +29,6 @@ fn bad_line(archive: TestClient, trip: Int) -> Text {
   verdict(check_disk(archive, "d1", trip, "m31", "starblight"))
 }
 
-fn report_loss(reporter: TestClient, site: Str) -> Reply {
-  reporter.post("/sites/{site}/losses", `{"files":["m31"]}`)
-}
-
 fn confirm_at_lyon_and_clear(mountain: Mountain) {
   expect confirm(mountain.lyon, "m31", "starlight") == "confirmed"
   expect mountain.clear("m31").json_at("cleared") == `["m31"]`
@@ -43,7 +41,7 @@ fn is_needed(mountain: Mountain) -> Bool {
 test "a last copy that's misread stops a wipe, and a later trip can confirm it" {
   with_checked_disk(mountain => {
     confirm_at_lyon_and_clear(mountain)
-    expect verdict(report_loss(mountain.lyon, "lyon")) == "withdrawn"
+    report_loss(mountain.lyon, "m31")
     expect bad_line(mountain.tucson, 1) == "mismatch"
     expect good_line(mountain.tucson, 1) == "damaged"
     expect is_needed(mountain)
@@ -140,7 +138,7 @@ test "a receipt that races the disk's arrival elsewhere leaves no site counting"
 test "a site that has lost a file doesn't count by a disk on its shelf" {
   with_checked_disk(mountain => {
     expect confirm(mountain.lyon, "m31", "starlight") == "confirmed"
-    expect report_loss(mountain.operator, "tucson").json_at("files")
+    expect mountain.operator.post("/sites/tucson/losses", naming("m31")).json_at("files")
       == `[{"name":"m31","verdict":"withdrawn","attempt":2}]`
     expect mountain.status_of("m31") == "waiting" and mountain.sites_of("m31") == `["lyon"]`
     expect mountain.disk_status_of("m31") == "withdrawn"
@@ -162,7 +160,7 @@ test "a site that has lost a file doesn't count by a disk on its shelf" {
 test "a withdrawn copy stops a wipe, and can be checked on a later trip" {
   with_checked_disk(mountain => {
     confirm_at_lyon_and_clear(mountain)
-    expect verdict(report_loss(mountain.tucson, "tucson")) == "withdrawn"
+    report_loss(mountain.tucson, "m31")
     expect mountain.status_of("m31") == "at_risk" and is_needed(mountain)
     expect refusal(mountain.report("d1", "wipe")) == "409 still_needed"
 
@@ -197,7 +195,7 @@ test "a loss withdraws the file on every disk at the site or on its way, and no 
 
     mountain.drive("d2", "tucson")
     mountain.depart("d4", "tucson")
-    _ = report_loss(mountain.tucson, "tucson")
+    report_loss(mountain.tucson, "m31")
     mountain.arrive("d4", "tucson")
 
     for (name, statuses) in [
@@ -212,9 +210,9 @@ test "a loss withdraws the file on every disk at the site or on its way, and no 
 
 test "a mismatch for a withdrawn copy is believed, before or after the loss" {
   with_checked_disk(mountain => {
-    if each(true, false) { _ = report_loss(mountain.tucson, "tucson") }
+    if each(true, false) { report_loss(mountain.tucson, "m31") }
     expect bad_line(mountain.tucson, 1) == "mismatch"
-    if each(true, false) { _ = report_loss(mountain.tucson, "tucson") }
+    if each(true, false) { report_loss(mountain.tucson, "m31") }
     expect mountain.disk_status_of("m31") == "damaged"
       and good_line(mountain.tucson, 1) == "damaged"
   })
@@ -224,7 +222,7 @@ test "a loss also covers a copy that was damaged on an earlier trip" {
   with_checked_disk(mountain => {
     _ = bad_line(mountain.tucson, 1)
     mountain.drive("d1", "lyon")
-    _ = report_loss(mountain.lyon, "lyon")
+    report_loss(mountain.lyon, "m31")
     expect good_line(mountain.lyon, 2) == "stale"
     expect mountain.disk_status_of("m31") == "damaged" and mountain.sites_of("m31") == "[]"
 
@@ -239,7 +237,7 @@ test "a disk's receipt that races a loss leaves the site off the file" {
       only: [],
       () => tasks.all(
         () => good_line(mountain.tucson, 1),
-        () => report_loss(mountain.operator, "tucson"),
+        () => report_loss(mountain.operator, "m31", site: "tucson"),
       ),
     )
 

@@ -1,17 +1,14 @@
-import time { Date }
-import server/attachments
-import server/scenarios { TestClient, kill, move_clock, start }
-import ./exposure { Exposure }
+import server/scenarios { kill, move_clock, start }
+import ./exposure { fake_exposure }
 import ./scene {
-  Mountain, confirm_all, hundred_bytes, names_in, set_capacity, the_admin, with_backlog,
+  Mountain, confirm_all, hundred_bytes, names_in, report_loss, set_capacity, the_admin,
+  with_backlog,
 }
 import ./state { Policy, Site }
 
 with scenarios
 
 fn short_bytes(mountain: Mountain) -> Int { mountain.camera.get("/goal").int_at("short_bytes") }
-
-fn queue_of(archive: TestClient) -> List<Text> { names_in(archive.get("/queue?to={archive.name}")) }
 
 test "only the operator sets the goal, and it stands until it's changed" {
   with_backlog(mountain => {
@@ -65,7 +62,7 @@ test "what to send is the front of the queue, as far as the first file that meet
     expect names_in(reply) == ["d", "e", "a"]
     expect List.filled_by(3, i => reply.int_at("files.{i}.lacking")) == [1, 1, 2]
     expect reply.json_at("files") == mountain.camera.get("/queue?limit=3").json_at("files")
-    expect queue_of(mountain.tucson) == ["d", "e", "a", "b", "c"]
+    expect mountain.queue("to=tucson") == ["d", "e", "a", "b", "c"]
   })
 }
 
@@ -77,15 +74,15 @@ test "a file that's coming needn't be sent, but only a receipt makes us less sho
     reply = mountain.camera.get("/goal")
     expect short_bytes(mountain) == 200 and reply.json_at("coming") == `{"files":2,"bytes":200}`
     expect reply.json_at("to_send") == `{"files":0,"bytes":0}`
-    expect queue_of(mountain.tucson) == ["c", "a", "b", "d", "e"]
+    expect mountain.queue("to=tucson") == ["c", "a", "b", "d", "e"]
 
     confirm_all(mountain.tucson, ["d", "e"])
-    expect short_bytes(mountain) == 0 and queue_of(mountain.tucson) == ["a", "b", "c"]
+    expect short_bytes(mountain) == 0 and mountain.queue("to=tucson") == ["a", "b", "c"]
 
-    _ = mountain.lyon.post("/sites/lyon/losses", `{"files":["e"]}`)
+    report_loss(mountain.lyon, "e")
     expect short_bytes(mountain) == 100 and names_in(mountain.camera.get("/goal")) == ["c"]
-    expect queue_of(mountain.tucson) == ["c", "a", "b"]
-    expect queue_of(mountain.lyon) == ["e", "a", "b", "c"]
+    expect mountain.queue("to=tucson") == ["c", "a", "b"]
+    expect mountain.queue("to=lyon") == ["e", "a", "b", "c"]
   })
 }
 
@@ -111,8 +108,7 @@ test "only the first batch to send is listed, but the figures cover it all" {
     state.sites.insert(site, Site { registered_at: Moment.epoch() })
   }
 
-  night = Date { year: 2027, month: 2, day: 28 }
-  file = Exposure(attachments.fake_file("x"), night, 0, "camera", Moment.epoch())
+  file = fake_exposure()
   for i in reverse 0..1500 { state.files.insert(i.zero_pad(4), file) }
 
   shown = progress(state, RealDisk.unknown(), Moment.epoch())
@@ -137,7 +133,7 @@ test "in a week on a slow link, a goal makes a file safe for every two transfers
       }
 
       for archive in [mountain.lyon, mountain.tucson] {
-        confirm_all(archive, names_in(archive.get("/queue?to={archive.name}&limit=40")))
+        confirm_all(archive, mountain.queue("to={archive.name}&limit=40"))
       }
 
       move_clock(24h)

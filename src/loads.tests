@@ -1,8 +1,8 @@
 import tasks
 import server/scenarios { Reply, kill, start }
 import ./scene {
-  Mountain, check_disk, confirm_all, hundred_bytes, names_in, refusal, sha256_of, verdict,
-  with_mountain,
+  Mountain, check_disk, confirm_all, hundred_bytes, names_in, refusal, report_loss, sha256_of,
+  verdict, with_mountain,
 }
 
 with scenarios
@@ -83,11 +83,6 @@ fn archive_and_clear(mountain: Mountain, name: Text) {
   expect mountain.clear(name).int_at("freed_bytes") == 100
 }
 
-fn lose_at(mountain: Mountain, site: Str, name: Str) {
-  body = json.object().put("files", [name]).finish()
-  expect verdict(mountain.operator.post("/sites/{site}/losses", body)) == "withdrawn"
-}
-
 // Tucson reports a mismatch for the file, and d1 comes home on trip 2.
 fn bring_back_damaged(mountain: Mountain, name: Str) {
   mountain.drive("d1", "tucson")
@@ -97,7 +92,7 @@ fn bring_back_damaged(mountain: Mountain, name: Str) {
 
 test "a file that's taken off leaves the disk for good, and its room can be used again" {
   with_full_disk(mountain => {
-    expect names_in(mountain.technician.get("/queue?disk=d1")).is_empty()
+    expect mountain.queue("disk=d1").is_empty()
     reply = mountain.take_off("d1", ["b"])
     expect reply.int_at("trip") == 0 and files_and_bytes(reply) == (2, 200)
 
@@ -107,7 +102,7 @@ test "a file that's taken off leaves the disk for good, and its room can be used
     expect mountain.operator.get("/disks/d1/history").json_at("events") == "[]"
     expect mountain.operator.get("/files/b").json_at("disk_copies")
       == `[{"disk":"d1","status":"wiped"}]`
-    expect names_in(mountain.technician.get("/queue?disk=d1")) == ["b"]
+    expect mountain.queue("disk=d1") == ["b"]
     expect mountain.load("d1", ["d"]).status() == 200
   })
 }
@@ -153,7 +148,7 @@ test "a removal is refused as a load is, and then changes nothing" {
 test "a file that's taken off a booked disk is expected nowhere, and the booking stays" {
   with_full_disk(mountain => {
     booked = mountain.report("d1", "booking", [("to", "tucson")])
-    expect names_in(mountain.tucson.get("/queue?to=tucson")) == ["d", "a", "b", "c"]
+    expect mountain.queue("to=tucson") == ["d", "a", "b", "c"]
     reply = mountain.take_off("d1", ["b"])
     queue = mountain.tucson.get("/queue?to=tucson")
     expect names_in(queue) == ["b", "d", "a", "c"]
@@ -198,7 +193,7 @@ test "a damaged copy may be taken off" {
 test "a removal is refused whole while a cleared file needs one of its copies" {
   with_full_disk(mountain => {
     archive_and_clear(mountain, "b")
-    lose_at(mountain, "lyon", "b")
+    report_loss(mountain.operator, "b", site: "lyon")
     reply = mountain.take_off("d1", ["a", "b"])
     expect refusal(reply) == "409 still_needed" and reply.text_at("file") == "b"
     expect refusal(mountain.take_off("d1", ["b", "typo"])) == "422 unknown_file"
@@ -214,9 +209,9 @@ test "a cleared file's damaged copy has to stay only if no site has the file" {
   with_full_disk(mountain => {
     bring_back_damaged(mountain, "c")
     archive_and_clear(mountain, "c")
-    lose_at(mountain, "lyon", "c")
+    report_loss(mountain.operator, "c", site: "lyon")
     if each(true, false) {
-      lose_at(mountain, "tucson", "c")
+      report_loss(mountain.operator, "c", site: "tucson")
       expect refusal(mountain.take_off("d1", ["c"])) == "409 still_needed"
     } else {
       expect mountain.take_off("d1", ["c"]).int_at("files") == 2
@@ -230,7 +225,7 @@ test "a file at risk is passed over too, if it has no copy on the disk" {
     _ = mountain.report("d1", "wipe")
     name = each("a", "b", "d")  // taken off, wiped, and never loaded
     archive_and_clear(mountain, name)
-    lose_at(mountain, "lyon", name)
+    report_loss(mountain.operator, name, site: "lyon")
     expect mountain.take_off("d1", [name]).status() == 200
   })
 }
@@ -243,7 +238,7 @@ test "a removal that's retried under its key doesn't release a copy that has sin
 
     _ = mountain.load("d1", ["a"])
     archive_and_clear(mountain, "a")
-    lose_at(mountain, "lyon", "a")
+    report_loss(mountain.operator, "a", site: "lyon")
     expect refusal(retrying.post(path, body)) == "409 still_needed"
   })
 }

@@ -2,15 +2,11 @@
 import tasks
 import server/scenarios { TestClient, kill, start }
 import ./scene {
-  Mountain, check_disk, confirm, hundred_bytes, names_in, refusal, set_capacity, verdict,
-  with_disk_on_the_road,
+  Mountain, check_disk, confirm, hundred_bytes, names_in, refusal, report_loss, set_capacity,
+  verdict, with_disk_on_the_road,
 }
 
 with scenarios
-
-fn lose_m(archive: TestClient) {
-  expect verdict(archive.post("/sites/{archive.name}/losses", `{"files":["m"]}`)) == "withdrawn"
-}
 
 // Sends a good line for the file's copy on d1, and returns the verdict.
 fn good_line(archive: TestClient, trip: Int, name: Str = "m") -> Text {
@@ -21,7 +17,7 @@ test "a receipt that was refused before a loss is stale once its disk has arrive
   with_disk_on_the_road(mountain => {
     tucson = mountain.tucson
     expect refusal(check_disk(tucson, "d1", 1, "m", hundred_bytes)) == "409 in_transit"
-    lose_m(tucson)
+    report_loss(tucson, "m")
     expect mountain.disk_status_of("m") == "in_transit"
     queue = tucson.get("/queue?to=tucson")
     expect names_in(queue) == ["m", "n"] and queue.int_at("files.0.lacking") == 1
@@ -41,7 +37,7 @@ test "a receipt that was refused before a loss is stale once its disk has arrive
 
 test "a loss doesn't touch a travelling copy at any other site" {
   with_disk_on_the_road(mountain => {
-    lose_m(mountain.lyon)
+    report_loss(mountain.lyon, "m")
     expect mountain.lyon.get("/queue").json_at("files.0.expected_sites") == `["tucson"]`
     mountain.arrive("d1", "tucson")
     expect good_line(mountain.tucson, 1) == "confirmed"
@@ -50,7 +46,7 @@ test "a loss doesn't touch a travelling copy at any other site" {
 
 test "a loss covers a disk that was bound elsewhere, but only on that trip" {
   with_disk_on_the_road(mountain => {
-    lose_m(mountain.lyon)
+    report_loss(mountain.lyon, "m")
     mountain.arrive("d1", "lyon")
     expect good_line(mountain.lyon, 1) == "stale"
     mountain.drive("d1", "summit")
@@ -63,7 +59,7 @@ test "a loss covers a disk that was bound elsewhere, but only on that trip" {
 test "a loss covers a lost disk that turns up at the site" {
   with_disk_on_the_road(mountain => {
     expect mountain.report("d1", "loss").int_at("trip") == 2
-    lose_m(mountain.tucson)
+    report_loss(mountain.tucson, "m")
     mountain.arrive("d1", "tucson")
     expect good_line(mountain.tucson, 2) == "stale"
     expect good_line(mountain.tucson, 2, "n") == "confirmed"
@@ -77,7 +73,7 @@ fn with_lost_copy_at_home(scene: fn(Mountain)) {
     mountain.set_goal(200)
     mountain.arrive("d1", "tucson")
     expect good_line(mountain.tucson, 1, "n") == "confirmed"
-    lose_m(mountain.tucson)
+    report_loss(mountain.tucson, "m")
     mountain.drive("d1", "summit")
     mountain.book("d1", "tucson")
     scene(mountain)
@@ -89,7 +85,7 @@ test "a copy that was reported lost isn't counted on until it's loaded again" {
     technician = mountain.technician
     expect mountain.disk_status_of("m") == "withdrawn"
     expect technician.get("/disks/d1").int_at("used_bytes") == 200
-    expect names_in(technician.get("/queue?disk=d1")) == ["m"]
+    expect mountain.queue("disk=d1") == ["m"]
     goal = technician.get("/goal")
     expect goal.int_at("short_bytes") == 200 and names_in(goal) == ["m"]
     expect goal.json_at("coming") == `{"files":1,"bytes":100}`
@@ -97,7 +93,7 @@ test "a copy that was reported lost isn't counted on until it's loaded again" {
     expect mountain.load("d1", ["m"]).status() == 200
     expect mountain.disk_status_of("m") == "at_summit"
     expect technician.get("/goal").int_at("coming.files") == 2
-    expect names_in(technician.get("/queue?disk=d1")).is_empty()
+    expect mountain.queue("disk=d1").is_empty()
   })
 }
 
@@ -120,7 +116,7 @@ test "a withdrawn copy that has come home stops a wipe and a removal while its f
     mountain.arrive("d1", "tucson")
     expect good_line(mountain.tucson, 1) == "confirmed"
     expect mountain.clear("m").json_at("cleared") == `["m"]`
-    lose_m(mountain.tucson)
+    report_loss(mountain.tucson, "m")
     mountain.drive("d1", "summit")
     expect mountain.disk_status_of("m") == "withdrawn"
     expect refusal(mountain.report("d1", "wipe")) == "409 still_needed"
@@ -135,7 +131,7 @@ test "a withdrawn copy that has come home stops a wipe and a removal while its f
 test "a second loss, while a withdrawn copy is on its way back, makes that trip's line stale" {
   with_lost_copy_at_home(mountain => {
     mountain.depart("d1", "tucson")
-    lose_m(mountain.tucson)
+    report_loss(mountain.tucson, "m")
     mountain.arrive("d1", "tucson")
     expect good_line(mountain.tucson, 3) == "stale"
     mountain.drive("d1", "summit")
@@ -152,7 +148,7 @@ fn Report.send(self, mountain: Mountain) {
     :departure(stop) => _ = mountain.report("d1", "departure", [("to", stop.name)])
     :arrival(stop) => _ = mountain.report("d1", "arrival", [("at", stop.name)])
     :disk_lost => _ = mountain.report("d1", "loss")
-    :loss_at_lyon => lose_m(mountain.lyon)
+    :loss_at_lyon => report_loss(mountain.lyon, "m")
   }
 }
 
@@ -169,7 +165,7 @@ test "wherever a disk goes, no receipt from before a loss makes the site count a
     before.send(mountain)
     last_trip = mountain.trip_of("d1")
     _ = check_disk(mountain.tucson, "d1", last_trip, "m", hundred_bytes)
-    lose_m(mountain.tucson)
+    report_loss(mountain.tucson, "m")
 
     for report in [after, :arrival(:tucson)] {
       report.send(mountain)
@@ -185,7 +181,7 @@ test "wherever a disk goes, no receipt from before a loss makes the site count a
 
 test "each site's loss covers a travelling copy, whichever came last" {
   with_disk_on_the_road(mountain => {
-    for archive in [mountain.tucson, mountain.lyon] { lose_m(archive) }
+    for archive in [mountain.tucson, mountain.lyon] { report_loss(archive, "m") }
     archive = each(mountain.tucson, mountain.lyon)
     mountain.arrive("d1", archive.name)
     expect good_line(archive, 1) == "stale"
@@ -194,7 +190,7 @@ test "each site's loss covers a travelling copy, whichever came last" {
 
 test "a copy that was on its way home during a loss may be booked for that site" {
   with_disk_on_the_road(mountain => {
-    lose_m(mountain.tucson)
+    report_loss(mountain.tucson, "m")
     mountain.arrive("d1", "summit")
     mountain.book("d1", "tucson")
     expect mountain.disk_status_of("m") == "at_summit"
@@ -209,7 +205,7 @@ test "a loss that races the disk's arrival and its receipt leaves the site off t
       () => tasks.all(
         () => mountain.arrive("d1", "tucson"),
         () => check_disk(mountain.tucson, "d1", 1, "m", hundred_bytes),
-        () => lose_m(mountain.tucson),
+        () => report_loss(mountain.tucson, "m"),
       ),
     )
 

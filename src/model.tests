@@ -3,7 +3,10 @@
 // the receipts that are still in the mail.
 import json
 import server/scenarios { Reply, TestClient, kill, move_clock, start }
-import ./scene { Mountain, check_disk, confirm, names_in, with_mountain }
+import ./scene {
+  Mountain, check_disk, confirm, names_in, naming, receipt, report_loss, require_sites,
+  set_capacity, with_mountain,
+}
 
 with scenarios
 
@@ -289,8 +292,6 @@ fn Mountain.archive(self, site: Site) -> TestClient {
   }
 }
 
-fn naming(file: File) -> Text { json.object().put("files", [file.name]).finish() }
-
 fn send(edit model: Model, mountain: Mountain, letter: Letter) {
   (archive, file) = (mountain.archive(letter.site), letter.file)
   was_confirmed = if letter.disk is some(label) {
@@ -357,7 +358,7 @@ fn act(edit model: Model, mountain: Mountain, action: Action) {
     :upload(file) => upload(edit model, mountain, file)
     :pick_up(site, file) => {
       may = model.held.has(file)
-      expect (mountain.archive(site).post("/pickups", naming(file)).status() == 200) == may
+      expect (mountain.archive(site).post("/pickups", naming(file.name)).status() == 200) == may
       if may { model.pulling[(site, file)] = 6 }
     }
     :receipt(site, file) => {
@@ -373,7 +374,7 @@ fn act(edit model: Model, mountain: Mountain, action: Action) {
       model.withdraw(site, file)
     }
     :report_loss(site, file) => {
-      expect mountain.archive(site).post("/sites/{site}/losses", naming(file)).status() == 200
+      expect mountain.archive(site).post("/sites/{site}/losses", naming(file.name)).status() == 200
       model.withdraw(site, file)
       for edit disk in model.disks {
         if disk.is_away() { disk.lost_by.add((site, file)) }

@@ -1,17 +1,11 @@
-import server/attachments
 import server/scenarios { move_clock }
 import ./disk { Disk }
-import ./exposure { Exposure }
+import ./exposure { fake_exposure }
 import ./scene {
-  Mountain, check_disk, confirm, confirm_all, hundred_bytes, names_in, refusal, with_backlog,
-  with_mountain,
+  check_disk, confirm, confirm_all, hundred_bytes, names_in, refusal, with_backlog, with_mountain,
 }
 
 with scenarios
-
-fn queue(mountain: Mountain, query: Str = "") -> List<Text> {
-  names_in(mountain.operator.get("/queue?{query}"))
-}
 
 test "the fewest copies go first, then the most urgent, then the oldest" {
   with_mountain(mountain => {
@@ -24,9 +18,9 @@ test "the fewest copies go first, then the most urgent, then the oldest" {
     mountain.expose("e-old-night", "x", "night=2027-02-01")
     mountain.expose("f-urgent", "x", "night=9999-12-31&priority=1")
 
-    expect queue(mountain) == ["f-urgent", "e-old-night", "d-early", "c-late", "b-one-copy"]
-    expect queue(mountain, "to=lyon") == ["f-urgent", "e-old-night", "d-early", "c-late"]
-    expect queue(mountain, "limit=1") == ["f-urgent"]
+    expect mountain.queue() == ["f-urgent", "e-old-night", "d-early", "c-late", "b-one-copy"]
+    expect mountain.queue("to=lyon") == ["f-urgent", "e-old-night", "d-early", "c-late"]
+    expect mountain.queue("limit=1") == ["f-urgent"]
     expect mountain.operator.get("/queue?limit=1").int_at("total") == 5
   })
 }
@@ -36,10 +30,10 @@ test "a file that's being pulled goes to the back, and comes forward when the pi
     for name in ["a", "b"] { mountain.expose(name, "x") }
     _ = confirm(mountain.lyon, "b", "x")
     _ = mountain.tucson.post("/pickups", `{"files":["a"]}`)
-    expect queue(mountain, "to=tucson") == ["b", "a"]
-    expect queue(mountain, "to=serena") == ["a", "b"]
+    expect mountain.queue("to=tucson") == ["b", "a"]
+    expect mountain.queue("to=serena") == ["a", "b"]
     move_clock(6h)
-    expect queue(mountain, "to=tucson") == ["a", "b"]
+    expect mountain.queue("to=tucson") == ["a", "b"]
   })
 }
 
@@ -48,38 +42,38 @@ test "a file on the road goes to the back, and comes forward when its copy is lo
     for name in ["a", "b"] { mountain.expose(name, "x") }
     mountain.new_disk("d1")
     _ = mountain.load("d1", ["a"])
-    expect queue(mountain) == ["a", "b"]
+    expect mountain.queue() == ["a", "b"]
     mountain.depart("d1", "tucson")
-    expect queue(mountain) == ["b", "a"]
+    expect mountain.queue() == ["b", "a"]
     expect mountain.operator.get("/queue").json_at("files.1.expected_sites") == `["tucson"]`
 
     if each(true, false) {
       _ = mountain.report("d1", "loss")
     } else {
       mountain.arrive("d1", "tucson")
-      expect queue(mountain) == ["b", "a"]
+      expect mountain.queue() == ["b", "a"]
       _ = check_disk(mountain.tucson, "d1", 1, "a", "y")
     }
 
-    expect queue(mountain) == ["a", "b"]
+    expect mountain.queue() == ["a", "b"]
   })
 }
 
 test "while we're short, the files that lack the fewest sites go first" {
   with_backlog(mountain => {
-    expect queue(mountain, "to=tucson") == ["a", "b", "c", "d", "e"]
+    expect mountain.queue("to=tucson") == ["a", "b", "c", "d", "e"]
     mountain.set_goal(250)
-    expect queue(mountain, "to=tucson") == ["d", "e", "a", "b", "c"]
-    expect queue(mountain, "to=lyon") == ["a", "b", "c"]
+    expect mountain.queue("to=tucson") == ["d", "e", "a", "b", "c"]
+    expect mountain.queue("to=lyon") == ["a", "b", "c"]
 
     scene.set_capacity(749)
-    expect queue(mountain, "limit=1") == ["d"]
+    expect mountain.queue("limit=1") == ["d"]
     scene.set_capacity(750)
-    expect queue(mountain, "limit=1") == ["a"]
+    expect mountain.queue("limit=1") == ["a"]
 
     mountain.set_goal(0)
     scene.set_capacity(300)
-    expect queue(mountain, "to=tucson") == ["a", "b", "c", "d", "e"]
+    expect mountain.queue("to=tucson") == ["a", "b", "c", "d", "e"]
   })
 }
 
@@ -89,17 +83,17 @@ test "priority 9 goes ahead of the goal, until a site confirms the file or it's 
     mountain.expose("f", hundred_bytes, "night=2027-02-28&priority=8")
     mountain.expose("g", hundred_bytes, "night=2027-02-28&priority=9")
     mountain.set_goal(200)
-    expect queue(mountain, "to=tucson") == ["g", "d", "e", "f", "a", "b", "c"]
+    expect mountain.queue("to=tucson") == ["g", "d", "e", "f", "a", "b", "c"]
     to_send = mountain.operator.get("/goal")
     expect names_in(to_send) == ["g", "d"] and to_send.int_at("transfer_bytes") == 300
 
     // Now "d" lacks one site, and "g" two.
     scene.require_sites(3)
     _ = mountain.tucson.post("/pickups", `{"files":["d","g"]}`)
-    expect queue(mountain, "limit=3") == ["g", "d", "e"]
-    expect queue(mountain, "to=tucson") == ["e", "f", "a", "b", "c", "g", "d"]
+    expect mountain.queue("limit=3") == ["g", "d", "e"]
+    expect mountain.queue("to=tucson") == ["e", "f", "a", "b", "c", "g", "d"]
     confirm_all(mountain.tucson, ["g"])
-    expect queue(mountain, "limit=3") == ["d", "g", "e"]
+    expect mountain.queue("limit=3") == ["d", "g", "e"]
   })
 }
 
@@ -111,7 +105,7 @@ test "covered files go by their copies even while we're short, however urgent th
     _ = mountain.lyon.post("/pickups", `{"files":["urgent","two"]}`)
     _ = mountain.serena.post("/pickups", `{"files":["urgent"]}`)
     mountain.set_goal(1 << 50)
-    expect queue(mountain, "to=tucson") == ["uncovered", "one", "two", "urgent"]
+    expect mountain.queue("to=tucson") == ["uncovered", "one", "two", "urgent"]
   })
 }
 
@@ -137,12 +131,12 @@ test "the queue for a disk fits the room that's left, and leaves out what's alre
     }
 
     mountain.new_disk("d1", capacity_bytes: 10)
-    expect queue(mountain, "disk=d1") == ["a", "c"]
+    expect mountain.queue("disk=d1") == ["a", "c"]
     _ = mountain.load("d1", ["a"])
-    expect queue(mountain, "disk=d1") == ["c"]
-    expect queue(mountain, "disk=d1&max_bytes=5") == ["d"]
+    expect mountain.queue("disk=d1") == ["c"]
+    expect mountain.queue("disk=d1&max_bytes=5") == ["d"]
     _ = mountain.report("d1", "wipe")
-    expect queue(mountain, "disk=d1") == ["a", "c"]
+    expect mountain.queue("disk=d1") == ["a", "c"]
   })
 }
 
@@ -158,8 +152,7 @@ test "the queue for a disk stops at the most files that a disk may carry" {
   set_time_limit(120s)
   var state = State {}
   state.disks.insert("d1", Disk { capacity_bytes: 1 << 40 })
-  night = Date { year: 2027, month: 2, day: 28 }
-  waiting = Exposure(attachments.fake_file("x"), night, 0, "camera", Moment.epoch())
+  waiting = fake_exposure()
   for name in ["a", "b", "c"] { state.files.insert(name, waiting) }
 
   var loaded = copy waiting

@@ -1,8 +1,6 @@
-import time { Date }
-import server/attachments
 import server/scenarios { Reply }
 import ./disk { Place }
-import ./exposure { DiskCopy, forge_disk_copy }
+import ./exposure { DiskCopy, fake_exposure, forge_disk_copy }
 import ./scene {
   Mountain, check_disk, confirm, new_account, receipt, refusal, sha256_of, verdict, with_mountain,
   hundred_bytes, with_disk_on_the_road,
@@ -156,8 +154,7 @@ test "a disk's receipt can't vouch for a file that wasn't loaded, or one that fa
 }
 
 test "a failure that was saved without its trip stands until the disk has moved" {
-  night = Date { year: 2027, month: 2, day: 28 }
-  var file = Exposure(attachments.fake_file("x"), night, 0, "camera", Moment.epoch())
+  var file = fake_exposure()
   forge_disk_copy(edit file, "d1", DiskCopy { load: 1, check: :failed })
   found = copy file.fingerprint
   shelved = Disk { capacity_bytes: 1, place: :at(:site("lyon")), trip: 3 }

@@ -100,8 +100,15 @@ pub fn Mountain.status_of(self, name: Str) -> Text {
   @operator.get("/files/{name}").text_at("status")
 }
 
-pub fn Mountain.clear(self, name: Str) -> Reply {
-  @operator.post("/clearings", json.object().put("files", [name]).finish())
+// The body of a request about one file.
+pub fn naming(name: Str) -> Text { json.object().put("files", [name]).finish() }
+
+pub fn Mountain.clear(self, name: Str) -> Reply { @operator.post("/clearings", naming(name)) }
+
+// Reports that a site has lost a file. The site is the reporter's own, unless another is given.
+pub fn report_loss(reporter: TestClient, name: Str, site: Str? = none) {
+  reply = reporter.post("/sites/{site else reporter.name}/losses", naming(name))
+  expect verdict(reply) == "withdrawn"
 }
 
 pub fn set_capacity(bytes: Int) {
@@ -117,6 +124,11 @@ pub fn require_sites(count: Int) {
 // The names in a reply's list of files.
 pub fn names_in(reply: Reply, list: Str = "files") -> List<Text> {
   List.filled_by(reply.int_at("{list}.size"), i => reply.text_at("{list}.{i}.name"))
+}
+
+// The names in the queue.
+pub fn Mountain.queue(self, query: Str = "") -> List<Text> {
+  names_in(@operator.get("/queue?{query}"))
 }
 
 pub fn Mountain.new_disk(self, label: Str, capacity_bytes: Int = 100) {

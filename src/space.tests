@@ -138,10 +138,10 @@ test "the queue works toward a goal that the real disk can't meet, and outlasts 
     scene.set_capacity(1_000_000_000_000)
     mountain.set_goal(200)
     leave_free(0)
-    expect scene.names_in(mountain.tucson.get("/queue")) == ["d", "e", "a", "b", "c"]
+    expect mountain.queue() == ["d", "e", "a", "b", "c"]
 
     FileInfo.disk_space.answer_next(:failed(:denied))
-    expect scene.names_in(mountain.tucson.get("/queue")) == ["a", "b", "c", "d", "e"]
+    expect mountain.queue() == ["a", "b", "c", "d", "e"]
   })
 }
 

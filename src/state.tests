@@ -3,15 +3,10 @@
 import server/attachments
 import ./disk { Booking }
 import ./exposure {
-  AwayLoss, Check, DiskCopy, SiteCopy, Standing, forge_disk_copy, forge_site_copy,
+  AwayLoss, Check, DiskCopy, SiteCopy, Standing, fake_exposure, forge_disk_copy, forge_site_copy,
 }
 
 const archived = SiteCopy { standing: :confirmed, attempt: 2, since: Moment.epoch() }
-
-fn new_exposure(contents: Str) -> Exposure {
-  night = Date { year: 2027, month: 2, day: 28 }
-  Exposure(attachments.fake_file(contents), night, 0, "camera", Moment.epoch())
-}
 
 // Lyon's archive has each file, and each is on disk d1, which is at Tucson on trip 5. Tucson has
 // checked "safe" and "gone" there, but not "unsafe". "gone" has been cleared. Two more files
@@ -34,7 +29,7 @@ fn sample() -> State {
   })
 
   for name in ["safe", "gone", "unsafe"] {
-    var file = new_exposure(name)
+    var file = fake_exposure(name)
     forge_site_copy(edit file, "lyon", archived)
     check: Check = if name == "unsafe" { :unchecked } else { :passed("tucson", 5) }
     forge_disk_copy(edit file, "d1", DiskCopy { load: 1, check })
@@ -42,16 +37,16 @@ fn sample() -> State {
     state.files.insert(name, file)
   }
 
-  var damaged = new_exposure("damaged")
+  var damaged = fake_exposure("damaged")
   forge_disk_copy(edit damaged, "d1", DiskCopy { load: 1, check: :failed, failed_on: 5 })
   state.files.insert("damaged", damaged)
-  var withdrawn = new_exposure("withdrawn")
+  var withdrawn = fake_exposure("withdrawn")
   forge_disk_copy(edit withdrawn, "d1", DiskCopy { load: 1, check: :unchecked, withdrawn_on: 5 })
   state.files.insert("withdrawn", withdrawn)
-  state.files.insert("unloaded", new_exposure("unloaded"))
+  state.files.insert("unloaded", fake_exposure("unloaded"))
 
   state.disks.insert("road", Disk { capacity_bytes: 100, place: :bound_for(:summit), trip: 5 })
-  var travelling = new_exposure("travelling")
+  var travelling = fake_exposure("travelling")
   travelling.load_onto("road", 1)
   travelling.take_loss("lyon", state.disks, Moment.epoch())
   state.files.insert("travelling", travelling)
@@ -88,9 +83,9 @@ test "an exposure is never forgotten or replaced" {
   expect not may_edit_file("", "safe", file => file.fingerprint.size += 1)
   expect not may_edit_file("", "safe", file => file.local = attachments.fake_file("other"))
   expect may_edit_file("", "gone", file => file.local = attachments.fake_file("gone"))
-  expect is_allowed("", state => state.files.insert("new", new_exposure("x")))
+  expect is_allowed("", state => state.files.insert("new", fake_exposure("x")))
 
-  var hollow = new_exposure("x")
+  var hollow = fake_exposure("x")
   hollow.local = none
   expect not is_allowed("", state => state.files.insert("new", hollow))
 }

@@ -1,6 +1,5 @@
-import server/attachments
 import server/scenarios
-import ./exposure { Exposure }
+import ./exposure { fake_exposure }
 import ./files { send_again }
 import ./scene { Mountain, check_disk, confirm, set_capacity, the_admin, with_mountain }
 import ./state { Policy }
@@ -80,8 +79,7 @@ test "the operator is told of cleared files that have since fallen short" {
 
 // Holds a file of one byte, which is from that day of February.
 fn hold(edit state: State, name: Str, instrument: Str, day: Int, is_safe: Bool) {
-  night = Date { year: 2027, month: 2, day }
-  var file = Exposure(attachments.fake_file("x"), night, 0, instrument, Moment.epoch())
+  var file = fake_exposure("x", instrument, day)
   for site in ["lyon", "tucson"] {
     if is_safe {
       _ = file.take_receipt(site, copy file.fingerprint, 1, Moment.epoch())
