@@ -3,35 +3,15 @@ import json
 import tasks
 import server/scenarios { Reply, TestClient, kill, start }
 import ./scene {
-  Mountain, check_disk, confirm, names_in, naming, refusal, report_loss, verdict, with_mountain,
+  Mountain, bad_line, check_disk, confirm, good_line, hundred_bytes, names_in, naming, refusal,
+  report_loss, with_file_on_disk, with_mountain,
 }
 
 with scenarios
 
-// m31 is held, and Tucson has checked it on d1, which is there on trip 1.
-fn with_checked_disk(scene: fn(Mountain)) {
-  with_mountain(mountain => {
-    mountain.expose("m31", "starlight")
-    mountain.new_disk("d1")
-    _ = mountain.load("d1", ["m31"])
-    mountain.drive("d1", "tucson")
-    expect good_line(mountain.tucson, 1) == "confirmed"
-    scene(mountain)
-  })
-}
-
-// These send a site's word on m31's copy on d1, and return the verdict.
-fn good_line(archive: TestClient, trip: Int) -> Text {
-  verdict(check_disk(archive, "d1", trip, "m31", "starlight"))
-}
-
-fn bad_line(archive: TestClient, trip: Int) -> Text {
-  verdict(check_disk(archive, "d1", trip, "m31", "starblight"))
-}
-
 fn confirm_at_lyon_and_clear(mountain: Mountain) {
-  expect confirm(mountain.lyon, "m31", "starlight") == "confirmed"
-  expect mountain.clear("m31").json_at("cleared") == `["m31"]`
+  expect confirm(mountain.lyon, "m", hundred_bytes) == "confirmed"
+  expect mountain.clear("m").json_at("cleared") == `["m"]`
 }
 
 fn is_needed(mountain: Mountain) -> Bool {
@@ -39,37 +19,37 @@ fn is_needed(mountain: Mountain) -> Bool {
 }
 
 test "a last copy that's misread stops a wipe, and a later trip can confirm it" {
-  with_checked_disk(mountain => {
+  with_file_on_disk(:checked, mountain => {
     confirm_at_lyon_and_clear(mountain)
-    report_loss(mountain.lyon, "m31")
+    report_loss(mountain.lyon, "m")
     expect bad_line(mountain.tucson, 1) == "mismatch"
     expect good_line(mountain.tucson, 1) == "damaged"
     expect is_needed(mountain)
     expect refusal(mountain.report("d1", "wipe")) == "409 still_needed"
 
     mountain.drive("d1", "lyon")
-    expect mountain.trip_of("d1") == 2 and mountain.disk_status_of("m31") == "damaged"
+    expect mountain.trip_of("d1") == 2 and mountain.disk_status_of("m") == "damaged"
     expect good_line(mountain.lyon, 2) == "confirmed"
-    expect mountain.status_of("m31") == "at_risk" and mountain.sites_of("m31") == `["lyon"]`
+    expect mountain.status_of("m") == "at_risk" and mountain.sites_of("m") == `["lyon"]`
     expect refusal(mountain.report("d1", "wipe")) == "409 still_needed"
   })
 }
 
 test "a damaged copy isn't needed while a site has the file" {
-  with_checked_disk(mountain => {
+  with_file_on_disk(:checked, mountain => {
     confirm_at_lyon_and_clear(mountain)
     expect bad_line(mountain.tucson, 1) == "mismatch"
-    expect mountain.status_of("m31") == "at_risk" and not is_needed(mountain)
+    expect mountain.status_of("m") == "at_risk" and not is_needed(mountain)
     expect mountain.report("d1", "wipe").status() == 200
   })
 }
 
 test "a mismatch outweighs the good lines of its own trip, each time that there is one" {
-  with_checked_disk(mountain => {
+  with_file_on_disk(:checked, mountain => {
     for trip in 1..=2 {
       expect good_line(mountain.tucson, trip) == "confirmed"
       expect bad_line(mountain.tucson, trip) == "mismatch"
-      expect good_line(mountain.tucson, trip) == "damaged" and mountain.sites_of("m31") == "[]"
+      expect good_line(mountain.tucson, trip) == "damaged" and mountain.sites_of("m") == "[]"
       mountain.drive("d1", "tucson")
     }
   })
@@ -85,10 +65,10 @@ fn whereabouts(reply: Reply) -> Text {
 }
 
 test "a disk that turns up at another site stops counting for the one that it left" {
-  with_checked_disk(mountain => {
+  with_file_on_disk(:checked, mountain => {
     arrival = report_arrival(mountain.lyon, "lyon", 1)
     expect arrival.status() == 200 and whereabouts(arrival) == "at_site lyon 2"
-    expect mountain.disk_status_of("m31") == "unchecked" and mountain.sites_of("m31") == "[]"
+    expect mountain.disk_status_of("m") == "unchecked" and mountain.sites_of("m") == "[]"
 
     history = mountain.operator.get("/disks/d1/history")
     expect history.int_at("events.size") == 4
@@ -98,109 +78,106 @@ test "a disk that turns up at another site stops counting for the one that it le
       expect history.int_at("events.{i}.trip") == 2
     }
 
-    expect confirm(mountain.lyon, "m31", "starlight") == "confirmed"
-    expect mountain.clear("m31").json_at("kept") == `["m31"]`
-    expect refusal(check_disk(mountain.tucson, "d1", 1, "m31", "starlight")) == "409 wrong_trip"
+    expect confirm(mountain.lyon, "m", hundred_bytes) == "confirmed"
+    expect mountain.clear("m").json_at("kept") == `["m"]`
+    expect refusal(check_disk(mountain.tucson, "d1", 1, "m", hundred_bytes)) == "409 wrong_trip"
     expect refusal(report_arrival(mountain.lyon, "lyon", 1)) == "409 wrong_trip"
     expect refusal(report_arrival(mountain.lyon, "lyon", 2)) == "409 at_site"
   })
 }
 
 test "a disk may turn up at the summit or from it, by a technician's word or its new site's" {
-  with_checked_disk(mountain => {
+  with_file_on_disk(:checked, mountain => {
     expect report_arrival(mountain.serena, each("lyon", "summit"), 1).status() == 403
     expect refusal(report_arrival(mountain.technician, "lion", 1)) == "422 unknown_site"
-    expect mountain.sites_of("m31") == `["tucson"]`
+    expect mountain.sites_of("m") == `["tucson"]`
 
     expect whereabouts(report_arrival(mountain.technician, "summit", 1)) == "at_summit summit 2"
-    expect mountain.sites_of("m31") == "[]"
+    expect mountain.sites_of("m") == "[]"
     expect refusal(report_arrival(mountain.technician, "summit", 2)) == "409 at_summit"
 
     expect whereabouts(report_arrival(mountain.tucson, "tucson", 2)) == "at_site tucson 3"
-    expect mountain.disk_status_of("m31") == "unchecked"
+    expect mountain.disk_status_of("m") == "unchecked"
   })
 }
 
 test "a receipt that races the disk's arrival elsewhere leaves no site counting" {
-  with_checked_disk(mountain => {
+  with_file_on_disk(:checked, mountain => {
     (_, arrival) = simulate(
       only: [],
       () => tasks.all(
-        () => check_disk(mountain.tucson, "d1", 1, "m31", "starlight"),
+        () => check_disk(mountain.tucson, "d1", 1, "m", hundred_bytes),
         () => report_arrival(mountain.lyon, "lyon", 1),
       ),
     )
 
-    expect arrival.status() == 200 and mountain.sites_of("m31") == "[]"
+    expect arrival.status() == 200 and mountain.sites_of("m") == "[]"
   })
 }
 
 test "a site that has lost a file doesn't count by a disk on its shelf" {
-  with_checked_disk(mountain => {
-    expect confirm(mountain.lyon, "m31", "starlight") == "confirmed"
-    expect mountain.operator.post("/sites/tucson/losses", naming("m31")).json_at("files")
-      == `[{"name":"m31","verdict":"withdrawn","attempt":2}]`
-    expect mountain.status_of("m31") == "waiting" and mountain.sites_of("m31") == `["lyon"]`
-    expect mountain.disk_status_of("m31") == "withdrawn"
+  with_file_on_disk(:checked, mountain => {
+    expect confirm(mountain.lyon, "m", hundred_bytes) == "confirmed"
+    expect mountain.operator.post("/sites/tucson/losses", naming("m")).json_at("files")
+      == `[{"name":"m","verdict":"withdrawn","attempt":2}]`
+    expect mountain.status_of("m") == "waiting" and mountain.sites_of("m") == `["lyon"]`
+    expect mountain.disk_status_of("m") == "withdrawn"
     queue = mountain.tucson.get("/queue?to=tucson")
-    expect names_in(queue) == ["m31"] and queue.json_at("files.0.expected_sites") == "[]"
+    expect names_in(queue) == ["m"] and queue.json_at("files.0.expected_sites") == "[]"
 
     kill()
     start([])
     expect good_line(mountain.tucson, 1) == "stale"
-    expect mountain.clear("m31").json_at("kept") == `["m31"]`
+    expect mountain.clear("m").json_at("kept") == `["m"]`
 
-    expect confirm(mountain.tucson, "m31", "starlight", attempt: 2) == "confirmed"
-    expect mountain.status_of("m31") == "clearable"
-    expect good_line(mountain.tucson, 1) == "stale"
-      and mountain.disk_status_of("m31") == "withdrawn"
+    expect confirm(mountain.tucson, "m", hundred_bytes, attempt: 2) == "confirmed"
+    expect mountain.status_of("m") == "clearable"
+    expect good_line(mountain.tucson, 1) == "stale" and mountain.disk_status_of("m") == "withdrawn"
   })
 }
 
 test "a withdrawn copy stops a wipe, and can be checked on a later trip" {
-  with_checked_disk(mountain => {
+  with_file_on_disk(:checked, mountain => {
     confirm_at_lyon_and_clear(mountain)
-    report_loss(mountain.tucson, "m31")
-    expect mountain.status_of("m31") == "at_risk" and is_needed(mountain)
+    report_loss(mountain.tucson, "m")
+    expect mountain.status_of("m") == "at_risk" and is_needed(mountain)
     expect refusal(mountain.report("d1", "wipe")) == "409 still_needed"
 
     mountain.drive("d1", "serena")
-    expect mountain.trip_of("d1") == 2 and mountain.disk_status_of("m31") == "withdrawn"
+    expect mountain.trip_of("d1") == 2 and mountain.disk_status_of("m") == "withdrawn"
     expect good_line(mountain.serena, 2) == "confirmed"
-    expect mountain.status_of("m31") == "cleared"
-      and mountain.sites_of("m31") == `["lyon","serena"]`
+    expect mountain.status_of("m") == "cleared" and mountain.sites_of("m") == `["lyon","serena"]`
   })
 }
 
 test "a mismatch for a site's own storage leaves its disks alone" {
-  with_checked_disk(mountain => {
-    expect confirm(mountain.tucson, "m31", "starblight") == "mismatch"
-    expect mountain.disk_status_of("m31") == "confirmed"
-      and mountain.sites_of("m31") == `["tucson"]`
+  with_file_on_disk(:checked, mountain => {
+    expect confirm(mountain.tucson, "m", "misread") == "mismatch"
+    expect mountain.disk_status_of("m") == "confirmed" and mountain.sites_of("m") == `["tucson"]`
   })
 }
 
 test "a loss withdraws the file on every disk at the site or on its way, and no other copy" {
   with_mountain(mountain => {
-    for name in ["m31", "m33"] { mountain.expose(name, "starlight") }
+    for name in ["m", "n"] { mountain.expose(name, hundred_bytes) }
     for label in ["d1", "d2", "d3", "d4"] {
-      mountain.new_disk(label)
-      _ = mountain.load(label, ["m31", "m33"])
+      mountain.new_disk(label, capacity_bytes: 200)
+      expect mountain.load(label, ["m", "n"]).status() == 200
     }
 
     for (label, archive) in [("d1", mountain.tucson), ("d3", mountain.lyon)] {
       mountain.drive(label, archive.name)
-      for name in ["m31", "m33"] { _ = check_disk(archive, label, 1, name, "starlight") }
+      for name in ["m", "n"] { _ = check_disk(archive, label, 1, name, hundred_bytes) }
     }
 
     mountain.drive("d2", "tucson")
     mountain.depart("d4", "tucson")
-    report_loss(mountain.tucson, "m31")
+    report_loss(mountain.tucson, "m")
     mountain.arrive("d4", "tucson")
 
     for (name, statuses) in [
-      ("m31", "withdrawn withdrawn confirmed withdrawn"),
-      ("m33", "confirmed unchecked confirmed unchecked"),
+      ("m", "withdrawn withdrawn confirmed withdrawn"),
+      ("n", "confirmed unchecked confirmed unchecked"),
     ] {
       file = mountain.operator.get("/files/{name}")
       expect List.filled_by(4, i => file.text_at("disk_copies.{i}.status")).join(" ") == statuses
@@ -209,22 +186,21 @@ test "a loss withdraws the file on every disk at the site or on its way, and no 
 }
 
 test "a mismatch for a withdrawn copy is believed, before or after the loss" {
-  with_checked_disk(mountain => {
-    if each(true, false) { report_loss(mountain.tucson, "m31") }
+  with_file_on_disk(:checked, mountain => {
+    if each(true, false) { report_loss(mountain.tucson, "m") }
     expect bad_line(mountain.tucson, 1) == "mismatch"
-    if each(true, false) { report_loss(mountain.tucson, "m31") }
-    expect mountain.disk_status_of("m31") == "damaged"
-      and good_line(mountain.tucson, 1) == "damaged"
+    if each(true, false) { report_loss(mountain.tucson, "m") }
+    expect mountain.disk_status_of("m") == "damaged" and good_line(mountain.tucson, 1) == "damaged"
   })
 }
 
 test "a loss also covers a copy that was damaged on an earlier trip" {
-  with_checked_disk(mountain => {
+  with_file_on_disk(:checked, mountain => {
     _ = bad_line(mountain.tucson, 1)
     mountain.drive("d1", "lyon")
-    report_loss(mountain.lyon, "m31")
+    report_loss(mountain.lyon, "m")
     expect good_line(mountain.lyon, 2) == "stale"
-    expect mountain.disk_status_of("m31") == "damaged" and mountain.sites_of("m31") == "[]"
+    expect mountain.disk_status_of("m") == "damaged" and mountain.sites_of("m") == "[]"
 
     mountain.drive("d1", "lyon")
     expect good_line(mountain.lyon, 3) == "confirmed"
@@ -232,21 +208,21 @@ test "a loss also covers a copy that was damaged on an earlier trip" {
 }
 
 test "a disk's receipt that races a loss leaves the site off the file" {
-  with_checked_disk(mountain => {
+  with_file_on_disk(:checked, mountain => {
     _ = simulate(
       only: [],
       () => tasks.all(
         () => good_line(mountain.tucson, 1),
-        () => report_loss(mountain.operator, "m31", site: "tucson"),
+        () => report_loss(mountain.operator, "m", site: "tucson"),
       ),
     )
 
-    expect mountain.sites_of("m31") == "[]"
+    expect mountain.sites_of("m") == "[]"
   })
 }
 
 test "the operator may report a disk lost, but may not move or wipe it" {
-  with_checked_disk(mountain => {
+  with_file_on_disk(:checked, mountain => {
     operator = mountain.operator
     expect operator.post("/disks/d1/departure", `{"trip":1,"to":"lyon"}`).status() == 403
     expect report_arrival(operator, "lyon", 1).status() == 403
@@ -255,13 +231,13 @@ test "the operator may report a disk lost, but may not move or wipe it" {
 
     reply = operator.post("/disks/d1/loss", `{"trip":1}`)
     expect reply.status() == 200 and reply.text_at("status") == "lost" and reply.int_at("trip") == 2
-    expect mountain.sites_of("m31") == "[]"
+    expect mountain.sites_of("m") == "[]"
     expect refusal(operator.post("/disks/d1/loss", `{"trip":2}`)) == "409 lost"
   })
 }
 
 test "the operator may report a disk lost wherever it is" {
-  with_checked_disk(mountain => {
+  with_file_on_disk(:checked, mountain => {
     place = each("summit", "lyon")
     mountain.depart("d1", place)
     if each(true, false) { mountain.arrive("d1", place) }

@@ -1,6 +1,9 @@
 import tasks
 import server/scenarios
-import ./scene { Mountain, check_disk, confirm, refusal, verdict, with_mountain }
+import ./scene {
+  bad_line, check_disk, confirm, good_line, hundred_bytes, refusal, with_file_on_disk,
+  with_mountain,
+}
 
 with scenarios
 
@@ -83,58 +86,44 @@ test "when two sites report the same disk's arrival, it's at just one" {
   })
 }
 
-// The file "a" has been confirmed by Lyon's archive, and on disk d1 at Tucson, on trip 1.
-fn with_disk_at_tucson(scene: fn(Mountain)) {
-  with_mountain(mountain => {
-    mountain.expose("a", "starlight")
-    mountain.new_disk("d1")
-    _ = mountain.load("d1", ["a"])
-    mountain.drive("d1", "tucson")
-    _ = check_disk(mountain.tucson, "d1", 1, "a", "starlight")
-    _ = confirm(mountain.lyon, "a", "starlight")
-    expect mountain.status_of("a") == "clearable"
-    scene(mountain)
-  })
-}
-
 test "a late receipt doesn't vouch for a reused disk, even with the same file at the same site" {
-  with_disk_at_tucson(mountain => {
+  with_file_on_disk(:clearable, mountain => {
     expect mountain.report("d1", "wipe").int_at("used_bytes") == 0
-    expect mountain.disk_status_of("a") == "wiped" and mountain.status_of("a") == "waiting"
-    expect verdict(check_disk(mountain.tucson, "d1", 2, "a", "starlight")) == "not_on_disk"
+    expect mountain.disk_status_of("m") == "wiped" and mountain.status_of("m") == "waiting"
+    expect good_line(mountain.tucson, 2) == "not_on_disk"
 
     mountain.drive("d1", "summit")
-    _ = mountain.load("d1", ["a"])
+    _ = mountain.load("d1", ["m"])
     mountain.drive("d1", "tucson")
-    expect refusal(check_disk(mountain.tucson, "d1", 1, "a", "starlight")) == "409 wrong_trip"
-    expect mountain.disk_status_of("a") == "unchecked" and mountain.status_of("a") == "waiting"
+    expect refusal(check_disk(mountain.tucson, "d1", 1, "m", hundred_bytes)) == "409 wrong_trip"
+    expect mountain.disk_status_of("m") == "unchecked" and mountain.status_of("m") == "waiting"
   })
 }
 
 test "a disk isn't wiped, wherever it goes, until its cleared files are safe without it" {
-  with_disk_at_tucson(mountain => {
-    _ = mountain.clear("a")
+  with_file_on_disk(:clearable, mountain => {
+    _ = mountain.clear("m")
     expect refusal(mountain.report("d1", "wipe")) == "409 still_needed"
     expect mountain.tucson.get("/disks/d1/files").json_at("files.0.needed") == "true"
 
     mountain.depart("d1", "summit")
-    expect mountain.status_of("a") == "at_risk"
+    expect mountain.status_of("m") == "at_risk"
     expect refusal(mountain.report("d1", "wipe")) == "409 in_transit"
     mountain.arrive("d1", "summit")
     expect refusal(mountain.report("d1", "wipe")) == "409 still_needed"
 
-    _ = confirm(mountain.tucson, "a", "starlight")
+    _ = confirm(mountain.tucson, "m", hundred_bytes)
     expect mountain.tucson.get("/disks/d1/files").json_at("files.0.needed") == "false"
     expect mountain.report("d1", "wipe").status() == 200
-    expect mountain.status_of("a") == "cleared"
+    expect mountain.status_of("m") == "cleared"
   })
 }
 
 test "a damaged copy doesn't keep a disk from being wiped, if a site has the file" {
-  with_disk_at_tucson(mountain => {
-    _ = mountain.clear("a")
-    _ = check_disk(mountain.tucson, "d1", 1, "a", "starblight")
-    expect mountain.report("d1", "wipe").status() == 200 and mountain.status_of("a") == "at_risk"
+  with_file_on_disk(:clearable, mountain => {
+    _ = mountain.clear("m")
+    expect bad_line(mountain.tucson, 1) == "mismatch"
+    expect mountain.report("d1", "wipe").status() == 200 and mountain.status_of("m") == "at_risk"
   })
 }
 
@@ -150,12 +139,12 @@ test "a wipe that's delivered twice doesn't erase the next load" {
 }
 
 test "when a wipe and a clearing each rely on the other's copy, just one goes ahead" {
-  with_disk_at_tucson(mountain => {
+  with_file_on_disk(:clearable, mountain => {
     (wiping, clearing) = simulate(
       only: [],
       () => tasks.all(
         () => mountain.tucson.post("/disks/d1/wipe", `{"trip":1}`),
-        () => mountain.clear("a"),
+        () => mountain.clear("m"),
       ),
     )
 

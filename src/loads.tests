@@ -1,8 +1,8 @@
 import tasks
 import server/scenarios { Reply, kill, start }
 import ./scene {
-  Mountain, check_disk, confirm_all, hundred_bytes, names_in, refusal, report_loss, sha256_of,
-  verdict, with_mountain,
+  Mountain, bad_line, check_disk, confirm_all, good_line, hundred_bytes, names_in, refusal,
+  report_loss, sha256_of, verdict, with_mountain,
 }
 
 with scenarios
@@ -86,7 +86,7 @@ fn archive_and_clear(mountain: Mountain, name: Text) {
 // Tucson reports a mismatch for the file, and d1 comes home on trip 2.
 fn bring_back_damaged(mountain: Mountain, name: Str) {
   mountain.drive("d1", "tucson")
-  expect verdict(check_disk(mountain.tucson, "d1", 1, name, "misread")) == "mismatch"
+  expect bad_line(mountain.tucson, 1, name) == "mismatch"
   mountain.drive("d1", "summit")
 }
 
@@ -166,8 +166,8 @@ test "a copy that was taken off can't be confirmed, but the file's copy on anoth
     _ = mountain.load("d2", ["b"])
     _ = mountain.take_off("d1", ["b"])
     for label in ["d1", "d2"] { mountain.drive(label, "tucson") }
-    expect verdict(check_disk(mountain.tucson, "d1", 1, "a", hundred_bytes)) == "confirmed"
-    expect verdict(check_disk(mountain.tucson, "d1", 1, "b", hundred_bytes)) == "not_on_disk"
+    expect good_line(mountain.tucson, 1, "a") == "confirmed"
+    expect good_line(mountain.tucson, 1, "b") == "not_on_disk"
     expect mountain.sites_of("b") == "[]"
     expect verdict(check_disk(mountain.tucson, "d2", 1, "b", hundred_bytes)) == "confirmed"
   })

@@ -2,16 +2,11 @@
 import tasks
 import server/scenarios { TestClient, kill, start }
 import ./scene {
-  Mountain, check_disk, confirm, hundred_bytes, names_in, refusal, report_loss, set_capacity,
-  verdict, with_disk_on_the_road,
+  Mountain, check_disk, confirm, good_line, hundred_bytes, names_in, refusal, report_loss,
+  set_capacity, with_disk_on_the_road,
 }
 
 with scenarios
-
-// Sends a good line for the file's copy on d1, and returns the verdict.
-fn good_line(archive: TestClient, trip: Int, name: Str = "m") -> Text {
-  verdict(check_disk(archive, "d1", trip, name, hundred_bytes))
-}
 
 test "a receipt that was refused before a loss is stale once its disk has arrived" {
   with_disk_on_the_road(mountain => {

@@ -2,8 +2,8 @@ import server/scenarios { Reply }
 import ./disk { Place }
 import ./exposure { DiskCopy, fake_exposure, forge_disk_copy }
 import ./scene {
-  Mountain, check_disk, confirm, new_account, receipt, refusal, sha256_of, verdict, with_mountain,
-  hundred_bytes, with_disk_on_the_road,
+  Mountain, bad_line, check_disk, confirm, good_line, hundred_bytes, new_account, receipt, refusal,
+  sha256_of, verdict, with_disk_on_the_road, with_file_on_disk, with_mountain,
 }
 
 with scenarios
@@ -72,84 +72,67 @@ test "a site can't speak for another" {
   })
 }
 
-// The file "a" is on disk d1, which is still at the summit.
-fn with_loaded_disk(scene: fn(Mountain)) {
-  with_mountain(mountain => {
-    mountain.expose("a", "starlight")
-    mountain.new_disk("d1")
-    expect mountain.load("d1", ["a"]).status() == 200
-    scene(mountain)
-  })
-}
-
 test "a disk counts only once it has arrived, and its site has checked it" {
-  with_loaded_disk(mountain => {
-    expect refusal(check_disk(mountain.tucson, "d1", 0, "a", "starlight")) == "409 at_summit"
+  with_file_on_disk(:loaded, mountain => {
+    expect refusal(check_disk(mountain.tucson, "d1", 0, "m", hundred_bytes)) == "409 at_summit"
     mountain.depart("d1", "tucson")
-    expect refusal(check_disk(mountain.tucson, "d1", 1, "a", "starlight")) == "409 in_transit"
+    expect refusal(check_disk(mountain.tucson, "d1", 1, "m", hundred_bytes)) == "409 in_transit"
     mountain.arrive("d1", "tucson")
-    expect refusal(check_disk(mountain.lyon, "d1", 1, "a", "starlight")) == "403 other_site"
-    expect mountain.sites_of("a") == "[]"
+    expect refusal(check_disk(mountain.lyon, "d1", 1, "m", hundred_bytes)) == "403 other_site"
+    expect mountain.sites_of("m") == "[]"
 
-    expect verdict(check_disk(mountain.tucson, "d1", 1, "a", "starlight")) == "confirmed"
-    expect mountain.sites_of("a") == `["tucson"]` and mountain.disk_status_of("a") == "confirmed"
+    expect good_line(mountain.tucson, 1) == "confirmed"
+    expect mountain.sites_of("m") == `["tucson"]` and mountain.disk_status_of("m") == "confirmed"
 
     // A disk and an archive under one roof are one site.
-    _ = confirm(mountain.tucson, "a", "starlight")
-    expect mountain.status_of("a") == "waiting"
-    _ = confirm(mountain.lyon, "a", "starlight")
-    expect mountain.status_of("a") == "clearable"
+    _ = confirm(mountain.tucson, "m", hundred_bytes)
+    expect mountain.status_of("m") == "waiting"
+    _ = confirm(mountain.lyon, "m", hundred_bytes)
+    expect mountain.status_of("m") == "clearable"
   })
 }
 
 test "one disk can't count for two sites by visiting both" {
-  with_loaded_disk(mountain => {
-    mountain.drive("d1", "tucson")
-    _ = check_disk(mountain.tucson, "d1", 1, "a", "starlight")
+  with_file_on_disk(:checked, mountain => {
     mountain.drive("d1", "lyon")
-    _ = check_disk(mountain.lyon, "d1", 2, "a", "starlight")
-    expect mountain.sites_of("a") == `["lyon"]` and mountain.clear("a").int_at("kept.size") == 1
+    expect good_line(mountain.lyon, 2) == "confirmed"
+    expect mountain.sites_of("m") == `["lyon"]` and mountain.clear("m").int_at("kept.size") == 1
   })
 }
 
 test "a disk that leaves or is lost stops counting, and its old receipt is no good on its return" {
-  with_loaded_disk(mountain => {
-    mountain.drive("d1", "tucson")
-    _ = check_disk(mountain.tucson, "d1", 1, "a", "starlight")
-    _ = confirm(mountain.lyon, "a", "starlight")
-    expect mountain.status_of("a") == "clearable"
-
+  with_file_on_disk(:clearable, mountain => {
     if each(true, false) {
       mountain.depart("d1", "serena")
     } else {
       _ = mountain.report("d1", "loss")
     }
 
-    expect mountain.clear("a").int_at("kept.size") == 1
+    expect mountain.clear("m").int_at("kept.size") == 1
 
     mountain.arrive("d1", "tucson")
-    expect refusal(check_disk(mountain.tucson, "d1", 1, "a", "starlight")) == "409 wrong_trip"
-    expect mountain.sites_of("a") == `["lyon"]`
-    expect verdict(check_disk(mountain.tucson, "d1", 2, "a", "starlight")) == "confirmed"
-    expect mountain.clear("a").int_at("cleared.size") == 1
+    expect refusal(check_disk(mountain.tucson, "d1", 1, "m", hundred_bytes)) == "409 wrong_trip"
+    expect mountain.sites_of("m") == `["lyon"]`
+    expect good_line(mountain.tucson, 2) == "confirmed"
+    expect mountain.clear("m").int_at("cleared.size") == 1
   })
 }
 
 test "a disk's receipt can't vouch for a file that wasn't loaded, or one that failed its check" {
-  with_loaded_disk(mountain => {
+  with_file_on_disk(:loaded, mountain => {
     mountain.expose("b", "moonlight")
     mountain.drive("d1", "tucson")
     expect verdict(check_disk(mountain.tucson, "d1", 1, "b", "moonlight")) == "not_on_disk"
     expect verdict(check_disk(mountain.tucson, "d1", 1, "z", "moonlight")) == "unknown_file"
-    expect verdict(check_disk(mountain.tucson, "d1", 1, "a", "starblight")) == "mismatch"
-    expect verdict(check_disk(mountain.tucson, "d1", 1, "a", "starlight")) == "damaged"
-    expect mountain.sites_of("a") == "[]" and mountain.sites_of("b") == "[]"
+    expect bad_line(mountain.tucson, 1) == "mismatch"
+    expect good_line(mountain.tucson, 1) == "damaged"
+    expect mountain.sites_of("m") == "[]" and mountain.sites_of("b") == "[]"
 
     // Loading it again writes a new copy.
     mountain.drive("d1", "summit")
-    _ = mountain.load("d1", ["a"])
+    _ = mountain.load("d1", ["m"])
     mountain.drive("d1", "tucson")
-    expect verdict(check_disk(mountain.tucson, "d1", 3, "a", "starlight")) == "confirmed"
+    expect good_line(mountain.tucson, 3) == "confirmed"
   })
 }
 

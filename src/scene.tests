@@ -212,6 +212,40 @@ pub fn confirm_all(archive: TestClient, names: [Text]) {
   for name in names { expect confirm(archive, name, hundred_bytes) == "confirmed" }
 }
 
+// These send a site's word on such a file's copy on d1, and return the verdict.
+pub fn good_line(archive: TestClient, trip: Int, name: Str = "m") -> Text {
+  verdict(check_disk(archive, "d1", trip, name, hundred_bytes))
+}
+
+pub fn bad_line(archive: TestClient, trip: Int, name: Str = "m") -> Text {
+  verdict(check_disk(archive, "d1", trip, name, "misread"))
+}
+
+// How far the file "m" has got on the disk d1. Each stage follows the one above it.
+pub type Stage =
+  | loaded     // d1 is still at the summit.
+  | checked    // d1 is at Tucson on trip 1, and Tucson has confirmed the copy on it.
+  | clearable  // Lyon has confirmed a copy in its own storage too.
+
+pub fn with_file_on_disk(stage: Stage, scene: fn(Mountain)) {
+  with_mountain(mountain => {
+    mountain.expose("m", hundred_bytes)
+    mountain.new_disk("d1", capacity_bytes: 1000)
+    expect mountain.load("d1", ["m"]).status() == 200
+    if stage != :loaded {
+      mountain.drive("d1", "tucson")
+      expect good_line(mountain.tucson, 1) == "confirmed"
+    }
+
+    if stage == :clearable {
+      confirm_all(mountain.lyon, ["m"])
+      expect mountain.status_of("m") == "clearable"
+    }
+
+    scene(mountain)
+  })
+}
+
 // The files "a" to "e" fill the mountain, and Lyon has the last two. Each disk takes two of them.
 pub fn with_backlog(scene: fn(Mountain)) {
   with_two_sites(mountain => {
