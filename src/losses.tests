@@ -1,12 +1,111 @@
-// What a site's loss of a file does to its copy on a disk, as that disk travels on.
+// What a site's loss of a file does to its copies on disks, at that site or on their way.
 import tasks
 import server/scenarios { TestClient, kill, start }
 import ./scene {
-  Mountain, check_disk, confirm, good_line, hundred_bytes, names_in, refusal, report_loss,
-  set_capacity, with_disk_on_the_road,
+  Mountain, bad_line, check_disk, confirm, good_line, hundred_bytes, names_in, naming, refusal,
+  report_loss, set_capacity, with_disk_on_the_road, with_file_on_disk, with_mountain,
 }
 
 with scenarios
+
+test "a site that has lost a file doesn't count by a disk on its shelf" {
+  with_file_on_disk(:checked, mountain => {
+    expect confirm(mountain.lyon, "m", hundred_bytes) == "confirmed"
+    expect mountain.operator.post("/sites/tucson/losses", naming("m")).json_at("files")
+      == `[{"name":"m","verdict":"withdrawn","attempt":2}]`
+    expect mountain.status_of("m") == "waiting" and mountain.sites_of("m") == `["lyon"]`
+    expect mountain.disk_status_of("m") == "withdrawn"
+    queue = mountain.tucson.get("/queue?to=tucson")
+    expect names_in(queue) == ["m"] and queue.json_at("files.0.expected_sites") == "[]"
+
+    kill()
+    start([])
+    expect good_line(mountain.tucson, 1) == "stale"
+    expect mountain.clear("m").json_at("kept") == `["m"]`
+
+    expect confirm(mountain.tucson, "m", hundred_bytes, attempt: 2) == "confirmed"
+    expect mountain.status_of("m") == "clearable"
+    expect good_line(mountain.tucson, 1) == "stale" and mountain.disk_status_of("m") == "withdrawn"
+  })
+}
+
+test "a withdrawn copy stops a wipe, and can be checked on a later trip" {
+  with_file_on_disk(:clearable, mountain => {
+    expect mountain.clear("m").json_at("cleared") == `["m"]`
+    report_loss(mountain.tucson, "m")
+    expect mountain.status_of("m") == "at_risk" and mountain.needs_copy_on("d1")
+    expect refusal(mountain.report("d1", "wipe")) == "409 still_needed"
+
+    mountain.drive("d1", "serena")
+    expect mountain.trip_of("d1") == 2 and mountain.disk_status_of("m") == "withdrawn"
+    expect good_line(mountain.serena, 2) == "confirmed"
+    expect mountain.status_of("m") == "cleared" and mountain.sites_of("m") == `["lyon","serena"]`
+  })
+}
+
+test "a loss withdraws the file on every disk at the site or on its way, and no other copy" {
+  with_mountain(mountain => {
+    for name in ["m", "n"] { mountain.expose(name, hundred_bytes) }
+    for label in ["d1", "d2", "d3", "d4"] {
+      mountain.new_disk(label, capacity_bytes: 200)
+      expect mountain.load(label, ["m", "n"]).status() == 200
+    }
+
+    for (label, archive) in [("d1", mountain.tucson), ("d3", mountain.lyon)] {
+      mountain.drive(label, archive.name)
+      for name in ["m", "n"] { _ = check_disk(archive, label, 1, name, hundred_bytes) }
+    }
+
+    mountain.drive("d2", "tucson")
+    mountain.depart("d4", "tucson")
+    report_loss(mountain.tucson, "m")
+    mountain.arrive("d4", "tucson")
+
+    for (name, statuses) in [
+      ("m", "withdrawn withdrawn confirmed withdrawn"),
+      ("n", "confirmed unchecked confirmed unchecked"),
+    ] {
+      file = mountain.operator.get("/files/{name}")
+      expect List.filled_by(4, i => file.text_at("disk_copies.{i}.status")).join(" ") == statuses
+    }
+  })
+}
+
+test "a mismatch for a withdrawn copy is believed, before or after the loss" {
+  with_file_on_disk(:checked, mountain => {
+    if each(true, false) { report_loss(mountain.tucson, "m") }
+    expect bad_line(mountain.tucson, 1) == "mismatch"
+    if each(true, false) { report_loss(mountain.tucson, "m") }
+    expect mountain.disk_status_of("m") == "damaged" and good_line(mountain.tucson, 1) == "damaged"
+  })
+}
+
+test "a loss also covers a copy that was damaged on an earlier trip" {
+  with_file_on_disk(:checked, mountain => {
+    _ = bad_line(mountain.tucson, 1)
+    mountain.drive("d1", "lyon")
+    report_loss(mountain.lyon, "m")
+    expect good_line(mountain.lyon, 2) == "stale"
+    expect mountain.disk_status_of("m") == "damaged" and mountain.sites_of("m") == "[]"
+
+    mountain.drive("d1", "lyon")
+    expect good_line(mountain.lyon, 3) == "confirmed"
+  })
+}
+
+test "a disk's receipt that races a loss leaves the site off the file" {
+  with_file_on_disk(:checked, mountain => {
+    _ = simulate(
+      only: [],
+      () => tasks.all(
+        () => good_line(mountain.tucson, 1),
+        () => report_loss(mountain.operator, "m", site: "tucson"),
+      ),
+    )
+
+    expect mountain.sites_of("m") == "[]"
+  })
+}
 
 test "a receipt that was refused before a loss is stale once its disk has arrived" {
   with_disk_on_the_road(mountain => {

@@ -179,6 +179,11 @@ pub fn Mountain.disk_status_of(self, name: Str) -> Text {
   @operator.get("/files/{name}").text_at("disk_copies.0.status")
 }
 
+// Whether the manifest shows the first file on the disk as `needed`.
+pub fn Mountain.needs_copy_on(self, label: Str) -> Bool {
+  @operator.get("/disks/{label}/files").json_at("files.0.needed") == "true"
+}
+
 // Sends a receipt for one file on a disk.
 pub fn check_disk(archive: TestClient, label: Str, trip: Int, name: Str, contents: Str) -> Reply {
   line =
