@@ -1,5 +1,8 @@
 import server/scenarios { anonymous, checkpoint, count_writes_containing, kill, start }
-import ./scene { new_account, new_site, refusal, the_admin, with_server, with_token }
+import ./scene {
+  confirm_all, hundred_bytes, new_account, new_site, receipt, refusal, the_admin, with_server,
+  with_token, with_two_files,
+}
 
 with scenarios
 
@@ -44,6 +47,26 @@ test "an account's token works until it's revoked, and its name is never reused"
     expect refusal(the_admin().post("/accounts", `{"name":"noirlab","role":"operator"}`))
       == "409 name_taken"
     expect the_admin().delete("/accounts/nobody").status() == 404
+  })
+}
+
+test "a revoked archive sends no more receipts, but its site's confirmations stand" {
+  with_two_files(mountain => {
+    for archive in [mountain.lyon, mountain.tucson] { confirm_all(archive, ["m"]) }
+    expect the_admin().delete("/accounts/lyon").status() == 204
+    expect mountain.lyon.post("/receipts", receipt("n", hundred_bytes)).status() == 401
+    expect mountain.sites_of("m") == `["lyon","tucson"]`
+    expect mountain.operator.post("/clearings", `{"files":["m","n"]}`).body
+      == `{"cleared":["m"],"freed_bytes":100,"kept":["n"]}`
+  })
+}
+
+test "a new account that's retried under its key is refused" {
+  with_server(() => {
+    admin = the_admin().with_header("idempotency-key", "add-guider")
+    body = `{"name":"guider","role":"instrument"}`
+    expect admin.post("/accounts", body).status() == 201
+    expect refusal(admin.post("/accounts", body)) == "409 already_done"
   })
 }
 

@@ -1,8 +1,8 @@
 import tasks
-import server/scenarios
+import server/scenarios { TestClient }
 import ./scene {
   bad_line, check_disk, confirm, good_line, hundred_bytes, refusal, with_file_on_disk,
-  with_mountain,
+  with_mountain, with_two_files,
 }
 
 with scenarios
@@ -23,6 +23,30 @@ test "a disk is followed down the mountain, lost, and found somewhere else" {
       == ["arrival", "loss", "departure"]
     expect history.text_at("events.0.by") == "lyon"
       and history.text_at("events.2.place") == "tucson"
+  })
+}
+
+// Follows a list's `next` with `limit=1`, and returns a field of each page's item.
+fn read_pages(client: TestClient, path: Str, list: Str, field: Str) -> List<Text> {
+  var found = List<Text>(), from = ""
+  loop {
+    page = client.get("{path}?limit=1&from={from}")
+    expect page.int_at("{list}.size") == 1
+    found.push(page.text_at("{list}.0.{field}"))
+    if not page.body.contains(`"next"`) { return found }
+    from = page.text_at("next")
+  }
+}
+
+test "the disks, a manifest and a history can each be read a page at a time" {
+  with_two_files(mountain => {
+    mountain.new_disk("d2")
+    expect mountain.load("d1", ["m", "n"]).status() == 200
+    mountain.drive("d1", "tucson")
+    operator = mountain.operator
+    expect read_pages(operator, "/disks", "disks", "label") == ["d1", "d2"]
+    expect read_pages(operator, "/disks/d1/files", "files", "name") == ["m", "n"]
+    expect read_pages(operator, "/disks/d1/history", "events", "event") == ["arrival", "departure"]
   })
 }
 

@@ -1,6 +1,9 @@
 import tasks
 import server/scenarios { becomes_true, count_files_containing, kill, main_host, power_loss, start }
-import ./scene { Mountain, confirm, names_in, refusal, sha256_of, with_mountain }
+import ./scene {
+  Mountain, confirm, hundred_bytes, names_in, new_account, refusal, sha256_of, with_mountain,
+  with_two_files,
+}
 
 with scenarios
 
@@ -29,6 +32,13 @@ test "a download that was cut off can be resumed" {
   })
 }
 
+test "a range that comes with no If-Range gets the whole file" {
+  with_two_files(mountain => {
+    reply = mountain.lyon.with_header("range", "bytes=40-").get("/files/m/content")
+    expect reply.status() == 200 and reply.body == hundred_bytes
+  })
+}
+
 test "an upload that was damaged on its way isn't kept" {
   with_mountain(mountain => {
     path = "/files/a?night=2027-02-28&sha256={sha256_of("starlight")}"
@@ -43,6 +53,16 @@ test "a file may be sent again, but other contents can't take its name" {
     expect mountain.upload("a", "starlight").status() == 200
     expect refusal(mountain.upload("a", "moonlight")) == "409 name_taken"
     expect mountain.tucson.get("/files/a/content").body == "starlight"
+  })
+}
+
+test "a file that another instrument sends again keeps its night, priority and instrument" {
+  with_two_files(mountain => {
+    guider = Mountain { ..mountain, camera: new_account("guider", "instrument") }
+    expect guider.upload("m", hundred_bytes, "night=2027-01-07&priority=9").status() == 200
+    file = mountain.operator.get("/files/m")
+    expect file.text_at("night") == "2027-01-06" and file.int_at("priority") == 0
+    expect file.text_at("instrument") == "camera"
   })
 }
 

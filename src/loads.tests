@@ -2,7 +2,7 @@ import tasks
 import server/scenarios { Reply, kill, start }
 import ./scene {
   Mountain, bad_line, check_disk, confirm_all, good_line, hundred_bytes, names_in, refusal,
-  report_loss, sha256_of, verdict, with_mountain,
+  report_loss, sha256_of, verdict, with_mountain, with_two_files,
 }
 
 with scenarios
@@ -40,6 +40,36 @@ test "a load is saved whole or not at all" {
     expect refusal(mountain.load("d1", ["a", "typo"])) == "422 unknown_file"
     reply = mountain.load("d1", ["a", "gone"])
     expect refusal(reply) == "409 cleared" and reply.text_at("file") == "gone"
+    expect mountain.technician.get("/disks/d1").int_at("files") == 0
+  })
+}
+
+test "a load, a removal and a booking are checked for their trip, and then for the summit" {
+  with_two_files(mountain => {
+    expect mountain.report("d1", "departure", [("to", "Lyon")]).status() == 400
+    mountain.depart("d1", "tucson")
+    for (route, field) in [
+      ("files", `"files":["typo"]`),
+      ("removals", `"files":["typo"]`),
+      ("booking", `"to":"lion"`),
+    ] {
+      for trip, expected in ["409 wrong_trip", "409 in_transit"] {
+        reply = mountain.technician.post("/disks/d1/{route}", "\{\"trip\":{trip},{field}}")
+        expect refusal(reply) == expected
+      }
+    }
+  })
+}
+
+test "a load that's retried under its key gets its first reply, and loads nothing" {
+  with_two_files(mountain => {
+    retrying = mountain.technician.with_header("idempotency-key", "load-m")
+    (path, body) = ("/disks/d1/files", `{"trip":0,"files":["m"]}`)
+    first = retrying.post(path, body)
+    expect mountain.take_off("d1", ["m"]).status() == 200
+
+    retry = retrying.post(path, body)
+    expect retry.status() == 200 and retry.body == first.body and retry.int_at("files") == 1
     expect mountain.technician.get("/disks/d1").int_at("files") == 0
   })
 }

@@ -4,6 +4,7 @@ import server/scenarios { TestClient, kill, start }
 import ./scene {
   Mountain, bad_line, check_disk, confirm, good_line, hundred_bytes, names_in, naming, refusal,
   report_loss, set_capacity, with_disk_on_the_road, with_file_on_disk, with_mountain,
+  with_two_files,
 }
 
 with scenarios
@@ -289,6 +290,22 @@ test "a copy that was on its way home during a loss may be booked for that site"
     mountain.book("d1", "tucson")
     expect mountain.disk_status_of("m") == "at_summit"
     expect mountain.lyon.get("/goal").int_at("coming.files") == 2
+  })
+}
+
+test "a late arrival of a disk that has come home begins a trip that the loss doesn't cover" {
+  with_two_files(mountain => {
+    tucson = mountain.tucson
+    expect mountain.load("d1", ["m"]).status() == 200
+    mountain.depart("d1", "tucson")
+    report_loss(tucson, "m")
+    mountain.arrive("d1", "summit")
+    expect mountain.load("d1", ["n"]).int_at("trip") == 1
+
+    late = tucson.post("/disks/d1/arrival", `{"trip":1,"at":"tucson"}`)
+    expect late.status() == 200 and late.text_at("at") == "tucson" and late.int_at("trip") == 2
+    for name in ["m", "n"] { expect mountain.disk_status_of(name) == "unchecked" }
+    expect refusal(check_disk(tucson, "d1", 1, "m", hundred_bytes)) == "409 wrong_trip"
   })
 }
 

@@ -1,5 +1,5 @@
 import server/scenarios { Reply, TestClient }
-import ./scene { refusal, with_mountain }
+import ./scene { confirm_all, refusal, with_mountain, with_two_files }
 
 with scenarios
 
@@ -21,6 +21,14 @@ test "a misspelt name isn't taken as no need or no filter" {
     }
 
     expect mountain.operator.get("/queue?to=tucson&limit=1").status() == 200
+  })
+}
+
+test "a route that takes no query ignores one" {
+  with_two_files(mountain => {
+    confirm_all(mountain.lyon, ["m"])
+    reply = mountain.operator.get("/goal?need=5")
+    expect reply.status() == 200 and reply.body == mountain.operator.get("/goal").body
   })
 }
 

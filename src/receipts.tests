@@ -2,8 +2,9 @@ import server/scenarios { Reply }
 import ./disk { Place }
 import ./exposure { DiskCopy, fake_exposure, forge_disk_copy }
 import ./scene {
-  Mountain, bad_line, check_disk, confirm, good_line, hundred_bytes, new_account, receipt, refusal,
-  sha256_of, verdict, with_disk_on_the_road, with_file_on_disk, with_mountain,
+  Mountain, bad_line, check_disk, confirm, confirm_all, good_line, hundred_bytes, new_account,
+  receipt, refusal, report_loss, sha256_of, verdict, with_disk_on_the_road, with_file_on_disk,
+  with_mountain, with_two_files,
 }
 
 with scenarios
@@ -61,6 +62,19 @@ test "once a copy is reported bad or gone, a delayed receipt doesn't bring it ba
     // Bad news is believed whichever attempt it quotes.
     expect confirm(mountain.tucson, "a", "starblight", attempt: 1) == "mismatch"
     expect mountain.sites_of("a") == "[]"
+  })
+}
+
+test "a file shows which kind of bad news ended each site's attempt" {
+  with_two_files(mountain => {
+    expect confirm(mountain.lyon, "m", "misread") == "mismatch"
+    report_loss(mountain.tucson, "m")
+    file = mountain.operator.get("/files/m")
+    for i, (site, status) in [("lyon", "mismatched"), ("tucson", "lost")] {
+      expect file.text_at("site_copies.{i}.site") == site
+      expect file.text_at("site_copies.{i}.status") == status
+      expect file.int_at("site_copies.{i}.attempt") == 2
+    }
   })
 }
 
@@ -251,5 +265,13 @@ test "anything else that's malformed refuses the whole report" {
     }
 
     expect mountain.status_of("m") == "clearable"
+  })
+}
+
+test "a name that isn't valid Unicode refuses the whole loss" {
+  with_two_files(mountain => {
+    confirm_all(mountain.lyon, ["m"])
+    expect mountain.lyon.post("/sites/lyon/losses", `{"files":["m","\ud800"]}`).status() == 400
+    expect mountain.sites_of("m") == `["lyon"]`
   })
 }

@@ -262,12 +262,19 @@ pub fn with_backlog(scene: fn(Mountain)) {
   })
 }
 
+// The files "m" and "n" are held, and d1 is empty at the summit.
+pub fn with_two_files(scene: fn(Mountain)) {
+  with_two_sites(mountain => {
+    for name in ["m", "n"] { mountain.expose(name, hundred_bytes, "night=2027-01-06") }
+    mountain.new_disk("d1", capacity_bytes: 1000)
+    scene(mountain)
+  })
+}
+
 // Lyon has the files "m" and "n", and both are on d1, which has left for Tucson on trip 1.
 pub fn with_disk_on_the_road(scene: fn(Mountain)) {
-  with_two_sites(mountain => {
-    for name in ["m", "n"] { mountain.expose(name, hundred_bytes) }
+  with_two_files(mountain => {
     confirm_all(mountain.lyon, ["m", "n"])
-    mountain.new_disk("d1", capacity_bytes: 1000)
     expect mountain.load("d1", ["m", "n"]).status() == 200
     mountain.depart("d1", "tucson")
     scene(mountain)
