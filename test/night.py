@@ -5,48 +5,14 @@ It sends the largest batches with the longest names, and one large file, and kil
 halfway. FILES and LARGE_MIB make the night bigger.
 """
 import hashlib
-import http.client
-import json
 import os
-import subprocess
-import threading
 import time
 from concurrent.futures import ThreadPoolExecutor
 
+from service import BATCH, Server, account, archive_at, batches, call, reconnect, send
+
 FILES = int(os.environ.get("FILES", 1000))
 LARGE_MIB = int(os.environ.get("LARGE_MIB", 64))
-BATCH = 1000
-ADMIN = "the-admin-token-of-this-script"
-
-connections = threading.local()
-
-
-def start():
-    server = subprocess.Popen(
-        [os.environ["PROGRAM"]],
-        env={**os.environ, "ADMIN_TOKEN": ADMIN, "DATA": "data"},
-        stdout=subprocess.PIPE,
-        stderr=open("server.log", "a"),
-    )
-    assert server.stdout.readline(), "the server didn't start"
-    return server
-
-
-def send(token, method, path, body=None, headers={}):
-    if not hasattr(connections, "open"):
-        connections.open = http.client.HTTPConnection("127.0.0.1", int(os.environ["PORT"]), 600)
-    connections.open.request(method, path, body, {"Authorization": f"Bearer {token}", **headers})
-    return connections.open.getresponse()
-
-
-def call(token, method, path, body=None, status=200):
-    if isinstance(body, dict):
-        reply = send(token, method, path, json.dumps(body), {"Content-Type": "application/json"})
-    else:
-        reply = send(token, method, path, body)
-    text = reply.read()
-    assert reply.status == status, (method, path[:80], reply.status, text[:200])
-    return json.loads(text)
 
 
 class timed:
@@ -56,19 +22,11 @@ class timed:
         self.step = step
 
     def __enter__(self):
-        connections.__dict__.pop("open", None)
+        reconnect()
         self.began = time.monotonic()
 
     def __exit__(self, *_):
         print(f"{time.monotonic() - self.began:7.2f} s  {self.step}", flush=True)
-
-
-def account(name, role, **site):
-    return call(ADMIN, "POST", "/accounts", {"name": name, "role": role, **site}, 201)["token"]
-
-
-def batches(items):
-    return [items[at : at + BATCH] for at in range(0, len(items), BATCH)]
 
 
 def line_for(name):
@@ -85,11 +43,8 @@ def count_stored():
     return sum(not name.startswith("-") for name in os.listdir("data/blobs"))
 
 
-server = start()
-try:
-    for site in ["tucson", "lyon"]:
-        call(ADMIN, "POST", "/sites", {"name": site}, 201)
-    tucson, lyon = (account(site, "archive", site=site) for site in ["tucson", "lyon"])
+with Server() as server:
+    tucson, lyon = archive_at("tucson"), archive_at("lyon")
     camera, technician, operator = (account(role, role) for role in ["instrument", "technician", "operator"])
     lines = [line_for(f"{n:0200}") for n in range(FILES)]
     names = [line["name"] for line in lines]
@@ -149,8 +104,7 @@ try:
 
     with timed("kill the server, and start it again"):
         server.kill()
-        server.wait()
-        server = start()
+        server.start()
 
     with timed("download the large file"):
         reply, digest = send(lyon, "GET", "/files/large/content"), hashlib.sha256()
@@ -228,7 +182,4 @@ try:
         call(tucson, "POST", "/receipts", {"files": [{**lines[-1], "attempt": 2}]})
         assert call(lyon, "POST", "/disks/d2/wipe", {"trip": 1})["files"] == 0
 
-    server.terminate()
-    assert server.wait(30) == 0, "the server didn't stop cleanly"
-finally:
-    server.kill()
+    server.stop()
