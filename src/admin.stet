@@ -6,6 +6,7 @@ import server/auth
 import server/http { Created, Reply, Request, Response, SignedIn }
 import server/verbs { Verbs }
 import ./access { Admin }
+import ./lookup
 import ./names { Name }
 import ./state { database, Account, Policy, Role, Site }
 
@@ -76,7 +77,7 @@ fn list_accounts(_: Admin, request: Request) -> Accounts {
 fn add_account(admin: Admin, request: Request, new: NewAccount) -> Response {
   role = new.full_role()
   database.write(request, admin, (state, _) => {
-    if role is :archive(site) { state.check_site(site) }
+    if role is :archive(site) { lookup.check_site(state, site) }
     if state.accounts.has(new.name) { fail error.conflict(code: "name_taken") }
 
     token = auth.new_token()

@@ -6,6 +6,7 @@ import ./access { Technician }
 import ./disk { Booking, Disk }
 import ./disks
 import ./errors
+import ./lookup
 import ./state { database }
 
 // A disk that's forgotten at the summit mustn't keep its files at the back of the queue for ever.
@@ -21,9 +22,9 @@ data NewBooking is Json { trip: Int, to: Text? = none }
 fn book(technician: Technician, request: Request, label: Str, new: NewBooking) -> Response {
   database.write(request, technician.caller, (state, tx) => {
     tx.allow_when_full()
-    disk = state.disk_on_trip(label, new.trip)
+    disk = lookup.disk_on_trip(state, label, new.trip)
     if disk.place != :at(:summit) { fail errors.wrong_place(disk.place) }
-    if new.to is some(site) { state.check_site(site) }
+    if new.to is some(site) { lookup.check_site(state, site) }
 
     booking = new.to.map(site => Booking { site, until: tx.now + booking_lasts })
     next = Disk { ..disk, booking }

@@ -3,6 +3,7 @@ import json { Json }
 import server/http { Request, Response }
 import server/verbs { Verbs }
 import ./access { Operator }
+import ./lookup
 import ./names { FileNames }
 import ./state { database }
 
@@ -19,7 +20,7 @@ fn clear(operator: Operator, request: Request, clearing: Clearing) -> Response {
     tx.allow_when_full()
     var done = Cleared { cleared: [], freed_bytes: 0, kept: [] }
     for name in clearing.files {
-      var file = state.named_file(name)
+      var file = lookup.named_file(state, name)
       if file.is_held() {
         if not state.is_safe(file) {
           done.kept.push(name)

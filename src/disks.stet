@@ -7,6 +7,7 @@ import server/verbs { Verbs }
 import ./access { Courier, Technician, Witness }
 import ./disk { Disk, Event, LogEntry, Stop }
 import ./errors
+import ./lookup
 import ./names { Name, PageSize }
 import ./queries
 import ./state { database, Role, State }
@@ -127,9 +128,9 @@ fn report(
   author = if event == :wipe { caller.ignore_idempotency_key() } else { caller }
   database.write(request, author, (state, tx) => {
     tx.allow_when_full()  // Moving disks is how a full mountain gets its space back.
-    disk = state.disk_on_trip(label, trip)
+    disk = lookup.disk_on_trip(state, label, trip)
     if not access.may_report(role, event, disk.place) { fail error.forbidden() }
-    if event is :departure(:site(site)) | :arrival(:site(site)) { state.check_site(site) }
+    if event is :departure(:site(site)) | :arrival(:site(site)) { lookup.check_site(state, site) }
 
     next = disk.after(event) else fail errors.wrong_place(disk.place)
     state.disks.put(label, next)

@@ -13,6 +13,7 @@ import ./disk { Disk }
 import ./exposure { Checksum, DiskCopy, Exposure, Fingerprint, Priority, SiteCopy }
 import ./names { FileName, PageSize }
 import ./queries
+import ./risk
 import ./space { RealDisk }
 import ./state { database, State }
 
@@ -117,7 +118,7 @@ fn list(_: SignedIn<Text>, request: Request, query: Later<Search>) -> Files {
       (some(night), _) => state.files
         .all_with_key(it => it.night, night)
         .page(search.from, search.limit, (name, file) => search.view(state, name, file, now))
-      (none, some(:at_risk)) => state.cleared_with_few_archives()
+      (none, some(:at_risk)) => risk.cleared_with_few_archives(state)
         .page(search.from, search.limit, (name, file) => search.view(state, name, file, now))
       (none, some(status)) => state.files
         .all_with_key(it => it.held, status is :waiting | :clearable)
@@ -131,8 +132,8 @@ fn list(_: SignedIn<Text>, request: Request, query: Later<Search>) -> Files {
 }
 
 fn Search.view(self, state: State, name: Str, file: Exposure, now: Moment) -> FileView? {
-  claim if @status == :at_risk { (result is not none) == state.is_at_risk(file) }
-  claim if result is some(shown) { (shown.status == :at_risk) == state.is_at_risk(file) }
+  claim if @status == :at_risk { (result is not none) == risk.is_at_risk(state, file) }
+  claim if result is some(shown) { (shown.status == :at_risk) == risk.is_at_risk(state, file) }
 
   if @status is some(wanted) and status_of(file.is_held(), state.is_safe(file)) != wanted {
     return none

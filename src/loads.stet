@@ -10,6 +10,7 @@ import ./disk { Disk, max_files_per_disk }
 import ./disks { Paging }
 import ./errors
 import ./exposure { Exposure, taken_off }
+import ./lookup
 import ./names { FileName, FileNames }
 import ./queries
 import ./state { database, State }
@@ -25,11 +26,11 @@ data Loading is Json { trip: Int, files: FileNames }
 fn load(technician: Technician, request: Request, label: Str, loading: Loading) -> Response {
   database.write(request, technician.caller, (state, tx) => {
     tx.allow_when_full()
-    disk = state.disk_on_trip(label, loading.trip)
+    disk = lookup.disk_on_trip(state, label, loading.trip)
     if disk.place != :at(:summit) { fail errors.wrong_place(disk.place) }
 
     for name in loading.files {
-      var file = state.held_file(name)
+      var file = lookup.held_file(state, name)
       file.load_onto(label, disk.load)
       state.files.put(name, file)
     }
@@ -54,11 +55,11 @@ fn remove(technician: Technician, request: Request, label: Str, removal: Removal
   author = rules.caller(technician.caller).ignore_idempotency_key()
   database.write(request, author, (state, tx) => {
     tx.allow_when_full()
-    disk = state.disk_on_trip(label, removal.trip)
+    disk = lookup.disk_on_trip(state, label, removal.trip)
     if disk.place != :at(:summit) { fail errors.wrong_place(disk.place) }
 
     // An unknown name is refused ahead of a needed copy, wherever it is in the list.
-    for name in removal.files { _ = state.named_file(name) }
+    for name in removal.files { _ = lookup.named_file(state, name) }
     record_removals(edit state, label, disk, removal.files)
     http.json_of(200, disks.disk_view(state, label, disk, tx.now))
   })
@@ -105,7 +106,7 @@ fn record_removals(edit state: State, label: Str, disk: Disk, named: FileNames) 
       }
     }
 
-    var file = state.named_file(name)
+    var file = lookup.named_file(state, name)
     on_disk = file.disk_copies.get(label) else continue
     if on_disk.load != disk.load { continue }
 

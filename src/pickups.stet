@@ -3,6 +3,7 @@ import json { Json }
 import server/http { Request, Response }
 import server/verbs { Verbs }
 import ./access { Archive }
+import ./lookup
 import ./names { FileNames }
 import ./state { database }
 
@@ -24,7 +25,7 @@ fn pick_up(archive: Archive, request: Request, wanted: Wanted) -> Response {
     site = state.site_of(tx.user_id) else panic("an archive has a site")
     var pickup = Pickup { until: tx.now + pickup_lasts, files: [] }
     for name in wanted.files {
-      var file = state.held_file(name)
+      var file = lookup.held_file(state, name)
       file.start_pickup(site, tx.now, pickup.until)
       pickup.files.push(PickupLine { name, attempt: file.attempt_at(site) })
       state.files.put(name, file)

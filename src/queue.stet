@@ -6,6 +6,7 @@ import server/http { Later, Request, SignedIn }
 import server/verbs { Verbs }
 import ./custody
 import ./disk { max_files_per_disk }
+import ./lookup
 import ./names { Name, PageSize }
 import ./queries
 import ./space { RealDisk }
@@ -313,7 +314,7 @@ fn show_queue(_: SignedIn<Text>, request: Request, query: Later<Journey>) -> Que
   real_disk = measure_for_goal()
   now = Clock.now()
   database.read(request, state => {
-    if journey.to is some(site) { state.check_site(site) }
+    if journey.to is some(site) { lookup.check_site(state, site) }
     is_short = tonight.short_of_goal(state, real_disk) > 0
     queue_for(state, journey.with_booking(state, now), room_for(state, journey), is_short, now)
   })

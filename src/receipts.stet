@@ -8,6 +8,7 @@ import ./custody
 import ./disk { Disk }
 import ./errors
 import ./exposure { Exposure, Fingerprint, ReportedChecksum, Verdict }
+import ./lookup
 import ./names { max_batch }
 import ./state { database, State }
 
@@ -258,7 +259,7 @@ fn record_disk_receipts(
     }
   }
 
-  disk = state.disk_on_trip(label, receipts.trip)
+  disk = lookup.disk_on_trip(state, label, receipts.trip)
   :at(:site(holder)) = disk.place else fail errors.wrong_place(disk.place)
   if holder != site {
     fail error.forbidden("The disk is at another site.", code: "other_site")

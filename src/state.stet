@@ -6,7 +6,6 @@ import server/saved_state { Tx }
 import server/store
 import ./custody
 import ./disk { Disk, LogEntry }
-import ./errors
 import ./exposure { DiskCopy, Exposure, taken_off }
 import ./names
 
@@ -39,7 +38,7 @@ pub type SiteCount = Int where it >= 1
 pub data Policy is Json { required_sites: SiteCount = 2, capacity_bytes: Size = 1_000_000_000_000 }
 
 // If more sites than this are required, finding the files at risk reads every cleared file.
-const max_indexed_sites = 4
+pub const max_indexed_sites = 4
 
 pub data FileIndexes {
   held: store.Index<Bool>,  // It also totals the files' sizes.
@@ -108,41 +107,6 @@ pub fn State.site_of(self, account: Str) -> Text? {
   @accounts.get(account)?.role.site()
 }
 
-pub fn State.check_site(self, name: Str) {
-  if not @sites.has(name) {
-    fail error.new(422, "No site has that name.", code: "unknown_site")
-  }
-}
-
-// A file that's named in a request's body.
-pub fn State.named_file(self, name: Str) -> Exposure {
-  @files.get(name) else fail errors.about_file(
-    error.new(422, "No file has that name.", code: "unknown_file"),
-    name,
-  )
-}
-
-pub fn State.held_file(self, name: Str) -> Exposure {
-  file = @named_file(name)
-  if not file.is_held() {
-    fail errors.about_file(error.conflict("That file has been cleared.", code: "cleared"), name)
-  }
-
-  file
-}
-
-// The disk that a report is about, unless the report is from another trip.
-pub fn State.disk_on_trip(self, label: Str, trip: Int) -> Disk {
-  claim if succeeds { result.trip == trip and @disks.row(label) == result }
-
-  disk = error.found(@disks.get(label))
-  if disk.trip != trip {
-    fail error.conflict("The disk is on trip {disk.trip}.", code: "wrong_trip")
-  }
-
-  disk
-}
-
 pub fn State.bytes_on(self, label: Str, disk: Disk) -> Size {
   @files.sum_by(it => it.load, (label, disk.load))
 }
@@ -177,62 +141,6 @@ pub fn State.is_safe(self, file: Exposure) -> Bool {
   sites = custody.confirmed_sites(file, @disks)
   proof custody.counts_the_sites(sites, file, @disks, @policy.required_sites)
   sites.size >= @policy.required_sites
-}
-
-pub spec fn State.is_at_risk(self, file: Exposure) -> Bool {
-  file.local is none and not custody.has_sites(file, @disks, @policy.required_sites)
-}
-
-// Every file that's at risk is among these, so finding them doesn't read the whole history. They're
-// in the order of their names, so that no file can move past a client who is paging through them.
-pub fn State.cleared_with_few_archives(
-  self,
-) -> store.Iter<Text, Exposure, store.InMemory, store.ByIndex<Text>> {
-  from self
-  claim not result.has_started and result.plan.is_exact and not result.plan.is_limited
-  claim every name: Text {
-    if @files.row(name) is some(file) and @is_at_risk(file) { result.rows_left().has(name) }
-  }
-
-  claim every name: Text {
-    if result.rows_left().get(name) is some(file) {
-      identical(@files.row(name), some(file)) and file.local is none
-    }
-  }
-
-  if @policy.required_sites > max_indexed_sites { return @files.all_with_key(it => it.held, false) }
-  @files.all_with_key(it => it.short_of, @policy.required_sites)
-}
-
-pub spec fn State.has_at_risk(self, count: Int) -> Bool {
-  any names: SpecSet<Text> {
-    names.size() == count and every name: Text {
-      names.has(name) == (@files.row(name) is some(file) and @is_at_risk(file))
-    }
-  }
-}
-
-pub fn State.count_at_risk(self) -> Int {
-  claim @has_at_risk(result)
-
-  spec var counted = SpecSet<Text>()
-  var count = 0
-  for row in @cleared_with_few_archives() {
-    invariant counted.size() == count
-    invariant every name: Text {
-      counted.has(name)
-        == (@files.row(name) is some(file)
-          and @is_at_risk(file)
-          and not _rest.rows_left().has(name))
-    }
-
-    if not @is_safe(row.value()) {
-      count += 1
-      spec counted = counted.with_key(row.key())
-    }
-  }
-
-  count
 }
 
 // Whether the file was cleared, and is short of sites now that this copy is wiped or taken off. A

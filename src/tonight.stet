@@ -6,6 +6,7 @@ import server/verbs { Verbs }
 import ./custody
 import ./names { max_batch }
 import ./queries
+import ./risk
 import ./space { RealDisk }
 import ./state { database, State }
 
@@ -210,7 +211,7 @@ fn plan(
 
   claim result.short_bytes
     == max((need_bytes else 0) - result.free_bytes - result.clearable.bytes, 0)
-  claim state.has_at_risk(result.at_risk_files)
+  claim risk.has_at_risk(state, result.at_risk_files)
 
   (clearable, waiting) = sort_held(state)
   room = space.room(state, real_disk)
@@ -234,7 +235,7 @@ fn plan(
     files: to_clear.first_items(max_batch).map(file => file.name),
     short_bytes: max(lacking - going.bytes, 0),
     crowded,
-    at_risk_files: state.count_at_risk(),
+    at_risk_files: risk.count_at_risk(state),
   }
 }
 
