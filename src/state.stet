@@ -6,8 +6,8 @@ import server/saved_state { Tx }
 import server/store
 import ./custody
 import ./disk { Disk, LogEntry }
-import ./exposure { DiskCopy, Exposure, taken_off }
-import ./names
+import ./exposure { DiskCopy, Exposure }
+import ./stored_rules
 
 // A place off the mountain that keeps copies independently of the other sites.
 pub data Site { registered_at: Moment }
@@ -212,230 +212,16 @@ pub State is saved_state.Stored {
   }
 
   fn rules(before: State, after: State, edit tx: Tx) {
-    // A new table won't compile until it's listed here.
-    State { accounts, disk_log, disks, files, goal_bytes, policy, sites } = after
-
-    are_elsewhere = sites.all_changes(before.sites, (name, _, _) => name != names.summit)
-    tx.guard_rule("the summit is never a site", are_elsewhere)
-
-    roles_are_fixed = accounts.all_changes(before.accounts, (_, was, now) => {
-      was is none or was?.role == now?.role
-    })
-
-    tx.guard_rule("an account keeps its role and its site", roles_are_fixed)
-
-    files_are_fixed = files.all_changes(before.files, (_, was, now) => {
-      file = now else return false
-      earlier = was else return file.holds_original()
-      file.fingerprint == earlier.fingerprint
-        and (file.local == earlier.local or file.local is none or file.holds_original())
-    })
-
-    kept_files = tx.keeps_rule("an exposure is never forgotten or replaced", files_are_fixed)
-    proved require kept_files
-
-    only_safe_files_go = files.all_changes(before.files, (_, was, now) => {
-      (some(earlier), some(file)) = (was, now) else return true
-      earlier.local is none or file.local is not none or after.is_safe(file)
-    })
-
-    kept_safe =
-      tx.keeps_rule("a file is cleared only when enough sites have it", only_safe_files_go)
-    proved require kept_safe
-
-    tx.guard_rule(
-      "only the admin sets the policy",
-      policy == before.policy or tx.role == admin_role,
-    )
-
-    tx.guard_rule(
-      "only the operator sets the goal",
-      goal_bytes == before.goal_bytes or before.accounts.get(tx.user_id)?.role == :operator,
-    )
-
-    fits = after.room() >= 0 or after.used_bytes() <= before.used_bytes()
-    tx.guard_rule("files stay within the mountain's capacity", fits)
+    // A new table won't compile until it's listed here, as a reminder to give it rules.
+    State { accounts: _, disk_log: _, disks: _, files: _, goal_bytes: _, policy: _, sites: _ } =
+      after
 
     speaker = before.site_of(tx.user_id)
-    sites_speak_for_themselves = files.all_changes(before.files, (_, was, now) => {
-      file = now else return true
-      file.site_copies.all((site, kept) => {
-        kept.standing != :confirmed
-          or speaker == site
-          or (was is some(earlier) and earlier.site_copies.get(site) == kept)
-      })
-    })
-
-    kept_sites = tx.keeps_rule("only a site confirms its own copy", sites_speak_for_themselves)
-    proved require kept_sites
-
-    attempts_are_final = files.all_changes(before.files, (_, was, now) => {
-      (some(earlier), some(file)) = (was, now) else return true
-      earlier.site_copies.all((site, _) => file.site_copies.has(site))
-        and file.site_copies.all((site, kept) => {
-          prior = earlier.site_copies.get(site)
-          attempt = prior?.attempt else 1
-          is_withdrawn = kept.standing is :mismatched | :lost
-            or (prior?.standing == :confirmed and kept.standing != :confirmed)
-          prior == kept or kept.attempt > attempt or (kept.attempt == attempt and not is_withdrawn)
-        })
-    })
-
-    kept_attempts =
-      tx.keeps_rule("withdrawing a copy ends its attempt, which never resumes", attempts_are_final)
-    proved require kept_attempts
-
-    checks_are_current = files.all_changes(before.files, (_, was, now) => {
-      file = now else return true
-      file.disk_copies.all((label, on_disk) => {
-        :passed(site, trip) = on_disk.check else return true
-        prior = if was is some(earlier) { earlier.disk_copies.get(label) } else { none }
-        if prior?.check == on_disk.check and prior?.load == on_disk.load { return true }
-        disk = disks.get(label) else return false
-        speaker == site
-          and disk.place == :at(:site(site))
-          and disk.trip == trip
-          and disk.load == on_disk.load
-      })
-    })
-
-    kept_checks = tx.keeps_rule(
-      "only the site that has a disk checks it, on its current trip",
-      checks_are_current,
-    )
-    proved require kept_checks
-
-    // The rule about wipes goes by these records, so it's only as good as they are.
-    records_stay = files.all_changes(before.files, (_, was, now) => {
-      (some(earlier), some(file)) = (was, now) else return true
-      earlier.disk_copies.all((label, _) => file.disk_copies.has(label))
-    })
-
-    kept_records = tx.keeps_rule("a file never forgets a disk that it was on", records_stay)
-    proved require kept_records
-
-    records_are_true = files.all_changes(before.files, (_, was, now) => {
-      file = now else return true
-      file.disk_copies.all((label, on_disk) => {
-        prior = if was is some(earlier) { earlier.disk_copies.get(label) } else { none }
-        if prior == on_disk { return true }
-        disk = disks.get(label) else return false
-        if on_disk == taken_off {
-          return prior?.load == disk.load and disk.place == :at(:summit)
-        }
-
-        if on_disk.load != disk.load { return false }
-        if disk.place == :at(:summit) {
-          return on_disk == DiskCopy { load: disk.load, check: :unchecked }
-            and file.local is not none
-        }
-
-        (some(earlier), some(recorded)) = (was, prior) else return false
-        :at(:site(site)) = disk.place else {
-          keeps_losses = recorded.away_losses.all(loss => on_disk.away_losses.has(loss))
-          adds_true_ones = on_disk.away_losses.all(loss => {
-            recorded.away_losses.has(loss)
-              or (loss.trip == disk.trip
-                and file.attempt_at(loss.site) > earlier.attempt_at(loss.site))
-          })
-
-          return on_disk == DiskCopy { ..recorded, away_losses: on_disk.away_losses }
-            and keeps_losses
-            and adds_true_ones
-        }
-
-        is_withdrawal =
-          on_disk.withdrawn_on == disk.trip and file.attempt_at(site) > earlier.attempt_at(site)
-        is_check = speaker == site and match on_disk.check {
-          :unchecked => false
-          :passed(_, _) => not recorded.has_failed_on_this_trip(disk)
-          :failed => on_disk.failed_on == disk.trip
-        }
-
-        recorded.load == disk.load
-          and on_disk.away_losses == recorded.away_losses
-          and (is_withdrawal or on_disk.withdrawn_on == recorded.withdrawn_on)
-          and (is_check
-            or (on_disk.check == recorded.check and on_disk.failed_on == recorded.failed_on))
-      })
-    })
-
-    kept_true = tx.keeps_rule(
-      "a disk's copy changes only by a load or removal at the summit, a check at its site, or a loss",
-      records_are_true,
-    )
-    proved require kept_true
-
-    removals_are_safe = files.all_changes(before.files, (_, was, now) => {
-      (some(earlier), some(file)) = (was, now) else return true
-      keeps_all = file.disk_copies.all((label, on_disk) => {
-        on_disk.load is not none or earlier.disk_copies.get(label)?.load is none
-      })
-
-      if keeps_all or file.local is not none or after.is_safe(file) { return true }
-      keeps_undamaged = file.disk_copies.all((label, on_disk) => {
-        prior = earlier.disk_copies.get(label)
-        on_disk.load is not none or prior?.load is none or prior?.check == :failed
-      })
-
-      keeps_undamaged and not custody.confirmed_sites(file, disks).is_empty()
-    })
-
-    kept_removals =
-      tx.keeps_rule("no removal takes a copy that a cleared file needs", removals_are_safe)
-    proved require kept_removals
-
-    losses_cover_disks = files.all_changes(before.files, (_, was, now) => {
-      file = now else return true
-      file.site_copies.all((site, kept) => {
-        if kept.standing != :lost { return true }
-        if was is some(earlier) and earlier.site_copies.get(site) == kept { return true }
-        file.disk_copies.all((label, on_disk) => {
-          disk = disks.get(label) else return true
-          if on_disk.load == disk.load and disk.is_away() {
-            return on_disk.has_away_loss(site, disk.trip)
-          }
-
-          not on_disk.is_at(site, disk) or on_disk.withdrawn_on == disk.trip
-        })
-      })
-    })
-
-    kept_losses =
-      tx.keeps_rule("a loss covers every disk that may be at its site", losses_cover_disks)
-    proved require kept_losses
-
-    trips_are_final = disks.all_changes(before.disks, (_, was, now) => {
-      disk = now else return false
-      earlier = was else return true
-      disk.trip > earlier.trip
-        or (disk.trip == earlier.trip
-          and (earlier.place is not :at(_) or disk.place == earlier.place))
-    })
-
-    kept_trips =
-      tx.keeps_rule("a disk that leaves a place never resumes that trip", trips_are_final)
-    proved require kept_trips
-
-    bookings_end = disks.all_changes(before.disks, (_, was, now) => {
-      disk = now else return true
-      disk.booking is none or (disk.place == :at(:summit) and was?.trip == disk.trip)
-    })
-
-    kept_bookings = tx.keeps_rule("a booking is for one trip, at the summit", bookings_end)
-    proved require kept_bookings
-
-    wipes_are_safe = disks.all_changes(before.disks, (label, was, now) => {
-      (some(earlier), some(disk)) = (was, now) else return true
-      disk.load == earlier.load
-        or (disk.load > earlier.load
-          and disk.trip > earlier.trip
-          and not after.misses_load(label, earlier.load))
-    })
-
-    kept_wipes = tx.keeps_rule("no wipe takes a copy that a cleared file needs", wipes_are_safe)
-    proved require kept_wipes
-
-    tx.guard_rule("a disk's history is fixed", disk_log.all_old_rows(before.disk_log, _ => false))
+    stored_rules.guard_set_up(before, after, edit tx)
+    stored_rules.guard_exposures(before, after, edit tx)
+    stored_rules.guard_site_copies(before, after, speaker, edit tx)
+    stored_rules.guard_disks(before, after, edit tx)
+    stored_rules.guard_disk_copies(before, after, speaker, edit tx)
+    stored_rules.guard_needed_copies(before, after, edit tx)
   }
 }

@@ -1,0 +1,307 @@
+// The rules that every change to the stored data has to pass, by subject. A `keeps_rule` is also
+// proved of every route. Some look like the code that they check, and are kept apart from it so
+// that one slip can't change both.
+//
+// A rule about a row is given it as it `was` and as it is `now`, or none if there's no such row.
+import server/saved_state { Tx }
+import ./custody { Disks }
+import ./disk { Disk }
+import ./exposure { DiskCopy, Exposure, taken_off }
+import ./names
+import ./state { admin_role, State }
+
+pub inline fn guard_set_up(before: State, after: State, edit tx: Tx) {
+  tx.guard_rule(
+    "the summit is never a site",
+    after.sites.all_changes(before.sites, (name, _, _) => name != names.summit),
+  )
+
+  tx.guard_rule(
+    "an account keeps its role and its site",
+    after.accounts.all_changes(before.accounts, (_, was, now) => {
+      was is none or was?.role == now?.role
+    }),
+  )
+
+  tx.guard_rule(
+    "only the admin sets the policy",
+    after.policy == before.policy or tx.role == admin_role,
+  )
+
+  tx.guard_rule(
+    "only the operator sets the goal",
+    after.goal_bytes == before.goal_bytes or before.accounts.get(tx.user_id)?.role == :operator,
+  )
+}
+
+pub inline fn guard_exposures(before: State, after: State, edit tx: Tx) {
+  kept_files = tx.keeps_rule(
+    "an exposure is never forgotten or replaced",
+    after.files.all_changes(before.files, (_, was, now) => exposure_is_fixed(was, now)),
+  )
+  proved require kept_files
+
+  kept_safe = tx.keeps_rule(
+    "a file is cleared only when enough sites have it",
+    after.files.all_changes(before.files, (_, was, now) => clearing_is_safe(was, now, after)),
+  )
+  proved require kept_safe
+
+  tx.guard_rule(
+    "files stay within the mountain's capacity",
+    after.room() >= 0 or after.used_bytes() <= before.used_bytes(),
+  )
+}
+
+fn exposure_is_fixed(was: Exposure?, now: Exposure?) -> Bool {
+  file = now else return false
+  earlier = was else return file.holds_original()
+  file.fingerprint == earlier.fingerprint
+    and (file.local == earlier.local or file.local is none or file.holds_original())
+}
+
+fn clearing_is_safe(was: Exposure?, now: Exposure?, after: State) -> Bool {
+  (some(earlier), some(file)) = (was, now) else return true
+  earlier.local is none or file.local is not none or after.is_safe(file)
+}
+
+// `speaker` is the site whose account is making the change, if any.
+pub inline fn guard_site_copies(before: State, after: State, speaker: Text?, edit tx: Tx) {
+  kept_sites = tx.keeps_rule(
+    "only a site confirms its own copy",
+    after.files.all_changes(before.files, (_, was, now) => speaker_confirms(was, now, speaker)),
+  )
+  proved require kept_sites
+
+  kept_attempts = tx.keeps_rule(
+    "withdrawing a copy ends its attempt, which never resumes",
+    after.files.all_changes(before.files, (_, was, now) => attempts_are_final(was, now)),
+  )
+  proved require kept_attempts
+}
+
+fn speaker_confirms(was: Exposure?, now: Exposure?, speaker: Text?) -> Bool {
+  file = now else return true
+  file.site_copies.all((site, kept) => {
+    kept.standing != :confirmed
+      or speaker == site
+      or (was is some(earlier) and earlier.site_copies.get(site) == kept)
+  })
+}
+
+fn attempts_are_final(was: Exposure?, now: Exposure?) -> Bool {
+  (some(earlier), some(file)) = (was, now) else return true
+  earlier.site_copies.all((site, _) => file.site_copies.has(site))
+    and file.site_copies.all((site, kept) => {
+      prior = earlier.site_copies.get(site)
+      attempt = prior?.attempt else 1
+      must_end = kept.standing is :mismatched | :lost
+        or (prior?.standing == :confirmed and kept.standing != :confirmed)
+      prior == kept or kept.attempt > attempt or (kept.attempt == attempt and not must_end)
+    })
+}
+
+pub inline fn guard_disks(before: State, after: State, edit tx: Tx) {
+  kept_trips = tx.keeps_rule(
+    "a disk that leaves a place never resumes that trip",
+    after.disks.all_changes(before.disks, (_, was, now) => trips_are_final(was, now)),
+  )
+  proved require kept_trips
+
+  kept_bookings = tx.keeps_rule(
+    "a booking is for one trip, at the summit",
+    after.disks.all_changes(before.disks, (_, was, now) => booking_is_current(was, now)),
+  )
+  proved require kept_bookings
+
+  tx.guard_rule(
+    "a disk's history is fixed",
+    after.disk_log.all_old_rows(before.disk_log, _ => false),
+  )
+}
+
+fn trips_are_final(was: Disk?, now: Disk?) -> Bool {
+  disk = now else return false
+  earlier = was else return true
+  disk.trip > earlier.trip
+    or (disk.trip == earlier.trip and (earlier.place is not :at(_) or disk.place == earlier.place))
+}
+
+fn booking_is_current(was: Disk?, now: Disk?) -> Bool {
+  disk = now else return true
+  disk.booking is none or (disk.place == :at(:summit) and was?.trip == disk.trip)
+}
+
+// The rules about removals and wipes go by these records, so they're only as good as these are.
+pub inline fn guard_disk_copies(before: State, after: State, speaker: Text?, edit tx: Tx) {
+  State { disks, files, .. } = after
+  kept_records = tx.keeps_rule(
+    "a file never forgets a disk that it was on",
+    files.all_changes(before.files, (_, was, now) => records_stay(was, now)),
+  )
+  proved require kept_records
+
+  kept_true = tx.keeps_rule(
+    "a disk's copy changes only by a load or removal at the summit, a check at its site, or a loss",
+    files.all_changes(before.files, (_, was, now) => records_are_true(was, now, disks, speaker)),
+  )
+  proved require kept_true
+
+  kept_checks = tx.keeps_rule(
+    "only the site that has a disk checks it, on its current trip",
+    files.all_changes(before.files, (_, was, now) => checks_are_current(was, now, disks, speaker)),
+  )
+  proved require kept_checks
+
+  kept_losses = tx.keeps_rule(
+    "a loss covers every disk that may be at its site",
+    files.all_changes(before.files, (_, was, now) => losses_cover_disks(was, now, disks)),
+  )
+  proved require kept_losses
+}
+
+fn records_stay(was: Exposure?, now: Exposure?) -> Bool {
+  (some(earlier), some(file)) = (was, now) else return true
+  earlier.disk_copies.all((label, _) => file.disk_copies.has(label))
+}
+
+fn records_are_true(was: Exposure?, now: Exposure?, disks: Disks, speaker: Text?) -> Bool {
+  file = now else return true
+  file.disk_copies.all((label, on_disk) => {
+    prior = if was is some(earlier) { earlier.disk_copies.get(label) } else { none }
+    if prior == on_disk { return true }
+    disk = disks.get(label) else return false
+    if is_load(on_disk, file, disk) { return true }
+
+    // What else may happen to a copy in the present load depends on where its disk is.
+    (some(earlier), some(recorded)) = (was, prior) else return false
+    recorded.load == disk.load and match disk.place {
+      :at(:summit) => on_disk == taken_off
+      :at(:site(site)) => is_news_at_site(
+        recorded,
+        on_disk,
+        disk,
+        may_withdraw: ends_attempt(site, earlier, file),
+        may_check: speaker == site,
+      )
+      :bound_for(_) | :lost => is_news_while_away(recorded, on_disk, disk, earlier, file)
+    }
+  })
+}
+
+fn is_load(on_disk: DiskCopy, file: Exposure, disk: Disk) -> Bool {
+  disk.place == :at(:summit)
+    and on_disk == DiskCopy { load: disk.load, check: :unchecked }
+    and file.local is not none
+}
+
+// The site that has the disk may have lost the file, checked the copy, or both.
+fn is_news_at_site(
+  prior: DiskCopy,
+  on_disk: DiskCopy,
+  disk: Disk,
+  may_withdraw: Bool,
+  may_check: Bool,
+) -> Bool {
+  is_withdrawal = may_withdraw and on_disk.withdrawn_on == disk.trip
+  is_check = may_check and match on_disk.check {
+    :unchecked => false
+    :passed(_, _) => not prior.has_failed_on_this_trip(disk)
+    :failed => on_disk.failed_on == disk.trip
+  }
+
+  on_disk.load == prior.load
+    and on_disk.away_losses == prior.away_losses
+    and (is_withdrawal or on_disk.withdrawn_on == prior.withdrawn_on)
+    and (is_check or (on_disk.check == prior.check and on_disk.failed_on == prior.failed_on))
+}
+
+// A disk that's away may turn up at any site, so any site's loss may be added, for this trip.
+fn is_news_while_away(
+  prior: DiskCopy,
+  on_disk: DiskCopy,
+  disk: Disk,
+  earlier: Exposure,
+  file: Exposure,
+) -> Bool {
+  on_disk == DiskCopy { ..prior, away_losses: on_disk.away_losses }
+    and prior.away_losses.all(loss => on_disk.away_losses.has(loss))
+    and on_disk.away_losses.all(loss => {
+      prior.away_losses.has(loss)
+        or (loss.trip == disk.trip and ends_attempt(loss.site, earlier, file))
+    })
+}
+
+fn ends_attempt(site: Str, earlier: Exposure, file: Exposure) -> Bool {
+  file.attempt_at(site) > earlier.attempt_at(site)
+}
+
+fn checks_are_current(was: Exposure?, now: Exposure?, disks: Disks, speaker: Text?) -> Bool {
+  file = now else return true
+  file.disk_copies.all((label, on_disk) => {
+    :passed(site, trip) = on_disk.check else return true
+    prior = if was is some(earlier) { earlier.disk_copies.get(label) } else { none }
+    if prior?.check == on_disk.check and prior?.load == on_disk.load { return true }
+    disk = disks.get(label) else return false
+    speaker == site
+      and disk.place == :at(:site(site))
+      and disk.trip == trip
+      and disk.load == on_disk.load
+  })
+}
+
+fn losses_cover_disks(was: Exposure?, now: Exposure?, disks: Disks) -> Bool {
+  file = now else return true
+  file.site_copies.all((site, kept) => {
+    if kept.standing != :lost { return true }
+    if was is some(earlier) and earlier.site_copies.get(site) == kept { return true }
+    file.disk_copies.all((label, on_disk) => {
+      disk = disks.get(label) else return true
+      if on_disk.load == disk.load and disk.is_away() {
+        return on_disk.has_away_loss(site, disk.trip)
+      }
+
+      not on_disk.is_at(site, disk) or on_disk.withdrawn_on == disk.trip
+    })
+  })
+}
+
+pub inline fn guard_needed_copies(before: State, after: State, edit tx: Tx) {
+  kept_removals = tx.keeps_rule(
+    "no removal takes a copy that a cleared file needs",
+    after.files.all_changes(before.files, (_, was, now) => removal_is_safe(was, now, after)),
+  )
+  proved require kept_removals
+
+  kept_wipes = tx.keeps_rule(
+    "no wipe takes a copy that a cleared file needs",
+    after.disks.all_changes(
+      before.disks,
+      (label, was, now) => wipe_is_safe(label, was, now, after),
+    ),
+  )
+  proved require kept_wipes
+}
+
+fn removal_is_safe(was: Exposure?, now: Exposure?, after: State) -> Bool {
+  (some(earlier), some(file)) = (was, now) else return true
+  keeps_all = file.disk_copies.all((label, on_disk) => {
+    on_disk.load is not none or earlier.disk_copies.get(label)?.load is none
+  })
+
+  if keeps_all or file.local is not none or after.is_safe(file) { return true }
+  keeps_undamaged = file.disk_copies.all((label, on_disk) => {
+    prior = earlier.disk_copies.get(label)
+    on_disk.load is not none or prior?.load is none or prior?.check == :failed
+  })
+
+  keeps_undamaged and not custody.confirmed_sites(file, after.disks).is_empty()
+}
+
+fn wipe_is_safe(label: Str, was: Disk?, now: Disk?, after: State) -> Bool {
+  (some(earlier), some(disk)) = (was, now) else return true
+  disk.load == earlier.load
+    or (disk.load > earlier.load
+      and disk.trip > earlier.trip
+      and not after.misses_load(label, earlier.load))
+}
