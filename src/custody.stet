@@ -2,7 +2,8 @@
 // rows each time, so a disk stops counting in the same change that moves it.
 import server/store
 import ./disk { Disk, Stop }
-import ./exposure { DiskCopy, Exposure, taken_off }
+import ./disk_copy { DiskCopy, taken_off }
+import ./exposure { Exposure }
 
 pub type Disks = store.Table<Text, Disk>
 
@@ -18,8 +19,8 @@ pub spec fn vouches(site: Text, file: Exposure, disks: Disks) -> Bool {
       and on_disk.check is :passed(checker, trip)
       and checker == site
       and trip == disk.trip
-      and not (on_disk.withdrawn_on is some(lost_on) and lost_on >= trip)
-      and not on_disk.has_away_loss(site, disk.trip)
+      and not (on_disk.withdrawn_on is some(withdrawn_on) and withdrawn_on >= trip)
+      and not on_disk.is_barred_from(site, disk.trip)
   }
 }
 
@@ -128,21 +129,20 @@ pub proof fn booking_adds_no_site(file: Exposure, before: Disks, after: Disks) {
   claim every site: Text { vouches(site, file, after) == vouches(site, file, before) }
 }
 
-// Whether the copy is in the disk's present load, and no bad news about it still stands. A loss at
-// the disk's site stands until a later trip confirms the copy. One from while the disk was away
-// stands only at that site, on that trip.
+// Whether the copy is in the disk's present load, and no bad news about it still stands. A
+// withdrawal stands until a later trip confirms the copy, and a bar only at its site, on its trip.
 pub spec fn is_sound(on_disk: DiskCopy, disk: Disk) -> Bool {
-  is_lost_here = disk.place is :at(:site(site)) and on_disk.has_away_loss(site, disk.trip)
-  if on_disk.load != disk.load or on_disk.check == :failed or is_lost_here { return false }
-  lost_on = on_disk.withdrawn_on else return true
-  lost_on != disk.trip and on_disk.check is :passed(_, trip) and trip > lost_on
+  is_barred_here = disk.place is :at(:site(site)) and on_disk.is_barred_from(site, disk.trip)
+  if on_disk.load != disk.load or on_disk.check == :failed or is_barred_here { return false }
+  withdrawn_on = on_disk.withdrawn_on else return true
+  withdrawn_on != disk.trip and on_disk.check is :passed(_, trip) and trip > withdrawn_on
 }
 
 spec fn is_meant_for(site: Text, on_disk: DiskCopy, disk: Disk) -> Bool {
   disk.booking?.site == site
     or (disk.place is :bound_for(:site(stop)) | :at(:site(stop))
       and stop == site
-      and not on_disk.has_away_loss(site, disk.trip))
+      and not on_disk.is_barred_from(site, disk.trip))
 }
 
 // The sites that a copy is booked for or on its way to, or has reached on a disk that's still to be
@@ -170,7 +170,7 @@ pub fn expected_sites(file: Exposure, disks: Disks, now: Moment) -> Set<Text> {
     if status == :at_summit and disk.booking_at(now) is some(booking) { sites.add(booking.site) }
     if status is not :in_transit | :unchecked { continue }
     :bound_for(:site(site)) | :at(:site(site)) = disk.place else continue
-    if not on_disk.has_away_loss(site, disk.trip) { sites.add(site) }
+    if not on_disk.is_barred_from(site, disk.trip) { sites.add(site) }
   }
 
   sites
@@ -200,7 +200,7 @@ pub type DiskCopyStatus =
 pub fn status_of(on_disk: DiskCopy, disk: Disk) -> DiskCopyStatus {
   if on_disk.load != disk.load { return :wiped }
   if on_disk.check == :failed { return :damaged }
-  if on_disk.is_withdrawn(disk) { return :withdrawn }
+  if on_disk.withdrawal(disk) is not none { return :withdrawn }
   match disk.place {
     :at(:summit) => :at_summit
     :at(:site(site)) => if on_disk.check == :passed(site, disk.trip) {

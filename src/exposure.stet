@@ -4,6 +4,7 @@ import server/attachments
 import server/store
 import ./custody { Disks }
 import ./disk { Disk }
+import ./disk_copy { DiskCopy, follows_loss, taken_off }
 
 const hex_digits = ascii_set("0123456789abcdef")
 
@@ -31,58 +32,6 @@ pub type Standing = pulling(until: Moment) | confirmed | mismatched | lost
 // The copy in a site's own storage. Receipts can arrive late, twice or out of order, so each one
 // quotes an attempt, and bad news about the copy starts the next attempt.
 pub data SiteCopy { standing: Standing, attempt: Int, since: Moment }
-
-// A check that passed speaks only for the trip that its receipt quoted.
-pub type Check = unchecked | passed(site: Text, trip: Int) | failed
-
-// A site's loss, which covers a copy if its disk reaches that site on that trip.
-pub data AwayLoss { site: Text, trip: Int }
-
-// The copy on a portable disk. Where it is, and whether it has been wiped, is up to the disk's row.
-pub data DiskCopy {
-  load: Int?,  // none once it has been taken off
-  check: Check,
-  failed_on: Int? = none,  // the trip of a failed check, which the first release didn't record
-  // The trip on which the file was last reported lost at the disk's site. Only a check from a later
-  // trip counts.
-  withdrawn_on: Int? = none,
-  // The losses that were reported while the disk was in transit or lost.
-  away_losses: List<AwayLoss> = [],
-}
-
-pub const taken_off = DiskCopy { load: none, check: :unchecked }
-
-// Whether the copy is in the present load of a disk that's at the site.
-pub fn DiskCopy.is_at(self, site: Str, disk: Disk) -> Bool {
-  @load == disk.load and disk.place is :at(:site(place)) and place == site
-}
-
-// A failure with no trip may be from this one, unless the disk has moved since.
-pub fn DiskCopy.has_failed_on_this_trip(self, disk: Disk) -> Bool {
-  @check == :failed
-    and if @failed_on is some(trip) { trip == disk.trip } else { not disk.has_moved }
-}
-
-pub fn DiskCopy.has_away_loss(self, site: Str, trip: Int) -> Bool {
-  @away_losses.any(loss => loss.site == site and loss.trip == trip)
-}
-
-// Whether the site that has the disk has reported the file lost since this trip began.
-pub fn DiskCopy.is_lost_on_this_trip(self, disk: Disk) -> Bool {
-  @withdrawn_on == disk.trip or (disk.place is :at(:site(site)) and @has_away_loss(site, disk.trip))
-}
-
-// A loss at the disk's site outlasts its trip, until a later one confirms the copy.
-pub fn DiskCopy.is_withdrawn(self, disk: Disk) -> Bool {
-  if @is_lost_on_this_trip(disk) { return true }
-  lost_on = @withdrawn_on else return false
-  not (@check is :passed(_, trip) and trip > lost_on)
-}
-
-// Whether a good line from the site that has the disk would confirm the copy.
-pub spec fn DiskCopy.may_pass(self, disk: Disk) -> Bool {
-  @load == disk.load and not @has_failed_on_this_trip(disk) and not @is_lost_on_this_trip(disk)
-}
 
 // What came of one line of a site's report.
 pub type Verdict = confirmed | mismatch | stale | damaged | withdrawn | not_on_disk | unknown_file
@@ -199,22 +148,6 @@ pub fn Exposure.take_receipt(
   :confirmed
 }
 
-// What the site's loss does to a copy, which `was` as it stood before.
-pub spec fn follows_loss(later: DiskCopy?, was: DiskCopy?, site: Str, stored: Disk?) -> Bool {
-  (some(on_disk), some(prior), some(disk)) = (later, was, stored) else return later == was
-  if prior.is_at(site, disk) {
-    return on_disk == DiskCopy { ..prior, withdrawn_on: disk.trip }
-  }
-
-  if prior.load != disk.load or not disk.is_away() { return on_disk == prior }
-  on_disk == DiskCopy { ..prior, away_losses: on_disk.away_losses }
-    and on_disk.has_away_loss(site, disk.trip)
-    and prior.away_losses.all(loss => on_disk.away_losses.has(loss))
-    and on_disk.away_losses.all(loss => {
-      prior.away_losses.has(loss) or (loss.site == site and loss.trip == disk.trip)
-    })
-}
-
 // A loss covers the site's own storage, the disks that are there now, and any that may turn out to
 // be.
 pub fn Exposure.take_loss(edit self, site: Str, disks: Disks, now: Moment) {
@@ -243,11 +176,7 @@ pub fn Exposure.take_loss(edit self, site: Str, disks: Disks, now: Moment) {
       if _rest.has(other) { later == was } else { follows_loss(later, was, site, disks.row(other)) }
     }
 
-    disk = custody.disk_named(label, disks)
-    if on_disk.is_at(site, disk) { on_disk.withdrawn_on = disk.trip }
-    if on_disk.load == disk.load and disk.is_away() {
-      on_disk.away_losses.push_unique(AwayLoss { site, trip: disk.trip })
-    }
+    on_disk.take_loss(site, custody.disk_named(label, disks))
   }
 }
 
@@ -302,7 +231,7 @@ pub fn Exposure.take_disk_receipt(
   }
 
   if on_disk.has_failed_on_this_trip(disk) { return :damaged }
-  if on_disk.is_lost_on_this_trip(disk) { return :stale }
+  if on_disk.withdrawal(disk) == :this_trip { return :stale }
   on_disk.check = :passed(site, disk.trip)
   on_disk.failed_on = none
   :confirmed

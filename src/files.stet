@@ -10,7 +10,8 @@ import server/verbs { Verbs }
 import ./access { Courier, Instrument }
 import ./custody { DiskCopyStatus }
 import ./disk { Disk }
-import ./exposure { Checksum, DiskCopy, Exposure, Fingerprint, Priority, SiteCopy }
+import ./disk_copy { DiskCopy }
+import ./exposure { Checksum, Exposure, Fingerprint, Priority, SiteCopy }
 import ./names { FileName, PageSize }
 import ./queries
 import ./risk

@@ -9,7 +9,8 @@ import ./custody { DiskCopyStatus }
 import ./disk { Disk, max_files_per_disk }
 import ./disks { Paging }
 import ./errors
-import ./exposure { Exposure, taken_off }
+import ./disk_copy { taken_off }
+import ./exposure { Exposure }
 import ./lookup
 import ./names { FileName, FileNames }
 import ./queries

@@ -6,6 +6,7 @@ import server/verbs { Verbs }
 import ./access
 import ./custody
 import ./disk { Disk }
+import ./disk_copy
 import ./errors
 import ./exposure { Exposure, Fingerprint, ReportedChecksum, Verdict }
 import ./lookup
@@ -185,7 +186,7 @@ spec fn follows_losses(
       }
       and every label: Text {
         (later, earlier) = (file.disk_copies.get(label), was.disk_copies.get(label))
-        exposure.follows_loss(later, earlier, site, disks.row(label))
+        disk_copy.follows_loss(later, earlier, site, disks.row(label))
       }
   } else {
     identical(file, was)

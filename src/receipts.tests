@@ -1,6 +1,7 @@
 import server/scenarios { Reply }
 import ./disk { Place }
-import ./exposure { DiskCopy, fake_exposure, forge_disk_copy }
+import ./disk_copy { DiskCopy }
+import ./exposure { fake_exposure, forge_disk_copy }
 import ./scene {
   Mountain, bad_line, check_disk, confirm, confirm_all, good_line, hundred_bytes, new_account,
   receipt, refusal, report_loss, sha256_of, verdict, with_disk_on_the_road, with_file_on_disk,

@@ -6,7 +6,8 @@ import server/saved_state { Tx }
 import server/store
 import ./custody
 import ./disk { Disk, LogEntry }
-import ./exposure { DiskCopy, Exposure }
+import ./disk_copy { DiskCopy }
+import ./exposure { Exposure }
 import ./stored_rules
 
 // A place off the mountain that keeps copies independently of the other sites.

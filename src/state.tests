@@ -2,9 +2,8 @@
 // would notice if a rule were weakened or removed.
 import server/attachments
 import ./disk { Booking }
-import ./exposure {
-  AwayLoss, Check, DiskCopy, SiteCopy, Standing, fake_exposure, forge_disk_copy, forge_site_copy,
-}
+import ./disk_copy { Bar, Check, DiskCopy }
+import ./exposure { SiteCopy, Standing, fake_exposure, forge_disk_copy, forge_site_copy }
 
 const archived = SiteCopy { standing: :confirmed, attempt: 2, since: Moment.epoch() }
 
@@ -185,8 +184,8 @@ test "a loss covers every disk that's away, and leaves other sites' losses as th
   (is_lost, at_tucson, at_lyon) =
     (each(true, false), each<Int?>(none, 4, 5), each<Int?>(none, 4, 5))
   var on_disk = DiskCopy { load: 1, check: :unchecked }
-  if at_tucson is some(trip) { on_disk.away_losses.push(AwayLoss { site: "tucson", trip }) }
-  if at_lyon is some(trip) { on_disk.away_losses.push(AwayLoss { site: "lyon", trip }) }
+  if at_tucson is some(trip) { on_disk.bars.push(Bar { site: "tucson", trip }) }
+  if at_lyon is some(trip) { on_disk.bars.push(Bar { site: "lyon", trip }) }
   may_record_it = may_edit_file("", "travelling", file => {
     if is_lost {
       forge_site_copy(edit file, "tucson", SiteCopy { ..archived, standing: :lost })

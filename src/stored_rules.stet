@@ -6,7 +6,8 @@
 import server/saved_state { Tx }
 import ./custody { Disks }
 import ./disk { Disk }
-import ./exposure { DiskCopy, Exposure, taken_off }
+import ./disk_copy { DiskCopy, taken_off }
+import ./exposure { Exposure }
 import ./names
 import ./state { admin_role, State }
 
@@ -211,12 +212,12 @@ fn is_news_at_site(
   }
 
   on_disk.load == prior.load
-    and on_disk.away_losses == prior.away_losses
+    and on_disk.bars == prior.bars
     and (is_withdrawal or on_disk.withdrawn_on == prior.withdrawn_on)
     and (is_check or (on_disk.check == prior.check and on_disk.failed_on == prior.failed_on))
 }
 
-// A disk that's away may turn up at any site, so any site's loss may be added, for this trip.
+// A disk that's away may turn up at any site, so any site's loss may add a bar for this trip.
 fn is_news_while_away(
   prior: DiskCopy,
   on_disk: DiskCopy,
@@ -224,11 +225,10 @@ fn is_news_while_away(
   earlier: Exposure,
   file: Exposure,
 ) -> Bool {
-  on_disk == DiskCopy { ..prior, away_losses: on_disk.away_losses }
-    and prior.away_losses.all(loss => on_disk.away_losses.has(loss))
-    and on_disk.away_losses.all(loss => {
-      prior.away_losses.has(loss)
-        or (loss.trip == disk.trip and ends_attempt(loss.site, earlier, file))
+  on_disk == DiskCopy { ..prior, bars: on_disk.bars }
+    and prior.bars.all(bar => on_disk.bars.has(bar))
+    and on_disk.bars.all(bar => {
+      prior.bars.has(bar) or (bar.trip == disk.trip and ends_attempt(bar.site, earlier, file))
     })
 }
 
@@ -258,7 +258,7 @@ fn losses_cover_disks(was: Exposure?, now: Exposure?, disks: Disks) -> Bool {
     file.disk_copies.all((label, on_disk) => {
       disk = disks.get(label) else return true
       if on_disk.load == disk.load and disk.is_away() {
-        return on_disk.has_away_loss(site, disk.trip)
+        return on_disk.is_barred_from(site, disk.trip)
       }
 
       not on_disk.is_at(site, disk) or on_disk.withdrawn_on == disk.trip
