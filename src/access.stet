@@ -91,7 +91,7 @@ pub Courier is verbs.Caller<Text> {
   }
 }
 
-// Someone who may say that a disk is lost: a courier or the operator.
+// Someone who may say that a disk is missing: a courier or the operator.
 pub check Witness { pub readonly caller: SignedIn<Text>, pub readonly role: Role }
 
 pub Witness is verbs.Caller<Text> {
@@ -104,7 +104,7 @@ pub Witness is verbs.Caller<Text> {
 }
 
 // A technician may report on any disk, and an archive on one that's at its site or due there. An
-// archive may also say that any disk has reached its site, and the operator that any is lost.
+// archive may also say that any disk has reached its site, and the operator that any is missing.
 pub fn may_report(role: Role, event: Event, place: Place) -> Bool {
   match role {
     :technician => true
@@ -112,7 +112,7 @@ pub fn may_report(role: Role, event: Event, place: Place) -> Bool {
       if event is :arrival(stop) { return stop == :site(site) }
       place is :at(stop) | :bound_for(stop) and stop == :site(site)
     }
-    :operator => event == :loss
+    :operator => event == :disappearance
     :instrument => false
   }
 }

@@ -76,9 +76,9 @@ pub fn confirmed_sites(file: Exposure, disks: Disks) -> Set<Text> {
   sites
 }
 
-// A disk that's in transit, lost, at the summit or wiped, or that was last checked on another trip,
-// makes no difference: the file has the same sites as if it had never been on that disk. Nor does
-// one that the file was taken off.
+// A disk that's in transit, missing, at the summit or wiped, or that was last checked on another
+// trip, makes no difference: the file has the same sites as if it had never been on that disk. Nor
+// does one that the file was taken off.
 pub proof fn idle_disk_adds_no_site(file: Exposure, without: Exposure, label: Text, disks: Disks) {
   require identical(without.site_copies, file.site_copies), not without.disk_copies.has(label)
   require every other: Text {
@@ -89,7 +89,7 @@ pub proof fn idle_disk_adds_no_site(file: Exposure, without: Exposure, label: Te
 
   require disks.row(label) is some(disk)
     and file.disk_copies.get(label) is some(on_disk)
-    and (disk.place is :bound_for(_) | :lost | :at(:summit)
+    and (disk.place is :bound_for(_) | :missing | :at(:summit)
       or on_disk.load != disk.load
       or on_disk == taken_off
       or (on_disk.check is :passed(_, trip) and trip != disk.trip))
@@ -176,7 +176,7 @@ pub fn expected_sites(file: Exposure, disks: Disks, now: Moment) -> Set<Text> {
   sites
 }
 
-// Whether the disk has a copy that isn't known to be damaged or lost.
+// Whether the disk has a copy that isn't known to be damaged or withdrawn.
 pub fn is_on_disk(file: Exposure, label: Str, disks: Disks) -> Bool {
   on_disk = file.disk_copies.get(label) else return false
   status_of(on_disk, disk_named(label, disks)) is not :wiped | :damaged | :withdrawn
@@ -194,7 +194,7 @@ pub type DiskCopyStatus =
   | confirmed
   | damaged
   | withdrawn
-  | lost
+  | lost  // Its disk is missing.
   | wiped
 
 pub fn status_of(on_disk: DiskCopy, disk: Disk) -> DiskCopyStatus {
@@ -209,6 +209,6 @@ pub fn status_of(on_disk: DiskCopy, disk: Disk) -> DiskCopyStatus {
       :unchecked
     }
     :bound_for(_) => :in_transit
-    :lost => :lost
+    :missing => :lost
   }
 }

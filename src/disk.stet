@@ -1,4 +1,5 @@
 // A portable disk, and how it may move.
+import bytes { Bytes }
 import ./names
 
 // A wipe looks at each file on the disk, and other changes wait for it.
@@ -18,7 +19,10 @@ pub fn Stop.name(self) -> Text {
   }
 }
 
-pub type Place = at(Stop) | bound_for(Stop) | lost
+// The API and the stored data call a missing disk "lost". The code keeps that word, and "loss", for
+// a file that a site no longer has.
+pub type Place = at(Stop) | bound_for(Stop) | missing
+pub Place is Bytes { missing as "lost" }
 
 // The site that a disk at the summit is being filled for.
 pub data Booking { site: Text, until: Moment }
@@ -41,7 +45,7 @@ pub fn Disk.booking_at(self, now: Moment) -> Booking? {
 }
 
 // Such a disk may turn out to be at any site, on the trip that it's on now.
-pub fn Disk.is_away(self) -> Bool { @place is :bound_for(_) | :lost }
+pub fn Disk.is_away(self) -> Bool { @place is :bound_for(_) | :missing }
 
 pub fn Disk.location(self) -> Text? {
   if @place is :at(stop) { stop.name() } else { none }
@@ -51,16 +55,20 @@ pub fn Disk.destination(self) -> Text? {
   if @place is :bound_for(stop) { stop.name() } else { none }
 }
 
-pub type Event = departure(to: Stop) | arrival(at: Stop) | loss | wipe
+pub type Event = departure(to: Stop) | arrival(at: Stop) | disappearance | wipe
+pub Event is Bytes { disappearance as "loss" }
 
-// Returns none if the event can't happen where the disk is. A lost disk that turns up "arrives",
+// Returns none if the event can't happen where the disk is. A missing disk that turns up "arrives",
 // and so does one that left another place with nobody saying so, which ends its trip there.
 pub fn Disk.after(self, event: Event) -> Disk? {
   claim if result is some(next) {
     next.trip == @trip + if event is :arrival(_) and @place is not :at(_) { 0 } else { 1 }
   }
 
-  claim if result is some(next) and event is :departure(_) | :loss { next.place is not :at(_) }
+  claim if result is some(next) and event is :departure(_) | :disappearance {
+    next.place is not :at(_)
+  }
+
   claim if result is some(next) {
     next.load == @load + if event is :wipe { 1 } else { 0 }
   }
@@ -68,13 +76,13 @@ pub fn Disk.after(self, event: Event) -> Disk? {
   moved = Disk { ..self, has_moved: true, booking: none }
   match (event, @place) {
     (:departure(to), :at(_)) => Disk { ..moved, place: :bound_for(to), trip: @trip + 1 }
-    (:arrival(stop), :bound_for(_) | :lost) => Disk { ..moved, place: :at(stop) }
+    (:arrival(stop), :bound_for(_) | :missing) => Disk { ..moved, place: :at(stop) }
     (:arrival(stop), :at(left)) if left != stop => Disk {
       ..moved,
       place: :at(stop),
       trip: @trip + 1,
     }
-    (:loss, :at(_) | :bound_for(_)) => Disk { ..moved, place: :lost, trip: @trip + 1 }
+    (:disappearance, :at(_) | :bound_for(_)) => Disk { ..moved, place: :missing, trip: @trip + 1 }
     (:wipe, :at(_)) => Disk { ..self, trip: @trip + 1, load: @load + 1, booking: none }
     else => none
   }

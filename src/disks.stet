@@ -19,7 +19,7 @@ pub fn add_routes(edit router: http.Router<Text>) {
   router.read("GET /disks/:label/history", show_history)
   router.write("POST /disks/:label/departure", depart)
   router.write("POST /disks/:label/arrival", arrive)
-  router.write("POST /disks/:label/loss", lose)
+  router.write("POST /disks/:label/loss", report_missing)
 
   // A wipe looks at every file on the disk, which takes a quarter of a second for a full one.
   router.with(http.Options { cpu: 10s }, group => group.write("POST /disks/:label/wipe", wipe))
@@ -45,7 +45,7 @@ pub fn disk_view(state: State, label: Str, disk: Disk, now: Moment) -> DiskView 
     :at(:summit) => :at_summit
     :at(:site(_)) => :at_site
     :bound_for(_) => :in_transit
-    :lost => :lost
+    :missing => :lost
   }
 
   booking = disk.booking_at(now)
@@ -106,8 +106,8 @@ fn arrive(courier: Courier, request: Request, label: Str, body: Arrival) -> Resp
   report(courier.caller, courier.role, request, label, body.trip, :arrival(Stop.named(body.at)))
 }
 
-fn lose(witness: Witness, request: Request, label: Str, body: OnTrip) -> Response {
-  report(witness.caller, witness.role, request, label, body.trip, :loss)
+fn report_missing(witness: Witness, request: Request, label: Str, body: OnTrip) -> Response {
+  report(witness.caller, witness.role, request, label, body.trip, :disappearance)
 }
 
 // This is asked before the disk is erased, and its success is the permission to erase it.
@@ -159,7 +159,7 @@ fn entry_view(entry: LogEntry) -> EntryView {
   event: Literal = match entry.event {
     :departure(_) => "departure"
     :arrival(_) => "arrival"
-    :loss => "loss"
+    :disappearance => "loss"
     :wipe => "wipe"
   }
 

@@ -10,7 +10,7 @@ pub fn wrong_place(place: Place) -> error.Error {
     :at(:summit) => error.conflict("The disk is at the summit.", code: "at_summit")
     :at(:site(_)) => error.conflict("The disk is at a site.", code: "at_site")
     :bound_for(_) => error.conflict("The disk is in transit.", code: "in_transit")
-    :lost => error.conflict("The disk is lost.", code: "lost")
+    :missing => error.conflict("The disk is lost.", code: "lost")
   }
 }
 

@@ -139,7 +139,7 @@ pub fn Exposure.take_receipt(
   claim @attempt_at(site) == (old self).attempt_at(site) + if matches { 0 } else { 1 }
 
   if found != @fingerprint {
-    @withdraw(site, :mismatched, now)
+    @end_attempt(site, :mismatched, now)
     return :mismatch
   }
 
@@ -169,7 +169,7 @@ pub fn Exposure.take_loss(edit self, site: Str, disks: Disks, now: Moment) {
     }
   }
 
-  @withdraw(site, :lost, now)
+  @end_attempt(site, :lost, now)
   for label, edit on_disk in @disk_copies {
     invariant every other: Text {
       (later, was) = (@disk_copies.get(other), (old @disk_copies).get(other))
@@ -180,7 +180,8 @@ pub fn Exposure.take_loss(edit self, site: Str, disks: Disks, now: Moment) {
   }
 }
 
-fn Exposure.withdraw(edit self, site: Str, standing: Standing, now: Moment) {
+// Records bad news about the copy in the site's own storage.
+fn Exposure.end_attempt(edit self, site: Str, standing: Standing, now: Moment) {
   proved require standing != :confirmed
 
   @site_copies[site] = SiteCopy { standing, attempt: @attempt_at(site) + 1, since: now }

@@ -235,21 +235,21 @@ test "a second loss, while a withdrawn copy is on its way back, makes that trip'
 }
 
 type Stop = summit | tucson | lyon
-type Report = departure(Stop) | arrival(Stop) | disk_lost | loss_at_lyon
+type Report = departure(Stop) | arrival(Stop) | disappearance | loss_at_lyon
 
 // A report that doesn't fit where the disk is gets refused, and changes nothing.
 fn Report.send(self, mountain: Mountain) {
   match self {
     :departure(stop) => _ = mountain.report("d1", "departure", [("to", stop.name)])
     :arrival(stop) => _ = mountain.report("d1", "arrival", [("at", stop.name)])
-    :disk_lost => _ = mountain.report("d1", "loss")
+    :disappearance => _ = mountain.report("d1", "loss")
     :loss_at_lyon => report_loss(mountain.lyon, "m")
   }
 }
 
 fn every_report() -> List<Report> {
   moves = Stop.all.flat_map(stop => [Report.departure(stop), Report.arrival(stop)])
-  moves + [Report.disk_lost, Report.loss_at_lyon]
+  moves + [Report.disappearance, Report.loss_at_lyon]
 }
 
 test "wherever a disk goes, no receipt from before a loss makes the site count again" {

@@ -71,9 +71,9 @@ data ModelDisk {
   intact: Set<File> = Set(),
   checked: Set<File> = Set(),
   misread: Set<File> = Set(),  // since the disk last moved
-  withdrawn: Set<File> = Set(),  // likewise
-  doubted: Set<File> = Set(),  // withdrawn at a site, and neither loaded nor confirmed since
-  lost_by: Set<(Site, File)> = Set(),  // the losses while it was last away, until it moves on
+  lost_here: Set<File> = Set(),  // by the site that has the disk, since it last moved
+  withdrawn: Set<File> = Set(),  // lost at any site that had it, and not loaded or confirmed since
+  barred: Set<(Site, File)> = Set(),  // the losses while it was last away, until it moves on
   booked_for: Site? = none,
   booked_hours: Int = 0,  // that are left
 }
@@ -84,10 +84,13 @@ fn ModelDisk.booking(self) -> Site? {
   if @booked_hours > 0 { @booked_for } else { none }
 }
 
+fn ModelDisk.is_withdrawn(self, file: File) -> Bool {
+  @withdrawn.has(file) or (@place is :shelved(site) and @barred.has((site, file)))
+}
+
 fn ModelDisk.status(self, file: File) -> Text {
   if not @intact.has(file) { return "damaged" }
-  if @doubted.has(file) { return "withdrawn" }
-  if @place is :shelved(site) and @lost_by.has((site, file)) { return "withdrawn" }
+  if @is_withdrawn(file) { return "withdrawn" }
   match @place {
     :summit => "at_summit"
     :road(_) => "in_transit"
@@ -136,10 +139,10 @@ fn Model.likely_sites(self, file: File) -> List<Site> {
   Site.all.filter(
     site => @sites(file).has(site) or @pulling.has((site, file)) or @disks.any(disk => {
       disk.intact.has(file)
-        and not disk.doubted.has(file)
+        and not disk.withdrawn.has(file)
         and (disk.booking() == site
           or ((disk.place == :road(site) or disk.place == :shelved(site))
-            and not disk.lost_by.has((site, file))))
+            and not disk.barred.has((site, file))))
     })
   )
 }
@@ -244,7 +247,7 @@ fn Model.forget_checks(edit self, label: Disk) {
     place: disk.place,
     loaded: disk.loaded,
     intact: disk.intact,
-    doubted: disk.doubted,
+    withdrawn: disk.withdrawn,
   }
 
   for edit letter in @mail {
@@ -252,7 +255,7 @@ fn Model.forget_checks(edit self, label: Disk) {
   }
 }
 
-fn Model.withdraw(edit self, site: Site, file: File) {
+fn Model.drop_site_copy(edit self, site: Site, file: File) {
   if not @arrived.has(file) { return }
   _ = @archived.swap_remove((site, file))
   _ = @pulling.swap_remove((site, file))
@@ -273,12 +276,12 @@ fn Model.deliver(edit self, letter: Letter) -> Bool {
   counts = disk.place == :shelved(letter.site)
     and disk.loaded.has(letter.file)
     and not disk.misread.has(letter.file)
-    and not disk.withdrawn.has(letter.file)
-    and not disk.lost_by.has((letter.site, letter.file))
+    and not disk.lost_here.has(letter.file)
+    and not disk.barred.has((letter.site, letter.file))
   if counts {
     disk.intact.add(letter.file)
     disk.checked.add(letter.file)
-    _ = disk.doubted.swap_remove(letter.file)
+    _ = disk.withdrawn.swap_remove(letter.file)
   }
 
   counts
@@ -371,17 +374,17 @@ fn act(edit model: Model, mountain: Mountain, action: Action) {
     }
     :bad_receipt(site, file) => {
       _ = confirm(mountain.archive(site), file.name, "?")
-      model.withdraw(site, file)
+      model.drop_site_copy(site, file)
     }
     :report_loss(site, file) => {
       expect mountain.archive(site).post("/sites/{site}/losses", naming(file.name)).status() == 200
-      model.withdraw(site, file)
+      model.drop_site_copy(site, file)
       for edit disk in model.disks {
-        if disk.is_away() { disk.lost_by.add((site, file)) }
+        if disk.is_away() { disk.barred.add((site, file)) }
         if disk.place != :shelved(site) { continue }
         _ = disk.checked.swap_remove(file)
+        disk.lost_here.add(file)
         disk.withdrawn.add(file)
-        disk.doubted.add(file)
       }
     }
     :load(label, file) => {
@@ -394,7 +397,7 @@ fn act(edit model: Model, mountain: Mountain, action: Action) {
       if may {
         disk.loaded.add(file)
         disk.intact.add(file)
-        _ = disk.doubted.swap_remove(file)
+        _ = disk.withdrawn.swap_remove(file)
       }
     }
     :take_off(label, file) => {

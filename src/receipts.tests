@@ -158,8 +158,9 @@ test "a failure that was saved without its trip stands until the disk has moved"
   shelved = Disk { capacity_bytes: 1, place: :at(:site("lyon")), trip: 3 }
   expect file.take_disk_receipt("d1", shelved, "lyon", found) == :damaged
 
-  travelling = Disk { ..shelved, place: each<Place>(:bound_for(:site("lyon")), :lost) }
-  away = each<Disk?>(travelling, shelved.after(:departure(:site("lyon"))), shelved.after(:loss))
+  travelling = Disk { ..shelved, place: each<Place>(:bound_for(:site("lyon")), :missing) }
+  away =
+    each<Disk?>(travelling, shelved.after(:departure(:site("lyon"))), shelved.after(:disappearance))
   arrived = away?.after(:arrival(:site("lyon"))) else panic("a disk that's away may arrive")
   expect file.take_disk_receipt("d1", arrived, "lyon", found) == :confirmed
 }

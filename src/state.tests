@@ -21,7 +21,7 @@ fn sample() -> State {
   state.disks.insert("d1", Disk { capacity_bytes: 100, place: :at(:site("tucson")), trip: 5 })
   state.disks.insert("home", Disk { capacity_bytes: 100 })
   state.disk_log.insert(("d1", "1"), LogEntry {
-    event: :loss,
+    event: :disappearance,
     trip: 1,
     account: "",
     at: Moment.epoch(),
@@ -214,8 +214,8 @@ test "a copy stays withdrawn for the rest of its trip" {
 }
 
 test "a disk that leaves a place never resumes that trip" {
-  expect may_edit_disk(disk => disk = Disk { ..disk, place: :lost, trip: 6 })
-  expect not may_edit_disk(disk => disk.place = :lost)
+  expect may_edit_disk(disk => disk = Disk { ..disk, place: :missing, trip: 6 })
+  expect not may_edit_disk(disk => disk.place = :missing)
   expect not may_edit_disk(disk => disk.trip = 4)
   expect not is_allowed("", state => state.disks.remove("d1"))
 }

@@ -185,7 +185,7 @@ fn records_are_true(was: Exposure?, now: Exposure?, disks: Disks, speaker: Text?
         may_withdraw: ends_attempt(site, earlier, file),
         may_check: speaker == site,
       )
-      :bound_for(_) | :lost => is_news_while_away(recorded, on_disk, disk, earlier, file)
+      :bound_for(_) | :missing => is_news_while_away(recorded, on_disk, disk, earlier, file)
     }
   })
 }
