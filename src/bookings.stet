@@ -5,7 +5,6 @@ import server/verbs { Verbs }
 import ./access { Technician }
 import ./disk { Booking, Disk }
 import ./disks
-import ./errors
 import ./lookup
 import ./state { database }
 
@@ -22,8 +21,7 @@ data NewBooking is Json { trip: Int, to: Text? = none }
 fn book(technician: Technician, request: Request, label: Str, new: NewBooking) -> Response {
   database.write(request, technician.caller, (state, tx) => {
     tx.allow_when_full()
-    disk = lookup.disk_on_trip(state, label, new.trip)
-    if disk.place != :at(:summit) { fail errors.wrong_place(disk.place) }
+    disk = lookup.disk_at_summit(state, label, new.trip)
     if new.to is some(site) { lookup.check_site(state, site) }
 
     booking = new.to.map(site => Booking { site, until: tx.now + booking_lasts })

@@ -88,5 +88,11 @@ pub fn Disk.after(self, event: Event) -> Disk? {
   }
 }
 
+// A disk that arrives while it's on record at another place has also departed, though nobody said
+// so.
+pub fn Disk.events_to_log(self, event: Event) -> List<Event> {
+  if event is :arrival(stop) and @place is :at(_) { [:departure(stop), event] } else { [event] }
+}
+
 // One line of a disk's history. `trip` is the disk's number after the event.
 pub data LogEntry { event: Event, trip: Int, account: Text, at: Moment }

@@ -3,6 +3,7 @@ import error
 import json { Json }
 import server/http { Created, Later, Reply, Request, Response, SignedIn }
 import server/rules
+import server/saved_state { Tx }
 import server/verbs { Verbs }
 import ./access { Courier, Technician, Witness }
 import ./disk { Disk, Event, LogEntry, Stop }
@@ -99,23 +100,32 @@ data Arrival is Json { trip: Int, at: Name }
 data OnTrip is Json { trip: Int }
 
 fn depart(courier: Courier, request: Request, label: Str, body: Departure) -> Response {
-  report(courier.caller, courier.role, request, label, body.trip, :departure(Stop.named(body.to)))
+  report_move(
+    courier.caller,
+    courier.role,
+    request,
+    label,
+    body.trip,
+    :departure(Stop.named(body.to)),
+  )
 }
 
 fn arrive(courier: Courier, request: Request, label: Str, body: Arrival) -> Response {
-  report(courier.caller, courier.role, request, label, body.trip, :arrival(Stop.named(body.at)))
+  report_move(
+    courier.caller,
+    courier.role,
+    request,
+    label,
+    body.trip,
+    :arrival(Stop.named(body.at)),
+  )
 }
 
 fn report_missing(witness: Witness, request: Request, label: Str, body: OnTrip) -> Response {
-  report(witness.caller, witness.role, request, label, body.trip, :disappearance)
+  report_move(witness.caller, witness.role, request, label, body.trip, :disappearance)
 }
 
-// This is asked before the disk is erased, and its success is the permission to erase it.
-fn wipe(courier: Courier, request: Request, label: Str, body: OnTrip) -> Response {
-  report(courier.caller, courier.role, request, label, body.trip, :wipe)
-}
-
-fn report(
+fn report_move(
   reporter: SignedIn<Text>,
   role: Role,
   request: Request,
@@ -123,33 +133,53 @@ fn report(
   trip: Int,
   event: Event,
 ) -> Response {
-  // A stored reply could permit a wipe that's no longer safe. The trip stops a repeat anyway.
-  caller = rules.caller(reporter)
-  author = if event == :wipe { caller.ignore_idempotency_key() } else { caller }
-  database.write(request, author, (state, tx) => {
+  database.write(request, reporter, (state, tx) => {
     tx.allow_when_full()  // Moving disks is how a full mountain gets its space back.
     disk = lookup.disk_on_trip(state, label, trip)
-    if not access.may_report(role, event, disk.place) { fail error.forbidden() }
-    if event is :departure(:site(site)) | :arrival(:site(site)) { lookup.check_site(state, site) }
+    moved = record_event(edit state, edit tx, role, label, disk, event)
+    http.json_of(200, disk_view(state, label, moved, tx.now))
+  })
+}
 
-    next = disk.after(event) else fail errors.wrong_place(disk.place)
-    state.disks.put(label, next)
-    entry = LogEntry { event, trip: next.trip, account: tx.user_id, at: tx.now }
-    if event is :arrival(stop) and disk.place is :at(_) {
-      // Nobody reported that it had left.
-      state.disk_log.insert((label, tx.new_id()), LogEntry { ..entry, event: :departure(stop) })
-    }
-
-    state.disk_log.insert((label, tx.new_id()), entry)
-    if event == :wipe and state.misses_load(label, disk.load) {
+// This is asked before the disk is erased, and its success is the permission to erase it.
+fn wipe(courier: Courier, request: Request, label: Str, body: OnTrip) -> Response {
+  // A stored reply could permit a wipe that's no longer safe. The trip stops a repeat anyway.
+  author = rules.caller(courier.caller).ignore_idempotency_key()
+  database.write(request, author, (state, tx) => {
+    tx.allow_when_full()
+    disk = lookup.disk_on_trip(state, label, body.trip)
+    wiped = record_event(edit state, edit tx, courier.role, label, disk, :wipe)
+    if state.misses_load(label, disk.load) {
       fail error.conflict(
         "Cleared files still need their copies on this disk.",
         code: "still_needed",
       )
     }
 
-    http.json_of(200, disk_view(state, label, next, tx.now))
+    http.json_of(200, disk_view(state, label, wiped, tx.now))
   })
+}
+
+// Saves the event in the disk's row and its history, and returns the disk as it then stands.
+fn record_event(
+  edit state: State,
+  edit tx: Tx,
+  role: Role,
+  label: Str,
+  disk: Disk,
+  event: Event,
+) -> Disk {
+  if not access.may_report(role, event, disk.place) { fail error.forbidden() }
+  if event is :departure(:site(site)) | :arrival(:site(site)) { lookup.check_site(state, site) }
+
+  next = disk.after(event) else fail errors.wrong_place(disk.place)
+  state.disks.put(label, next)
+  for logged in disk.events_to_log(event) {
+    entry = LogEntry { event: logged, trip: next.trip, account: tx.user_id, at: tx.now }
+    state.disk_log.insert((label, tx.new_id()), entry)
+  }
+
+  next
 }
 
 data EntryView is Json { event: Literal, place: Text?, trip: Int, by: Text, time: Moment }

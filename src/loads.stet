@@ -27,9 +27,7 @@ data Loading is Json { trip: Int, files: FileNames }
 fn load(technician: Technician, request: Request, label: Str, loading: Loading) -> Response {
   database.write(request, technician.caller, (state, tx) => {
     tx.allow_when_full()
-    disk = lookup.disk_on_trip(state, label, loading.trip)
-    if disk.place != :at(:summit) { fail errors.wrong_place(disk.place) }
-
+    disk = lookup.disk_at_summit(state, label, loading.trip)
     for name in loading.files {
       var file = lookup.held_file(state, name)
       file.load_onto(label, disk.load)
@@ -56,8 +54,7 @@ fn remove(technician: Technician, request: Request, label: Str, removal: Removal
   author = rules.caller(technician.caller).ignore_idempotency_key()
   database.write(request, author, (state, tx) => {
     tx.allow_when_full()
-    disk = lookup.disk_on_trip(state, label, removal.trip)
-    if disk.place != :at(:summit) { fail errors.wrong_place(disk.place) }
+    disk = lookup.disk_at_summit(state, label, removal.trip)
 
     // An unknown name is refused ahead of a needed copy, wherever it is in the list.
     for name in removal.files { _ = lookup.named_file(state, name) }

@@ -1,5 +1,6 @@
 // Finds the rows that a request names, and refuses the request if they aren't as it needs them.
 import error
+import server/saved_state { Tx }
 import ./disk { Disk }
 import ./errors
 import ./exposure { Exposure }
@@ -38,4 +39,16 @@ pub fn disk_on_trip(state: State, label: Str, trip: Int) -> Disk {
   }
 
   disk
+}
+
+// The disk that's being filled. A wrong trip is refused ahead of a wrong place.
+pub fn disk_at_summit(state: State, label: Str, trip: Int) -> Disk {
+  disk = disk_on_trip(state, label, trip)
+  if disk.place != :at(:summit) { fail errors.wrong_place(disk.place) }
+  disk
+}
+
+// The site of the caller, on a route that admits only archives.
+pub fn own_site(state: State, tx: Tx) -> Text {
+  state.site_of(tx.user_id) else panic("an archive has a site")
 }

@@ -22,7 +22,7 @@ data Pickup is Json { until: Moment, files: List<PickupLine> }
 fn pick_up(archive: Archive, request: Request, wanted: Wanted) -> Response {
   database.write(request, archive.caller, (state, tx) => {
     tx.allow_when_full()
-    site = state.site_of(tx.user_id) else panic("an archive has a site")
+    site = lookup.own_site(state, tx)
     var pickup = Pickup { until: tx.now + pickup_lasts, files: [] }
     for name in wanted.files {
       var file = lookup.held_file(state, name)

@@ -36,7 +36,7 @@ data Outcomes is Json { files: List<Outcome> }
 fn take_receipts(archive: access.Archive, request: Request, receipts: Receipts) -> Response {
   database.write(request, archive.caller, (state, tx) => {
     tx.allow_when_full()  // Receipts are how a full mountain gets its space back.
-    site = state.site_of(tx.user_id) else panic("an archive has a site")
+    site = lookup.own_site(state, tx)
     http.json_of(200, record_receipts(edit state, site, receipts, tx.now))
   })
 }
@@ -206,7 +206,7 @@ fn take_disk_receipts(
 ) -> Response {
   database.write(request, archive.caller, (state, tx) => {
     tx.allow_when_full()
-    site = state.site_of(tx.user_id) else panic("an archive has a site")
+    site = lookup.own_site(state, tx)
     http.json_of(200, record_disk_receipts(edit state, site, label, receipts))
   })
 }
