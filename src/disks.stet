@@ -133,6 +133,8 @@ fn report_move(
   trip: Int,
   event: Event,
 ) -> Response {
+  proved require event != :wipe
+
   database.write(request, reporter, (state, tx) => {
     tx.allow_when_full()  // Moving disks is how a full mountain gets its space back.
     disk = lookup.disk_on_trip(state, label, trip)

@@ -1,4 +1,6 @@
-// The stored data, and the rules that every change to it has to pass.
+// The stored data. The rules that every change to it has to pass are in stored_rules.stet.
+part stored_rules
+
 import error
 import json { Json }
 import time { Date }
@@ -6,9 +8,9 @@ import server/saved_state { Tx }
 import server/store
 import ./custody
 import ./disk { Disk, LogEntry }
-import ./disk_copy { DiskCopy }
+import ./disk_copy { DiskCopy, taken_off }
 import ./exposure { Exposure }
-import ./stored_rules
+import ./names
 
 // A place off the mountain that keeps copies independently of the other sites.
 pub data Site { registered_at: Moment }
@@ -201,28 +203,4 @@ pub fn State.if_wiped(self, label: Str, disk: Disk) -> State {
   var wiped = copy self
   wiped.disks.put(label, Disk { ..disk, load: disk.load + 1 })
   wiped
-}
-
-pub State is saved_state.Stored {
-  keeps_files = true
-
-  // A token may be revoked while a request that used it is running.
-  fn check_caller(self, user: saved_state.AppUser, _now: Moment) {
-    hash = user.key_hash else return
-    if @accounts.get(user.id)?.token_hash != hash { fail error.new(401, code: "token_revoked") }
-  }
-
-  fn rules(before: State, after: State, edit tx: Tx) {
-    // A new table won't compile until it's listed here, as a reminder to give it rules.
-    State { accounts: _, disk_log: _, disks: _, files: _, goal_bytes: _, policy: _, sites: _ } =
-      after
-
-    speaker = before.site_of(tx.user_id)
-    stored_rules.guard_set_up(before, after, edit tx)
-    stored_rules.guard_exposures(before, after, edit tx)
-    stored_rules.guard_site_copies(before, after, speaker, edit tx)
-    stored_rules.guard_disks(before, after, edit tx)
-    stored_rules.guard_disk_copies(before, after, speaker, edit tx)
-    stored_rules.guard_needed_copies(before, after, edit tx)
-  }
 }
