@@ -5,9 +5,10 @@ import server/verbs { Verbs }
 import ./access { Operator }
 import ./names { max_batch }
 import ./queue { Candidate }
+import ./shortage
 import ./space { RealDisk }
 import ./state { database, State }
-import ./tonight { Tally }
+import ./tally { Tally }
 
 pub fn add_routes(edit router: http.Router<Text>) {
   router.write("PUT /goal", set_goal)
@@ -24,10 +25,6 @@ fn set_goal(operator: Operator, request: Request, goal: Goal) -> Response {
   })
 }
 
-fn tally(files: [Candidate]) -> Tally {
-  Tally { files: files.size, bytes: files.sum(file => file.size) }
-}
-
 data Progress is Json {
   need_bytes: Int,
   short_bytes: Int,
@@ -39,7 +36,7 @@ data Progress is Json {
 }
 
 fn progress(state: State, real_disk: RealDisk, now: Moment) -> Progress {
-  spec short = tonight.short_of_goal(state, real_disk)
+  spec short = shortage.short_of_goal(state, real_disk)
   spec queued = queue.all_waiting(state, short > 0, now)
   spec arriving = queued.filter(file => file.lacking == 0)
   spec has_sites = state.sites.size() >= state.policy.required_sites
@@ -63,7 +60,7 @@ fn progress(state: State, real_disk: RealDisk, now: Moment) -> Progress {
   // Nor is the goal given up while there's a file that could be sent.
   claim if result.unmet_bytes > 0 and has_sites { sent.size + arriving.size == queued.size }
 
-  short_bytes = tonight.short_of_goal(state, real_disk)
+  short_bytes = shortage.short_of_goal(state, real_disk)
   waiting = queue.all_waiting(state, short_bytes > 0, now)
 
   // The files that lack no site are covered, so they're at the end of the queue.
@@ -71,14 +68,14 @@ fn progress(state: State, real_disk: RealDisk, now: Moment) -> Progress {
   prove every file in waiting[..first_coming] { file.lacking > 0 }
   prove every file in waiting[first_coming..] { file.lacking == 0 }
   proof coming_files_are_last(waiting, first_coming)
-  (others, coming) = (waiting[..first_coming], tally(waiting[first_coming..]))
+  (others, coming) = (waiting[..first_coming], Tally.of(waiting[first_coming..], file => file.size))
   count = if state.sites.size() < state.policy.required_sites {
     0
   } else {
-    tonight.count_to_free(others.map(file => file.size), short_bytes - coming.bytes)
+    tally.count_to_free(others.map(file => file.size), short_bytes - coming.bytes)
   }
 
-  to_send = tally(others[..count])
+  to_send = Tally.of(others[..count], file => file.size)
   Progress {
     need_bytes: state.goal_bytes,
     short_bytes,

@@ -9,9 +9,9 @@ import ./disk { max_files_per_disk }
 import ./lookup
 import ./names { Name, PageSize }
 import ./queries
+import ./shortage
 import ./space { RealDisk }
 import ./state { database, State }
-import ./tonight
 
 pub fn add_routes(edit router: http.Router<Text>) { router.read("GET /queue", show_queue) }
 
@@ -315,7 +315,7 @@ fn show_queue(_: SignedIn<Text>, request: Request, query: Later<Journey>) -> Que
   now = Clock.now()
   database.read(request, state => {
     if journey.to is some(site) { lookup.check_site(state, site) }
-    is_short = tonight.short_of_goal(state, real_disk) > 0
+    is_short = shortage.short_of_goal(state, real_disk) > 0
     queue_for(state, journey.with_booking(state, now), room_for(state, journey), is_short, now)
   })
 }

@@ -7,8 +7,10 @@ import ./custody
 import ./names { max_batch }
 import ./queries
 import ./risk
+import ./shortage
 import ./space { RealDisk }
 import ./state { database, State }
+import ./tally { Tally }
 
 pub fn add_routes(edit router: http.Router<Text>) { router.read("GET /tonight", show_plan) }
 
@@ -17,27 +19,6 @@ const crowded_above = space.max_files_per_instrument - 100_000
 
 data Clearable { name: Text, instrument: Text, size: Size, night: Date, received_at: Moment }
 
-// How many of the files, from the first on, it takes to free `bytes`, or all of them if they can't.
-pub fn count_to_free(sizes: [Size], bytes: Int) -> Size {
-  claim result <= sizes.size
-  claim result == sizes.size or sizes[..result].sum() >= bytes
-  claim result == 0 or sizes[..result - 1].sum() < bytes
-
-  var freed = 0
-  for count, size in sizes {
-    if freed >= bytes { return count }
-    freed += size
-  }
-
-  sizes.size
-}
-
-pub data Tally is Json { files: Int, bytes: Int }
-
-fn Tally.of(files: [Clearable]) -> Tally {
-  Tally { files: files.size, bytes: files.sum(file => file.size) }
-}
-
 data Plan is Json {
   capacity_bytes: Int,
   free_bytes: Int,  // what uploads may add, which is negative if the mountain is over full
@@ -45,7 +26,7 @@ data Plan is Json {
   clearable: Tally,
   to_clear: Tally,
   files: List<Text>,    // the first batch of `to_clear`
-  short_bytes: Int,     // what tonight would still lack once all of `to_clear` is gone
+  short_bytes: Int,     // what tonight would still be short by once all of `to_clear` is gone
   crowded: List<Text>,  // the instruments that would still hold too many files
   at_risk_files: Int,
 }
@@ -211,18 +192,27 @@ fn plan(
 
   claim result.short_bytes
     == max((need_bytes else 0) - result.free_bytes - result.clearable.bytes, 0)
+  claim if need_bytes == state.goal_bytes and state.goal_bytes > 0 {
+    result.short_bytes == shortage.short_of_goal(state, real_disk)
+  }
+
   claim risk.has_at_risk(state, result.at_risk_files)
 
   (clearable, waiting) = sort_held(state)
   room = space.room(state, real_disk)
-  lacking = (need_bytes else 0) - room
+  bytes_to_free = (need_bytes else 0) - room
   sizes = clearable.map(file => file.size)
-  count = if need_bytes is none { clearable.size } else { count_to_free(sizes, lacking) }
-  all_safe = Tally.of(clearable)
+  count = if need_bytes is none {
+    clearable.size
+  } else {
+    tally.count_to_free(sizes, bytes_to_free)
+  }
+
+  all_safe = Tally.of(clearable, file => file.size)
   prove clearable[..count].sum(file => file.size) == sizes[..count].sum()
   prove all_safe.bytes >= sizes[..count].sum()
   Choice { to_clear, crowded } = choose(clearable, count, count_held(state), max_held)
-  going = Tally.of(to_clear)
+  going = Tally.of(to_clear, file => file.size)
   prove to_clear == to_clear[..count] + to_clear[count..]
   prove to_clear[..count].sum(file => file.size) == sizes[..count].sum()
   prove going.bytes >= sizes[..count].sum()
@@ -233,23 +223,10 @@ fn plan(
     clearable: all_safe,
     to_clear: going,
     files: to_clear.first_items(max_batch).map(file => file.name),
-    short_bytes: max(lacking - going.bytes, 0),
+    short_bytes: max(bytes_to_free - going.bytes, 0),
     crowded,
     at_risk_files: risk.count_at_risk(state),
   }
-}
-
-// What tonight's plan would still lack, if its need were the operator's goal.
-pub fn short_of_goal(state: State, real_disk: RealDisk) -> Int {
-  claim if state.goal_bytes == 0 { result == 0 }
-  claim if plan(state, real_disk, state.goal_bytes) returns planned {
-    state.goal_bytes == 0 or result == planned.short_bytes
-  }
-
-  lacking = state.goal_bytes - space.room(state, real_disk)
-  if state.goal_bytes == 0 or lacking <= 0 { return 0 }
-  (clearable, _) = sort_held(state)
-  max(lacking - Tally.of(clearable).bytes, 0)
 }
 
 data Tonight is http.Query { need_bytes: Size? = none }
