@@ -7,7 +7,7 @@ import ./custody
 import ./names { max_batch }
 import ./queries
 import ./risk
-import ./shortage
+import ./shortage { held_files, safe_bytes }
 import ./space { RealDisk }
 import ./state { database, State }
 import ./tally { Tally }
@@ -44,21 +44,27 @@ spec fn describes(state: State, listed: Clearable) -> Bool {
     and listed.night == file.night
 }
 
-// The held files that are safe, oldest first, and a tally of the rest.
-fn sort_held(state: State) -> (List<Clearable>, Tally) {
-  claim every listed in result.0 { may_go(state, listed.name) and describes(state, listed) }
+// What the mountain holds.
+data Survey {
+  clearable: List<Clearable>,
+  waiting: Tally,
+  counts: Map<Text, Int>,  // of both kinds of file, by instrument
+}
+
+fn survey(state: State) -> Survey {
+  claim every listed in result.clearable { may_go(state, listed.name) and describes(state, listed) }
   claim every name: Text {
     if may_go(state, name) {
-      any listed in result.0 { listed.name == name }
+      any listed in result.clearable { listed.name == name }
     }
   }
 
-  claim result.0.all_distinct(listed => listed.name)
-  claim every j in 0..result.0.size {
-    every i in 0..j { result.0[i].night <= result.0[j].night }
-  }
+  claim result.clearable.all_distinct(listed => listed.name)
+  claim result.clearable.sum(listed => listed.size) == safe_bytes(state, held_files(state))
 
+  spec var left = held_files(state)
   var clearable = List<Clearable>(), waiting = Tally { files: 0, bytes: 0 }
+  var counts = Map<Text, Int>()
   for row in state.files.all_with_key(it => it.held, true) {
     invariant every listed in clearable {
       may_go(state, listed.name)
@@ -73,9 +79,14 @@ fn sort_held(state: State) -> (List<Clearable>, Tally) {
     }
 
     invariant clearable.all_distinct(listed => listed.name)
+    invariant every name: Text { identical(left.get(name), _rest.rows_left().get(name)) }
+    invariant clearable.sum(listed => listed.size) + safe_bytes(state, left)
+      == safe_bytes(state, held_files(state))
 
+    spec left = left.without(row.key())
     file = row.value()
     size = file.fingerprint.size
+    counts.increment(file.sender())
     if state.is_safe(file) {
       clearable.push(Clearable {
         name: row.key(),
@@ -90,18 +101,18 @@ fn sort_held(state: State) -> (List<Clearable>, Tally) {
     }
   }
 
-  clearable.sort_by(file => (file.night, file.received_at))
-  (clearable, waiting)
+  Survey { clearable, waiting, counts }
 }
 
-// How many files each instrument holds.
-fn count_held(state: State) -> Map<Text, Int> {
-  var counts = Map<Text, Int>()
-  for row in state.files.all_with_key(it => it.held, true) {
-    counts.increment(row.value().sender())
+// Ties are left in the order of their names.
+fn sort_oldest_first(edit files: List<Clearable>) {
+  claim is_permutation(files, old files)
+  claim files.sum(file => file.size) == (old files).sum(file => file.size)
+  claim every j in 0..files.size {
+    every i in 0..j { files[i].night <= files[j].night }
   }
 
-  counts
+  files.sort_by(file => (file.night, file.received_at))
 }
 
 // How many files the instrument would hold once those are `gone`.
@@ -172,7 +183,8 @@ fn choose(
 }
 
 // A file on the mountain is one more copy, so given `need_bytes` this clears no more than it has
-// to, from the oldest night on.
+// to: the oldest safe files that make that room, and then the oldest of each instrument that would
+// still hold more than `max_held`.
 fn plan(
   state: State,
   real_disk: RealDisk,
@@ -190,15 +202,19 @@ fn plan(
     }
   }
 
+  claim result.clearable.bytes == safe_bytes(state, held_files(state))
   claim result.short_bytes
     == max((need_bytes else 0) - result.free_bytes - result.clearable.bytes, 0)
-  claim if need_bytes == state.goal_bytes and state.goal_bytes > 0 {
-    result.short_bytes == shortage.short_of_goal(state, real_disk)
+  claim if shortage.short_of_goal(state, real_disk) returns short {
+    if need_bytes == state.goal_bytes and state.goal_bytes > 0 { result.short_bytes == short }
   }
 
   claim risk.has_at_risk(state, result.at_risk_files)
 
-  (clearable, waiting) = sort_held(state)
+  found = survey(state)
+  var clearable = take found.clearable
+  sort_oldest_first(edit clearable)
+
   room = space.room(state, real_disk)
   bytes_to_free = (need_bytes else 0) - room
   sizes = clearable.map(file => file.size)
@@ -211,7 +227,7 @@ fn plan(
   all_safe = Tally.of(clearable, file => file.size)
   prove clearable[..count].sum(file => file.size) == sizes[..count].sum()
   prove all_safe.bytes >= sizes[..count].sum()
-  Choice { to_clear, crowded } = choose(clearable, count, count_held(state), max_held)
+  Choice { to_clear, crowded } = choose(clearable, count, found.counts, max_held)
   going = Tally.of(to_clear, file => file.size)
   prove to_clear == to_clear[..count] + to_clear[count..]
   prove to_clear[..count].sum(file => file.size) == sizes[..count].sum()
@@ -219,7 +235,7 @@ fn plan(
   Plan {
     capacity_bytes: state.policy.capacity_bytes,
     free_bytes: room,
-    waiting,
+    waiting: found.waiting,
     clearable: all_safe,
     to_clear: going,
     files: to_clear.first_items(max_batch).map(file => file.name),
