@@ -215,9 +215,9 @@ which has that name as its `field`. A request may name up to 1,000 files.
 | `PUT /goal`, `GET /goal` | operator; anyone reads | `{need_bytes}` stands until it's changed. It starts at 0, which is no goal. |
 
 ### Retries
-A write may be retried under an `Idempotency-Key` header, and gets its first reply again. A key lasts
-a day, and a later retry is carried out afresh. A caller who has used 100,000 keys within a day gets
-429 for a new one.
+A write may be retried under an `Idempotency-Key` header, and gets its first reply again. A key
+lasts a day, and a later retry is carried out afresh. A caller who has used 100,000 keys within a
+day gets 429 for a new one.
 
 A retried `POST /accounts` gets 409 `already_done`, and not its token. If the first reply was lost,
 revoke that account and make one under another name.
@@ -227,17 +227,17 @@ send an upload or a removal again. A wipe that had gone through gets 409 `wrong_
 the disk and ask afresh.
 
 ### Files
-A file's name has 1 to 200 characters, which are ASCII letters, digits and `. _ - + :`, and it begins
-with a letter or a digit. **An upload under any other name gets 404.** The name of a site, an account
-or a disk has 1 to 64 lower-case letters, digits and hyphens.
+A file's name has 1 to 200 characters, which are ASCII letters, digits and `. _ - + :`, and it
+begins with a letter or a digit. **An upload under any other name gets 404.** The name of a site, an
+account or a disk has 1 to 64 lower-case letters, digits and hyphens.
 
 A file has 64 GiB at most. The mountain holds up to a million files from each instrument, whose
 uploads then get 507 `too_many_files`.
 
 ### Receipts and losses
 Each line of a receipt or a loss gets its own verdict. A name that's no file's gets `unknown_file`,
-even if no file could have it, and the other lines count. A receipt's checksum may be in either case.
-Anything else that's malformed gets 400 for the whole request.
+even if no file could have it, and the other lines count. A receipt's checksum may be in either
+case. Anything else that's malformed gets 400 for the whole request.
 
 A good receipt that quotes the wrong attempt is `stale`. A pickup's reply has the number to quote,
 so never guess one. A disk's receipt has to quote the trip on which the disk was read, so never give
@@ -281,10 +281,10 @@ loaded again while it's held. A removal passes over a file that isn't on the dis
 disk, whose trip, booking and history stay as they are.
 
 ### The queue
-The queue has the waiting files. A file is **expected** at a site that's picking it up, or if it has a sound copy on
-a disk that's booked for that site, on its way there, or there and still unchecked. An entry's
-`lacking` is the required sites, less its confirmed and expected ones, and at least 0. A file is
-**covered** if it lacks none, or is already expected at the site that the queue is for.
+The queue has the waiting files. A file is **expected** at a site that's picking it up, or if it has
+a sound copy on a disk that's booked for that site, on its way there, or there and still unchecked.
+An entry's `lacking` is the required sites, less its confirmed and expected ones, and at least 0. A
+file is **covered** if it lacks none, or is already expected at the site that the queue is for.
 
 Files with the fewest copies, confirmed or expected, come first, then the most urgent, then the
 oldest. Covered files are still listed, since their journeys may fail, but they come last.
@@ -320,8 +320,8 @@ need is more than the capacity or the real disk can hold.
 
 ## What is proved
 `stet prove` shows that these hold for every input. The proofs are about the service's records, so
-they're only as true as what people report. They take the server's and the store's libraries at their
-word, and they're about calls that don't panic.
+they're only as true as what people report. They take the server's and the store's libraries at
+their word, and they're about calls that don't panic.
 
 ### Of every route
 These are also checked again on every write, and no route may skip them.
@@ -374,9 +374,9 @@ These take some figures as given, and the next section lists them.
   that tonight would still be short, it names them all, up to 1,000.
 - The plan's clearable bytes and its count of the files at risk are exact. Its `short_bytes` is the
   need, less the free and clearable bytes, and at least 0.
-- The plan calls an instrument crowded just when it would hold more than the mark once `to_clear` is
-  gone, and then `to_clear` has all of its safe files. The files that are added for an instrument
-  never take it below the mark.
+- The plan calls an instrument crowded just when it would hold more than the mark of 900,000 files
+  once `to_clear` is gone, and then `to_clear` has all of its safe files. The files that are added
+  for an instrument never take it below the mark.
 - `GET /files?status=at_risk` keeps just the files that are at risk, and overlooks none.
 - A copy is never expected if it's wiped, taken off, damaged or withdrawn, or is heading for a site
   that it's barred from.
@@ -395,8 +395,8 @@ These take some figures as given, and the next section lists them.
 
 ## What is only tested
 Six rules aren't proved, but are checked on every write as well as tested. Uploads stay within the
-capacity, only the admin sets the policy, only the operator sets the goal, an account keeps its role,
-the summit is no site, and a disk's history is fixed.
+capacity, only the admin sets the policy, only the operator sets the goal, an account keeps its
+role, the summit is no site, and a disk's history is fixed.
 
 Only tests show the following.
 
